@@ -1,0 +1,40 @@
+// The tanuki's repertoire: what he can pretend to be, and where each thing belongs.
+
+// How hard someone sneezes, which is also how big a thing it blows him into.
+pub table Force | verb: Str {
+  squeak        | "squeaks"
+  sniffle       | "sneezes"
+  honk          | "honks"
+  roar          | "roars"
+}
+
+// A kind of place. Each shape is drawn 100 units high at most, and then scaled to suit its niche.
+pub table Niche | force: Force | scale: F32 {
+  shelf         | :squeak      | 0.4
+  grass         | :squeak      | 0.44
+  hearth        | :sniffle     | 0.66
+  hook          | :sniffle     | 0.64
+  wall          | :sniffle     | 0.64
+  stand         | :sniffle     | 0.66
+  roof          | :sniffle     | 0.64
+  pond          | :sniffle     | 0.72
+  floor         | :honk        | 0.92
+  yard          | :honk        | 1.15
+  air           | :honk        | 1.1
+  grove         | :roar        | 2.4
+  horizon       | :roar        | 1.9
+  sky           | :roar        | 1.5
+}
+
+pub table Shape | noun: Str     | niche: Niche {
+  teacup        | "teacup"      | :shelf
+  daruma        | "daruma doll" | :shelf
+  kettle        | "kettle"      | :hearth
+  stewpot       | "stewpot"     | :hearth
+  lantern       | "lantern"     | :hook
+  wind_chime    | "wind chime"  | :hook
+  drum          | "drum"        | :floor
+  chest         | "chest"       | :floor
+  moon          | "moon"        | :sky
+  cloud         | "cloud"       | :sky
+}

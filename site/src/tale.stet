@@ -1,0 +1,116 @@
+// The rules of the tale: where a sneeze sends the tanuki, and what the painter copies.
+// Places are only numbers here. plan.stet says where each one is on the paper.
+import ./shapes { Force, Shape }
+
+// What he turns into at one place. The spare is for when he arrives in the usual shape.
+pub data Role { usual: Shape, spare: Shape } where usual != spare and usual.niche == spare.niche
+
+pub data Thing { place: Size, shape: Shape }
+
+// The places below `to_furnish` each get a copy. The rest are hideouts, which are never painted, so
+// that he still has somewhere to go when the inn is full.
+//
+// `shed` has the disguises that he has left behind, oldest first. The first `painted` of them are
+// finished copies, and the others are gaps that wait for the painter.
+pub type Tale {
+  pub readonly roles: List<Role>,
+  pub readonly to_furnish: Size,
+  pub readonly disguise: Thing,
+  pub readonly shed: List<Thing> = [],
+  pub readonly painted: Size = 0,
+}
+  claim @to_furnish + 2 <= @roles.size and @disguise.place < @roles.size
+  claim @painted <= @shed.size
+  // He never sits on a copy or in a gap, and no two of those share a place.
+  claim every thing in @shed { thing.place < @to_furnish and thing.place != @disguise.place }
+  claim every later in 0..@shed.size {
+    every earlier in 0..later { @shed[earlier].place != @shed[later].place }
+  }
+  // He takes to the hideouts only when he has been everywhere else.
+  claim if @disguise.place >= @to_furnish {
+    every place in 0..@to_furnish { @shed.any(thing => thing.place == place) }
+  }
+
+// He begins in the first place.
+pub fn Tale.new(take roles: List<Role>, to_furnish: Size) -> Tale {
+  require 1 <= to_furnish <= roles.size - 2
+  claim result.shed.is_empty()
+
+  disguise = Thing { place: 0, shape: roles[0].usual }
+  Tale { roles, to_furnish, disguise }
+}
+
+pub fn Tale.is_free(self, place: Int) -> Bool {
+  place != @disguise.place and not @shed.any(thing => thing.place == place)
+}
+
+// Blows him into a new shape somewhere else. Of the places that suit the sneeze equally well, he
+// takes the one whose number is nearest to `luck`.
+pub fn Tale.sneeze(edit self, force: Force, luck: Size = 0) {
+  claim @disguise.place != old @disguise.place and @disguise.shape != old @disguise.shape
+  claim if old @disguise.place < @to_furnish {
+    @shed == old @shed + [old @disguise]
+  } else {
+    @shed == old @shed
+  }
+
+  claim @painted == old @painted and @roles == old @roles and @to_furnish == old @to_furnish
+
+  // No finished copy is lost or changed, and he doesn't land on one.
+  claim every k in 0..@painted {
+    @shed[k] == (old @shed)[k] and @shed[k].place != @disguise.place
+  }
+
+  // The shape is as big as the sneeze, while the inn has room for one of that size.
+  claim every place in 0..@to_furnish {
+    if (old self).is_free(place) and @roles[place].usual.niche.force == force {
+      @disguise.shape.niche.force == force
+    }
+  }
+
+  place = @best_place(force, luck)
+  role = @roles[place]
+  shape = if role.usual == @disguise.shape { role.spare } else { role.usual }
+  if @disguise.place < @to_furnish { @shed.push(@disguise) }
+  @disguise = Thing { place, shape }
+}
+
+fn Tale.best_place(self, force: Force, luck: Size) -> Size {
+  claim result < @roles.size and @is_free(result)
+  claim every place in 0..@roles.size {
+    if @is_free(place) { @misfit(result, force) <= @misfit(place, force) }
+  }
+
+  // He can't be in two hideouts at once, so one of the first two is free.
+  var best: Size = if @disguise.place == @to_furnish { @to_furnish + 1 } else { @to_furnish }
+  for place in 0..@roles.size {
+    if not @is_free(place) { continue }
+    gain = @misfit(best, force) - @misfit(place, force)
+    if gain > 0 or (gain == 0 and (place - luck).abs() < (best - luck).abs()) { best = place }
+  }
+
+  best
+}
+
+// How badly a place suits a sneeze. Any hideout is worse than any other place.
+fn Tale.misfit(self, place: Int, force: Force) -> Int {
+  require 0 <= place < @roles.size
+
+  sizes_apart = (Int(@roles[place].usual.niche.force) - Int(force)).abs()
+  if place < @to_furnish { sizes_apart } else { sizes_apart + Force.all.size }
+}
+
+// The gap that has waited longest.
+pub fn Tale.next_gap(self) -> Thing? { @shed.get(@painted) }
+
+// Records that the painter has filled the next gap. Nothing else changes, least of all the tanuki.
+pub fn Tale.finish_copy(edit self) {
+  claim @painted == min(old @painted + 1, @shed.size)
+  claim identical(self, Tale { ..old self, painted: @painted })
+
+  if @painted < @shed.size { @painted += 1 }
+}
+
+pub fn Tale.copies(self) -> [Thing] { @shed[..@painted] }
+
+pub fn Tale.is_furnished(self) -> Bool { @painted == @to_furnish }
