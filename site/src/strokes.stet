@@ -1,0 +1,98 @@
+// A stroke is the smallest piece of paint, and the only thing that the GPU draws. Strokes lie end
+// to end to make a sweep, which is all that the brush lays down before it's lifted.
+import shading { Rgb, Vec2, mix }
+import ./routes { Stance }
+
+pub data Paint {
+  color: Rgb,
+  // How much pigment there is, and how much of that is lost from the left edge to the right.
+  strength: F32 = 0.95,
+  fade: F32 = 0,
+  // How far it hides older paint, even where it's thin.
+  cover: F32 = 0,
+  // A dry brush leaves streaks of bare paper, and a wet one bleeds at the edges.
+  dryness: F32 = 0,
+  bleed: F32 = 0,
+  // This picks the pattern that the bristles make.
+  grain: F32 = 0,
+}
+
+pub Paint is vector
+
+// A cut across a sweep. `reach` goes from its center to its right edge, `along` is how far the
+// brush has come, and `spent` runs from 0 to 1 as it empties.
+pub data Rung { center: Vec2, reach: Vec2, along: F32 = 0, spent: F32 = 0 }
+pub Rung is vector
+
+// A stroke that's `loose` has pointed ends, since it isn't joined to others, and `flap` bends those
+// ends like wings.
+pub data Stroke { from: Rung, to: Rung, paint: Paint, loose: F32 = 0, flap: F32 = 0 }
+pub Stroke is vector
+
+// A loose stroke whose tip is `span` from its center.
+pub fn Stroke.dab(center: Vec2, span: Vec2, width: F32, paint: Paint, flap: F32 = 0) -> Stroke {
+  reach = span.normalize_or_zero().perpendicular() * width
+  from = Rung { center: center - span, reach }
+  to = Rung { center: center + span, reach, along: span.length() * 2 }
+  Stroke { from, to, paint, loose: 1, flap }
+}
+
+pub fn Stroke.center(self) -> Vec2 { @from.center.mix(@to.center, 0.5) }
+
+pub fn Stroke.placed(self, stance: Stance) -> Stroke {
+  Stroke { ..self, from: @from.placed(stance), to: @to.placed(stance) }
+}
+
+fn Rung.placed(self, stance: Stance) -> Rung {
+  Rung { ..self, center: stance.place(@center), reach: stance.aim(@reach) }
+}
+
+pub fn Stroke.thinned(self, amount: F32) -> Stroke {
+  paint = Paint { ..@paint, strength: @paint.strength * amount, cover: @paint.cover * amount }
+  Stroke { ..self, paint }
+}
+
+// How far a point is from the line across the stroke's middle.
+pub fn Stroke.distance_to(self, point: Vec2) -> F32 {
+  (offset, reach) = (point - @center(), @from.reach.mix(@to.reach, 0.5))
+  across = (offset.dot(reach) / max(reach.length_squared(), 1e-6)).clamp(-1, 1)
+  (offset - reach * across).length()
+}
+
+pub data Sweep { rungs: List<Rung>, paint: Paint } where rungs.size >= 2
+
+fn Sweep.rung_at(self, fraction: F32) -> Rung {
+  position = fraction * F32(@rungs.size - 1)
+  k = position.to_int_clamped(0, @rungs.size - 2)
+  @rungs[k] + (@rungs[k + 1] - @rungs[k]) * (position - F32(k))
+}
+
+fn Sweep.cut_into(self, count: Size) -> List<Stroke> {
+  claim result.size == count
+
+  List.filled_by(count, k => {
+    (from, to) = (@rung_at(F32(k) / F32(count)), @rung_at(F32(k + 1) / F32(count)))
+    Stroke { from, to, paint: @paint }
+  })
+}
+
+// As few strokes as will draw these sweeps smoothly.
+pub fn cut(sweeps: [Sweep]) -> List<Stroke> {
+  sweeps.flat_map(sweep => sweep.cut_into(sweep.rungs.size - 1))
+}
+
+// Draws the sweeps with exactly `total` strokes, which each sweep shares in by its need.
+pub fn cut_exactly(sweeps: [Sweep], total: Size) -> List<Stroke> {
+  require sweeps.size >= 1
+  claim result.size == total
+
+  var strokes = List<Stroke>()
+  var needs_left = sweeps.sum(sweep => sweep.rungs.size - 1)
+  for sweep in sweeps {
+    need = sweep.rungs.size - 1
+    strokes.extend(sweep.cut_into((total - strokes.size) * need / needs_left))
+    needs_left -= need
+  }
+
+  strokes
+}
