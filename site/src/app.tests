@@ -1,6 +1,8 @@
 import shading { Rgb, Vec2, rgb }
 import test_tabs { BrowserTab, css, open_blank_tab, wait }
+import ./garden
 import ./hills
+import ./inn { Inn }
 import ./pigments
 
 with test_tabs
@@ -39,15 +41,18 @@ fn color_at(tab: BrowserTab, point: Vec2) -> Rgb {
 
 fn difference(a: Rgb, b: Rgb) -> F32 { (a - b).opaque().xyz().max_abs_component() }
 
-test "the paper starts bare, and the brush paints the sky and the moon" {
+test "the paper starts bare, and the brush paints the sky, the inn and the garden" {
   set_time_limit(3m)
   tab = open_inn()
   look(tab)
   expect difference(color_at(tab, vec2(1000, 100)), pigments.paper) < 0.05
 
   tab.set_gpu_drawing(false)
-  wait(3s)
+  wait(12s)
   look(tab)
   expect color_at(tab, vec2(1000, 100)).r < 0.8
   expect color_at(tab, hills.moon).r > 0.95
+  expect color_at(tab, vec2(600, Inn(1).upper.ridge() + 30)).r < 0.6
+  pond = color_at(tab, garden.pond - vec2(0, 45))
+  expect pond.b > pond.r + 0.1
 }

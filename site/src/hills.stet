@@ -9,14 +9,14 @@ import ./strokes { Paint }
 pub const moon = vec2(1150, 125)
 
 pub fn paint_sky(edit sketch: Sketch, edit dice: Dice) {
-  dusk = Paint { color: indigo, strength: 0.46, fade: 1 }
+  dusk = Paint { color: indigo, strength: 0.46, fade: 1, dryness: 0.2 }
   sketch.band(line(-20, -20, 1780, -20), line(-20, 330, 1780, 330), dusk)
   for row in 0..4 {
     from = vec2(350 + F32(row) * 130, 30 + F32(row) * 52) + dice.offset(300, 12)
     sketch.haze(bow(from, from + vec2(1000, -20), 14), 80, indigo, 0.13)
   }
 
-  sketch.haze(line(600, 360, 2100, 330), 260, blossom, 0.4)
+  sketch.haze(line(600, 360, 2100, 330), 260, blossom, 0.34)
   sketch.haze(line(-400, 400, 700, 370), 260, blossom, 0.3)
   sketch.haze(line(850, 420, 1950, 410), 150, persimmon, 0.2)
   sketch.haze(line(moon.x - 105, moon.y, moon.x + 105, moon.y), 210, paper, 0.6)
@@ -30,12 +30,14 @@ pub fn paint_hills(edit sketch: Sketch, edit dice: Dice) {
     paint_hill(edit sketch, foot, dice.between(105, 150), indigo.mix(slate, 0.5), 0.42)
   }
 
+  sketch.haze(line(750, 515, 2100, 515), 120, paper, 1.1)
   for k in 0..3 {
     foot = vec2(1150 + F32(k) * 280, 590) + dice.offset(60, 12)
     paint_hill(edit sketch, foot, dice.between(85, 125), pine.mix(slate, 0.4), 0.55)
   }
 
   paint_hill(edit sketch, vec2(30, 560), dice.between(170, 220), slate, 0.45)
+  sketch.haze(line(750, 590, 2100, 590), 110, paper, 1.1)
 }
 
 // The ridge is dark, and the wash fades to nothing at the foot.

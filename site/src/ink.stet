@@ -69,7 +69,8 @@ fn color_of(spot: Spot, pixel: F32) -> Rgba {
 
   depth = half_width - abs(across) + (tooth - 0.5) * min(half_width * 0.7, 1.1)
   crisp = saturate(depth / pixel + 0.5) * saturate(half_width * 3 / pixel)
-  feathered = smoothstep(0, 1, (1 - abs(side)) * (0.8 + cloud * 0.8))
+  feathered =
+    smoothstep(0, 0.75, (1 - vec2(side, spot.spent * 2 - 1).length()) * (0.8 + cloud * 0.35))
 
   // The brush runs dry toward its edges and the end of its sweep, and skips over the paper's pits.
   thirst = paint.dryness * (0.35 + 0.85 * spot.spent + 0.3 * side * side)
@@ -78,7 +79,7 @@ fn color_of(spot: Spot, pixel: F32) -> Rgba {
 
   // Pigment pools at the rim of a wash as it dries.
   rim = smoothstep(3.5, 0, depth) * (1 - paint.bleed)
-  unevenness = 0.76 + cloud * 0.2 + bristles * 0.14 + tooth * 0.08 + rim * 0.14
+  unevenness = 0.7 + cloud * 0.24 + bristles * 0.18 + tooth * 0.12 + rim * 0.16
   density = saturate(paint.strength * (1 - paint.fade * smoothstep(-1, 1, side)) * unevenness)
   hidden = paint.cover * (1 - density)
   (paint.color * density + pigments.paper * hidden).with_alpha(density + hidden) * coverage

@@ -72,7 +72,7 @@ pub fn Sketch.dot(edit self, x: F32, y: F32, radius: F32, color: Rgb) {
 
 // A wet, thin mark with no edge, for a blush, a shadow or a bank of mist.
 pub fn Sketch.haze(edit self, route: [Vec2], width: F32, color: Rgb, strength: F32) {
-  @sweep(route, width, :round, Paint { color, strength, bleed: 1 })
+  @sweep(route, width, :even, Paint { color, strength, bleed: 1 })
 }
 
 // ## Areas

@@ -33,7 +33,7 @@ pub Stroke is vector
 pub fn Stroke.dab(center: Vec2, span: Vec2, width: F32, paint: Paint, flap: F32 = 0) -> Stroke {
   reach = span.normalize_or_zero().perpendicular() * width
   from = Rung { center: center - span, reach }
-  to = Rung { center: center + span, reach, along: span.length() * 2 }
+  to = Rung { center: center + span, reach, along: span.length() * 2, spent: 1 }
   Stroke { from, to, paint, loose: 1, flap }
 }
 

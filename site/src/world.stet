@@ -1,6 +1,9 @@
 // The whole painting, as it goes from moment to moment.
+import ./building
 import ./dice { Dice }
+import ./garden
 import ./hills
+import ./inn { Inn }
 import ./painter { Painter }
 import ./sketch { Sketch }
 import ./strokes { Stroke }
@@ -11,7 +14,11 @@ pub fn World.new(seed: Int) -> World {
   var painter = Painter(), sketch = Sketch {}, dice = Dice(seed, :scenery)
   hills.paint_sky(edit sketch, edit dice)
   hills.paint_hills(edit sketch, edit dice)
-  painter.begin(strokes.cut(sketch.sweeps), :dries, 2)
+  garden.paint_ground(edit sketch, edit dice)
+  building.paint(edit sketch, edit dice, Inn(seed))
+  garden.paint_foreground(edit sketch, edit dice)
+  garden.paint_bough(edit sketch, edit dice)
+  painter.begin(strokes.cut(sketch.sweeps), :dries, 10)
   World { painter }
 }
 
