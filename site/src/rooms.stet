@@ -14,7 +14,7 @@ pub fn paint_fittings(edit sketch: Sketch, room: Room) {
       paint_shelf(edit sketch, 196, 298)
     }
     :tea_room => {
-      paint_shelf(edit sketch, 2, 104)
+      paint_shelf(edit sketch, 2, 104, y: -133)
       paint_brazier(edit sketch)
       paint_table(edit sketch, 196, 298, vermilion.mix(umber, 0.4))
     }
@@ -36,9 +36,9 @@ pub fn paint_fittings(edit sketch: Sketch, room: Room) {
   sketch.stance = Stance {}
 }
 
-fn paint_shelf(edit sketch: Sketch, left: F32, right: F32) {
-  for x in [left + 12, right - 12] { sketch.brush(line(x, -118, x, -102), 5, umber) }
-  sketch.bar(line(left, -117, right, -117), 5, umber)
+fn paint_shelf(edit sketch: Sketch, left: F32, right: F32, y: F32 = -117) {
+  for x in [left + 12, right - 12] { sketch.brush(line(x, y, x, y + 15), 5, umber) }
+  sketch.bar(line(left, y, right, y), 5, umber)
 }
 
 fn paint_table(edit sketch: Sketch, left: F32, right: F32, lacquer: Rgb) {

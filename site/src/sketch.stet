@@ -2,10 +2,17 @@
 import shading { Rgb, Vec2, mix, noise, random, smoothstep, vec2 }
 import ./pigments { sumi }
 import ./routes { Route, Stance }
-import ./strokes { Paint, Rung, Sweep }
+import ./strokes { Paint, Rung, Stroke, Sweep }
 
 // Routes and widths are in a drawing's own units, and `stance` puts them on the paper.
 pub data Sketch { stance: Stance = Stance {}, sweeps: List<Sweep> = [] }
+
+// The strokes that a drawing comes to.
+pub fn strokes_of(draw: fn(edit Sketch)) -> List<Stroke> {
+  var sketch = Sketch {}
+  draw(edit sketch)
+  strokes.cut(sketch.sweeps)
+}
 
 // How the pressure changes along a sweep.
 pub type Touch = tapered | even | leafy | round

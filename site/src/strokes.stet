@@ -43,6 +43,10 @@ pub fn Stroke.placed(self, stance: Stance) -> Stroke {
   Stroke { ..self, from: @from.placed(stance), to: @to.placed(stance) }
 }
 
+pub fn placed(strokes: [Stroke], stance: Stance) -> List<Stroke> {
+  strokes.map(stroke => stroke.placed(stance))
+}
+
 fn Rung.placed(self, stance: Stance) -> Rung {
   Rung { ..self, center: stance.place(@center), reach: stance.aim(@reach) }
 }

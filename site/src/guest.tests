@@ -1,0 +1,34 @@
+fn cook() -> Guest {
+  Guest(Actor { character: :cook, stance: Stance {}, robe: vermilion })
+}
+
+fn pass_time(edit guest: Guest, tenths: Int) {
+  for _ in 0..tenths { guest.step(0.1) }
+}
+
+test "it takes a full nose and a deep breath to reach the brink" {
+  var guest = cook()
+  for _ in 1..grains_to_sneeze { expect guest.inhale() }
+  pass_time(edit guest, 100)
+  expect not guest.is_on_the_brink()
+
+  expect guest.inhale()
+  expect not guest.inhale() and not guest.is_on_the_brink()
+  pass_time(edit guest, 10)
+  expect guest.is_on_the_brink() and guest.expression() == :tickled
+}
+
+test "a guest rears back, is thrown forward, and ends where they began" {
+  var guest = cook()
+  at_ease = guest.nose()
+  while guest.inhale() {}
+  pass_time(edit guest, 12)
+  expect guest.nose().x < at_ease.x - 10
+
+  guest.sneeze()
+  pass_time(edit guest, 2)
+  expect guest.nose().x > at_ease.x + 10 and guest.expression() == :sneezing
+  expect not guest.inhale()
+  pass_time(edit guest, 30)
+  expect (guest.nose() - at_ease).length() < 2
+}
