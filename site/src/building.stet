@@ -2,9 +2,9 @@
 import shading { Rgb, Vec2, mix, vec2 }
 import ./dice { Dice }
 import ./inn { Inn, Room, Storey, room_height }
-import ./pigments { cedar, leaf, paper, stone, straw, sumi, umber }
+import ./pigments { cedar, leaf, stone, straw, sumi, umber }
 import ./rooms
-import ./routes { bow, box, line, oval, smooth }
+import ./routes { bow, line, oval }
 import ./sketch { Sketch }
 import ./strokes { Paint }
 

@@ -1,8 +1,8 @@
 // How the guests' heads are painted. Each looks to the right, and turns about its neck at (0, 0).
 import shading { vec2 }
 import ./bodies
-import ./cast { Actor, Character }
-import ./pigments { blossom, gold, indigo, shell, skin, slate, stone, sumi, vermilion, water }
+import ./cast { Character }
+import ./pigments { blossom, gold, shell, skin, slate, stone, sumi, vermilion }
 import ./routes { circle, curve, line, lines, oval }
 import ./sketch { Sketch }
 

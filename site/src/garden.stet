@@ -3,10 +3,9 @@ import math { tau }
 import shading { Vec2, direction, noise, vec2 }
 import ./dice { Dice }
 import ./pigments {
-  blossom, cedar, celadon, gold, indigo, leaf, pine, shell, stone, straw, sumi, umber, vermilion,
-  water,
+  blossom, cedar, celadon, indigo, leaf, pine, shell, stone, straw, sumi, umber, vermilion, water,
 }
-import ./routes { Route, bow, curve, line, smooth }
+import ./routes { Route, bow, curve, line }
 import ./sketch { Sketch }
 import ./strokes { Paint }
 

@@ -1,11 +1,11 @@
 // A guest with a cold: how a tickle builds, and how a sneeze throws them about.
-import shading { Vec2, exp, fract, mix, sin, smoothstep, vec2 }
+import shading { Vec2, fract, mix, sin, smoothstep, vec2 }
 import ./bodies
 import ./cast { Actor }
 import ./faces { Expression }
 import ./pigments { vermilion }
 import ./routes { Stance }
-import ./sketch { Sketch, strokes_of }
+import ./sketch { strokes_of }
 import ./strokes { Paint, Stroke }
 
 // This many grains of pollen bring on a sneeze.

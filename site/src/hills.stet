@@ -1,7 +1,7 @@
 // What lies beyond the garden: the evening sky, the moon, and hills that stand in mist.
 import shading { Rgb, Vec2, noise, vec2 }
 import ./dice { Dice }
-import ./pigments { blossom, gold, indigo, paper, persimmon, pine, shell, slate, stone, sumi }
+import ./pigments { blossom, gold, indigo, paper, persimmon, pine, shell, slate, sumi }
 import ./routes { bow, circle, line }
 import ./sketch { Sketch }
 import ./strokes { Paint }

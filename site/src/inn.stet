@@ -1,7 +1,7 @@
 // The inn that a seed builds: three rooms below, and two above.
 import shading { Rgb, vec2 }
 import ./dice { Dice }
-import ./pigments { blossom, cedar, celadon, indigo, iron, pine, slate, straw, water, wisteria }
+import ./pigments { blossom, cedar, celadon, indigo, iron, pine, slate, straw, water }
 import ./routes { Stance }
 
 pub const ground_floor: F32 = 700

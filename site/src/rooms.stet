@@ -1,7 +1,7 @@
 // The few fittings that each room starts with.
 import shading { Rgb, vec2 }
-import ./inn { Room, RoomKind }
-import ./pigments { cedar, gold, indigo, iron, persimmon, shell, stone, sumi, umber, vermilion }
+import ./inn { Room }
+import ./pigments { cedar, gold, indigo, persimmon, shell, stone, sumi, umber, vermilion }
 import ./routes { Stance, box, circle, curve, line, oval }
 import ./sketch { Sketch }
 

@@ -1,5 +1,5 @@
 // The painter's ways of using a brush. A sketch collects sweeps in the order that they're painted.
-import shading { Rgb, Vec2, mix, noise, random, smoothstep, vec2 }
+import shading { Rgb, Vec2, noise, random, smoothstep, vec2 }
 import ./pigments { sumi }
 import ./routes { Route, Stance }
 import ./strokes { Paint, Rung, Stroke, Sweep }
@@ -12,6 +12,14 @@ pub fn strokes_of(draw: fn(edit Sketch)) -> List<Stroke> {
   var sketch = Sketch {}
   draw(edit sketch)
   strokes.cut(sketch.sweeps)
+}
+
+// Draws something, and then its mirror image.
+pub fn Sketch.on_both_sides(edit self, draw: fn(edit Sketch)) {
+  for _ in 0..2 {
+    draw(edit self)
+    @stance.facing = -@stance.facing
+  }
 }
 
 // How the pressure changes along a sweep.

@@ -1,6 +1,6 @@
 // A stroke is the smallest piece of paint, and the only thing that the GPU draws. Strokes lie end
 // to end to make a sweep, which is all that the brush lays down before it's lifted.
-import shading { Rgb, Vec2, mix }
+import shading { Rgb, Vec2 }
 import ./routes { Stance }
 
 pub data Paint {
@@ -61,6 +61,24 @@ pub fn Stroke.distance_to(self, point: Vec2) -> F32 {
   (offset, reach) = (point - @center(), @from.reach.mix(@to.reach, 0.5))
   across = (offset.dot(reach) / max(reach.length_squared(), 1e-6)).clamp(-1, 1)
   (offset - reach * across).length()
+}
+
+// Whether any of these strokes hides what's behind it at a point.
+pub fn hide(strokes: [Stroke], point: Vec2) -> Bool {
+  strokes.any(stroke => stroke.paint.cover > 0.5 and stroke.contains(point))
+}
+
+// A point is inside if a ray from it crosses the stroke's sides an odd number of times.
+fn Stroke.contains(self, point: Vec2) -> Bool {
+  (from, to) = (@from.center - point, @to.center - point)
+  corners = [from - @from.reach, from + @from.reach, to + @to.reach, to - @to.reach]
+  var is_inside = false
+  for k in 0..4 {
+    (a, b) = (corners[k], corners[(k + 1) % 4])
+    if (a.y > 0) != (b.y > 0) and (a.cross(b) > 0) == (b.y > 0) { is_inside = not is_inside }
+  }
+
+  is_inside
 }
 
 pub data Sweep { rungs: List<Rung>, paint: Paint } where rungs.size >= 2

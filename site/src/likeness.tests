@@ -1,0 +1,31 @@
+import ./pigments
+import ./true_form
+
+fn in_its_niche(shape: Shape, facing: F32) -> Likeness {
+  Likeness(shape, Stance { scale: shape.niche.scale, facing })
+}
+
+test "every disguise has a tail that's joined to it, and doesn't hide that tail" {
+  likeness = in_its_niche(Shape.all[each(0..Shape.all.size)], each(1, -1))
+  body = likeness.strokes()
+  expect strokes.hide(body, likeness.rump.at)
+  expect not strokes.hide(body, likeness.rump.place(true_form.tail_middle))
+}
+
+test "every shape's paint stays near its box" {
+  shape = Shape.all[each(0..Shape.all.size)]
+  for stroke in Likeness(shape, Stance {}).strokes().filter(stroke => stroke.paint.bleed == 0) {
+    expect stroke.center().x.abs() < 62 and -104 < stroke.center().y < 8
+  }
+}
+
+test "even a box comes out round in the belly" {
+  crate = Likeness.drawn(Stance {}, (edit sketch) => {
+    sketch.fill(routes.turned("30,-100! 30,0"), pigments.cedar)
+    Belly(0, -50, 30)
+  })
+
+  expect strokes.hide(crate.strokes(), vec2(33, -50))
+  expect not strokes.hide(crate.strokes(), vec2(33, -92))
+  expect not strokes.hide(crate.strokes(), vec2(38, -50))
+}
