@@ -2,8 +2,9 @@
 import math { tau }
 import shading { Vec2, direction, noise, vec2 }
 import ./dice { Dice }
+import ./foliage
 import ./pigments {
-  blossom, cedar, celadon, indigo, leaf, pine, shell, stone, straw, sumi, umber, vermilion, water,
+  blossom, cedar, celadon, indigo, leaf, pine, shell, stone, straw, sumi, umber, water,
 }
 import ./routes { Route, bow, curve, line }
 import ./sketch { Sketch }
@@ -126,24 +127,11 @@ pub fn paint_bough(edit sketch: Sketch, edit dice: Dice) {
     for fork in routes.divided(limb, 7 - 2 * k)[1..] {
       tip = fork + vec2(-16, 0) + dice.offset(18, 42)
       sketch.brush(bow(fork, tip, 4), 3.5, sumi)
-      sketch.haze([tip - vec2(38, 0), tip + vec2(38, 0)], 62, blossom, 0.55)
-      paint_flower(edit sketch, edit dice, tip)
-      paint_flower(edit sketch, edit dice, fork.mix(tip, 0.4) + dice.offset(14, 14))
+      sketch.haze([tip - vec2(38, 0), tip + vec2(38, 0)], 70, blossom, 0.4)
+      for at in [tip, fork.mix(tip, 0.4) + dice.offset(14, 14)] {
+        color = blossom.mix(shell, dice.between(0, 0.85))
+        foliage.flower(edit sketch, at, dice.between(8, 12), color)
+      }
     }
   }
-}
-
-fn paint_flower(edit sketch: Sketch, edit dice: Dice, center: Vec2) {
-  (turn, size) = (dice.between(0, tau), dice.between(8, 12))
-  paint = Paint { color: blossom.mix(shell, dice.between(0, 0.85)), strength: 1, cover: 1 }
-  for k in 0..5 {
-    sketch.sweep(
-      [center, center + direction(turn + F32(k) * tau / 5) * size],
-      size * 0.8,
-      :round,
-      paint,
-    )
-  }
-
-  sketch.dot(center.x, center.y, 2, vermilion)
 }

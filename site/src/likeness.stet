@@ -21,16 +21,17 @@ pub fn Likeness.drawn(stance: Stance, draw: fn(edit Sketch) -> Belly) -> Likenes
   belly = drawn_belly.placed(stance)
 
   // The tail changes size less than he does, so it can be seen on a teacup and missed on a pine.
-  at = rear_edge(strokes.cut(sketch.sweeps), belly, stance.facing)
-  rump = Stance { at, scale: 0.85 * stance.scale.pow(0.4), facing: stance.facing }
+  at = rear_edge(strokes.cut(sketch.sweeps), belly, stance)
+  rump = Stance { at, scale: 0.76 * stance.scale.pow(0.4), facing: stance.facing }
   Likeness { sweeps: sketch.sweeps, belly, rump }
 }
 
 pub fn Likeness.strokes(self) -> List<Stroke> { strokes.cut(@sweeps) }
 
-// Walks sideways from low in the belly until the paint runs out.
-fn rear_edge(body: [Stroke], belly: Belly, facing: F32) -> Vec2 {
-  var at = belly.center + vec2(0, belly.radius * 0.4)
-  while strokes.hide(body, at) { at.x += 2 * facing }
-  at - vec2(3 * facing, 0)
+// Walks in from the side, level with the lower belly, until it's just inside the paint.
+fn rear_edge(body: [Stroke], belly: Belly, stance: Stance) -> Vec2 {
+  inside = belly.center + vec2(0, belly.radius * 0.4)
+  walk = routes.divided([inside + stance.aim(vec2(60, 0)), inside], 60)
+  edge = walk.first_where(point => strokes.hide(body, point)) else panic("the belly is hollow")
+  edge - vec2(3 * stance.facing, 0)
 }

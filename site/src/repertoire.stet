@@ -6,6 +6,8 @@ import ./repertoire/hearth
 import ./repertoire/hook
 import ./repertoire/shelf
 import ./repertoire/sky
+import ./repertoire/stand
+import ./repertoire/wall
 import ./shapes { Shape }
 import ./sketch { Sketch }
 
@@ -13,12 +15,40 @@ pub fn paint(edit sketch: Sketch, shape: Shape) -> Belly {
   match shape {
     :teacup => shelf.teacup(edit sketch)
     :daruma => shelf.daruma(edit sketch)
+    :sake_flask => shelf.sake_flask(edit sketch)
+    :rice_bowl => shelf.rice_bowl(edit sketch)
+    :rice_ball => shelf.rice_ball(edit sketch)
+    :dumplings => shelf.dumplings(edit sketch)
+    :peach => shelf.peach(edit sketch)
+    :paper_crane => shelf.paper_crane(edit sketch)
+    :kokeshi => shelf.kokeshi(edit sketch)
+    :spinning_top => shelf.spinning_top(edit sketch)
+    :gourd => shelf.gourd(edit sketch)
+    :candle => shelf.candle(edit sketch)
+    :mouse => shelf.mouse(edit sketch)
     :kettle => hearth.kettle(edit sketch)
     :stewpot => hearth.stewpot(edit sketch)
+    :steamer => hearth.steamer(edit sketch)
     :lantern => hook.lantern(edit sketch)
     :wind_chime => hook.wind_chime(edit sketch)
+    :weather_doll => hook.weather_doll(edit sketch)
+    :birdcage => hook.birdcage(edit sketch)
+    :persimmons => hook.persimmons(edit sketch)
+    :puffer_fish => hook.puffer_fish(edit sketch)
+    :scroll => wall.scroll(edit sketch)
+    :fan => wall.fan(edit sketch)
+    :fox_mask => wall.fox_mask(edit sketch)
+    :straw_hat => wall.straw_hat(edit sketch)
+    :vase => stand.vase(edit sketch)
+    :bonsai => stand.bonsai(edit sketch)
+    :lucky_cat => stand.lucky_cat(edit sketch)
+    :goldfish_bowl => stand.goldfish_bowl(edit sketch)
     :drum => floor.drum(edit sketch)
     :chest => floor.chest(edit sketch)
+    :sake_barrel => floor.sake_barrel(edit sketch)
+    :paper_lamp => floor.paper_lamp(edit sketch)
+    :lute => floor.lute(edit sketch)
+    :folding_screen => floor.folding_screen(edit sketch)
     :moon => sky.moon(edit sketch)
     :cloud => sky.cloud(edit sketch)
   }

@@ -26,15 +26,43 @@ pub table Niche | force: Force | scale: F32 {
   sky           | :roar        | 1.5
 }
 
-pub table Shape | noun: Str     | niche: Niche {
-  teacup        | "teacup"      | :shelf
-  daruma        | "daruma doll" | :shelf
-  kettle        | "kettle"      | :hearth
-  stewpot       | "stewpot"     | :hearth
-  lantern       | "lantern"     | :hook
-  wind_chime    | "wind chime"  | :hook
-  drum          | "drum"        | :floor
-  chest         | "chest"       | :floor
-  moon          | "moon"        | :sky
-  cloud         | "cloud"       | :sky
+pub table Shape  | noun: Str              | niche: Niche {
+  teacup         | "teacup"               | :shelf
+  daruma         | "daruma doll"          | :shelf
+  sake_flask     | "sake flask"           | :shelf
+  rice_bowl      | "rice bowl"            | :shelf
+  rice_ball      | "rice ball"            | :shelf
+  dumplings      | "plate of dumplings"   | :shelf
+  peach          | "peach"                | :shelf
+  paper_crane    | "paper crane"          | :shelf
+  kokeshi        | "kokeshi doll"         | :shelf
+  spinning_top   | "spinning top"         | :shelf
+  gourd          | "gourd"                | :shelf
+  candle         | "candle"               | :shelf
+  mouse          | "mouse"                | :shelf
+  kettle         | "kettle"               | :hearth
+  stewpot        | "stewpot"              | :hearth
+  steamer        | "steamer"              | :hearth
+  lantern        | "lantern"              | :hook
+  wind_chime     | "wind chime"           | :hook
+  weather_doll   | "weather doll"         | :hook
+  birdcage       | "birdcage"             | :hook
+  persimmons     | "string of persimmons" | :hook
+  puffer_fish    | "puffer fish"          | :hook
+  scroll         | "scroll"               | :wall
+  fan            | "fan"                  | :wall
+  fox_mask       | "fox mask"             | :wall
+  straw_hat      | "straw hat"            | :wall
+  vase           | "vase of irises"       | :stand
+  bonsai         | "bonsai"               | :stand
+  lucky_cat      | "lucky cat"            | :stand
+  goldfish_bowl  | "goldfish bowl"        | :stand
+  drum           | "drum"                 | :floor
+  chest          | "chest"                | :floor
+  sake_barrel    | "sake barrel"          | :floor
+  paper_lamp     | "paper lamp"           | :floor
+  lute           | "lute"                 | :floor
+  folding_screen | "folding screen"       | :floor
+  moon           | "moon"                 | :sky
+  cloud          | "cloud"                | :sky
 }

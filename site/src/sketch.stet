@@ -138,7 +138,7 @@ fn sides(outline: [Vec2], pieces: Int) -> (Route, Route) {
 }
 
 // Short sweeps bend more sharply than long ones, so they get more pieces for their length.
-fn pieces_for(length: F32) -> Int { (length.sqrt() * 1.6).to_int_clamped(3, 80) }
+fn pieces_for(length: F32) -> Int { (length.sqrt() * 2).to_int_clamped(4, 80) }
 
 fn Sketch.add(edit self, take rungs: List<Rung>, paint: Paint) {
   for k in 1..rungs.size {

@@ -26,3 +26,11 @@ pub fn stewpot(edit sketch: Sketch) -> Belly {
 
   Belly(0, -24, 28)
 }
+
+pub fn steamer(edit sketch: Sketch) -> Belly {
+  sketch.form(turned("0,-70 20,-65 31,-54! 32,-28 30,0"), straw)
+  for y in [F32(-52), F32(-28), F32(-5)] { sketch.bar(bow(vec2(-32, y), vec2(32, y), 3), 5, cedar) }
+  sketch.ink(curve("-7,-69 0,-78 7,-69"))
+  sketch.on_both_sides((edit side) => side.brush(curve("24,-68 30,-78 22,-88 26,-98"), 6, shell))
+  Belly(0, -28, 29)
+}
