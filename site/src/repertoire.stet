@@ -2,12 +2,16 @@
 // on a side, and says where its belly is.
 import ./belly { Belly }
 import ./repertoire/floor
+import ./repertoire/grass
 import ./repertoire/hearth
 import ./repertoire/hook
+import ./repertoire/pond
+import ./repertoire/roof
 import ./repertoire/shelf
 import ./repertoire/sky
 import ./repertoire/stand
 import ./repertoire/wall
+import ./repertoire/yard
 import ./shapes { Shape }
 import ./sketch { Sketch }
 
@@ -26,6 +30,13 @@ pub fn paint(edit sketch: Sketch, shape: Shape) -> Belly {
     :gourd => shelf.gourd(edit sketch)
     :candle => shelf.candle(edit sketch)
     :mouse => shelf.mouse(edit sketch)
+    :frog => grass.frog(edit sketch)
+    :snail => grass.snail(edit sketch)
+    :mushroom => grass.mushroom(edit sketch)
+    :sparrow => grass.sparrow(edit sketch)
+    :tortoise => grass.tortoise(edit sketch)
+    :bamboo_shoot => grass.bamboo_shoot(edit sketch)
+    :rabbit => grass.rabbit(edit sketch)
     :kettle => hearth.kettle(edit sketch)
     :stewpot => hearth.stewpot(edit sketch)
     :steamer => hearth.steamer(edit sketch)
@@ -43,12 +54,27 @@ pub fn paint(edit sketch: Sketch, shape: Shape) -> Belly {
     :bonsai => stand.bonsai(edit sketch)
     :lucky_cat => stand.lucky_cat(edit sketch)
     :goldfish_bowl => stand.goldfish_bowl(edit sketch)
+    :cat => roof.cat(edit sketch)
+    :rooster => roof.rooster(edit sketch)
+    :owl => roof.owl(edit sketch)
+    :pumpkin => roof.pumpkin(edit sketch)
+    :carp => pond.carp(edit sketch)
+    :duck => pond.duck(edit sketch)
+    :lotus => pond.lotus(edit sketch)
+    :boat => pond.boat(edit sketch)
     :drum => floor.drum(edit sketch)
     :chest => floor.chest(edit sketch)
     :sake_barrel => floor.sake_barrel(edit sketch)
     :paper_lamp => floor.paper_lamp(edit sketch)
     :lute => floor.lute(edit sketch)
     :folding_screen => floor.folding_screen(edit sketch)
+    :stone_lantern => yard.stone_lantern(edit sketch)
+    :parasol => yard.parasol(edit sketch)
+    :well => yard.well(edit sketch)
+    :azalea => yard.azalea(edit sketch)
+    :crane => yard.crane(edit sketch)
+    :scarecrow => yard.scarecrow(edit sketch)
+    :statue => yard.statue(edit sketch)
     :moon => sky.moon(edit sketch)
     :cloud => sky.cloud(edit sketch)
   }

@@ -40,6 +40,13 @@ pub table Shape  | noun: Str              | niche: Niche {
   gourd          | "gourd"                | :shelf
   candle         | "candle"               | :shelf
   mouse          | "mouse"                | :shelf
+  frog           | "frog"                 | :grass
+  snail          | "snail"                | :grass
+  mushroom       | "mushroom"             | :grass
+  sparrow        | "sparrow"              | :grass
+  tortoise       | "tortoise"             | :grass
+  bamboo_shoot   | "bamboo shoot"         | :grass
+  rabbit         | "rabbit"               | :grass
   kettle         | "kettle"               | :hearth
   stewpot        | "stewpot"              | :hearth
   steamer        | "steamer"              | :hearth
@@ -57,12 +64,27 @@ pub table Shape  | noun: Str              | niche: Niche {
   bonsai         | "bonsai"               | :stand
   lucky_cat      | "lucky cat"            | :stand
   goldfish_bowl  | "goldfish bowl"        | :stand
+  cat            | "sleeping cat"         | :roof
+  rooster        | "rooster"              | :roof
+  owl            | "owl"                  | :roof
+  pumpkin        | "pumpkin"              | :roof
+  carp           | "carp"                 | :pond
+  duck           | "duck"                 | :pond
+  lotus          | "lotus"                | :pond
+  boat           | "boat"                 | :pond
   drum           | "drum"                 | :floor
   chest          | "chest"                | :floor
   sake_barrel    | "sake barrel"          | :floor
   paper_lamp     | "paper lamp"           | :floor
   lute           | "lute"                 | :floor
   folding_screen | "folding screen"       | :floor
+  stone_lantern  | "stone lantern"        | :yard
+  parasol        | "parasol"              | :yard
+  well           | "well"                 | :yard
+  azalea         | "azalea"               | :yard
+  crane          | "crane"                | :yard
+  scarecrow      | "scarecrow"            | :yard
+  statue         | "tanuki statue"        | :yard
   moon           | "moon"                 | :sky
   cloud          | "cloud"                | :sky
 }
