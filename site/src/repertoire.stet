@@ -1,10 +1,13 @@
 // Finds the drawing for each shape. Each one stands on (0, 0), fits in a box that's about 100 units
 // on a side, and says where its belly is.
 import ./belly { Belly }
+import ./repertoire/air
 import ./repertoire/floor
 import ./repertoire/grass
+import ./repertoire/grove
 import ./repertoire/hearth
 import ./repertoire/hook
+import ./repertoire/horizon
 import ./repertoire/pond
 import ./repertoire/roof
 import ./repertoire/shelf
@@ -75,7 +78,19 @@ pub fn paint(edit sketch: Sketch, shape: Shape) -> Belly {
     :crane => yard.crane(edit sketch)
     :scarecrow => yard.scarecrow(edit sketch)
     :statue => yard.statue(edit sketch)
+    :kite => air.kite(edit sketch)
+    :carp_streamer => air.carp_streamer(edit sketch)
+    :goose => air.goose(edit sketch)
+    :sky_lantern => air.sky_lantern(edit sketch)
+    :pine_tree => grove.pine_tree(edit sketch)
+    :plum_tree => grove.plum_tree(edit sketch)
+    :willow => grove.willow(edit sketch)
+    :maple => grove.maple(edit sketch)
+    :mountain => horizon.mountain(edit sketch)
+    :pagoda => horizon.pagoda(edit sketch)
+    :castle => horizon.castle(edit sketch)
     :moon => sky.moon(edit sketch)
     :cloud => sky.cloud(edit sketch)
+    :crescent => sky.crescent(edit sketch)
   }
 }

@@ -85,6 +85,18 @@ pub table Shape  | noun: Str              | niche: Niche {
   crane          | "crane"                | :yard
   scarecrow      | "scarecrow"            | :yard
   statue         | "tanuki statue"        | :yard
+  kite           | "kite"                 | :air
+  carp_streamer  | "carp streamer"        | :air
+  goose          | "wild goose"           | :air
+  sky_lantern    | "sky lantern"          | :air
+  pine_tree      | "pine tree"            | :grove
+  plum_tree      | "plum tree"            | :grove
+  willow         | "willow"               | :grove
+  maple          | "maple"                | :grove
+  mountain       | "mountain"             | :horizon
+  pagoda         | "pagoda"               | :horizon
+  castle         | "castle"               | :horizon
   moon           | "moon"                 | :sky
   cloud          | "cloud"                | :sky
+  crescent       | "crescent moon"        | :sky
 }

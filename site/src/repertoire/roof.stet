@@ -33,7 +33,8 @@ pub fn rooster(edit sketch: Sketch) -> Belly {
 }
 
 pub fn owl(edit sketch: Sketch) -> Belly {
-  sketch.form(turned("0,-80 12,-80 25,-92! 27,-64 30,-34 22,-8 8,0"), stone.mix(cedar, 0.5))
+  sketch.on_both_sides((edit side) => side.form(lines("28,-95 8,-78 24,-68"), umber))
+  sketch.form(turned("0,-82 18,-78 27,-62 30,-34 22,-8 8,0"), stone.mix(cedar, 0.5))
   sketch.fill(oval(0, -26, 18, 20), cream)
   sketch.on_both_sides((edit side) => {
     side.form(circle(12, -62, 10), gold)

@@ -3,8 +3,9 @@ import math { tau }
 import shading { Vec2, direction, vec2 }
 import ../belly { Belly }
 import ../pigments { gold, paper, shell, slate }
-import ../routes { circle, line, lines, oval }
+import ../routes { circle, curve, line, lines, oval }
 import ../sketch { Sketch }
+import ../strokes { Paint }
 
 pub fn moon(edit sketch: Sketch) -> Belly {
   sketch.haze(line(-70, -50, 70, -50), 135, paper, 0.6)
@@ -33,4 +34,14 @@ fn curl(center: Vec2, radius: F32) -> List<Vec2> {
     t = F32(k) / 39
     center + direction((0.2 + t * 1.7) * tau) * vec2(1.2, 1) * (radius * min(1, 1.6 - t * 1.45))
   })
+}
+
+// It would be slimmer if he were.
+pub fn crescent(edit sketch: Sketch) -> Belly {
+  sketch.haze(line(-58, -48, 70, -48), 125, paper, 0.45)
+  outer = curve("-4,-82 20,-72 29,-48 17,-24 -8,-19 -28,-32")
+  inner = curve("-4,-82 4,-68 2,-56 -5,-46 -11,-35 -28,-32")
+  sketch.band(outer, inner, Paint { color: gold.mix(shell, 0.4), fade: 0.3, cover: 1 })
+  sketch.ink(curve("9,-60 13,-58 17,-60"), weight: 0.5)
+  Belly(10, -38, 16)
 }
