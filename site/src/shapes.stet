@@ -21,8 +21,8 @@ pub table Niche | force: Force | scale: F32 {
   floor         | :honk        | 0.92
   yard          | :honk        | 1.15
   air           | :honk        | 1.1
-  grove         | :roar        | 2.4
-  horizon       | :roar        | 1.9
+  grove         | :roar        | 2.25
+  horizon       | :roar        | 1.75
   sky           | :roar        | 1.5
 }
 

@@ -1,0 +1,54 @@
+// Deals out the shapes among the places, and numbers those places for the tale.
+import ./dice { Dice }
+import ./inn { Inn }
+import ./likeness { Likeness }
+import ./places { Place }
+import ./routes { Stance }
+import ./shapes { Niche, Shape }
+import ./tale { Role, Tale, Thing }
+
+// These get the lowest numbers, so each is the first thing that a sneeze of its size brings.
+const favorites: [Shape; _] = [:kettle, :lantern, :teacup, :pine_tree, :moon]
+
+// One place of each of these kinds is kept as a hideout.
+const hideouts: [Niche; _] = [:shelf, :grass, :hook, :roof, :yard, :air, :horizon]
+
+pub data Part { place: Place, role: Role, is_hideout: Bool }
+
+pub type Plan { pub readonly parts: List<Part> }
+
+pub fn Plan.new(seed: Int, house: Inn) -> Plan {
+  var dice = Dice(seed, :places), parts = List<Part>()
+  everywhere = dice.shuffled(places.all(house))
+  for niche in Niche.all {
+    parts.extend(deal(edit dice, niche, everywhere.filter(place => place.niche == niche)))
+  }
+
+  Plan { parts: dice.shuffled(parts).sorted_by(part => (part.is_hideout, rank(part.role.usual))) }
+}
+
+fn rank(shape: Shape) -> Int { favorites.find(shape) else favorites.size }
+
+// No shape is dealt twice until all of that niche's have been.
+fn deal(edit dice: Dice, niche: Niche, take spots: List<Place>) -> List<Part> {
+  deck = dice.shuffled(Shape.all.filter(shape => shape.niche == niche)).sorted_by(rank)
+
+  // The kettle is dealt first, and belongs on the brazier, which is lower than the stove.
+  if niche == :hearth {
+    spots.sort_by(place => -place.foot.y.to_int_clamped(0, 9999))
+  }
+
+  List.filled_by(spots.size, k => {
+    role = Role { usual: deck[k % deck.size], spare: deck[(k + 1) % deck.size] }
+    Part { place: spots[k], role, is_hideout: k == spots.size - 1 and hideouts.has(niche) }
+  })
+}
+
+pub fn Plan.begin_tale(self) -> Tale {
+  Tale(@parts.map(part => part.role), @parts.count(part => not part.is_hideout))
+}
+
+pub fn Plan.likeness(self, thing: Thing) -> Likeness {
+  place = @parts[thing.place].place
+  Likeness(thing.shape, Stance { at: place.foot, scale: place.niche.scale, facing: place.facing })
+}

@@ -1,0 +1,49 @@
+import shading { vec2 }
+import ./sheet
+import ./true_form
+
+fn plan_for(seed: Int) -> Plan { Plan(seed, Inn(seed)) }
+
+test "every tale opens as the brief tells it, beginning in the tea room" (seed: Int) {
+  plan = plan_for(seed)
+  tea_room = Inn(seed).rooms().first_where(room => room.kind == :tea_room) else panic("no room")
+  expect tea_room.left < plan.parts[0].place.foot.x < tea_room.right
+
+  var story = plan.begin_tale()
+  for force in [
+    shapes.Force.sniffle,
+    shapes.Force.squeak,
+    shapes.Force.roar,
+    shapes.Force.roar,
+    shapes.Force.honk,
+  ] {
+    story.sneeze(force)
+  }
+
+  expect story.shed.map(thing => thing.shape) == [:kettle, :lantern, :teacup, :pine_tree, :moon]
+}
+
+test "every place is dealt a shape that belongs there, and the hideouts come last" (seed: Int) {
+  plan = plan_for(seed)
+  expect plan.parts.all(part => part.role.usual.niche == part.place.niche)
+  expect plan.parts.size == 67 and plan.parts.find_where(part => part.is_hideout) == 60
+}
+
+test "no two places crowd each other" (seed: Int) {
+  spots = places.all(Inn(seed))
+  for k, a in spots {
+    for b in spots[..k] {
+      apart = (a.foot - b.foot - vec2(0, 50) * (a.niche.scale - b.niche.scale)).abs()
+      needed = vec2(38, 47) * (a.niche.scale + b.niche.scale)
+      expect apart.x > needed.x or apart.y > needed.y
+    }
+  }
+}
+
+test "his tail is on the paper wherever he lands" {
+  plan = plan_for(each(1, 2))
+  for place, part in plan.parts {
+    rump = plan.likeness(Thing { place, shape: part.role.usual }).rump
+    expect sheet.distance_outside(rump.place(true_form.tail_middle)) < -5
+  }
+}
