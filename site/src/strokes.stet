@@ -43,6 +43,8 @@ pub fn Stroke.placed(self, stance: Stance) -> Stroke {
   Stroke { ..self, from: @from.placed(stance), to: @to.placed(stance) }
 }
 
+pub fn Stroke.moved_to(self, center: Vec2) -> Stroke { @placed(Stance { at: center - @center() }) }
+
 pub fn placed(strokes: [Stroke], stance: Stance) -> List<Stroke> {
   strokes.map(stroke => stroke.placed(stance))
 }

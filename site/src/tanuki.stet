@@ -1,0 +1,120 @@
+// The tanuki's body: one set of strokes, which a sneeze blows from pose to pose.
+import shading { Vec2, direction, exp, fract, sin, smoothstep, vec2 }
+import ./belly { Belly }
+import ./flock { Leg, Sparrow }
+import ./likeness { Likeness }
+import ./routes { Stance }
+import ./sheet
+import ./sketch { Sketch }
+import ./strokes { Stroke }
+import ./true_form
+
+pub const stroke_count = 3000
+
+// The first strokes are his tail's, which is all that they ever are.
+pub const tail_count = 200
+
+// In a flight, his strokes burst out, fall together as his true self, and burst again to land.
+// These are the times of that, in seconds.
+const first_leg: F32 = 1.3
+pub const unmasked_until: F32 = 2.1
+const second_leg: F32 = 1.4
+const straggling: F32 = 0.9
+pub const flight_seconds: F32 = 4.45
+
+// Where each stroke lies in one disguise.
+type Pose { body: List<Stroke>, rump: Stance, belly: Belly }
+  claim @body.size == stroke_count - tail_count
+
+fn Pose.new(likeness: Likeness) -> Pose {
+  body = strokes.cut_exactly(likeness.sweeps, stroke_count - tail_count)
+  Pose { body, rump: likeness.rump, belly: likeness.belly }
+}
+
+type Flight { from: List<Stroke>, start: Vec2, gust: Vec2, age: F32 = 0 }
+  claim @from.size == stroke_count
+
+// Each of his strokes, as it lies in his true form and as it flies.
+pub data Hair { stroke: Stroke, sparrow: Sparrow }
+
+pub type Tanuki {
+  pub readonly coat: List<Hair>,
+  tail: List<Stroke>,
+  pose: Pose,
+  flight: Flight? = none,
+  since_fright: F32 = 0,
+}
+  claim @coat.size == stroke_count and @tail.size == tail_count
+
+pub fn Tanuki.new(disguise: Likeness) -> Tanuki {
+  var sketch = Sketch {}
+  true_form.paint_tail(edit sketch)
+  tail = strokes.cut_exactly(sketch.sweeps, tail_count)
+
+  centered = Stance { at: vec2(0, 85), scale: 1.8 }
+  himself = Pose(Likeness.drawn(centered, (edit own) => true_form.paint(edit own)))
+  whole_tail = strokes.placed(tail, Stance { ..himself.rump, scale: 1.9 })
+  fur = whole_tail + himself.body
+  coat =
+    List.filled_by(stroke_count, k => Hair { stroke: fur[k], sparrow: Sparrow(k, fur[k].paint) })
+  Tanuki { coat, tail, pose: Pose(disguise) }
+}
+
+pub fn Tanuki.is_flying(self) -> Bool { @flight is not none }
+
+// Where he sits, or where he's going to land.
+pub fn Tanuki.belly(self) -> Belly { @pose.belly }
+
+pub fn Tanuki.blow_into(edit self, disguise: Likeness, gust: Vec2) {
+  claim identical(@coat, old @coat)
+
+  @flight = Flight { from: @strokes(), start: @pose.belly.center, gust }
+  @pose = Pose(disguise)
+  @since_fright = 0
+}
+
+pub fn Tanuki.step(edit self, seconds: F32) {
+  claim identical(@coat, old @coat) and identical(@pose, old @pose)
+
+  if edit @flight is some(flight) {
+    flight.age += seconds
+    if flight.age >= flight_seconds { @flight = none }
+  } else {
+    @since_fright += seconds
+  }
+}
+
+pub fn Tanuki.strokes(self) -> List<Stroke> {
+  claim result.size == 3000
+
+  landed = strokes.placed(@tail, @pose.rump.jointed(Vec2.zero(), angle: @wag())) + @pose.body
+  flight = @flight else return landed
+  tumbling = flight.stance_in_midair(@pose.belly.center)
+  bursting = Leg { gust: flight.gust, spread: 120 + flight.gust.length() * 0.8, time: flight.age }
+  landing = Leg { gust: vec2(0, -40), spread: 170, time: flight.age }
+  List.filled_by(stroke_count, k => {
+    (sparrow, own) = (@coat[k].sparrow, @coat[k].stroke.placed(tumbling))
+    if flight.age < unmasked_until {
+      progress = flight.age / (first_leg + sparrow.laziness * 0.35)
+      sparrow.between(flight.from[k], own, progress, bursting)
+    } else {
+      // The tail always arrives last, which is why there's no room left for it.
+      delay = straggling
+        * (if k < tail_count { 0.85 + sparrow.laziness * 0.15 } else { sparrow.laziness * 0.75 })
+      sparrow.between(own, landed[k], (flight.age - unmasked_until - delay) / second_leg, landing)
+    }
+  })
+}
+
+// His tail quivers after a fright, and he can't help twitching it now and then.
+fn Tanuki.wag(self) -> F32 {
+  twitch = smoothstep(0.07, 0, (fract(@since_fright / 7) - 0.9).abs())
+  sin(@since_fright * 14) * (exp(-@since_fright * 1.2) * 0.55 + twitch * 0.25)
+}
+
+// He tumbles through a point above the middle of his journey, well inside the paper's edges.
+fn Flight.stance_in_midair(self, end: Vec2) -> Stance {
+  top = (@start.mix(end, 0.5) - vec2(0, 190)).max(vec2(200, 170)).min(sheet.size - 200)
+  drift = (@age - 1.85) * (if end.x < @start.x { -1 } else { 1 })
+  Stance { at: top + vec2(drift * 60, drift * drift * 30), turn: direction(drift * 0.7) }
+}
