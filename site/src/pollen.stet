@@ -1,0 +1,89 @@
+// Pollen, which drifts on the air until it fades or someone breathes it in.
+import shading { Vec2, direction, noise, smoothstep, vec2 }
+import ./dice { Dice }
+import ./guest { Guest }
+import ./pigments { gold, persimmon }
+import ./strokes { Paint, Stroke }
+
+pub const most_grains = 600
+
+// A breath draws grains in from this far away.
+const breath_reach: F32 = 75
+
+// A grain that's `bound_for` a guest is carried to them by the wind, past everyone else.
+pub data Grain { at: Vec2, velocity: Vec2, size: F32, seconds_left: F32, bound_for: Size? }
+
+pub type Pollen { pub readonly grains: List<Grain> = [], time: F32 = 0 }
+  claim @grains.size <= most_grains
+
+pub fn Pollen.new() -> Pollen { Pollen {} }
+
+pub fn Pollen.shed(edit self, edit dice: Dice, at: Vec2, velocity: Vec2, bound_for: Size? = none) {
+  if @grains.size == most_grains { _ = @grains.remove(0) }
+  (scatter, size) = (dice.offset(1, 1), dice.between(1.5, 3))
+  seconds_left: F32 = if bound_for is none { 3 + size } else { 14 }
+  @grains.push(Grain {
+    at: at + scatter * 8,
+    velocity: velocity + scatter * 36,
+    size,
+    seconds_left,
+    bound_for,
+  })
+}
+
+pub fn Pollen.step(edit self, seconds: F32, edit guests: [Guest]) {
+  @time += seconds
+  noses = guests.map(guest => guest.nose())
+  for edit grain in @grains {
+    grain.velocity = grain.velocity.mix(grain.air(@time, noses), min(seconds * 2.5, 1))
+    grain.at += grain.velocity * seconds
+    grain.seconds_left -= seconds
+    for k, nose in noses {
+      if not grain.is_for(k) or (nose - grain.at).length() > 16 { continue }
+      if guests[k].inhale() or grain.bound_for is not none { grain.seconds_left = 0 }
+    }
+  }
+
+  @grains.retain(grain => grain.seconds_left > 0)
+}
+
+fn Grain.is_for(self, guest: Size) -> Bool { (@bound_for else guest) == guest }
+
+// How the air is moving around this grain.
+fn Grain.air(self, time: F32, noses: [Vec2]) -> Vec2 {
+  eddy = direction(noise(@at * 0.006 + vec2(time * 0.2, @size * 0.2)) * 12)
+  if @bound_for is some(k) {
+    toward = noses[k] - @at
+    return (toward.normalize_or_zero() + eddy * 0.6) * min(50 + toward.length() * 1.2, 300)
+  }
+
+  var flow = eddy * 20 + vec2(-5, 9)
+  for nose in noses {
+    flow += (nose - @at).normalize_or_zero()
+      * (smoothstep(breath_reach, 30, (nose - @at).length()) * 90)
+  }
+
+  flow
+}
+
+// A sneeze clears the air around it.
+pub fn Pollen.blow_away(edit self, from: Vec2) {
+  for edit grain in @grains {
+    away = grain.at - from
+    if away.length() > 170 { continue }
+    grain.velocity = away.normalize_or_zero() * 520
+    (grain.bound_for, grain.seconds_left) = (none, min(grain.seconds_left, 1.5))
+  }
+}
+
+pub fn Pollen.strokes(self) -> List<Stroke> {
+  @grains.map(grain => {
+    paint = Paint {
+      color: gold.mix(persimmon, (3 - grain.size) * 0.4),
+      strength: min(grain.seconds_left, 1.2),
+    }
+
+    span = grain.velocity.normalize_or_zero() * (grain.size * 1.2) + grain.velocity * 0.008
+    Stroke.dab(grain.at, span, grain.size, paint)
+  })
+}
