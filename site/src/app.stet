@@ -38,7 +38,7 @@ task play {
     last_frame = now
     graphics.resize_to_display(canvas)
     while unspent >= step_seconds {
-      world.step(F32(step_seconds))
+      _ = world.step(F32(step_seconds))
       unspent -= step_seconds
     }
 

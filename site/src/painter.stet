@@ -3,7 +3,8 @@ import ./brush { Brush }
 import ./strokes { Stroke }
 
 // Paint that's meant to move, such as a guest's, stays wet and isn't left on the paper.
-pub type Finish = dries | stays_wet
+// A copy dries only when it's done, since it has to be seen on top of the gap that it's filling.
+pub type Finish = dries | dries_when_done | stays_wet
 
 // `pace` is in strokes a second, and the brush takes `approach` seconds to get there.
 data Job { strokes: List<Stroke>, finish: Finish, pace: F32, approach: F32, laid: Size = 0 }
@@ -13,6 +14,10 @@ pub type Painter {
   pub readonly finished: List<Stroke> = [],
   job: Job? = none,
   pub readonly brush: Brush = Brush {},
+}
+
+pub spec fn only_adds(before: [Stroke], after: [Stroke]) -> Bool {
+  before.size <= after.size and every k in 0..before.size { identical(after[k], before[k]) }
 }
 
 pub fn Painter.new() -> Painter { Painter {} }
@@ -31,8 +36,7 @@ pub fn Painter.begin(edit self, take work: List<Stroke>, finish: Finish, seconds
 // Paints for a moment, and returns true if that completes the job.
 pub fn Painter.step(edit self, seconds: F32) -> Bool {
   // Finished paint stays put.
-  claim @finished.size >= old @finished.size
-  claim every k in 0..old @finished.size { identical(@finished[k], (old @finished)[k]) }
+  claim only_adds(old @finished, @finished)
 
   edit job = @job else {
     @brush.glide(brush.rest, seconds * 1.6, lift: 1)
@@ -40,6 +44,7 @@ pub fn Painter.step(edit self, seconds: F32) -> Bool {
   }
 
   if job.laid == job.strokes.size {
+    if job.finish == :dries_when_done { @finished.extend(job.strokes) }
     @job = none
     return true
   }
@@ -60,5 +65,5 @@ pub fn Painter.step(edit self, seconds: F32) -> Bool {
 
 // As much as has been painted of something that stays wet.
 pub fn Painter.wet(self) -> List<Stroke> {
-  if @job is some(job) and job.finish == :stays_wet { job.strokes[..job.laid] } else { [] }
+  if @job is some(job) and job.finish != :dries { job.strokes[..job.laid] } else { [] }
 }

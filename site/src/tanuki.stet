@@ -17,7 +17,7 @@ pub const tail_count = 200
 // In a flight, his strokes burst out, fall together as his true self, and burst again to land.
 // These are the times of that, in seconds.
 const first_leg: F32 = 1.3
-pub const unmasked_until: F32 = 2.1
+const unmasked_until: F32 = 2.1
 const second_leg: F32 = 1.4
 const straggling: F32 = 0.9
 pub const flight_seconds: F32 = 4.45
@@ -61,6 +61,11 @@ pub fn Tanuki.new(disguise: Likeness) -> Tanuki {
 }
 
 pub fn Tanuki.is_flying(self) -> Bool { @flight is not none }
+
+// Whether he's in the air, and none of his strokes has begun to settle.
+pub fn Tanuki.is_bursting(self) -> Bool {
+  @flight is some(flight) and flight.age < unmasked_until + 1
+}
 
 // Where he sits, or where he's going to land.
 pub fn Tanuki.belly(self) -> Belly { @pose.belly }

@@ -1,40 +1,158 @@
 // The whole painting, as it goes from moment to moment.
-import ./cast
+import shading { Vec2, vec2 }
+import ./breeze { Breeze }
+import ./cast { Character }
+import ./dice { Dice }
+import ./gap { Gap }
 import ./guest { Guest }
 import ./inn { Inn }
 import ./painter { Painter }
+import ./plan { Plan }
+import ./pollen { Pollen }
 import ./scenery
+import ./shapes { Shape }
 import ./strokes { Stroke }
+import ./tale { Tale }
+import ./tanuki { Tanuki }
 
-// The first `arrived` of the guests have been painted.
+// What the world has to tell the page.
+pub type News = opened | sneezed(Character, burst: Shape) | found_gap(Shape) | copied(Shape)
+
+// What the painter is busy with. The guests are painted one at a time.
+type Stage = scenery | guest(Size) | tanuki | copies
+
+// `gaps` has the look of each of the tale's gaps, in the same order.
 pub type World {
-  pub readonly painter: Painter,
+  pub readonly plan: Plan,
+  pub readonly tale: Tale,
+  pub readonly tanuki: Tanuki,
   pub readonly guests: List<Guest>,
-  arrived: Size = 0,
-  subject: Subject? = :scenery,
+  pub readonly painter: Painter,
+  stage: Stage = :scenery,
+  gaps: List<Gap> = [],
+  pollen: Pollen = Pollen(),
+  breeze: Breeze = Breeze(),
+  dice: Dice,
 }
-
-// What the painter is working on.
-type Subject = scenery | guest
+  claim @gaps.size == @tale.shed.size - @tale.painted
 
 pub fn World.new(seed: Int) -> World {
   house = Inn(seed)
+  plan = Plan(seed, house)
+  tale = plan.begin_tale()
+  tanuki = Tanuki(plan.likeness(tale.disguise))
+  guests = cast.choose(seed, house).map(actor => Guest(actor))
   var painter = Painter()
   painter.begin(scenery.paint(seed, house), :dries, 9)
-  World { painter, guests: cast.choose(seed, house).map(actor => Guest(actor)) }
+  World { plan, tale, tanuki, guests, painter, dice: Dice(seed, :weather) }
 }
 
-pub fn World.step(edit self, seconds: F32) {
-  if @painter.step(seconds) and @subject.take() == :guest { @arrived += 1 }
-  if @painter.is_idle() and @guests.get(@arrived) is some(guest) {
-    @painter.begin(guest.strokes(), :stays_wet, 0.6)
-    @subject = :guest
+pub fn World.shed_pollen(edit self, at: Vec2, velocity: Vec2) {
+  @pollen.shed(edit @dice, at, velocity)
+}
+
+pub fn World.step(edit self, seconds: F32) -> List<News> {
+  // He changes only on a sneeze.
+  claim @tale.disguise == old @tale.disguise or result.any(item => item is :sneezed(_, _))
+
+  // Finished paint stays put.
+  claim painter.only_adds(old @painter.finished, @painter.finished)
+
+  var news = List<News>()
+  @paint(seconds, edit news)
+  present = @guests_present()
+  for edit guest in @guests[..present] { guest.step(seconds) }
+  @pollen.step(seconds, edit @guests[..present])
+  if not @is_open() { return news }
+
+  @tanuki.step(seconds)
+  @breeze.step(seconds, edit @dice, edit @pollen, @guests, @tale)
+
+  // Anyone who needs to sneeze while he's in the air has to hold it in.
+  if not @tanuki.is_flying() and @guests.find_where(guest => guest.is_on_the_brink()) is some(k) {
+    news.push(:sneezed(@guests[k].actor.character, @tale.disguise.shape))
+    @sneeze(k)
   }
 
-  for edit guest in @guests[..@arrived] { guest.step(seconds) }
+  news
 }
+
+// Whether everyone has been painted.
+pub fn World.is_open(self) -> Bool { @stage is not :scenery | :guest(_) | :tanuki }
+
+fn World.guests_present(self) -> Size {
+  match @stage {
+    :scenery => 0
+    :guest(k) => k
+    else => @guests.size
+  }
+}
+
+fn World.sneeze(edit self, guest: Size) {
+  (nose, force) = (@guests[guest].nose(), @guests[guest].actor.character.force)
+  @guests[guest].sneeze()
+  @pollen.blow_away(nose)
+  @breeze.drop()
+
+  @gaps.push(Gap(@plan.likeness(@tale.disguise)))
+  is_hiding_out = @tale.disguise.place >= @tale.to_furnish
+  @tale.sneeze(force, luck: if is_hiding_out { @any_hideout() } else { 0 })
+  away = (@tanuki.belly().center - nose).normalize_or_zero() - vec2(0, 0.4)
+  @tanuki.blow_into(@plan.likeness(@tale.disguise), away * (50 + 45 * F32(Int(force))))
+}
+
+fn World.any_hideout(edit self) -> Size {
+  @tale.to_furnish + @dice.below(@tale.roles.size - @tale.to_furnish)
+}
+
+// ## The painter's work
+
+fn World.paint(edit self, seconds: F32, edit news: List<News>) {
+  if @painter.step(seconds) {
+    match @stage {
+      :scenery => @bring_in(0)
+      :guest(k) => @bring_in(k + 1)
+      :tanuki => {
+        @stage = :copies
+        news.push(:opened)
+      }
+      :copies => @finish_copy(edit news)
+    }
+  }
+
+  // The painter lets the flock clear before looking at what it has left.
+  is_clear = @gaps.size > 1 or not @tanuki.is_bursting()
+  if @painter.is_idle() and is_clear and @tale.next_gap() is some(thing) {
+    care = 2.6 + 0.9 * F32(Int(thing.shape.niche.force))
+    @painter.begin(@gaps[0].filling, :dries_when_done, care)
+    news.push(:found_gap(thing.shape))
+  }
+}
+
+// Begins on a guest, or on the tanuki when there are no more.
+fn World.bring_in(edit self, number: Size) {
+  if @guests.get(number) is some(guest) {
+    @stage = :guest(number)
+    @painter.begin(guest.strokes(), :stays_wet, 0.55)
+  } else {
+    @stage = :tanuki
+    @painter.begin(@tanuki.strokes(), :stays_wet, 1.5)
+  }
+}
+
+fn World.finish_copy(edit self, edit news: List<News>) {
+  thing = @tale.next_gap() else panic("the painter filled a gap that wasn't there")
+  @tale.finish_copy()
+  _ = @gaps.remove(0)
+  news.push(:copied(thing.shape))
+}
+
+// ## Drawing
 
 // All that isn't finished paint, from back to front.
 pub fn World.moving_strokes(self) -> List<Stroke> {
-  @guests[..@arrived].flat_map(guest => guest.strokes()) + @painter.wet() + @painter.brush.strokes()
+  var all = @gaps.flat_map(gap => gap.blank) + @painter.wet()
+  for guest in @guests[..@guests_present()] { all.append(guest.strokes()) }
+  if @is_open() { all.append(@tanuki.strokes()) }
+  all + @pollen.strokes() + @painter.brush.strokes()
 }

@@ -1,0 +1,63 @@
+import ./guest
+import ./true_form
+
+fn run(edit world: World, seconds: Int) -> List<News> {
+  var news = List<News>()
+  for _ in 0..seconds * 20 { news.append(world.step(0.05)) }
+  news
+}
+
+fn opened(seed: Int) -> World {
+  var world = World(seed)
+  while not world.is_open() { _ = world.step(0.05) }
+  world
+}
+
+// Fills a guest's nose, and stills the breeze so that it doesn't fill another.
+fn tickle(edit world: World, character: Character) {
+  world.breeze.drop()
+  found = world.guests.first_where(one => one.actor.character == character) else panic("not here")
+  for _ in 0..guest.grains_to_sneeze {
+    world.pollen.shed(edit world.dice, found.nose(), Vec2.zero())
+  }
+}
+
+test "the child's squeak makes him a teacup, and a kettle with no tail takes his place" {
+  var world = opened(1)
+  (kettle, backdrop) = (world.plan.likeness(world.tale.disguise), world.painter.finished.size)
+  tickle(edit world, :child)
+  expect run(edit world, 10) == [:sneezed(:child, :kettle), :found_gap(:kettle), :copied(:kettle)]
+  expect world.tale.disguise.shape == :teacup
+  expect world.tanuki.belly() == world.plan.likeness(world.tale.disguise).belly
+
+  added = world.painter.finished[backdrop..]
+  expect added == kettle.strokes()
+  expect not strokes.hide(added, kettle.rump.place(true_form.tail_middle))
+}
+
+test "when two guests need to sneeze at once, the second waits for him to land" {
+  var world = opened(1)
+  tickle(edit world, :child)
+  tickle(edit world, :cook)
+  expect run(edit world, 5).filter(item => item is :sneezed(_, _)) == [:sneezed(:cook, :kettle)]
+  expect run(edit world, 1) == [:sneezed(:child, :pine_tree)]
+}
+
+test "left alone for a minute, he moves three to five times" {
+  var world = opened(each(1..=3))
+  _ = run(edit world, 60)
+  expect 3 <= world.tale.shed.size <= 5
+  expect world.tale.shed[1].shape == :lantern
+}
+
+test "left alone, the inn is furnished with just what he has been, and he still moves" {
+  set_time_limit(3m)
+  var world = opened(2)
+  var expected = copy world.painter.finished
+  _ = run(edit world, 20 * 60)
+  expect world.tale.is_furnished()
+  for thing in world.tale.copies() { expected.append(world.plan.likeness(thing).strokes()) }
+  expect world.painter.finished == expected
+  expect run(edit world, 60).count(item => item is :sneezed(_, _)) >= 3
+  expect world.painter.finished == expected
+}
