@@ -11,7 +11,7 @@ const grains_in_wisp = 60
 const grains_a_second = 50
 
 // The seconds from a sneeze to the next wisp.
-const lull: F32 = 7.5
+const lull: F32 = 9
 
 // The first few wisps go to each size of sneeze in turn.
 const opening: [Force; _] = [:sniffle, :roar, :squeak, :honk, :roar]

@@ -4,18 +4,20 @@ import shading { Vec2, direction, random, sin, smoothstep, vec2 }
 import ./strokes { Paint, Stroke }
 
 // The sparrows keep to this many streams, each of which wheels its own way.
-const stream_count = 7
+const stream_count = 5
 
 // What's a stroke's own for life. Whatever color it has been pretending to be, it flies in its
 // `plumage`, which is the color that it has in his fur.
 pub data Sparrow { plumage: Paint, wingspan: F32, stream: F32, station: Vec2, laziness: F32 }
 
 pub fn Sparrow.new(number: Int, fur: Paint) -> Sparrow {
+  wandering = random(4 * number + 2)
   Sparrow {
     plumage: Paint { color: fur.color, grain: random(number) * 90 },
-    wingspan: 2.6 + random(4 * number).powi(6) * 9,
+    wingspan: 2.6 + random(4 * number).powi(8) * 11,
     stream: F32(number % stream_count) / stream_count,
-    station: direction(random(4 * number + 1) * tau) * (random(4 * number + 2).powi(2) + 0.06),
+    station: direction(random(4 * number + 1) * tau)
+      * (wandering.sqrt() * 0.2 + wandering.powi(9) * 0.5),
     laziness: random(4 * number + 3),
   }
 }
@@ -35,8 +37,9 @@ pub fn Sparrow.between(self, from: Stroke, to: Stroke, progress: F32, leg: Leg) 
   ahead = @position(from.center(), to.center(), min(progress + 0.01, 1), leg) - at
 
   // It banks into its course, but keeps the right way up.
-  bank = vec2(ahead.x.abs() + ahead.length() + 1e-6, ahead.y * ahead.x.sign()).normalize_or_zero()
-  flap = sin(leg.time * 26 + @plumage.grain) * 0.65 - 0.35
+  bank =
+    vec2(ahead.x.abs() + ahead.length() * 1.5 + 1e-6, ahead.y * ahead.x.sign()).normalize_or_zero()
+  flap = sin(leg.time * 26 + @plumage.grain) * 0.45 - 0.55
   bird = Stroke.dab(at, bank * @wingspan, 0.9 + @wingspan * 0.4, @plumage, flap: flap)
   looseness = smoothstep(0, 0.03, progress) * smoothstep(1, 0.93, progress)
   if looseness >= 1 { return bird }
@@ -47,7 +50,7 @@ pub fn Sparrow.between(self, from: Stroke, to: Stroke, progress: F32, leg: Leg) 
 fn Sparrow.position(self, from: Vec2, to: Vec2, progress: F32, leg: Leg) -> Vec2 {
   // It bolts at the start, and settles gently at the end.
   startled = sin(pi * (1 - (1 - progress) * (1 - progress)))
-  wheeling = direction(@stream * tau + progress * 3.5 + @laziness * 0.9) * (0.35 + @laziness * 0.75)
-  detour = leg.gust * (0.4 + @laziness) + (wheeling * vec2(1, 0.7) + @station * 0.6) * leg.spread
+  wheeling = direction(@stream * tau + progress * 3.5 + @laziness * 1.2) * (0.3 + @laziness * 0.9)
+  detour = leg.gust * (0.4 + @laziness) + (wheeling * vec2(1, 0.7) + @station) * leg.spread
   from.mix(to, smoothstep(0, 1, progress)) + detour * startled
 }

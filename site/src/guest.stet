@@ -21,6 +21,7 @@ pub type Guest {
   pub readonly actor: Actor,
   pub readonly tickle: Tickle = 0,
   rearing: F32 = 0,
+  pub readonly seconds_on_the_brink: F32 = 0,
   since_sneeze: F32 = 99,
   age: F32 = 0,
   puppet: Puppet,
@@ -56,6 +57,7 @@ pub fn Guest.step(edit self, seconds: F32) {
   @since_sneeze += seconds
   limit = if @tickle == grains_to_sneeze { 1 } else { 0.4 * F32(@tickle) / grains_to_sneeze }
   @rearing = min(@rearing + seconds / windup, limit)
+  @seconds_on_the_brink = if @is_on_the_brink() { @seconds_on_the_brink + seconds } else { 0 }
 }
 
 pub fn Guest.is_on_the_brink(self) -> Bool { @tickle == grains_to_sneeze and @rearing >= 1 }

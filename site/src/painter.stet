@@ -30,7 +30,7 @@ pub fn Painter.begin(edit self, take work: List<Stroke>, finish: Finish, seconds
 
   distance = work.first().map(stroke => (stroke.center() - @brush.tip).length()) else 0
   pace = F32(work.size) / seconds
-  @job = Job { strokes: work, finish, pace, approach: min(distance / 1000, 0.7) }
+  @job = Job { strokes: work, finish, pace, approach: min(distance / 1800, 0.4) }
 }
 
 // Paints for a moment, and returns true if that completes the job.
@@ -51,7 +51,7 @@ pub fn Painter.step(edit self, seconds: F32) -> Bool {
 
   if job.approach > 0 {
     job.approach -= seconds
-    @brush.glide(job.strokes[0].center(), seconds * 7, lift: 1)
+    @brush.glide(job.strokes[0].center(), seconds * 10, lift: 1)
     return false
   }
 

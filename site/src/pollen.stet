@@ -54,7 +54,8 @@ fn Grain.air(self, time: F32, noses: [Vec2]) -> Vec2 {
   eddy = direction(noise(@at * 0.006 + vec2(time * 0.2, @size * 0.2)) * 12)
   if @bound_for is some(k) {
     toward = noses[k] - @at
-    return (toward.normalize_or_zero() + eddy * 0.6) * min(50 + toward.length() * 1.2, 300)
+    meander = eddy * min(toward.length() / 500, 0.6)
+    return (toward.normalize_or_zero() + meander) * min(60 + toward.length() * 1.1, 380)
   }
 
   var flow = eddy * 20 + vec2(-5, 9)

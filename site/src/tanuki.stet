@@ -16,11 +16,11 @@ pub const tail_count = 200
 
 // In a flight, his strokes burst out, fall together as his true self, and burst again to land.
 // These are the times of that, in seconds.
-const first_leg: F32 = 1.3
-const unmasked_until: F32 = 2.1
-const second_leg: F32 = 1.4
+const first_leg: F32 = 1.65
+const unmasked_until: F32 = 2.45
+const second_leg: F32 = 1.6
 const straggling: F32 = 0.9
-pub const flight_seconds: F32 = 4.45
+pub const flight_seconds: F32 = 5
 
 // Where each stroke lies in one disguise.
 type Pose { body: List<Stroke>, rump: Stance, belly: Belly }
@@ -95,8 +95,8 @@ pub fn Tanuki.strokes(self) -> List<Stroke> {
   landed = strokes.placed(@tail, @pose.rump.jointed(Vec2.zero(), angle: @wag())) + @pose.body
   flight = @flight else return landed
   tumbling = flight.stance_in_midair(@pose.belly.center)
-  bursting = Leg { gust: flight.gust, spread: 120 + flight.gust.length() * 0.8, time: flight.age }
-  landing = Leg { gust: vec2(0, -40), spread: 170, time: flight.age }
+  bursting = Leg { gust: flight.gust, spread: 170 + flight.gust.length() * 0.8, time: flight.age }
+  landing = Leg { gust: vec2(0, -40), spread: 200, time: flight.age }
   List.filled_by(stroke_count, k => {
     (sparrow, own) = (@coat[k].sparrow, @coat[k].stroke.placed(tumbling))
     if flight.age < unmasked_until {
@@ -120,6 +120,6 @@ fn Tanuki.wag(self) -> F32 {
 // He tumbles through a point above the middle of his journey, well inside the paper's edges.
 fn Flight.stance_in_midair(self, end: Vec2) -> Stance {
   top = (@start.mix(end, 0.5) - vec2(0, 190)).max(vec2(200, 170)).min(sheet.size - 200)
-  drift = (@age - 1.85) * (if end.x < @start.x { -1 } else { 1 })
+  drift = (@age - 2.1) * (if end.x < @start.x { -1 } else { 1 })
   Stance { at: top + vec2(drift * 60, drift * drift * 30), turn: direction(drift * 0.7) }
 }

@@ -37,7 +37,7 @@ test "each stroke flies from the old shape to the new one without a jump" {
 
 test "whatever he's turning into, he's the same tanuki in midair" {
   var small = kettle_blown_into(:teacup), large = kettle_blown_into(:moon)
-  for seconds in [F32(0.6), F32(1.3)] {
+  for seconds in [F32(0.6), F32(1.6)] {
     small.step(seconds)
     large.step(seconds)
     colors = small.coat.map(hair => hair.stroke.paint.color)

@@ -43,7 +43,7 @@ pub fn World.new(seed: Int) -> World {
   tanuki = Tanuki(plan.likeness(tale.disguise))
   guests = cast.choose(seed, house).map(actor => Guest(actor))
   var painter = Painter()
-  painter.begin(scenery.paint(seed, house), :dries, 9)
+  painter.begin(scenery.paint(seed, house), :dries, 8)
   World { plan, tale, tanuki, guests, painter, dice: Dice(seed, :weather) }
 }
 
@@ -63,13 +63,16 @@ pub fn World.step(edit self, seconds: F32) -> List<News> {
   present = @guests_present()
   for edit guest in @guests[..present] { guest.step(seconds) }
   @pollen.step(seconds, edit @guests[..present])
+  if present == @guests.size {
+    @breeze.step(seconds, edit @dice, edit @pollen, @guests, @tale)
+  }
+
   if not @is_open() { return news }
 
   @tanuki.step(seconds)
-  @breeze.step(seconds, edit @dice, edit @pollen, @guests, @tale)
 
   // Anyone who needs to sneeze while he's in the air has to hold it in.
-  if not @tanuki.is_flying() and @guests.find_where(guest => guest.is_on_the_brink()) is some(k) {
+  if not @tanuki.is_flying() and @next_to_sneeze() is some(k) {
     news.push(:sneezed(@guests[k].actor.character, @tale.disguise.shape))
     @sneeze(k)
   }
@@ -86,6 +89,12 @@ fn World.guests_present(self) -> Size {
     :guest(k) => k
     else => @guests.size
   }
+}
+
+// Whoever has held it in longest goes first.
+fn World.next_to_sneeze(self) -> Size? {
+  longest = try @guests.map(guest => guest.seconds_on_the_brink).max()
+  @guests.find_where(guest => guest.is_on_the_brink() and guest.seconds_on_the_brink == longest)
 }
 
 fn World.sneeze(edit self, guest: Size) {

@@ -7,15 +7,16 @@ fn run(edit world: World, seconds: Int) -> List<News> {
   news
 }
 
+// Everyone has been painted, and the first wisp of pollen has been cleared away.
 fn opened(seed: Int) -> World {
   var world = World(seed)
   while not world.is_open() { _ = world.step(0.05) }
+  world.pollen = Pollen()
+  world.breeze.drop()
   world
 }
 
-// Fills a guest's nose, and stills the breeze so that it doesn't fill another.
 fn tickle(edit world: World, character: Character) {
-  world.breeze.drop()
   found = world.guests.first_where(one => one.actor.character == character) else panic("not here")
   for _ in 0..guest.grains_to_sneeze {
     world.pollen.shed(edit world.dice, found.nose(), Vec2.zero())
@@ -39,12 +40,15 @@ test "when two guests need to sneeze at once, the second waits for him to land" 
   var world = opened(1)
   tickle(edit world, :child)
   tickle(edit world, :cook)
-  expect run(edit world, 5).filter(item => item is :sneezed(_, _)) == [:sneezed(:cook, :kettle)]
-  expect run(edit world, 1) == [:sneezed(:child, :pine_tree)]
+  expect run(edit world, 4) == [:sneezed(:cook, :kettle)]
+
+  // The cook is ready again by then, but can't jump the queue.
+  tickle(edit world, :cook)
+  expect run(edit world, 3) == [:found_gap(:kettle), :sneezed(:child, :pine_tree)]
 }
 
 test "left alone for a minute, he moves three to five times" {
-  var world = opened(each(1..=3))
+  var world = World(each(1..=3))
   _ = run(edit world, 60)
   expect 3 <= world.tale.shed.size <= 5
   expect world.tale.shed[1].shape == :lantern
