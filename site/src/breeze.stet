@@ -22,6 +22,8 @@ pub type Breeze { wait: F32, wisp: Wisp? = none }
 
 pub fn Breeze.new() -> Breeze { Breeze { wait: 0 } }
 
+pub fn Breeze.rise(edit self) { @wait = 0 }
+
 pub fn Breeze.drop(edit self) { self = Breeze { wait: lull } }
 
 pub fn Breeze.step(

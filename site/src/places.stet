@@ -85,3 +85,12 @@ fn outdoors() -> List<Place> {
     + at(:horizon, "1215,462 1420,470 1620,472")
     + at(:sky, "1005,150 1320,180 1470,268")
 }
+
+pub fn Place.center(self) -> Vec2 { @foot - vec2(0, @radius()) }
+
+pub fn Place.radius(self) -> F32 { 48 * @niche.scale }
+
+// Whether a point is in the box that a shape fills here.
+pub fn Place.contains(self, point: Vec2) -> Bool {
+  (point - @center()).max_abs_component() < @radius()
+}

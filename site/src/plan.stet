@@ -48,7 +48,9 @@ pub fn Plan.begin_tale(self) -> Tale {
   Tale(@parts.map(part => part.role), @parts.count(part => not part.is_hideout))
 }
 
+pub fn Plan.place_of(self, thing: Thing) -> Place { @parts[thing.place].place }
+
 pub fn Plan.likeness(self, thing: Thing) -> Likeness {
-  place = @parts[thing.place].place
+  place = @place_of(thing)
   Likeness(thing.shape, Stance { at: place.foot, scale: place.niche.scale, facing: place.facing })
 }

@@ -70,6 +70,19 @@ pub fn Tanuki.is_bursting(self) -> Bool {
 // Where he sits, or where he's going to land.
 pub fn Tanuki.belly(self) -> Belly { @pose.belly }
 
+// Whether a finger at this point is on him, or nearly.
+pub fn Tanuki.is_touched(self, point: Vec2) -> Bool {
+  not @is_flying()
+    and @strokes().any(stroke => stroke.paint.bleed == 0 and stroke.distance_to(point) < 9)
+}
+
+// He keeps his shape, but his tail gives him away.
+pub fn Tanuki.startle(edit self) {
+  claim identical(self, Tanuki { ..old self, since_fright: @since_fright })
+
+  @since_fright = 0
+}
+
 pub fn Tanuki.blow_into(edit self, disguise: Likeness, gust: Vec2) {
   claim identical(@coat, old @coat)
 

@@ -3,6 +3,7 @@ import shading { Vec2, vec2 }
 import ./breeze { Breeze }
 import ./cast { Character }
 import ./dice { Dice }
+import ./flourish { Flourish }
 import ./gap { Gap }
 import ./guest { Guest }
 import ./inn { Inn }
@@ -15,8 +16,16 @@ import ./strokes { Stroke }
 import ./tale { Tale }
 import ./tanuki { Tanuki }
 
+const grains_in_puff = 24
+
 // What the world has to tell the page.
-pub type News = opened | sneezed(Character, burst: Shape) | found_gap(Shape) | copied(Shape)
+pub type News =
+  | opened
+  | sneezed(Character, burst: Shape)
+  | found_gap(Shape)
+  | copied(Shape)
+  | caught(Shape)
+  | only_a_copy(Shape)
 
 // What the painter is busy with. The guests are painted one at a time.
 type Stage = scenery | guest(Size) | tanuki | copies
@@ -32,6 +41,7 @@ pub type World {
   gaps: List<Gap> = [],
   pollen: Pollen = Pollen(),
   breeze: Breeze = Breeze(),
+  flourishes: List<Flourish> = [],
   dice: Dice,
 }
   claim @gaps.size == @tale.shed.size - @tale.painted
@@ -47,9 +57,40 @@ pub fn World.new(seed: Int) -> World {
   World { plan, tale, tanuki, guests, painter, dice: Dice(seed, :weather) }
 }
 
-pub fn World.shed_pollen(edit self, at: Vec2, velocity: Vec2) {
-  @pollen.shed(edit @dice, at, velocity)
+// ## What a person can do
+
+pub fn World.shed_pollen(edit self, at: Vec2) { @pollen.shed(edit @dice, at, Vec2.zero()) }
+
+pub fn World.call_breeze(edit self) { @breeze.rise() }
+
+// A tap accuses whatever is there of being the tanuki. Anywhere else, it's a puff of pollen.
+pub fn World.tap(edit self, at: Vec2) -> News? {
+  claim identical(@tale, old @tale) and identical(@painter, old @painter)
+
+  if @is_open() and @tanuki.is_touched(at) {
+    @tanuki.startle()
+    place = @plan.place_of(@tale.disguise)
+    @flourishes.push(flourish.ring(place.center(), place.radius() + 22))
+    return :caught(@tale.disguise.shape)
+  }
+
+  for thing in @tale.copies() {
+    if @plan.place_of(thing).contains(at) { return :only_a_copy(thing.shape) }
+  }
+
+  for _ in 0..grains_in_puff { @shed_pollen(at) }
+  none
 }
+
+// Rings a wide patch of the paper that he's somewhere in.
+pub fn World.hint(edit self) {
+  claim identical(@tale, old @tale) and identical(@painter, old @painter)
+
+  @tanuki.startle()
+  @flourishes.push(flourish.ring(@tanuki.belly().center + @dice.offset(90, 90), 200))
+}
+
+// ## Time passing
 
 pub fn World.step(edit self, seconds: F32) -> List<News> {
   // He changes only on a sneeze.
@@ -60,6 +101,9 @@ pub fn World.step(edit self, seconds: F32) -> List<News> {
 
   var news = List<News>()
   @paint(seconds, edit news)
+  for edit mark in @flourishes { mark.step(seconds) }
+  @flourishes.retain(mark => not mark.has_faded())
+
   present = @guests_present()
   for edit guest in @guests[..present] { guest.step(seconds) }
   @pollen.step(seconds, edit @guests[..present])
@@ -100,12 +144,17 @@ fn World.next_to_sneeze(self) -> Size? {
 fn World.sneeze(edit self, guest: Size) {
   (nose, force) = (@guests[guest].nose(), @guests[guest].actor.character.force)
   @guests[guest].sneeze()
+  @flourishes.push(flourish.sneeze(nose, @guests[guest].actor.stance.facing, force))
   @pollen.blow_away(nose)
   @breeze.drop()
 
-  @gaps.push(Gap(@plan.likeness(@tale.disguise)))
-  is_hiding_out = @tale.disguise.place >= @tale.to_furnish
-  @tale.sneeze(force, luck: if is_hiding_out { @any_hideout() } else { 0 })
+  if @tale.disguise.place < @tale.to_furnish {
+    @gaps.push(Gap(@plan.likeness(@tale.disguise)))
+    @tale.sneeze(force)
+  } else {
+    @tale.sneeze(force, luck: @any_hideout())
+  }
+
   away = (@tanuki.belly().center - nose).normalize_or_zero() - vec2(0, 0.4)
   @tanuki.blow_into(@plan.likeness(@tale.disguise), away * (50 + 45 * F32(Int(force))))
 }
@@ -163,5 +212,6 @@ pub fn World.moving_strokes(self) -> List<Stroke> {
   var all = @gaps.flat_map(gap => gap.blank) + @painter.wet()
   for guest in @guests[..@guests_present()] { all.append(guest.strokes()) }
   if @is_open() { all.append(@tanuki.strokes()) }
+  for mark in @flourishes { all.append(mark.strokes()) }
   all + @pollen.strokes() + @painter.brush.strokes()
 }

@@ -63,5 +63,35 @@ test "left alone, the inn is furnished with just what he has been, and he still 
   for thing in world.tale.copies() { expected.append(world.plan.likeness(thing).strokes()) }
   expect world.painter.finished == expected
   expect run(edit world, 60).count(item => item is :sneezed(_, _)) >= 3
-  expect world.painter.finished == expected
+  expect world.painter.finished == expected and world.gaps.is_empty()
+}
+
+test "a tap tells him from his copy, and being caught doesn't change him" {
+  var world = opened(1)
+  kettle = world.tanuki.belly().center
+  expect world.tap(kettle) == :caught(:kettle)
+  expect world.flourishes.size == 1 and not world.tanuki.is_flying()
+
+  tickle(edit world, :cook)
+  _ = run(edit world, 10)
+  expect world.flourishes.is_empty()
+  expect world.tap(kettle) == :only_a_copy(:kettle)
+  expect world.tap(world.tanuki.belly().center) == :caught(:pine_tree)
+}
+
+test "he can't be caught before he's painted, or in the air" {
+  var unpainted = World(1), world = opened(1)
+  expect unpainted.tap(unpainted.tanuki.belly().center) is none
+  tickle(edit world, :cook)
+  _ = run(edit world, 3)
+  expect world.tap(world.tanuki.strokes()[500].center()) is none
+}
+
+test "one tap under any nose brings on that guest's sneeze, which is written in the air" {
+  var world = opened(1)
+  sneezer = world.guests[each(0..6)]
+  expect world.tap(sneezer.nose() + vec2(0, 20)) is none
+  expect run(edit world, 3) == [:sneezed(sneezer.actor.character, :kettle)]
+  expect world.flourishes.size == 1
+  expect world.flourishes[0].strokes().any(stroke => stroke.distance_to(sneezer.nose()) < 80)
 }
