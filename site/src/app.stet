@@ -1,59 +1,63 @@
-// The page: it passes input to the world, steps it 60 times a second, and draws it on each frame.
+// The page: the painting, with a caption and a few buttons under it.
 import browser
-import gpu
-import graphics
-import shading { vec2 }
-import ./easel { Easel }
-import ./sheet
-import ./world { World }
+import icons { Icon }
+import extra/gestures
+import ./controls
+import ./theater
 
-const step_seconds = 1.0 / 60.0
+// The seed is kept in the address, so that an inn can be shared or visited again.
+view Page(edit seed: Int? = none) at "/" {
+  var screen: HTMLCanvasElement? = none
 
-var screen: HTMLCanvasElement? = none
-var has_gpu: Bool? = none
+  task play {
+    run while @screen is some(canvas)
+    restart on @seed
 
-// A browser may take its GPU away, as after a long sleep, and then have none for a while.
-task find_gpu {
-  loop {
-    @has_gpu = await gpu.start()
-    if @has_gpu == true {
-      await gpu.lost()
-      @has_gpu = none
+    if @seed is some(number) {
+      await theater.play(canvas, number)
+    } else {
+      @seed = Random.below(1_000_000)
     }
-
-    await sleep(2s)
   }
-}
 
-task play {
-  run while @has_gpu == true and @screen is some(canvas)
-
-  var world = World(1), easel = Easel()
-  var last_frame = await Window.next_frame(), unspent = step_seconds / 4.0
-  loop {
-    now = await Window.next_frame()
-
-    // Steps are all the same length. A hidden tab gets no frames, so the gap is limited.
-    unspent = min(unspent + (now - last_frame) / 1000.0, 4.25 * step_seconds)
-    last_frame = now
-    graphics.resize_to_display(canvas)
-    while unspent >= step_seconds {
-      _ = world.step(F32(step_seconds))
-      unspent -= step_seconds
-    }
-
-    camera = sheet.camera(vec2(F32(canvas.width), F32(canvas.height)))
-    easel.show(canvas, camera, world.painter.finished, world.moving_strokes())
-  }
-}
-
-view Page() {
+  <title>"The Inn of Sneezes"</title>
   <main>
     <canvas
       role="img"
-      aria-label="A brush painting of an inn and its garden"
+      aria-label="A brush painting of an inn and its garden, where a tanuki is hiding as one of the things"
+      tabindex="0"
       on.mount={@screen = element}
+      on.pointerdown={controls.press(event)}
+      on.pointermove={controls.move(event)}
+      on.pointerup={controls.lift(event)}
+      on.pointercancel={controls.cancel(event)}
+      on.keydown={controls.press_key(event)}
+      on.wheel.prevent={controls.look(gestures.wheel(event, always_zooms: true))}
     ></canvas>
-    if @has_gpu == false { <p>"This page needs WebGPU."</p> }
+    <footer>
+      <Words/>
+      <div class="buttons">
+        <button on.click={controls.ask(:breeze)}><Icon name={icons.wind}/>"Breeze"</button>
+        <button on.click={controls.ask(:hint)}><Icon name={icons.paw_print}/>"Hint"</button>
+        <button on.click={@seed = none}><Icon name={icons.brush}/>"New inn"</button>
+      </div>
+    </footer>
   </main>
+}
+
+view Words() {
+  <div class="words">
+    if theater.has_gpu == false {
+      <p role="alert">"This painting needs a browser with WebGPU."</p>
+    } else {
+      tally = theater.tally
+      <p role="status">{theater.caption}</p>
+      <small>
+        "Drag pollen under a nose. Tap whatever has a tail. Scroll or pinch to look closer. "
+        <b>
+          "{tally.painted} of {tally.to_furnish} copied, found {tally.finds.with_noun("time", "times")}"
+        </b>
+      </small>
+    }
+  </div>
 }

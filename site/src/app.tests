@@ -1,19 +1,28 @@
-import shading { Rgb, Vec2, rgb }
-import test_tabs { BrowserTab, css, open_blank_tab, wait }
+import shading { Rgb, Vec2, direction, rgb, vec2 }
+import test_tabs { BrowserTab, becomes_true, css, open_blank_tab, open_tab, wait }
+import ./bodies
+import ./cast { Character }
 import ./garden
 import ./hills
 import ./inn { Inn }
+import ./likeness { Likeness }
 import ./pigments
+import ./sheet { View }
+import ./tale { Thing }
+import ./world { World }
 
 with test_tabs
 
+const seed = 1
+
+// The GPU is drawn in software, so these tests run few frames, and draw only when they look.
 fn open_inn() -> BrowserTab {
   tab = open_blank_tab()
   tab.add_gpu()
-  tab.resize(880, 540)
+  tab.resize(1200, 720)
   tab.set_gpu_drawing(false)
-  tab.visit("/")
-  tab.set_frame_rate(15)
+  tab.visit("/?seed={seed}")
+  tab.set_frame_rate(5)
   tab
 }
 
@@ -21,38 +30,181 @@ fn open_inn() -> BrowserTab {
 // changes the window's width, which makes the easel start again.
 fn look(tab: BrowserTab) {
   tab.set_gpu_drawing(true)
-  tab.resize(if tab.bounding_box(css("canvas")).width == 880.0 { 881 } else { 880 }, 540)
-  wait(140ms)
+  tab.resize(if tab.bounding_box(css("canvas")).width == 1200.0 { 1201 } else { 1200 }, 720)
+  wait(400ms)
 }
 
-fn on_screen(tab: BrowserTab, point: Vec2) -> Vec2 {
+fn wait_for(tab: BrowserTab, caption: Str) {
+  tab.set_gpu_drawing(false)
+  expect becomes_true(30s, () => tab.is_visible(caption))
+}
+
+fn on_screen(tab: BrowserTab, point: Vec2) -> (F64, F64) {
   frame = tab.bounding_box(css("canvas"))
   pixels = vec2(F32(frame.width), F32(frame.height))
-  camera = sheet.camera(pixels)
-  (point - camera.top_left) / camera.size * pixels
+  camera = View {}.camera(pixels)
+  at = (point - camera.top_left) / camera.size * pixels
+  (F64(at.x), F64(at.y))
+}
+
+fn point_at(tab: BrowserTab, point: Vec2) {
+  (x, y) = on_screen(tab, point)
+  tab.point_at(css("canvas"), x, y)
+}
+
+fn tap(tab: BrowserTab, point: Vec2) {
+  point_at(tab, point)
+  tab.pointer_down()
+  tab.pointer_up()
 }
 
 // The color at a point of the paper.
 fn color_at(tab: BrowserTab, point: Vec2) -> Rgb {
-  at = on_screen(tab, point)
-  color = tab.color_at(css("canvas"), F64(at.x), F64(at.y))
+  (x, y) = on_screen(tab, point)
+  color = tab.color_at(css("canvas"), x, y)
   rgb(F32(color.r), F32(color.g), F32(color.b)) / 255
 }
 
 fn difference(a: Rgb, b: Rgb) -> F32 { (a - b).opaque().xyz().max_abs_component() }
 
-test "the paper starts bare, and the brush paints the sky, the inn and the garden" {
-  set_time_limit(3m)
+fn shows(tab: BrowserTab, point: Vec2, color: Rgb) -> Bool {
+  difference(color_at(tab, point), color) < 0.2
+}
+
+// How many of 40 points around this one are of that color.
+fn count_near(tab: BrowserTab, center: Vec2, radius: F32, color: Rgb) -> Int {
+  points =
+    List.filled_by(40, k => center + direction(F32(k) * 2.4) * (radius * (F32(k) / 40).sqrt()))
+  points.count(point => shows(tab, point, color))
+}
+
+// The first places are the kettle's, the lantern's, the teacup's and the pine tree's.
+fn likeness_at(place: Size) -> Likeness {
+  plan = World(seed).plan
+  plan.likeness(Thing { place, shape: plan.parts[place].role.usual })
+}
+
+fn flank(thing: Likeness) -> Vec2 { thing.rump.at.mix(thing.belly.center, 0.25) }
+
+fn has_tail(tab: BrowserTab, thing: Likeness) -> Bool {
+  shows(tab, thing.rump.place(vec2(32, -14)), pigments.sumi)
+}
+
+fn nose_of(character: Character) -> Vec2 {
+  World(seed).guests.first_where(guest => guest.actor.character == character)?.nose()
+    else panic("not here")
+}
+
+test "the paper starts bare, and gets an inn, a garden, guests and a kettle with a tail" {
+  set_time_limit(12m)
   tab = open_inn()
   look(tab)
-  expect difference(color_at(tab, vec2(1000, 100)), pigments.paper) < 0.05
+  roof = vec2(600, Inn(seed).upper.ridge() + 30)
+  expect tab.is_visible("Bare paper, and a wet brush.")
+  expect difference(color_at(tab, garden.pond), pigments.paper) < 0.05
+  expect shows(tab, roof, pigments.paper) and not has_tail(tab, likeness_at(0))
 
-  tab.set_gpu_drawing(false)
-  wait(12s)
+  wait_for(tab, "Everyone has a spring cold, and the kettle has a tail.")
   look(tab)
-  expect color_at(tab, vec2(1000, 100)).r < 0.8
-  expect color_at(tab, hills.moon).r > 0.95
-  expect color_at(tab, vec2(600, Inn(1).upper.ridge() + 30)).r < 0.6
-  pond = color_at(tab, garden.pond - vec2(0, 45))
-  expect pond.b > pond.r + 0.1
+  expect color_at(tab, vec2(1000, 100)).r < 0.8 and color_at(tab, hills.moon).r > 0.95
+  expect color_at(tab, roof).r < 0.6
+  expect shows(tab, garden.pond - vec2(0, 45), pigments.water)
+  for actor in cast.choose(seed, Inn(seed)) {
+    cloth = if actor.character.posture == :bathing {
+      bodies.hide_of(actor.character)
+    } else {
+      actor.robe
+    }
+
+    expect count_near(tab, actor.stance.place(vec2(-2, -38)), 20, cloth) >= 5
+  }
+
+  expect shows(tab, flank(likeness_at(0)), pigments.iron) and has_tail(tab, likeness_at(0))
+}
+
+test "a sneeze leaves a gap, he lands as a lantern, and a kettle with no tail is painted" {
+  set_time_limit(12m)
+  (tab, kettle, lantern) = (open_inn(), likeness_at(0), likeness_at(1))
+  wait_for(tab, "The grandmother sneezes, and the kettle takes wing!")
+  wait_for(tab, "The painter finds a gap in the shape of a kettle.")
+  look(tab)
+  expect difference(color_at(tab, flank(kettle)), pigments.shell) < 0.05
+
+  // Drawing stays on, so this copy is added to the easel as it would be for a visitor.
+  expect becomes_true(6s, () => tab.is_visible("Now there's a real kettle. But where is he?"))
+  wait(600ms)
+  expect shows(tab, flank(kettle), pigments.iron) and not has_tail(tab, kettle)
+  expect shows(tab, flank(lantern), pigments.vermilion) and has_tail(tab, lantern)
+
+  tap(tab, kettle.belly.center)
+  wait_for(tab, "That's only a kettle, if a plump one.")
+  tap(tab, lantern.belly.center)
+  wait_for(tab, "Found him! He insists that he's a lantern.")
+  expect tab.texts(css("b")) == ["1 of 60 copied, found 1 time"]
+}
+
+test "pollen that's dragged under the cook's nose gets a pine tree" {
+  set_time_limit(12m)
+  tab = open_inn()
+  wait(13s)
+  point_at(tab, vec2(1400, 560))
+  tab.pointer_down()
+  wait(600ms)
+  look(tab)
+  expect count_near(tab, vec2(1400, 560), 16, pigments.gold) >= 5
+
+  point_at(tab, nose_of(:cook) + vec2(0, 20))
+  wait_for(tab, "The cook roars, and the kettle takes wing!")
+  tab.pointer_up()
+  wait(6s)
+  look(tab)
+  pine = likeness_at(3)
+  expect has_tail(tab, pine)
+  expect count_near(tab, pine.belly.center - vec2(0, 120), 60, pigments.pine) >= 8
+}
+
+test "the painting is as it was after the GPU is lost and found" {
+  set_time_limit(12m)
+  tab = open_inn()
+  wait_for(tab, "Now there's a real kettle. But where is he?")
+  tab.lose_gpu(missing_for: 1s)
+  tab.set_gpu_drawing(true)
+  wait(2.6s)
+  expect shows(tab, flank(likeness_at(0)), pigments.iron) and has_tail(tab, likeness_at(1))
+}
+
+test "a pinch enlarges what's between the fingers, and taps follow it" {
+  set_time_limit(12m)
+  (tab, kettle) = (open_inn(), likeness_at(0))
+  wait_for(tab, "Everyone has a spring cold, and the kettle has a tail.")
+  (x, y) = on_screen(tab, kettle.belly.center)
+  tab.finger_down(css("canvas"), x, y - 20.0)
+  tab.finger_down(css("canvas"), x, y + 20.0, finger: 2)
+  tab.finger_move(css("canvas"), x, y - 60.0)
+  tab.finger_move(css("canvas"), x, y + 60.0, finger: 2)
+  tab.finger_up()
+  tab.finger_up(finger: 2)
+  look(tab)
+
+  three_times_as_far = kettle.belly.center.mix(flank(kettle), 3)
+  expect shows(tab, three_times_as_far, pigments.iron)
+  tap(tab, three_times_as_far)
+  wait_for(tab, "Found him! He insists that he's a kettle.")
+}
+
+test "a new inn starts on bare paper, with its own seed in the address" {
+  set_time_limit(12m)
+  tab = open_inn()
+  wait_for(tab, "Everyone has a spring cold, and the kettle has a tail.")
+  look(tab)
+  tab.click("New inn")
+  wait(800ms)
+  expect tab.is_visible("Bare paper, and a wet brush.")
+  expect difference(color_at(tab, garden.pond), pigments.paper) < 0.05
+  expect tab.address().contains("seed=") and not tab.address().ends_with("seed=1")
+}
+
+test "a browser without WebGPU is told so" {
+  tab = open_tab("/")
+  expect becomes_true(1s, () => tab.is_visible("This painting needs a browser with WebGPU."))
 }

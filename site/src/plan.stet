@@ -29,9 +29,10 @@ pub fn Plan.new(seed: Int, house: Inn) -> Plan {
 
 fn rank(shape: Shape) -> Int { favorites.find(shape) else favorites.size }
 
-// No shape is dealt twice until all of that niche's have been.
+// No shape is dealt twice until all of that niche's have been, and a favorite never is.
 fn deal(edit dice: Dice, niche: Niche, take spots: List<Place>) -> List<Part> {
   deck = dice.shuffled(Shape.all.filter(shape => shape.niche == niche)).sorted_by(rank)
+  cards = deck + deck[1..]
 
   // The kettle is dealt first, and belongs on the brazier, which is lower than the stove.
   if niche == :hearth {
@@ -39,7 +40,7 @@ fn deal(edit dice: Dice, niche: Niche, take spots: List<Place>) -> List<Part> {
   }
 
   List.filled_by(spots.size, k => {
-    role = Role { usual: deck[k % deck.size], spare: deck[(k + 1) % deck.size] }
+    role = Role { usual: cards[k], spare: cards[k + 1] }
     Part { place: spots[k], role, is_hideout: k == spots.size - 1 and hideouts.has(niche) }
   })
 }

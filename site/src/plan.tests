@@ -9,6 +9,7 @@ test "every tale opens as the brief tells it, beginning in the tea room" (seed: 
   tea_room = Inn(seed).rooms().first_where(room => room.kind == :tea_room) else panic("no room")
   expect tea_room.left < plan.parts[0].place.foot.x < tea_room.right
 
+  expect plan.parts[..5].map(part => part.role.usual) == favorites
   var story = plan.begin_tale()
   for force in [
     shapes.Force.sniffle,

@@ -22,6 +22,9 @@ const second_leg: F32 = 1.6
 const straggling: F32 = 0.9
 pub const flight_seconds: F32 = 5
 
+// The next sneeze waits this long after he lands, so that every disguise is seen.
+const settling: F32 = 2
+
 // Where each stroke lies in one disguise.
 type Pose { body: List<Stroke>, rump: Stance, belly: Belly }
   claim @body.size == stroke_count - tail_count
@@ -42,7 +45,8 @@ pub type Tanuki {
   tail: List<Stroke>,
   pose: Pose,
   flight: Flight? = none,
-  since_fright: F32 = 0,
+  since_landing: F32 = settling,
+  since_fright: F32 = settling,
 }
   claim @coat.size == stroke_count and @tail.size == tail_count
 
@@ -61,6 +65,8 @@ pub fn Tanuki.new(disguise: Likeness) -> Tanuki {
 }
 
 pub fn Tanuki.is_flying(self) -> Bool { @flight is not none }
+
+pub fn Tanuki.is_settled(self) -> Bool { @since_landing >= settling }
 
 // Whether he's in the air, and none of his strokes has begun to settle.
 pub fn Tanuki.is_bursting(self) -> Bool {
@@ -88,7 +94,7 @@ pub fn Tanuki.blow_into(edit self, disguise: Likeness, gust: Vec2) {
 
   @flight = Flight { from: @strokes(), start: @pose.belly.center, gust }
   @pose = Pose(disguise)
-  @since_fright = 0
+  (@since_landing, @since_fright) = (0, 0)
 }
 
 pub fn Tanuki.step(edit self, seconds: F32) {
@@ -98,6 +104,7 @@ pub fn Tanuki.step(edit self, seconds: F32) {
     flight.age += seconds
     if flight.age >= flight_seconds { @flight = none }
   } else {
+    @since_landing += seconds
     @since_fright += seconds
   }
 }
@@ -127,7 +134,7 @@ pub fn Tanuki.strokes(self) -> List<Stroke> {
 // His tail quivers after a fright, and he can't help twitching it now and then.
 fn Tanuki.wag(self) -> F32 {
   twitch = smoothstep(0.07, 0, (fract(@since_fright / 7) - 0.9).abs())
-  sin(@since_fright * 14) * (exp(-@since_fright * 1.2) * 0.55 + twitch * 0.25)
+  sin(@since_fright * 14) * (exp(-@since_fright * 1.8) * 0.7 + twitch * 0.25)
 }
 
 // He tumbles through a point above the middle of his journey, well inside the paper's edges.

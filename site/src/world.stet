@@ -30,13 +30,16 @@ pub type News =
 // What the painter is busy with. The guests are painted one at a time.
 type Stage = scenery | guest(Size) | tanuki | copies
 
-// `gaps` has the look of each of the tale's gaps, in the same order.
+// `gaps` has the look of each of the tale's gaps, in the same order. `finds` counts the disguises
+// that the person has seen through.
 pub type World {
   pub readonly plan: Plan,
   pub readonly tale: Tale,
   pub readonly tanuki: Tanuki,
   pub readonly guests: List<Guest>,
   pub readonly painter: Painter,
+  pub readonly finds: Size = 0,
+  is_found: Bool = false,
   stage: Stage = :scenery,
   gaps: List<Gap> = [],
   pollen: Pollen = Pollen(),
@@ -69,6 +72,7 @@ pub fn World.tap(edit self, at: Vec2) -> News? {
 
   if @is_open() and @tanuki.is_touched(at) {
     @tanuki.startle()
+    if not replace(edit @is_found, true) { @finds += 1 }
     place = @plan.place_of(@tale.disguise)
     @flourishes.push(flourish.ring(place.center(), place.radius() + 22))
     return :caught(@tale.disguise.shape)
@@ -115,8 +119,8 @@ pub fn World.step(edit self, seconds: F32) -> List<News> {
 
   @tanuki.step(seconds)
 
-  // Anyone who needs to sneeze while he's in the air has to hold it in.
-  if not @tanuki.is_flying() and @next_to_sneeze() is some(k) {
+  // Anyone who needs to sneeze before he has settled has to hold it in.
+  if @tanuki.is_settled() and @next_to_sneeze() is some(k) {
     news.push(:sneezed(@guests[k].actor.character, @tale.disguise.shape))
     @sneeze(k)
   }
@@ -147,6 +151,7 @@ fn World.sneeze(edit self, guest: Size) {
   @flourishes.push(flourish.sneeze(nose, @guests[guest].actor.stance.facing, force))
   @pollen.blow_away(nose)
   @breeze.drop()
+  @is_found = false
 
   if @tale.disguise.place < @tale.to_furnish {
     @gaps.push(Gap(@plan.likeness(@tale.disguise)))

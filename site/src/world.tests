@@ -36,7 +36,7 @@ test "the child's squeak makes him a teacup, and a kettle with no tail takes his
   expect not strokes.hide(added, kettle.rump.place(true_form.tail_middle))
 }
 
-test "when two guests need to sneeze at once, the second waits for him to land" {
+test "when two guests need to sneeze at once, the second waits for him to settle" {
   var world = opened(1)
   tickle(edit world, :child)
   tickle(edit world, :cook)
@@ -44,7 +44,8 @@ test "when two guests need to sneeze at once, the second waits for him to land" 
 
   // The cook is ready again by then, but can't jump the queue.
   tickle(edit world, :cook)
-  expect run(edit world, 3) == [:found_gap(:kettle), :sneezed(:child, :pine_tree)]
+  expect run(edit world, 3) == [:found_gap(:kettle)]
+  expect run(edit world, 2).has(:sneezed(:child, :pine_tree))
 }
 
 test "left alone for a minute, he moves three to five times" {
@@ -77,6 +78,8 @@ test "a tap tells him from his copy, and being caught doesn't change him" {
   expect world.flourishes.is_empty()
   expect world.tap(kettle) == :only_a_copy(:kettle)
   expect world.tap(world.tanuki.belly().center) == :caught(:pine_tree)
+  expect world.tap(world.tanuki.belly().center) == :caught(:pine_tree)
+  expect world.finds == 2
 }
 
 test "he can't be caught before he's painted, or in the air" {

@@ -1,0 +1,82 @@
+// Runs a world: steps it 60 times a second, draws it at each frame, and keeps what the page says.
+import browser
+import gpu
+import graphics
+import shading { vec2 }
+import ./controls
+import ./easel { Easel }
+import ./narrator
+import ./world { News, World }
+
+const step_seconds = 1.0 / 60.0
+
+pub data Tally { painted: Size = 0, to_furnish: Size = 0, finds: Size = 0 }
+
+pub var has_gpu: Bool? = none
+pub var caption: Text = narrator.opening
+pub var tally = Tally {}
+
+var easel = Easel()
+
+// A browser may take its GPU away, as after a long sleep, and then have none for a while. Only the
+// easel goes with it, so the painting carries on from where it was.
+task find_gpu {
+  loop {
+    @has_gpu = await gpu.start()
+    if @has_gpu == true {
+      await gpu.lost()
+      @has_gpu = none
+      @easel = Easel()
+    }
+
+    await sleep(2s)
+  }
+}
+
+pub fn play(canvas: HTMLCanvasElement, seed: Int) {
+  var world = World(seed)
+  (@easel, @caption) = (Easel(), narrator.opening)
+  var last_frame = await Window.next_frame(), unspent = step_seconds / 4.0
+  loop {
+    now = await Window.next_frame()
+
+    // Steps are all the same length. A hidden tab gets no frames, so the gap is limited.
+    unspent = min(unspent + (now - last_frame) / 1000.0, 15.25 * step_seconds)
+    last_frame = now
+    if @has_gpu != true { continue }
+
+    obey_controls(edit world)
+    while unspent >= step_seconds {
+      if controls.held is some(at) { world.shed_pollen(at) }
+      for news in world.step(F32(step_seconds)) { tell(news) }
+      unspent -= step_seconds
+    }
+
+    @tally = Tally {
+      painted: world.tale.painted,
+      to_furnish: world.tale.to_furnish,
+      finds: world.finds,
+    }
+
+    draw(canvas, world)
+  }
+}
+
+fn obey_controls(edit world: World) {
+  for request in controls.take_requests() {
+    match request {
+      :tap(at) => if world.tap(at) is some(news) { tell(news) }
+      :breeze => world.call_breeze()
+      :hint => world.hint()
+    }
+  }
+}
+
+fn tell(news: News) { @caption = narrator.caption(news) }
+
+fn draw(canvas: HTMLCanvasElement, world: World) {
+  graphics.resize_to_display(canvas)
+  controls.resize(vec2(F32(canvas.client_width), F32(canvas.client_height)))
+  camera = controls.viewpoint.camera(vec2(F32(canvas.width), F32(canvas.height)))
+  @easel.show(canvas, camera, world.painter.finished, world.moving_strokes())
+}
