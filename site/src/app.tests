@@ -146,7 +146,7 @@ test "a sneeze leaves a gap, he lands as a lantern, and a kettle with no tail is
 test "pollen that's dragged under the cook's nose gets a pine tree" {
   set_time_limit(12m)
   tab = open_inn()
-  wait(13s)
+  wait(14s)
   point_at(tab, vec2(1400, 560))
   tab.pointer_down()
   wait(600ms)

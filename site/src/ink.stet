@@ -64,7 +64,7 @@ fn color_of(spot: Spot, pixel: F32) -> Rgba {
   side = (across / max(half_width, 0.01)).clamp(-1, 1)
 
   tooth = noise(spot.at * 0.62)
-  cloud = noise(spot.at * 0.035 + paint.grain)
+  cloud = noise((spot.at * vec2(0.016, 0.036)).rotate(vec2(0.8, 0.6)) + paint.grain)
   bristles = noise(vec2(spot.along * 0.022, side * 2.5 + across * 0.55) + paint.grain)
 
   depth = half_width - abs(across) + (tooth - 0.5) * min(half_width * 0.7, 1.1)

@@ -82,7 +82,7 @@ fn outdoors() -> List<Place> {
     + at(:pond, "1235,845 1345,815 1420,878 1535,838")
     + at(:air, "215,112 420,108 620,110 820,108")
     + at(:grove, "1245,708 1445,722 1648,736")
-    + at(:horizon, "1215,462 1420,470 1620,472")
+    + at(:horizon, "1245,462 1440,470 1630,472")
     + at(:sky, "1005,150 1320,180 1470,268")
 }
 

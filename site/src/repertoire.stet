@@ -1,6 +1,7 @@
 // Finds the drawing for each shape. Each one stands on (0, 0), fits in a box that's about 100 units
 // on a side, and says where its belly is.
 import ./belly { Belly }
+import ./pigments { sumi }
 import ./repertoire/air
 import ./repertoire/floor
 import ./repertoire/grass
@@ -15,10 +16,12 @@ import ./repertoire/sky
 import ./repertoire/stand
 import ./repertoire/wall
 import ./repertoire/yard
+import ./routes { line }
 import ./shapes { Shape }
 import ./sketch { Sketch }
 
 pub fn paint(edit sketch: Sketch, shape: Shape) -> Belly {
+  if shape.niche is :yard | :grass | :floor | :stand { paint_shadow(edit sketch) }
   match shape {
     :teacup => shelf.teacup(edit sketch)
     :daruma => shelf.daruma(edit sketch)
@@ -94,3 +97,5 @@ pub fn paint(edit sketch: Sketch, shape: Shape) -> Belly {
     :crescent => sky.crescent(edit sketch)
   }
 }
+
+fn paint_shadow(edit sketch: Sketch) { sketch.haze(line(-52, 0, 52, 0), 16, sumi, 0.24) }

@@ -52,11 +52,7 @@ pub fn play(canvas: HTMLCanvasElement, seed: Int) {
       unspent -= step_seconds
     }
 
-    @tally = Tally {
-      painted: world.tale.painted,
-      to_furnish: world.tale.to_furnish,
-      finds: world.finds,
-    }
+    keep_tally(world)
 
     draw(canvas, world)
   }
@@ -70,6 +66,11 @@ fn obey_controls(edit world: World) {
       :hint => world.hint()
     }
   }
+}
+
+fn keep_tally(world: World) {
+  now = Tally { painted: world.tale.painted, to_furnish: world.tale.to_furnish, finds: world.finds }
+  if now != @tally { @tally = now }
 }
 
 fn tell(news: News) { @caption = narrator.caption(news) }

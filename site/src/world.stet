@@ -1,5 +1,6 @@
 // The whole painting, as it goes from moment to moment.
 import shading { Vec2, vec2 }
+import ./ambience
 import ./breeze { Breeze }
 import ./cast { Character }
 import ./dice { Dice }
@@ -41,6 +42,7 @@ pub type World {
   pub readonly finds: Size = 0,
   is_found: Bool = false,
   stage: Stage = :scenery,
+  seconds_open: F64 = 0,
   gaps: List<Gap> = [],
   pollen: Pollen = Pollen(),
   breeze: Breeze = Breeze(),
@@ -56,7 +58,7 @@ pub fn World.new(seed: Int) -> World {
   tanuki = Tanuki(plan.likeness(tale.disguise))
   guests = cast.choose(seed, house).map(actor => Guest(actor))
   var painter = Painter()
-  painter.begin(scenery.paint(seed, house), :dries, 8)
+  painter.begin(scenery.paint(seed, house), :dries, 9)
   World { plan, tale, tanuki, guests, painter, dice: Dice(seed, :weather) }
 }
 
@@ -117,6 +119,7 @@ pub fn World.step(edit self, seconds: F32) -> List<News> {
 
   if not @is_open() { return news }
 
+  @seconds_open += seconds
   @tanuki.step(seconds)
 
   // Anyone who needs to sneeze before he has settled has to hold it in.
@@ -216,7 +219,11 @@ fn World.finish_copy(edit self, edit news: List<News>) {
 pub fn World.moving_strokes(self) -> List<Stroke> {
   var all = @gaps.flat_map(gap => gap.blank) + @painter.wet()
   for guest in @guests[..@guests_present()] { all.append(guest.strokes()) }
-  if @is_open() { all.append(@tanuki.strokes()) }
+  if @is_open() {
+    all.append(ambience.steam(F32(@seconds_open)) + ambience.petals(F32(@seconds_open)))
+    all.append(@tanuki.strokes())
+  }
+
   for mark in @flourishes { all.append(mark.strokes()) }
   all + @pollen.strokes() + @painter.brush.strokes()
 }

@@ -9,12 +9,18 @@ import ../strokes { Paint }
 
 fn paint_trunk(edit sketch: Sketch, bark: Rgb) -> Belly {
   sketch.haze(line(-36, 0, 36, 0), 11, pine, 0.45)
-  sketch.form(curve("1,-52 -4,-40 -10,-24 -9,-9 -14,1! 13,1! 8,-9 10,-24 5,-40 1,-52"), bark)
-  for route in ["-9,-1 -6,-10 -7,-24 -2,-42", "8,-1 6,-10 7,-22 3,-38"] {
-    sketch.sweep(curve(route), 4, :tapered, Paint { color: sumi, strength: 0.65, dryness: 0.75 })
+  sketch.fill(curve("1,-50 -5,-39 -11,-23 -6,-9 -9,0! 12,0! 7,-10 6,-24 4,-38 1,-50"), bark)
+  for route in [
+    "-17,2 -7,-7 -11,-23 -5,-38 -3,-50",
+    "20,1 8,-6 6,-22 3,-36 4,-50",
+    "2,2 1,-8 2,-16",
+  ] {
+    sketch.sweep(curve(route), 3.4, :leafy, Paint { color: sumi, strength: 0.9, dryness: 0.6 })
   }
 
-  Belly(0, -19, 12)
+  sketch.ink(curve("-2,-35 -4,-31 -1,-28 1,-32"), weight: 0.7)
+
+  Belly(-2, -19, 11)
 }
 
 pub fn pine_tree(edit sketch: Sketch) -> Belly {

@@ -1,23 +1,25 @@
 // What stands among the far hills, with its foot in the mist.
 import shading { Rgb, vec2 }
 import ../belly { Belly }
-import ../pigments { gold, indigo, iron, paper, pine, shell, slate, stone, sumi, vermilion }
+import ../pigments { gold, indigo, iron, paper, pine, shell, stone, sumi, vermilion }
 import ../routes { box, curve, line, lines, turned }
 import ../sketch { Sketch }
 
-fn paint_mist(edit sketch: Sketch) { sketch.haze(line(-85, 0, 85, 0), 30, paper, 1.3) }
+fn paint_mist(edit sketch: Sketch, half_width: F32 = 70) {
+  sketch.haze(line(-half_width, 0, half_width, 0), 34, paper, 1.6)
+}
 
 pub fn mountain(edit sketch: Sketch) -> Belly {
-  sketch.fill(turned("10,-88! 22,-60 38,-28 59,0!"), indigo.mix(slate, 0.4))
+  sketch.fill(turned("10,-88! 22,-60 38,-28 53,-8! 30,2"), indigo.mix(stone, 0.4))
   for tip in lines("-23,-54 22,-55 -9,-52 7,-49") {
     sketch.petal([vec2(tip.x * 0.3, -89), tip], 11, shell)
   }
 
   sketch.fill(turned("10,-88! 17,-70"), shell)
   sketch.on_both_sides(
-    (edit side) => side.ink(curve("0,-87 10,-88! 22,-60 38,-28 54,-6"), weight: 0.7)
+    (edit side) => side.ink(curve("0,-87 10,-88! 22,-60 38,-28 58,-3"), weight: 0.7)
   )
-  paint_mist(edit sketch)
+  paint_mist(edit sketch, half_width: 84)
   Belly(0, -32, 28)
 }
 
