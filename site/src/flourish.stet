@@ -1,7 +1,7 @@
 // Marks that are dashed off and then fade: the sound of a sneeze, or a ring around the tanuki.
 import math { tau }
 import shading { Vec2, direction, random, smoothstep, vec2 }
-import ./letters { Letter }
+import ./letters
 import ./pigments { shell, slate, sumi, vermilion }
 import ./routes { Stance, bow }
 import ./shapes { Force }
@@ -40,7 +40,7 @@ pub fn sneeze(nose: Vec2, facing: F32, force: Force) -> Flourish {
   }
 
   word = sound_of(force)
-  half_width = F32(word.size) * letters.size * size * 1.1
+  half_width = F32(word.char_count()) * letters.size * size * 1.1
   start = vec2(max(nose.x + facing * (half_width + 12) - half_width, 10), nose.y - 22 - 26 * size)
   sketch.stance = Stance { at: start, scale: size * 2.2, turn: direction(-0.06) }
 
@@ -51,11 +51,9 @@ pub fn sneeze(nose: Vec2, facing: F32, force: Force) -> Flourish {
 }
 
 // From "kushu" up to "hakkushon!"
-fn sound_of(force: Force) -> List<Letter> {
-  match force {
-    :squeak => [:ku, :shi, :small_yu]
-    :sniffle => [:ku, :shi, :small_yu, :n]
-    :honk => [:ha, :ku, :shi, :small_yo, :n]
-    :roar => [:ha, :small_tsu, :ku, :shi, :small_yo, :n, :exclamation]
-  }
+table sound_of(force: Force) -> Str {
+  :squeak  => "クシュ"
+  :sniffle => "クシュン"
+  :honk    => "ハクション"
+  :roar    => "ハックション!"
 }

@@ -13,6 +13,7 @@ pub fn caption(news: News) -> Text {
     :copied(shape) => "Now there's a real {shape.noun}. But where is he?"
     :caught(shape) => "Found him! He insists that he's {one(shape)}."
     :only_a_copy(shape) => "That's only {one(shape)}, if a plump one."
+    :signed => "The inn is furnished and the painter has signed it. He's still in there."
   }
 }
 

@@ -9,10 +9,10 @@ import ./sketch { Sketch }
 import ./strokes { Stroke }
 import ./true_form
 
-pub const stroke_count = 3000
+const stroke_count = 3000
 
 // The first strokes are his tail's, which is all that they ever are.
-pub const tail_count = 200
+const tail_count = 200
 
 // In a flight, his strokes burst out, fall together as his true self, and burst again to land.
 // These are the times of that, in seconds.
@@ -20,13 +20,13 @@ const first_leg: F32 = 1.65
 const unmasked_until: F32 = 2.45
 const second_leg: F32 = 1.6
 const straggling: F32 = 0.9
-pub const flight_seconds: F32 = 5
+const flight_seconds: F32 = 5
 
 // The next sneeze waits this long after he lands, so that every disguise is seen.
 const settling: F32 = 2
 
 // Where each stroke lies in one disguise.
-type Pose { body: List<Stroke>, rump: Stance, belly: Belly }
+pub type Pose { body: List<Stroke>, rump: Stance, belly: Belly }
   claim @body.size == stroke_count - tail_count
 
 fn Pose.new(likeness: Likeness) -> Pose {
@@ -43,7 +43,7 @@ pub data Hair { stroke: Stroke, sparrow: Sparrow }
 pub type Tanuki {
   pub readonly coat: List<Hair>,
   tail: List<Stroke>,
-  pose: Pose,
+  pub readonly pose: Pose,
   flight: Flight? = none,
   since_landing: F32 = settling,
   since_fright: F32 = settling,

@@ -27,9 +27,10 @@ pub type News =
   | copied(Shape)
   | caught(Shape)
   | only_a_copy(Shape)
+  | signed
 
 // What the painter is busy with. The guests are painted one at a time.
-type Stage = scenery | guest(Size) | tanuki | copies
+type Stage = scenery | guest(Size) | tanuki | copies | signature
 
 // `gaps` has the look of each of the tale's gaps, in the same order. `finds` counts the disguises
 // that the person has seen through.
@@ -71,6 +72,7 @@ pub fn World.call_breeze(edit self) { @breeze.rise() }
 // A tap accuses whatever is there of being the tanuki. Anywhere else, it's a puff of pollen.
 pub fn World.tap(edit self, at: Vec2) -> News? {
   claim identical(@tale, old @tale) and identical(@painter, old @painter)
+  claim identical(@tanuki.pose, old @tanuki.pose) and identical(@tanuki.coat, old @tanuki.coat)
 
   if @is_open() and @tanuki.is_touched(at) {
     @tanuki.startle()
@@ -91,6 +93,7 @@ pub fn World.tap(edit self, at: Vec2) -> News? {
 // Rings a wide patch of the paper that he's somewhere in.
 pub fn World.hint(edit self) {
   claim identical(@tale, old @tale) and identical(@painter, old @painter)
+  claim identical(@tanuki.pose, old @tanuki.pose) and identical(@tanuki.coat, old @tanuki.coat)
 
   @tanuki.startle()
   @flourishes.push(flourish.ring(@tanuki.belly().center + @dice.offset(90, 90), 200))
@@ -100,7 +103,12 @@ pub fn World.hint(edit self) {
 
 pub fn World.step(edit self, seconds: F32) -> List<News> {
   // He changes only on a sneeze.
-  claim @tale.disguise == old @tale.disguise or result.any(item => item is :sneezed(_, _))
+  claim if not result.any(item => item is :sneezed(_, _)) {
+    @tale.disguise == old @tale.disguise and identical(@tanuki.pose, old @tanuki.pose)
+  }
+
+  // He keeps the very same strokes.
+  claim identical(@tanuki.coat, old @tanuki.coat)
 
   // Finished paint stays put.
   claim painter.only_adds(old @painter.finished, @painter.finished)
@@ -132,7 +140,7 @@ pub fn World.step(edit self, seconds: F32) -> List<News> {
 }
 
 // Whether everyone has been painted.
-pub fn World.is_open(self) -> Bool { @stage is not :scenery | :guest(_) | :tanuki }
+pub fn World.is_open(self) -> Bool { @stage is :copies | :signature }
 
 fn World.guests_present(self) -> Size {
   match @stage {
@@ -183,6 +191,7 @@ fn World.paint(edit self, seconds: F32, edit news: List<News>) {
         news.push(:opened)
       }
       :copies => @finish_copy(edit news)
+      :signature => news.push(:signed)
     }
   }
 
@@ -211,6 +220,10 @@ fn World.finish_copy(edit self, edit news: List<News>) {
   @tale.finish_copy()
   _ = @gaps.remove(0)
   news.push(:copied(thing.shape))
+  if @tale.is_furnished() {
+    @stage = :signature
+    @painter.begin(scenery.signature(), :dries, 6)
+  }
 }
 
 // ## Drawing

@@ -55,13 +55,14 @@ test "left alone for a minute, he moves three to five times" {
   expect world.tale.shed[1].shape == :lantern
 }
 
-test "left alone, the inn is furnished with just what he has been, and he still moves" {
+test "left alone, the inn is furnished with just what he has been, and signed, and he still moves" {
   set_time_limit(3m)
   var world = opened(2)
   var expected = copy world.painter.finished
-  _ = run(edit world, 20 * 60)
+  expect run(edit world, 20 * 60).count(item => item == :signed) == 1
   expect world.tale.is_furnished()
   for thing in world.tale.copies() { expected.append(world.plan.likeness(thing).strokes()) }
+  expected.append(scenery.signature())
   expect world.painter.finished == expected
   expect run(edit world, 60).count(item => item is :sneezed(_, _)) >= 3
   expect world.painter.finished == expected and world.gaps.is_empty()
