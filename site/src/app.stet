@@ -3,6 +3,7 @@ import browser
 import icons { Icon }
 import extra/gestures
 import ./controls
+import ./sound
 import ./theater
 
 // The seed is kept in the address, so that an inn can be shared or visited again.
@@ -39,6 +40,9 @@ view Page(edit seed: Int? = none) at "/" {
       <div class="buttons">
         <button on.click={controls.ask(:breeze)}><Icon name={icons.wind}/>"Breeze"</button>
         <button on.click={controls.ask(:hint)}><Icon name={icons.paw_print}/>"Hint"</button>
+        <button aria-pressed={sound.is_on} on.click={sound.toggle()}>
+          <Icon name={icons.volume_2}/>"Sound"
+        </button>
         <button on.click={@seed = none}><Icon name={icons.brush}/>"New inn"</button>
       </div>
     </footer>

@@ -208,3 +208,12 @@ test "a browser without WebGPU is told so" {
   tab = open_tab("/")
   expect becomes_true(1s, () => tab.is_visible("This painting needs a browser with WebGPU."))
 }
+
+test "sound is off until it's asked for, and the tale goes on with it" {
+  set_time_limit(12m)
+  tab = open_inn()
+  expect tab.attribute("Sound", "aria-pressed") == "false"
+  tab.click("Sound")
+  expect tab.attribute("Sound", "aria-pressed") == "true"
+  wait_for(tab, "Now there's a real kettle. But where is he?")
+}

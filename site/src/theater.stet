@@ -6,6 +6,7 @@ import shading { vec2 }
 import ./controls
 import ./easel { Easel }
 import ./narrator
+import ./sound
 import ./world { News, World }
 
 const step_seconds = 1.0 / 60.0
@@ -73,7 +74,10 @@ fn keep_tally(world: World) {
   if now != @tally { @tally = now }
 }
 
-fn tell(news: News) { @caption = narrator.caption(news) }
+fn tell(news: News) {
+  @caption = narrator.caption(news)
+  sound.play(news)
+}
 
 fn draw(canvas: HTMLCanvasElement, world: World) {
   graphics.resize_to_display(canvas)
