@@ -32,6 +32,7 @@ view Page(edit seed: Int? = none) at "/" {
       on.pointermove={controls.move(event)}
       on.pointerup={controls.lift(event)}
       on.pointercancel={controls.cancel(event)}
+      on.contextmenu={event.prevent_default()}
       on.keydown={controls.press_key(event)}
       on.wheel.prevent={controls.look(gestures.wheel(event, always_zooms: true))}
     ></canvas>

@@ -192,15 +192,17 @@ test "a pinch enlarges what's between the fingers, and taps follow it" {
   wait_for(tab, "Found him! He insists that he's a kettle.")
 }
 
-test "a new inn starts on bare paper, with its own seed in the address" {
+test "a new inn starts on a whole bare sheet, with its own seed in the address" {
   set_time_limit(12m)
   tab = open_inn()
   wait_for(tab, "Everyone has a spring cold, and the kettle has a tail.")
   look(tab)
+  tab.press_in(css("canvas"), "+")
   tab.click("New inn")
   wait(800ms)
   expect tab.is_visible("Bare paper, and a wet brush.")
   expect difference(color_at(tab, garden.pond), pigments.paper) < 0.05
+  expect color_at(tab, vec2(-9, 400)).r < 0.3
   expect tab.address().contains("seed=") and not tab.address().ends_with("seed=1")
 }
 

@@ -18,19 +18,21 @@ var window = vec2(1, 1)
 // The canvas's size, in the units of pointer events.
 pub fn resize(size: Vec2) { @window = size.max(vec2(1, 1)) }
 
+pub fn show_whole_sheet() { @viewpoint = View {} }
+
 pub fn ask(request: Request) { @requests.push(request) }
 
 pub fn take_requests() -> List<Request> { replace(edit @requests, []) }
 
 pub fn press(event: PointerEvent) {
-  if event.button != 0 { return }
   @pointers.press(event)
-  @held = if @pointers.count() == 1 { on_paper(event) } else { none }
+  @held = if @pointers.count() == 1 and event.button == 0 { on_paper(event) } else { none }
 }
 
+// A drag that isn't shedding pollen moves the view.
 pub fn move(event: PointerEvent) {
   if @held is not none { @held = on_paper(event) }
-  if @pointers.move(event) is some(motion) and motion.pointer_count > 1 { look(motion) }
+  if @pointers.move(event) is some(motion) and @held is none { look(motion) }
 }
 
 pub fn lift(event: PointerEvent) {

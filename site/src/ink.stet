@@ -63,7 +63,8 @@ fn color_of(spot: Spot, pixel: F32) -> Rgba {
   half_width = spot.half_width * mix(1, point, spot.loose)
   side = (across / max(half_width, 0.01)).clamp(-1, 1)
 
-  tooth = noise(spot.at * 0.62)
+  // On a small screen the paper's tooth is finer than a pixel, and would only sparkle.
+  tooth = mix(noise(spot.at * 0.62), 0.5, smoothstep(0.8, 2.5, pixel))
   cloud = noise((spot.at * vec2(0.016, 0.036)).rotate(vec2(0.8, 0.6)) + paint.grain)
   bristles = noise(vec2(spot.along * 0.022, side * 2.5 + across * 0.55) + paint.grain)
 

@@ -37,6 +37,7 @@ task find_gpu {
 pub fn play(canvas: HTMLCanvasElement, seed: Int) {
   var world = World(seed)
   (@easel, @caption) = (Easel(), narrator.opening)
+  controls.show_whole_sheet()
   var last_frame = await Window.next_frame(), unspent = step_seconds / 4.0
   loop {
     now = await Window.next_frame()
