@@ -71,11 +71,20 @@ fn shows(tab: BrowserTab, point: Vec2, color: Rgb) -> Bool {
   difference(color_at(tab, point), color) < 0.2
 }
 
-// How many of 40 points around this one are of that color.
+// The colors at 40 points that are spread evenly over a circle.
+fn colors_near(tab: BrowserTab, center: Vec2, radius: F32) -> List<Rgb> {
+  List.filled_by(
+    40,
+    k => color_at(tab, center + direction(F32(k) * 2.4) * (radius * (F32(k) / 40).sqrt())),
+  )
+}
+
 fn count_near(tab: BrowserTab, center: Vec2, radius: F32, color: Rgb) -> Int {
-  points =
-    List.filled_by(40, k => center + direction(F32(k) * 2.4) * (radius * (F32(k) / 40).sqrt()))
-  points.count(point => shows(tab, point, color))
+  colors_near(tab, center, radius).count(seen => difference(seen, color) < 0.2)
+}
+
+fn count_changes(before: [Rgb], after: [Rgb]) -> Int {
+  List.filled_by(before.size, k => difference(before[k], after[k])).count(change => change > 0.12)
 }
 
 // The first places are the kettle's, the lantern's, the teacup's and the pine tree's.
@@ -141,6 +150,57 @@ test "a sneeze leaves a gap, he lands as a lantern, and a kettle with no tail is
   tap(tab, lantern.belly.center)
   wait_for(tab, "Found him! He insists that he's a lantern.")
   expect tab.texts(css("b")) == ["1 of 60 copied, found 1 time"]
+}
+
+test "a sneeze is lettered, and he scatters and then shows himself in midair" {
+  set_time_limit(12m)
+  (tab, kettle, lantern) = (open_inn(), likeness_at(0), likeness_at(1))
+  word = nose_of(:grandmother) + vec2(35, -42)
+  wait_for(tab, "Everyone has a spring cold, and the kettle has a tail.")
+  look(tab)
+  room_before = colors_near(tab, kettle.belly.center, 200)
+  expect count_near(tab, word, 14, pigments.sumi) == 0
+
+  wait_for(tab, "The grandmother sneezes, and the kettle takes wing!")
+  look(tab)
+  expect count_changes(room_before, colors_near(tab, kettle.belly.center, 200)) >= 6
+  expect count_near(tab, word, 14, pigments.sumi) >= 2
+
+  wait(1.6s)
+  midair = kettle.belly.center.mix(lantern.belly.center, 0.5) - vec2(0, 190)
+  expect count_near(tab, midair, 60, pigments.fur) >= 8
+}
+
+test "the brush is seen at work, and steam rises once the inn is open" {
+  set_time_limit(12m)
+  (tab, kettle) = (open_inn(), likeness_at(0))
+  (handle, steam) = (kettle.belly.center + vec2(95, 100), garden.spring + vec2(70, -60))
+  wait_for(tab, "The painter finds a gap in the shape of a kettle.")
+  wait(2s)
+  look(tab)
+  (with_brush, steam_before) = (colors_near(tab, handle, 45), colors_near(tab, steam, 25))
+
+  wait_for(tab, "Now there's a real kettle. But where is he?")
+  wait(3s)
+  look(tab)
+  expect count_changes(with_brush, colors_near(tab, handle, 45)) >= 3
+  expect count_changes(steam_before, colors_near(tab, steam, 25)) >= 2
+}
+
+test "a hint rings his part of the paper, and a breeze brings the next sneeze early" {
+  set_time_limit(12m)
+  (tab, lantern) = (open_inn(), likeness_at(1))
+  wait_for(tab, "The grandmother sneezes, and the kettle takes wing!")
+  tab.click("Breeze")
+  wait(5.4s)
+  tab.click("Hint")
+  wait(200ms)
+  look(tab)
+  above = List.filled_by(45, k => lantern.belly.center - vec2(0, 85 + F32(k) * 4))
+  expect above.any(point => shows(tab, point, pigments.vermilion))
+
+  tab.set_gpu_drawing(false)
+  expect becomes_true(4s, () => tab.is_visible("The cook roars, and the lantern takes wing!"))
 }
 
 test "pollen that's dragged under the cook's nose gets a pine tree" {
