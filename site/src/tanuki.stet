@@ -20,7 +20,9 @@ const first_leg: F32 = 1.65
 const unmasked_until: F32 = 2.45
 const second_leg: F32 = 1.6
 const straggling: F32 = 0.9
-const flight_seconds: F32 = 5
+
+// It ends a moment after the last stroke has come to rest.
+const flight_seconds = unmasked_until + straggling + second_leg + 0.05
 
 // The next sneeze waits this long after he lands, so that every disguise is seen.
 const settling: F32 = 2
@@ -123,12 +125,16 @@ pub fn Tanuki.strokes(self) -> List<Stroke> {
       progress = flight.age / (first_leg + sparrow.laziness * 0.35)
       sparrow.between(flight.from[k], own, progress, bursting)
     } else {
-      // The tail always arrives last, which is why there's no room left for it.
-      delay = straggling
-        * (if k < tail_count { 0.85 + sparrow.laziness * 0.15 } else { sparrow.laziness * 0.75 })
-      sparrow.between(own, landed[k], (flight.age - unmasked_until - delay) / second_leg, landing)
+      progress = (flight.age - unmasked_until - delay(k, sparrow)) / second_leg
+      sparrow.between(own, landed[k], progress, landing)
     }
   })
+}
+
+// The tail always arrives last, which is why there's no room left for it.
+fn delay(number: Size, sparrow: Sparrow) -> F32 {
+  share = if number < tail_count { 0.85 + sparrow.laziness * 0.15 } else { sparrow.laziness * 0.75 }
+  share * straggling
 }
 
 // His tail quivers after a fright, and he can't help twitching it now and then.

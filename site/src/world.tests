@@ -99,3 +99,17 @@ test "one tap under any nose brings on that guest's sneeze, which is written in 
   expect world.flourishes.size == 1
   expect world.flourishes[0].strokes().any(stroke => stroke.distance_to(sneezer.nose()) < 80)
 }
+
+test "in a storm of pollen every guest gets a turn, and every gap is filled" {
+  var world = opened(3), sneezers = Set<Character>()
+  for _ in 0..42 {
+    for character in world.guests.map(one => one.actor.character) { tickle(edit world, character) }
+    for item in run(edit world, 1) {
+      if item is :sneezed(who, _) { sneezers.add(who) }
+    }
+  }
+
+  expect sneezers.size == 6 and world.tale.shed.size == 6
+  _ = run(edit world, 5)
+  expect world.tale.painted == 6
+}
