@@ -139,6 +139,11 @@ test "a sneeze leaves a gap, he lands as a lantern, and a kettle with no tail is
   look(tab)
   expect difference(color_at(tab, flank(kettle)), pigments.shell) < 0.05
 
+  // The copy shows while it's still being painted.
+  wait(2.6s)
+  expect tab.is_visible("The painter finds a gap in the shape of a kettle.")
+  expect shows(tab, flank(kettle), pigments.iron)
+
   // Drawing stays on, so this copy is added to the easel as it would be for a visitor.
   expect becomes_true(6s, () => tab.is_visible("Now there's a real kettle. But where is he?"))
   wait(600ms)

@@ -102,8 +102,11 @@ pub fn World.hint(edit self) {
 // ## Time passing
 
 pub fn World.step(edit self, seconds: F32) -> List<News> {
-  // He changes only on a sneeze.
-  claim if not result.any(item => item is :sneezed(_, _)) {
+  // He changes on every sneeze, and only then.
+  claim if result.any(item => item is :sneezed(_, _)) {
+    @tale.disguise.place != old @tale.disguise.place
+      and @tale.disguise.shape != old @tale.disguise.shape
+  } else {
     @tale.disguise == old @tale.disguise and identical(@tanuki.pose, old @tanuki.pose)
   }
 
