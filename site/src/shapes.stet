@@ -26,6 +26,13 @@ pub table Niche | force: Force | scale: F32 {
   sky           | :roar        | 1.5
 }
 
+// The louder the sneeze, the bigger the scale.
+claim every small: Niche {
+  every large: Niche {
+    if Int(small.force) < Int(large.force) { small.scale < large.scale }
+  }
+}
+
 pub table Shape  | noun: Str              | niche: Niche {
   teacup         | "teacup"               | :shelf
   daruma         | "daruma doll"          | :shelf

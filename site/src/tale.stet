@@ -26,6 +26,8 @@ pub type Tale {
   claim every later in 0..@shed.size {
     every earlier in 0..later { @shed[earlier].place != @shed[later].place }
   }
+  // His shape is one that belongs where he is.
+  claim @disguise.shape.niche == @roles[@disguise.place].usual.niche
   // He takes to the hideouts only when he has been everywhere else.
   claim if @disguise.place >= @to_furnish {
     every place in 0..@to_furnish { @shed.any(thing => thing.place == place) }
@@ -68,12 +70,21 @@ pub fn Tale.sneeze(edit self, force: Force, luck: Size = 0) {
     }
   }
 
+  // Failing that, no place that's left is nearer in size. The hideouts count once he's in one.
+  claim every place in 0..@roles.size {
+    if (old self).is_free(place) and (place < @to_furnish or @disguise.place >= @to_furnish) {
+      sizes_off(@disguise.shape, force) <= sizes_off(@roles[place].usual, force)
+    }
+  }
+
   place = @best_place(force, luck)
   role = @roles[place]
   shape = if role.usual == @disguise.shape { role.spare } else { role.usual }
   if @disguise.place < @to_furnish { @shed.push(@disguise) }
   @disguise = Thing { place, shape }
 }
+
+spec fn sizes_off(shape: Shape, force: Force) -> Int { (Int(shape.niche.force) - Int(force)).abs() }
 
 fn Tale.best_place(self, force: Force, luck: Size) -> Size {
   claim result < @roles.size and @is_free(result)

@@ -36,6 +36,14 @@ test "he isn't a teacup twice running, and takes the next size up when the shelv
   }
 }
 
+test "a roar takes the next size down when the sky is full" {
+  var tale = small_inn()
+  for shape in [Shape.moon, Shape.lantern, Shape.teacup] {
+    tale.sneeze(:roar)
+    expect tale.disguise.shape == shape
+  }
+}
+
 test "luck chooses between places that suit him equally" {
   var tale = small_inn()
   tale.sneeze(:squeak, luck: 6)
