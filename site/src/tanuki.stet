@@ -47,10 +47,11 @@ pub type Tanuki {
   tail: List<Stroke>,
   pub readonly pose: Pose,
   flight: Flight? = none,
-  since_landing: F32 = settling,
+  pub readonly since_landing: F32 = settling,
   since_fright: F32 = settling,
 }
   claim @coat.size == stroke_count and @tail.size == tail_count
+  claim if @flight is not none { @since_landing == 0 }
 
 pub fn Tanuki.new(disguise: Likeness) -> Tanuki {
   var sketch = Sketch {}
@@ -84,9 +85,13 @@ pub fn Tanuki.is_touched(self, point: Vec2) -> Bool {
     and @strokes().any(stroke => stroke.paint.bleed == 0 and stroke.distance_to(point) < 9)
 }
 
+pub spec fn Tanuki.is_at_most_startled(self, before: Tanuki) -> Bool {
+  identical(self, Tanuki { ..before, since_fright: @since_fright })
+}
+
 // He keeps his shape, but his tail gives him away.
 pub fn Tanuki.startle(edit self) {
-  claim identical(self, Tanuki { ..old self, since_fright: @since_fright })
+  claim @is_at_most_startled(old self)
 
   @since_fright = 0
 }
@@ -101,6 +106,11 @@ pub fn Tanuki.blow_into(edit self, disguise: Likeness, gust: Vec2) {
 
 pub fn Tanuki.step(edit self, seconds: F32) {
   claim identical(@coat, old @coat) and identical(@pose, old @pose)
+  claim if (old self).is_flying() {
+    @since_landing == 0
+  } else {
+    not @is_flying() and identical(@since_landing, old @since_landing + seconds)
+  }
 
   if edit @flight is some(flight) {
     flight.age += seconds

@@ -51,6 +51,13 @@ pub type World {
   dice: Dice,
 }
   claim @gaps.size == @tale.shed.size - @tale.painted
+  // Only a step can change him or the paint. Anything else, now or later, can at most startle him.
+  claim every pub method except [step] {
+    identical(@tale, old @tale)
+      and identical(@plan, old @plan)
+      and identical(@painter, old @painter)
+      and @tanuki.is_at_most_startled(old @tanuki)
+  }
 
 pub fn World.new(seed: Int) -> World {
   house = Inn(seed)
@@ -71,9 +78,6 @@ pub fn World.call_breeze(edit self) { @breeze.rise() }
 
 // A tap accuses whatever is there of being the tanuki. Anywhere else, it's a puff of pollen.
 pub fn World.tap(edit self, at: Vec2) -> News? {
-  claim identical(@tale, old @tale) and identical(@painter, old @painter)
-  claim identical(@tanuki.pose, old @tanuki.pose) and identical(@tanuki.coat, old @tanuki.coat)
-
   if @is_open() and @tanuki.is_touched(at) {
     @tanuki.startle()
     if not replace(edit @is_found, true) { @finds += 1 }
@@ -92,9 +96,6 @@ pub fn World.tap(edit self, at: Vec2) -> News? {
 
 // Rings a wide patch of the paper that he's somewhere in.
 pub fn World.hint(edit self) {
-  claim identical(@tale, old @tale) and identical(@painter, old @painter)
-  claim identical(@tanuki.pose, old @tanuki.pose) and identical(@tanuki.coat, old @tanuki.coat)
-
   @tanuki.startle()
   @flourishes.push(flourish.ring(@tanuki.belly().center + @dice.offset(90, 90), 200))
 }
@@ -108,6 +109,19 @@ pub fn World.step(edit self, seconds: F32) -> List<News> {
       and @tale.disguise.shape != old @tale.disguise.shape
   } else {
     @tale.disguise == old @tale.disguise and identical(@tanuki.pose, old @tanuki.pose)
+  }
+
+  // Only a sneeze puts him in the air, and there's never more than one at a time.
+  claim result.count(item => item is :sneezed(_, _)) <= 1
+  claim if result.any(item => item is :sneezed(_, _)) {
+    @tanuki.is_flying()
+  } else {
+    (old @tanuki).is_flying() or not @tanuki.is_flying()
+  }
+
+  // A guest holds it in until he has been on the ground for two seconds.
+  claim if result.any(item => item is :sneezed(_, _)) {
+    not (old @tanuki).is_flying() and old @tanuki.since_landing + seconds >= 2
   }
 
   // He keeps the very same strokes.

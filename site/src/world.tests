@@ -48,6 +48,19 @@ test "when two guests need to sneeze at once, the second waits for him to settle
   expect run(edit world, 2).has(:sneezed(:child, :pine_tree))
 }
 
+test "a sneeze that's held in comes two seconds after he lands" {
+  var world = opened(1)
+  tickle(edit world, :child)
+  tickle(edit world, :cook)
+  while not world.tanuki.is_flying() { _ = world.step(0.125) }
+  while world.tanuki.is_flying() { _ = world.step(0.125) }
+  for _ in 1..16 {
+    expect not world.step(0.125).any(item => item is :sneezed(_, _))
+  }
+
+  expect world.step(0.125).has(:sneezed(:child, :pine_tree))
+}
+
 test "left alone for a minute, he moves three to five times" {
   var world = World(each(1..=3))
   _ = run(edit world, 60)
