@@ -70,18 +70,23 @@ pub fn Tale.sneeze(edit self, force: Force, luck: Size = 0) {
     }
   }
 
-  // Failing that, no place that's left is nearer in size. The hideouts count once he's in one.
-  claim every place in 0..@roles.size {
-    if (old self).is_free(place) and (place < @to_furnish or @disguise.place >= @to_furnish) {
-      sizes_off(@disguise.shape, force) <= sizes_off(@roles[place].usual, force)
-    }
-  }
+  claim @suits_sneeze(old self, force)
 
   place = @best_place(force, luck)
   role = @roles[place]
   shape = if role.usual == @disguise.shape { role.spare } else { role.usual }
   if @disguise.place < @to_furnish { @shed.push(@disguise) }
   @disguise = Thing { place, shape }
+}
+
+// No place that was free before the sneeze is nearer to its size than the shape that he took.
+// The hideouts only count once he's in one.
+pub spec fn Tale.suits_sneeze(self, before: Tale, force: Force) -> Bool {
+  every place in 0..before.roles.size {
+    if before.is_free(place) and (place < @to_furnish or @disguise.place >= @to_furnish) {
+      sizes_off(@disguise.shape, force) <= sizes_off(before.roles[place].usual, force)
+    }
+  }
 }
 
 spec fn sizes_off(shape: Shape, force: Force) -> Int { (Int(shape.niche.force) - Int(force)).abs() }

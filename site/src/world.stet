@@ -124,6 +124,13 @@ pub fn World.step(edit self, seconds: F32) -> List<News> {
     not (old @tanuki).is_flying() and old @tanuki.since_landing + seconds >= 2
   }
 
+  // The news names the shape that he left, and his new one is the size of that guest's sneeze.
+  claim every item in result {
+    if item is :sneezed(who, burst) {
+      burst == old @tale.disguise.shape and @tale.suits_sneeze(old @tale, who.force)
+    }
+  }
+
   // He keeps the very same strokes.
   claim identical(@tanuki.coat, old @tanuki.coat)
 
@@ -174,6 +181,10 @@ fn World.next_to_sneeze(self) -> Size? {
 }
 
 fn World.sneeze(edit self, guest: Size) {
+  require guest < @guests.size
+  claim @tale.suits_sneeze(old @tale, old @guests[guest].actor.character.force)
+  claim @tanuki.is_flying()
+
   (nose, force) = (@guests[guest].nose(), @guests[guest].actor.character.force)
   @guests[guest].sneeze()
   @flourishes.push(flourish.sneeze(nose, @guests[guest].actor.stance.facing, force))
@@ -199,6 +210,10 @@ fn World.any_hideout(edit self) -> Size {
 // ## The painter's work
 
 fn World.paint(edit self, seconds: F32, edit news: List<News>) {
+  proved require news.is_empty()
+  claim every item in news { item is not :sneezed(_, _) }
+  claim identical(@tanuki, old @tanuki)
+
   if @painter.step(seconds) {
     match @stage {
       :scenery => @bring_in(0)
