@@ -36,6 +36,16 @@ fn Pose.new(likeness: Likeness) -> Pose {
   Pose { body, rump: likeness.rump, belly: likeness.belly }
 }
 
+// The pose is this likeness, cut into as many strokes as his body has.
+pub spec fn Pose.shows(self, likeness: Likeness) -> Bool {
+  opaque
+
+  likeness.sweeps.size >= 1
+    and identical(@body, strokes.cut_exactly(likeness.sweeps, 2800))
+    and identical(@rump, likeness.rump)
+    and identical(@belly, likeness.belly)
+}
+
 type Flight { from: List<Stroke>, start: Vec2, gust: Vec2, age: F32 = 0 }
   claim @from.size == stroke_count
 
@@ -54,6 +64,8 @@ pub type Tanuki {
   claim if @flight is not none { @since_landing == 0 }
 
 pub fn Tanuki.new(disguise: Likeness) -> Tanuki {
+  claim result.pose.shows(disguise)
+
   var sketch = Sketch {}
   true_form.paint_tail(edit sketch)
   tail = strokes.cut_exactly(sketch.sweeps, tail_count)
@@ -97,7 +109,7 @@ pub fn Tanuki.startle(edit self) {
 }
 
 pub fn Tanuki.blow_into(edit self, disguise: Likeness, gust: Vec2) {
-  claim identical(@coat, old @coat)
+  claim identical(@coat, old @coat) and @pose.shows(disguise) and @is_flying()
 
   @flight = Flight { from: @strokes(), start: @pose.belly.center, gust }
   @pose = Pose(disguise)

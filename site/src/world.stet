@@ -14,8 +14,8 @@ import ./pollen { Pollen }
 import ./scenery
 import ./shapes { Shape }
 import ./strokes { Stroke }
-import ./tale { Tale }
-import ./tanuki { Tanuki }
+import ./tale { Tale, Thing }
+import ./tanuki { Pose, Tanuki }
 
 const grains_in_puff = 24
 
@@ -50,7 +50,13 @@ pub type World {
   flourishes: List<Flourish> = [],
   dice: Dice,
 }
+  // He's posed as the tale's disguise.
+  claim is_pose_of(@tanuki.pose, @plan, @tale.disguise)
+  // Each gap is made from the thing that he was there.
   claim @gaps.size == @tale.shed.size - @tale.painted
+  claim every k in 0..@gaps.size {
+    is_copy_of(@gaps[k].filling, @plan, @tale.shed[@tale.painted + k])
+  }
   // Only a step can change him or the paint. Anything else, now or later, can at most startle him.
   claim every pub method except [step] {
     identical(@tale, old @tale)
@@ -58,6 +64,19 @@ pub type World {
       and identical(@painter, old @painter)
       and @tanuki.is_at_most_startled(old @tanuki)
   }
+
+// These are opaque to keep the prover out of the 72 drawings.
+spec fn is_pose_of(pose: Pose, plan: Plan, thing: Thing) -> Bool {
+  opaque
+
+  pose.shows(plan.likeness(thing))
+}
+
+spec fn is_copy_of(work: [Stroke], plan: Plan, thing: Thing) -> Bool {
+  opaque
+
+  identical(work, plan.likeness(thing).strokes())
+}
 
 pub fn World.new(seed: Int) -> World {
   house = Inn(seed)
@@ -183,7 +202,9 @@ fn World.next_to_sneeze(self) -> Size? {
 fn World.sneeze(edit self, guest: Size) {
   require guest < @guests.size
   claim @tale.suits_sneeze(old @tale, old @guests[guest].actor.character.force)
-  claim @tanuki.is_flying()
+  claim @tale.disguise.place != old @tale.disguise.place
+  claim @tale.disguise.shape != old @tale.disguise.shape
+  claim @tanuki.is_flying() and identical(@tanuki.coat, old @tanuki.coat)
 
   (nose, force) = (@guests[guest].nose(), @guests[guest].actor.character.force)
   @guests[guest].sneeze()
@@ -193,7 +214,7 @@ fn World.sneeze(edit self, guest: Size) {
   @is_found = false
 
   if @tale.disguise.place < @tale.to_furnish {
-    @gaps.push(Gap(@plan.likeness(@tale.disguise)))
+    @gaps.push(gap_left_by(@plan, @tale.disguise))
     @tale.sneeze(force)
   } else {
     @tale.sneeze(force, luck: @any_hideout())
@@ -201,6 +222,12 @@ fn World.sneeze(edit self, guest: Size) {
 
   away = (@tanuki.belly().center - nose).normalize_or_zero() - vec2(0, 0.4)
   @tanuki.blow_into(@plan.likeness(@tale.disguise), away * (50 + 45 * F32(Int(force))))
+}
+
+fn gap_left_by(plan: Plan, thing: Thing) -> Gap {
+  claim is_copy_of(result.filling, plan, thing)
+
+  Gap(plan.likeness(thing))
 }
 
 fn World.any_hideout(edit self) -> Size {
@@ -212,7 +239,7 @@ fn World.any_hideout(edit self) -> Size {
 fn World.paint(edit self, seconds: F32, edit news: List<News>) {
   proved require news.is_empty()
   claim every item in news { item is not :sneezed(_, _) }
-  claim identical(@tanuki, old @tanuki)
+  claim identical(@tanuki, old @tanuki) and @tale.disguise == old @tale.disguise
 
   if @painter.step(seconds) {
     match @stage {
