@@ -24,6 +24,11 @@ pub fn Painter.new() -> Painter { Painter {} }
 
 pub fn Painter.is_idle(self) -> Bool { @job is none }
 
+// The job in hand is these strokes, which will dry together once they're all down.
+pub spec fn Painter.is_copying(self, work: [Stroke]) -> Bool {
+  @job is some(job) and job.finish == :dries_when_done and identical(job.strokes, work)
+}
+
 pub fn Painter.begin(edit self, take work: List<Stroke>, finish: Finish, seconds: F32) {
   require @is_idle()
   claim identical(@finished, old @finished)

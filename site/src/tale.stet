@@ -79,6 +79,12 @@ pub fn Tale.sneeze(edit self, force: Force, luck: Size = 0) {
   @disguise = Thing { place, shape }
 }
 
+pub spec fn Tale.lists_what_he_left(self, before: Tale) -> Bool {
+  left = before.disguise
+  is_gap = @disguise != left and left.place < before.to_furnish
+  if is_gap { @shed == before.shed + [left] } else { @shed == before.shed }
+}
+
 // No place that was free before the sneeze is nearer to its size than the shape that he took.
 // The hideouts only count once he's in one.
 pub spec fn Tale.suits_sneeze(self, before: Tale, force: Force) -> Bool {

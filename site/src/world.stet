@@ -57,6 +57,11 @@ pub type World {
   claim every k in 0..@gaps.size {
     is_copy_of(@gaps[k].filling, @plan, @tale.shed[@tale.painted + k])
   }
+  // There are no gaps until the inn is open, and then the painter works on the oldest.
+  claim @stage is :copies | :signature or @gaps.is_empty()
+  claim if @stage == :copies and not @painter.is_idle() {
+    @gaps.size > 0 and @painter.is_copying(@gaps[0].filling)
+  }
   // Only a step can change him or the paint. Anything else, now or later, can at most startle him.
   claim every pub method except [step] {
     identical(@tale, old @tale)
@@ -153,8 +158,13 @@ pub fn World.step(edit self, seconds: F32) -> List<News> {
   // He keeps the very same strokes.
   claim identical(@tanuki.coat, old @tanuki.coat)
 
-  // Finished paint stays put.
+  // The painter's list gains just the disguise that he has left, unless that was in a hideout.
+  claim @tale.lists_what_he_left(old @tale)
+
+  // Finished paint stays put, and so do the places.
   claim painter.only_adds(old @painter.finished, @painter.finished)
+  claim identical(@plan, old @plan)
+  claim @paints_just_the_next_copy(old self)
 
   var news = List<News>()
   @paint(seconds, edit news)
@@ -201,10 +211,13 @@ fn World.next_to_sneeze(self) -> Size? {
 
 fn World.sneeze(edit self, guest: Size) {
   require guest < @guests.size
+  proved require @is_open()
   claim @tale.suits_sneeze(old @tale, old @guests[guest].actor.character.force)
   claim @tale.disguise.place != old @tale.disguise.place
   claim @tale.disguise.shape != old @tale.disguise.shape
   claim @tanuki.is_flying() and identical(@tanuki.coat, old @tanuki.coat)
+  claim @tale.lists_what_he_left(old @tale) and @tale.painted == old @tale.painted
+  claim identical(@painter, old @painter) and identical(@plan, old @plan)
 
   (nose, force) = (@guests[guest].nose(), @guests[guest].actor.character.force)
   @guests[guest].sneeze()
@@ -236,10 +249,24 @@ fn World.any_hideout(edit self) -> Size {
 
 // ## The painter's work
 
+// When a copy is counted, the paper gains exactly the likeness of the oldest thing on the list.
+// Between copies, it gains nothing.
+spec fn World.paints_just_the_next_copy(self, before: World) -> Bool {
+  (was, now) = (before.painter.finished, @painter.finished)
+  if @tale.painted == before.tale.painted { return before.stage != :copies or now.size == was.size }
+  @tale.painted == before.tale.painted + 1
+    and was.size <= now.size
+    and before.tale.shed.get(before.tale.painted) is some(thing)
+    and is_copy_of(now[was.size..], before.plan, thing)
+}
+
 fn World.paint(edit self, seconds: F32, edit news: List<News>) {
   proved require news.is_empty()
   claim every item in news { item is not :sneezed(_, _) }
   claim identical(@tanuki, old @tanuki) and @tale.disguise == old @tale.disguise
+  claim @tale.shed == old @tale.shed and identical(@plan, old @plan)
+  claim painter.only_adds(old @painter.finished, @painter.finished)
+  claim @paints_just_the_next_copy(old self)
 
   if @painter.step(seconds) {
     match @stage {
@@ -265,6 +292,10 @@ fn World.paint(edit self, seconds: F32, edit news: List<News>) {
 
 // Begins on a guest, or on the tanuki when there are no more.
 fn World.bring_in(edit self, number: Size) {
+  proved require @gaps.is_empty()
+  claim identical(self, World { ..old self, stage: @stage, painter: @painter })
+  claim identical(@painter.finished, old @painter.finished)
+
   if @guests.get(number) is some(guest) {
     @stage = :guest(number)
     @painter.begin(guest.strokes(), :stays_wet, 0.55)
@@ -275,6 +306,8 @@ fn World.bring_in(edit self, number: Size) {
 }
 
 fn World.finish_copy(edit self, edit news: List<News>) {
+  proved require @painter.is_idle()
+
   thing = @tale.next_gap() else panic("the painter filled a gap that wasn't there")
   @tale.finish_copy()
   _ = @gaps.remove(0)
