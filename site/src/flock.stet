@@ -9,8 +9,11 @@ const stream_count = 5
 // What's a stroke's own for life. Whatever color it has been pretending to be, it flies in its
 // `plumage`, which is the color that it has in his fur.
 pub data Sparrow { plumage: Paint, wingspan: F32, stream: F32, station: Vec2, laziness: F32 }
+  where 0 <= laziness <= 1
 
 pub fn Sparrow.new(number: Int, fur: Paint) -> Sparrow {
+  claim identical(result.plumage.color, fur.color)
+
   wandering = random(4 * number + 2)
   Sparrow {
     plumage: Paint { color: fur.color, grain: random(number) * 90 },

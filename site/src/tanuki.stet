@@ -62,6 +62,12 @@ pub type Tanuki {
 }
   claim @coat.size == stroke_count and @tail.size == tail_count
   claim if @flight is not none { @since_landing == 0 }
+  // His tail has the paint of his coat's first strokes, and each stroke has its own for flying.
+  claim every k in 0..tail_count { identical(@tail[k].paint, @coat[k].stroke.paint) }
+  claim every hair in @coat {
+    identical(hair.sparrow.plumage.color, hair.stroke.paint.color)
+  }
+  claim every method { identical(@coat, old @coat) and identical(@tail, old @tail) }
 
 pub fn Tanuki.new(disguise: Likeness) -> Tanuki {
   claim result.pose.shows(disguise)
@@ -109,7 +115,10 @@ pub fn Tanuki.startle(edit self) {
 }
 
 pub fn Tanuki.blow_into(edit self, disguise: Likeness, gust: Vec2) {
-  claim identical(@coat, old @coat) and @pose.shows(disguise) and @is_flying()
+  claim @pose.shows(disguise)
+
+  // The flight starts from just the strokes that he was drawn with.
+  claim @flight is some(flight) and flight.age == 0 and identical(flight.from, (old self).strokes())
 
   @flight = Flight { from: @strokes(), start: @pose.belly.center, gust }
   @pose = Pose(disguise)
@@ -117,7 +126,7 @@ pub fn Tanuki.blow_into(edit self, disguise: Likeness, gust: Vec2) {
 }
 
 pub fn Tanuki.step(edit self, seconds: F32) {
-  claim identical(@coat, old @coat) and identical(@pose, old @pose)
+  claim identical(@pose, old @pose)
   claim if (old self).is_flying() {
     @since_landing == 0
   } else {
@@ -133,8 +142,21 @@ pub fn Tanuki.step(edit self, seconds: F32) {
   }
 }
 
+// A stroke keeps its number for life. It leaves from just where it lay, becomes the hair of his
+// coat that has that number, and comes to rest in that number's place in the new pose.
 pub fn Tanuki.strokes(self) -> List<Stroke> {
   claim result.size == 3000
+  claim if @flight is some(flight) and flight.age == 0 {
+    every k in 0..3000 { identical(result[k], flight.from[k]) }
+  }
+
+  claim if @flight is some(flight) and 2.05 <= flight.age <= 2.4 {
+    spec tumbling = flight.stance_in_midair(@pose.belly.center)
+    every k in 0..3000 { identical(result[k], @coat[k].stroke.placed(tumbling)) }
+  }
+
+  claim if @flight is some(flight) and 4.96 <= flight.age <= 5 { @is_resting_as(result) }
+  claim if @flight is none { @is_resting_as(result) }
 
   landed = strokes.placed(@tail, @pose.rump.jointed(Vec2.zero(), angle: @wag())) + @pose.body
   flight = @flight else return landed
@@ -151,6 +173,14 @@ pub fn Tanuki.strokes(self) -> List<Stroke> {
       sparrow.between(own, landed[k], progress, landing)
     }
   })
+}
+
+// His own tail comes first, on the pose's rump, and then the pose's body.
+spec fn Tanuki.is_resting_as(self, drawn: [Stroke]) -> Bool {
+  wagging = @pose.rump.jointed(Vec2.zero(), angle: @wag())
+  drawn.size == 3000
+    and every k in 0..200 { identical(drawn[k], @tail[k].placed(wagging)) }
+    and every k in 200..3000 { identical(drawn[k], @pose.body[k - 200]) }
 }
 
 // The tail always arrives last, which is why there's no room left for it.
