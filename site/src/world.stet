@@ -322,13 +322,27 @@ fn World.finish_copy(edit self, edit news: List<News>) {
 
 // All that isn't finished paint, from back to front.
 pub fn World.moving_strokes(self) -> List<Stroke> {
+  // All of him is drawn, and only a flourish, pollen or the brush can be in front of him.
+  claim if @is_open() {
+    spec start = result.size - @strokes_in_front().size - 3000
+    start >= 0 and every k in 0..3000 { identical(result[start + k], @tanuki.strokes()[k]) }
+  }
+
+  var all = @strokes_behind()
+  if @is_open() { all.append(@tanuki.strokes()) }
+  all + @strokes_in_front()
+}
+
+fn World.strokes_behind(self) -> List<Stroke> {
   var all = @gaps.flat_map(gap => gap.blank) + @painter.wet()
   for guest in @guests[..@guests_present()] { all.append(guest.strokes()) }
   if @is_open() {
     all.append(ambience.steam(F32(@seconds_open)) + ambience.petals(F32(@seconds_open)))
-    all.append(@tanuki.strokes())
   }
 
-  for mark in @flourishes { all.append(mark.strokes()) }
-  all + @pollen.strokes() + @painter.brush.strokes()
+  all
+}
+
+fn World.strokes_in_front(self) -> List<Stroke> {
+  @flourishes.flat_map(mark => mark.strokes()) + @pollen.strokes() + @painter.brush.strokes()
 }
