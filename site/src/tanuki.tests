@@ -17,22 +17,47 @@ test "he has strokes enough for every sweep of every shape" {
   for sweep in likeness.sweeps { expect body.any(stroke => stroke.paint == sweep.paint) }
 }
 
-test "each stroke flies from the old shape to the new one without a jump" {
-  var tanuki = kettle_blown_into(:pine_tree)
-  var before = Tanuki(disguise(:kettle, 300)).strokes()
+test "none of his strokes is shrunk or thinned to nothing in any shape" {
+  for stroke in Tanuki(disguise(Shape.all[each(0..Shape.all.size)], 300)).strokes() {
+    expect stroke.from.center != stroke.to.center or stroke.from.reach != stroke.to.reach
+    expect stroke.from.reach.length() + stroke.to.reach.length() > 0
+    expect stroke.paint.strength > 0
+  }
+}
+
+// No stroke may move as far as `stride` in a frame.
+fn expect_smooth_flight(from: Likeness, to: Likeness, gust: Vec2, stride: F32) {
+  var tanuki = Tanuki(from)
+  var before = tanuki.strokes()
+  tanuki.blow_into(to, gust)
   expect tanuki.strokes() == before
   while tanuki.is_flying() {
     tanuki.step(1.0 / 60)
     after = tanuki.strokes()
-    limit: F32 = if tanuki.is_flying() { 45 } else { 0.01 }
+    if not tanuki.is_flying() { expect after == before }
     for k in 0..stroke_count {
-      expect (after[k].center() - before[k].center()).length() < limit
+      expect (after[k].center() - before[k].center()).length() < stride
     }
 
     before = after
   }
 
-  expect before[tail_count..] == Pose(disguise(:pine_tree, 1400)).body
+  expect before[tail_count..] == Pose(to).body
+}
+
+test "each stroke flies from the old shape to the new one without a jump" {
+  expect_smooth_flight(disguise(:kettle, 300), disguise(:pine_tree, 1400), vec2(100, 0), 45)
+}
+
+test "he leaves every shape and lands as every shape without a jump, whichever way he's blown" {
+  set_time_limit(5m)
+  k = each(0..Shape.all.size)
+  (from, to) = (Shape.all[k], Shape.all[(k + 31) % Shape.all.size])
+  start: F32 = if k % 2 == 0 { 300 } else { 1400 }
+  end = 300 + 275 * F32(k % 5)
+
+  // This is the hardest that the cook can blow, and the flock bolts faster for it.
+  expect_smooth_flight(disguise(from, start), disguise(to, end), direction(F32(k)) * 260, 60)
 }
 
 test "whatever he's turning into, he's the same tanuki in midair" {
