@@ -2,6 +2,7 @@ import shading { Rgb, Vec2, direction, rgb, vec2 }
 import test_tabs { BrowserTab, becomes_true, css, open_blank_tab, open_tab, wait }
 import ./bodies
 import ./cast { Character }
+import ./eye { difference }
 import ./garden
 import ./hills
 import ./inn { Inn }
@@ -16,12 +17,12 @@ with test_tabs
 const seed = 1
 
 // The GPU is drawn in software, so these tests run few frames, and draw only when they look.
-fn open_inn() -> BrowserTab {
+fn open_inn(number: Int = seed) -> BrowserTab {
   tab = open_blank_tab()
   tab.add_gpu()
   tab.resize(1200, 720)
   tab.set_gpu_drawing(false)
-  tab.visit("/?seed={seed}")
+  tab.visit("/?seed={number}")
   tab.set_frame_rate(5)
   tab
 }
@@ -65,18 +66,17 @@ fn color_at(tab: BrowserTab, point: Vec2) -> Rgb {
   rgb(F32(color.r), F32(color.g), F32(color.b)) / 255
 }
 
-fn difference(a: Rgb, b: Rgb) -> F32 { (a - b).opaque().xyz().max_abs_component() }
-
 fn shows(tab: BrowserTab, point: Vec2, color: Rgb) -> Bool {
   difference(color_at(tab, point), color) < 0.2
 }
 
-// The colors at 40 points that are spread evenly over a circle.
+// 40 points that are spread evenly over a circle.
+fn points_near(center: Vec2, radius: F32) -> List<Vec2> {
+  List.filled_by(40, k => center + direction(F32(k) * 2.4) * (radius * (F32(k) / 40).sqrt()))
+}
+
 fn colors_near(tab: BrowserTab, center: Vec2, radius: F32) -> List<Rgb> {
-  List.filled_by(
-    40,
-    k => color_at(tab, center + direction(F32(k) * 2.4) * (radius * (F32(k) / 40).sqrt())),
-  )
+  points_near(center, radius).map(point => color_at(tab, point))
 }
 
 fn count_near(tab: BrowserTab, center: Vec2, radius: F32, color: Rgb) -> Int {
@@ -155,6 +155,32 @@ test "a sneeze leaves a gap, he lands as a lantern, and a kettle with no tail is
   tap(tab, lantern.belly.center)
   wait_for(tab, "Found him! He insists that he's a lantern.")
   expect tab.texts(css("b")) == ["1 of 60 copied, found 1 time"]
+}
+
+test "his tail stands out from a post, and the GPU draws what the plain model expects" {
+  set_time_limit(12m)
+  tab = open_inn(number: 7)
+  wait_for(tab, "Now there's a real kettle. But where is he?")
+  tab.set_gpu_drawing(true)
+  tab.resize(1800, 1060)
+  wait(400ms)
+
+  var model = World(7)
+  while not model.step(1.0 / 60).has(:copied(:kettle)) {}
+  lantern = model.plan.likeness(model.tale.disguise)
+  (post, rim) = (lantern.rump.place(vec2(34, -40)), lantern.rump.place(vec2(40, -16)))
+  expect shows(tab, post, pigments.umber) and shows(tab, rim, pigments.paper)
+  expect has_tail(tab, lantern)
+
+  // The GPU makes edges ragged and the model doesn't, so they're compared away from those.
+  picture = model.painter.finished + model.moving_strokes()
+  points = (points_near(lantern.rump.at, 40) + points_near(sheet.size / 2, 450)).filter(
+    point => not eye.is_near_an_edge(picture, point)
+  )
+  expect points.size >= 50
+  for point in points {
+    expect difference(color_at(tab, point), eye.color_at(picture, point)) < 0.12
+  }
 }
 
 test "a sneeze is lettered, and he scatters and then shows himself in midair" {

@@ -1,7 +1,7 @@
 // The tanuki as he really is.
 import shading { vec2 }
 import ./belly { Belly }
-import ./pigments { cream, fur, leaf, shell, sumi, umber, vermilion }
+import ./pigments { cream, fur, leaf, paper, shell, sumi, umber, vermilion }
 import ./routes { curve, oval, turned }
 import ./sketch { Sketch }
 
@@ -36,6 +36,8 @@ pub fn paint(edit sketch: Sketch) -> Belly {
 
 // It grows from (0, 0), and points to the right.
 pub fn paint_tail(edit sketch: Sketch) {
+  // A rim of bare paper keeps it from being lost against a post, or anything else that's brown.
+  sketch.fill(curve("-9,0 4,10 24,8.5 38,-0.5 44,-11 40.5,-24! 22.5,-22 7,-12 -9,0"), paper)
   sketch.form(curve("-9,0 5,6 22,4 34,-6 37,-20! 24,-18 10,-9 -9,0"), fur)
   sketch.fill(curve("37,-20! 26,-19! 28,-11 34,-6! 37,-20"), sumi)
   sketch.petal(curve("16,-15 19,-5 25,3"), 5.5, umber.mix(sumi, 0.5))
