@@ -283,6 +283,23 @@ test "a pinch enlarges what's between the fingers, and taps follow it" {
   wait_for(tab, "Found him! He insists that he's a kettle.")
 }
 
+test "the wheel zooms in, 0 zooms out, and only the left button's click sheds pollen" {
+  set_time_limit(12m)
+  (tab, middle, mount) = (open_inn(), sheet.size / 2, vec2(-9, 400))
+  wait(400ms)
+  tab.scroll_by(css("canvas"), 0.0, -200.0)
+  look(tab)
+  expect color_at(tab, mount).r > 0.6
+
+  tab.press_in(css("canvas"), "0")
+  tab.right_click(css("canvas"))
+  wait(200ms)
+  expect color_at(tab, mount).r < 0.3 and count_near(tab, middle, 14, pigments.gold) == 0
+  tab.click(css("canvas"))
+  wait(200ms)
+  expect count_near(tab, middle, 14, pigments.gold) >= 3
+}
+
 test "a new inn starts on a whole bare sheet, with its own seed in the address" {
   set_time_limit(12m)
   tab = open_inn()

@@ -1,59 +1,34 @@
 // What the person is asking for. The handlers note it here, and the frame loop collects it.
-import shading { Vec2, vec2 }
-import extra/gestures { Motion, Pointers }
+import shading { Vec2 }
+import extra/gestures { Motion }
+import ./hand { Hand }
 import ./sheet { View }
 
 // Places are in the paper's units.
 pub type Request = tap(Vec2) | breeze | hint
 
-pub var viewpoint = View {}
-
-// Where one finger or the mouse is held down, shedding pollen.
-pub var held: Vec2? = none
+pub var hand = Hand()
 
 var requests: List<Request> = []
-var pointers = Pointers()
-var window = vec2(1, 1)
 
-// The canvas's size, in the units of pointer events.
-pub fn resize(size: Vec2) { @window = size.max(vec2(1, 1)) }
+pub fn resize(size: Vec2) { @hand.resize(size) }
 
-pub fn show_whole_sheet() { @viewpoint = View {} }
+pub fn show_whole_sheet() { @hand.viewpoint = View {} }
 
 pub fn ask(request: Request) { @requests.push(request) }
 
 pub fn take_requests() -> List<Request> { replace(edit @requests, []) }
 
-pub fn press(event: PointerEvent) {
-  @pointers.press(event)
-  @held = if @pointers.count() == 1 and event.button == 0 { on_paper(event) } else { none }
-}
+pub fn press(event: PointerEvent) { @hand.press(event) }
 
-// A drag that isn't shedding pollen moves the view.
-pub fn move(event: PointerEvent) {
-  if @held is not none { @held = on_paper(event) }
-  if @pointers.move(event) is some(motion) and @held is none { look(motion) }
-}
+pub fn move(event: PointerEvent) { @hand.move(event) }
 
 pub fn lift(event: PointerEvent) {
-  @held = none
-  if @pointers.lift(event) { ask(:tap(on_paper(event))) }
+  if @hand.lift(event) is some(at) { ask(:tap(at)) }
 }
 
-pub fn cancel(event: PointerEvent) {
-  @held = none
-  @pointers.cancel(event)
-}
+pub fn cancel(event: PointerEvent) { @hand.cancel(event) }
 
-pub fn press_key(event: KeyEvent) {
-  if gestures.key(event, F64(@window.x), F64(@window.y)) is some(motion) { look(motion) }
-}
+pub fn press_key(event: KeyEvent) { @hand.press_key(event) }
 
-pub fn look(motion: Motion) {
-  (to, moved) = (vec2(F32(motion.x), F32(motion.y)), vec2(F32(motion.dx), F32(motion.dy)))
-  @viewpoint = @viewpoint.pinched(@window, to - moved, to, F32(motion.scale))
-}
-
-fn on_paper(event: PointerEvent) -> Vec2 {
-  @viewpoint.point_under(@window, vec2(F32(event.x), F32(event.y)))
-}
+pub fn look(motion: Motion) { @hand.look(motion) }

@@ -49,7 +49,7 @@ pub fn play(canvas: HTMLCanvasElement, seed: Int) {
 
     obey_controls(edit world)
     while unspent >= step_seconds {
-      if controls.held is some(at) { world.shed_pollen(at) }
+      if controls.hand.held is some(at) { world.shed_pollen(at) }
       for news in world.step(F32(step_seconds)) { tell(news) }
       unspent -= step_seconds
     }
@@ -83,6 +83,6 @@ fn tell(news: News) {
 fn draw(canvas: HTMLCanvasElement, world: World) {
   graphics.resize_to_display(canvas)
   controls.resize(vec2(F32(canvas.client_width), F32(canvas.client_height)))
-  camera = controls.viewpoint.camera(vec2(F32(canvas.width), F32(canvas.height)))
+  camera = controls.hand.viewpoint.camera(vec2(F32(canvas.width), F32(canvas.height)))
   @easel.show(canvas, camera, world.painter.finished, world.moving_strokes())
 }

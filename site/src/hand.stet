@@ -1,0 +1,53 @@
+// What the person's fingers or mouse are doing to the painting. It has no vars, so that a plain
+// test can use the right button, which a page test can't drag.
+import shading { Vec2, vec2 }
+import extra/gestures { Motion, Pointers }
+import ./sheet { View }
+
+// `held` is where one finger or the mouse is held down, shedding pollen. `window` is the canvas's
+// size, in the units of pointer events.
+pub type Hand {
+  pub viewpoint: View = View {},
+  pub readonly held: Vec2? = none,
+  pointers: Pointers = Pointers(),
+  window: Vec2 = vec2(1, 1),
+}
+
+pub fn Hand.new() -> Hand { Hand {} }
+
+pub fn Hand.resize(edit self, size: Vec2) { @window = size.max(vec2(1, 1)) }
+
+pub fn Hand.press(edit self, event: PointerEvent) {
+  @pointers.press(event)
+  @held = if @pointers.count() == 1 and event.button == 0 { @on_paper(event) } else { none }
+}
+
+// A drag that isn't shedding pollen moves the view.
+pub fn Hand.move(edit self, event: PointerEvent) {
+  if @held is not none { @held = @on_paper(event) }
+  if @pointers.move(event) is some(motion) and @held is none { @look(motion) }
+}
+
+// Returns the point of the paper that was tapped, if this ends a tap.
+pub fn Hand.lift(edit self, event: PointerEvent) -> Vec2? {
+  @held = none
+  if @pointers.lift(event) and event.button == 0 { @on_paper(event) } else { none }
+}
+
+pub fn Hand.cancel(edit self, event: PointerEvent) {
+  @held = none
+  @pointers.cancel(event)
+}
+
+pub fn Hand.press_key(edit self, event: KeyEvent) {
+  if gestures.key(event, F64(@window.x), F64(@window.y)) is some(motion) { @look(motion) }
+}
+
+pub fn Hand.look(edit self, motion: Motion) {
+  (to, moved) = (vec2(F32(motion.x), F32(motion.y)), vec2(F32(motion.dx), F32(motion.dy)))
+  @viewpoint = @viewpoint.pinched(@window, to - moved, to, F32(motion.scale))
+}
+
+fn Hand.on_paper(self, event: PointerEvent) -> Vec2 {
+  @viewpoint.point_under(@window, vec2(F32(event.x), F32(event.y)))
+}
