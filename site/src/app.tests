@@ -1,5 +1,6 @@
 import shading { Rgb, Vec2, direction, rgb, vec2 }
 import test_tabs { BrowserTab, becomes_true, css, open_blank_tab, open_tab, wait }
+import ./ambience
 import ./bodies
 import ./cast { Character }
 import ./eye { difference }
@@ -8,6 +9,7 @@ import ./hills
 import ./inn { Inn }
 import ./likeness { Likeness }
 import ./pigments
+import ./scenery
 import ./sheet { View }
 import ./tale { Thing }
 import ./world { World }
@@ -138,6 +140,7 @@ test "a sneeze leaves a gap, he lands as a lantern, and a kettle with no tail is
   wait_for(tab, "The painter finds a gap in the shape of a kettle.")
   look(tab)
   expect difference(color_at(tab, flank(kettle)), pigments.shell) < 0.05
+  moss = colors_near(tab, vec2(300, 850), 80)
 
   // The copy shows while it's still being painted.
   wait(2.6s)
@@ -149,6 +152,9 @@ test "a sneeze leaves a gap, he lands as a lantern, and a kettle with no tail is
   wait(600ms)
   expect shows(tab, flank(kettle), pigments.iron) and not has_tail(tab, kettle)
   expect shows(tab, flank(lantern), pigments.vermilion) and has_tail(tab, lantern)
+
+  // The garden's thin washes would darken if they were laid again.
+  expect colors_near(tab, vec2(300, 850), 80) == moss
 
   tap(tab, kettle.belly.center)
   wait_for(tab, "That's only a kettle, if a plump one.")
@@ -216,6 +222,61 @@ test "the brush is seen at work, and steam rises once the inn is open" {
   look(tab)
   expect count_changes(with_brush, colors_near(tab, handle, 45)) >= 3
   expect count_changes(steam_before, colors_near(tab, steam, 25)) >= 2
+}
+
+// Where the petals are that have fallen below the sunset, which is as pink as they are.
+fn low_petals(seconds_open: F32) -> List<Vec2> {
+  ambience.petals(seconds_open).map(petal => petal.center()).filter(at => 480 < at.y < 750)
+}
+
+fn is_pink(tab: BrowserTab, point: Vec2) -> Bool {
+  difference(color_at(tab, point), pigments.blossom) < 0.12
+}
+
+test "petals fall through the garden" {
+  set_time_limit(12m)
+  tab = open_inn()
+  wait_for(tab, "Everyone has a spring cold, and the kettle has a tail.")
+  wait(23.6s)
+  look(tab)
+
+  // The inn opened at one of the 12 steps of the frame that said so.
+  moments = List.filled_by(12, step => low_petals(24 + F32(step + 1) / 60))
+  seen = moments.first_where(petals => petals.all(at => is_pink(tab, at))) else []
+  expect seen.size >= 5
+  wait(600ms)
+  expect not seen.any(at => is_pink(tab, at))
+}
+
+test "after 60 copies the title and the seal are painted, and the first copy is as it was" {
+  set_time_limit(20m)
+  (tab, kettle) = (open_inn(), likeness_at(0).belly.center)
+  (seal, paw) = (vec2(94, 164), vec2(82, 182))
+  ink = scenery.signature().filter(stroke => stroke.paint.color == pigments.sumi)
+  title = List.filled_by(20, k => ink[k * ink.size / 20].center())
+  wait_for(tab, "Now there's a real kettle. But where is he?")
+  wait(2s)
+  look(tab)
+  first_copy = colors_near(tab, kettle, 30)
+  expect not shows(tab, seal, pigments.vermilion)
+  expect not title.any(point => shows(tab, point, pigments.sumi))
+
+  // Pollen under the cook's nose brings a sneeze every seven seconds.
+  tab.set_gpu_drawing(false)
+  point_at(tab, nose_of(:cook) + vec2(0, 20))
+  tab.pointer_down()
+  wait(400s)
+  wait_for(tab, "The inn is furnished and the painter has signed it. He's still in there.")
+  expect tab.texts(css("b")) == ["60 of 60 copied, found 0 times"]
+  tab.pointer_up()
+
+  // Let the last flock land, and look through a window that's as wide as it was before.
+  wait(8s)
+  look(tab)
+  look(tab)
+  expect shows(tab, seal, pigments.vermilion) and shows(tab, paw, pigments.shell)
+  expect title.count(point => shows(tab, point, pigments.sumi)) >= 15
+  expect colors_near(tab, kettle, 30) == first_copy
 }
 
 test "a hint rings his part of the paper, and a breeze brings the next sneeze early" {
