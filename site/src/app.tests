@@ -1,9 +1,9 @@
-import shading { Rgb, Vec2, direction, rgb, vec2 }
+import shading { Rgb, Vec2, rgb, vec2 }
 import test_tabs { BrowserTab, becomes_true, css, open_blank_tab, open_tab, wait }
 import ./ambience
 import ./bodies
 import ./cast { Character }
-import ./eye { difference }
+import ./eye { difference, points_near }
 import ./garden
 import ./hills
 import ./inn { Inn }
@@ -70,11 +70,6 @@ fn color_at(tab: BrowserTab, point: Vec2) -> Rgb {
 
 fn shows(tab: BrowserTab, point: Vec2, color: Rgb) -> Bool {
   difference(color_at(tab, point), color) < 0.2
-}
-
-// 40 points that are spread evenly over a circle.
-fn points_near(center: Vec2, radius: F32) -> List<Vec2> {
-  List.filled_by(40, k => center + direction(F32(k) * 2.4) * (radius * (F32(k) / 40).sqrt()))
 }
 
 fn colors_near(tab: BrowserTab, center: Vec2, radius: F32) -> List<Rgb> {

@@ -1,10 +1,18 @@
 // A slow, plain model of what the GPU draws, for tests that have to look at hundreds of pictures.
 // It leaves out the paper's grain and the bristles' streaks. app.tests compares the two.
-import shading { Rgb, Vec2, mix, saturate, smoothstep, vec2 }
+import shading { Rgb, Vec2, direction, mix, saturate, smoothstep, vec2 }
 import ./pigments
 import ./strokes { Stroke }
 
 pub fn difference(a: Rgb, b: Rgb) -> F32 { (a - b).opaque().xyz().max_abs_component() }
+
+// Points that are spread evenly over a circle, from its center outward.
+pub fn points_near(center: Vec2, radius: F32, count: Size = 40) -> List<Vec2> {
+  List.filled_by(
+    count,
+    k => center + direction(F32(k) * 2.4) * (radius * (F32(k) / F32(count)).sqrt()),
+  )
+}
 
 // The strokes that might come within `radius` of a point.
 pub fn near(all: [Stroke], point: Vec2, radius: F32) -> List<Stroke> {
@@ -44,12 +52,15 @@ pub fn is_painted(all: [Stroke], point: Vec2) -> Bool {
 
 // Where a point is, from -1 at a stroke's left edge to 1 at its right, or none if it's outside.
 fn across(stroke: Stroke, point: Vec2) -> F32? {
-  (from, to) = (stroke.from, stroke.to)
-  (past, short) = (from.reach.cross(point - from.center), to.reach.cross(to.center - point))
-  if past * short < 0 or short == 0 { return none }
-  share = past / (past + short)
-  reach = from.reach.mix(to.reach, share)
-  offset = point - from.center.mix(to.center, share)
-  if offset.length_squared() >= reach.length_squared() { return none }
-  offset.dot(reach) / reach.length_squared()
+  (from, to) = (stroke.from.center - point, stroke.to.center - point)
+  (a, b) = (from - stroke.from.reach, from + stroke.from.reach)
+  (c, d) = (to - stroke.to.reach, to + stroke.to.reach)
+  if not surrounds_zero(a, b, c) and not surrounds_zero(b, c, d) { return none }
+  reach = stroke.from.reach.mix(stroke.to.reach, 0.5)
+  ((point - stroke.center()).dot(reach) / max(reach.length_squared(), 1e-6)).clamp(-1, 1)
+}
+
+fn surrounds_zero(a: Vec2, b: Vec2, c: Vec2) -> Bool {
+  (ab, bc, ca) = (a.cross(b), b.cross(c), c.cross(a))
+  ab + bc + ca != 0 and ((ab >= 0 and bc >= 0 and ca >= 0) or (ab <= 0 and bc <= 0 and ca <= 0))
 }

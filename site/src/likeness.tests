@@ -19,6 +19,11 @@ test "every shape's paint stays near its box" {
   }
 }
 
+test "no two shapes share a drawing" {
+  drawings = Shape.all.map(shape => Likeness(shape, Stance {}))
+  for k, drawing in drawings { expect not drawings[..k].has(drawing) }
+}
+
 test "even a box comes out round in the belly" {
   crate = Likeness.drawn(Stance {}, (edit sketch) => {
     sketch.fill(routes.turned("30,-100! 30,0"), pigments.cedar)

@@ -48,3 +48,17 @@ test "his tail is on the paper wherever he lands" {
     expect sheet.distance_outside(rump.place(true_form.tail_middle)) < -5
   }
 }
+
+// The world's claims take Plan.likeness on trust.
+test "a thing's likeness is its own shape, at its own place" {
+  plan = plan_for(each(1, 7))
+  for place, part in plan.parts {
+    for shape in [part.role.usual, part.role.spare] {
+      here = plan.likeness(Thing { place, shape })
+      alone = Likeness(shape, Stance { scale: shape.niche.scale, facing: part.place.facing })
+      expect here.sweeps.map(sweep => sweep.paint) == alone.sweeps.map(sweep => sweep.paint)
+      expect (here.belly.center - alone.belly.center - part.place.foot).length() < 0.01
+      expect part.place.contains(here.belly.center)
+    }
+  }
+}

@@ -1,3 +1,4 @@
+import ./eye
 import ./shapes { Shape }
 
 fn disguise(shape: Shape, x: F32) -> Likeness {
@@ -15,6 +16,18 @@ test "he has strokes enough for every sweep of every shape" {
   expect likeness.strokes().size <= stroke_count - tail_count
   body = Pose(likeness).body
   for sweep in likeness.sweeps { expect body.any(stroke => stroke.paint == sweep.paint) }
+}
+
+// He's cut into more strokes than the copy is, which can shift a fine line by up to two units.
+test "apart from his tail, he looks like his copy" {
+  shape = Shape.all[each(0..Shape.all.size)]
+  likeness = disguise(shape, 300)
+  (body, painted) = (Pose(likeness).body, likeness.strokes())
+  for point in eye.points_near(likeness.belly.center, 50 * shape.niche.scale, count: 200) {
+    (his, close) = (eye.color_at(body, point), eye.near(painted, point, 3))
+    expect eye.points_near(point, 2, count: 1000)
+      .any(at => eye.difference(eye.color_at(close, at), his) < 0.1)
+  }
 }
 
 test "none of his strokes is shrunk or thinned to nothing in any shape" {

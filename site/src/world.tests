@@ -126,3 +126,60 @@ test "in a storm of pollen every guest gets a turn, and every gap is filled" {
   _ = run(edit world, 5)
   expect world.tale.painted == 6
 }
+
+test "a gap is drawn just where he was, until its copy is finished" {
+  var world = opened(1)
+  kettle = world.plan.likeness(world.tale.disguise).strokes()
+  tickle(edit world, :child)
+  while not world.tanuki.is_flying() { _ = world.step(0.05) }
+  solid = kettle.filter(stroke => stroke.paint.bleed == 0).map(stroke => (stroke.from, stroke.to))
+  for _ in 0..40 {
+    drawn = world.moving_strokes()[..solid.size].map(stroke => (stroke.from, stroke.to))
+    expect (drawn == solid) == (world.tale.painted == 0)
+    _ = world.step(0.25)
+  }
+
+  expect world.tale.painted == 1
+}
+
+test "whatever can be in front of his tail is soon gone" {
+  var world = opened(1)
+  world.hint()
+  world.shed_pollen(world.tanuki.belly().center)
+  _ = world.step(0.05)
+  expect not world.strokes_in_front().is_empty()
+  _ = run(edit world, 7)
+  expect world.strokes_in_front().is_empty()
+}
+
+// A point may be far off the paper.
+type Deed = tap(i16, i16) | shed(i16, i16) | tap_nose(u8) | catch_him | hint | breeze
+type Deeds = List<Deed> where it.size <= 30
+
+// No claim rules out a panic, or says that the painter ever gets round to a gap.
+test "whatever a person does, every frame can be drawn and every gap gets filled" (
+  seed: Int,
+  waits_for_the_inn: Bool,
+  deeds: Deeds,
+) {
+  set_time_limit(5m)
+  var world = if waits_for_the_inn { opened(seed) } else { World(seed) }
+  for deed in deeds {
+    match deed {
+      :tap(x, y) => _ = world.tap(vec2(F32(x), F32(y)))
+      :shed(x, y) => world.shed_pollen(vec2(F32(x), F32(y)))
+      :tap_nose(k) => _ = world.tap(world.guests[k % 6].nose())
+      :catch_him => _ = world.tap(world.tanuki.belly().center)
+      :hint => world.hint()
+      :breeze => world.call_breeze()
+    }
+
+    _ = run(edit world, 2)
+    expect world.moving_strokes()
+      .all(stroke => (stroke.center() + stroke.from.reach + stroke.to.reach).length().is_finite())
+  }
+
+  gaps_made = world.tale.shed.size
+  _ = run(edit world, 25)
+  expect world.tale.painted >= gaps_made and world.tale.shed.size > gaps_made
+}
