@@ -80,7 +80,7 @@ test "however he wags, every shape covers the root of his tail, and leaves a goo
 }
 
 // Tries both of each place's shapes, with a copy in every other place.
-fn expect_tail_to_stand_out_everywhere(seed: Int) {
+fn expect_tail_to_stand_out(seed: Int, places: [Size]) {
   world = World(seed)
   (plan, backdrop) = (world.plan, scenery.paint(seed, Inn(seed)))
   on_top = scenery.signature() + world.guests.flat_map(guest => guest.strokes())
@@ -88,8 +88,9 @@ fn expect_tail_to_stand_out_everywhere(seed: Int) {
     plan.likeness(Thing { place, shape: plan.parts[place].role.usual }).strokes()
   })
 
-  for place, part in plan.parts {
-    for shape in [part.role.usual, part.role.spare] {
+  for place in places {
+    role = plan.parts[place].role
+    for shape in [role.usual, role.spare] {
       him = Tanuki(plan.likeness(Thing { place, shape })).strokes()
       middle = middle_of_tail(him)
       var picture = eye.near(backdrop, middle, tail_reach)
@@ -106,14 +107,14 @@ fn expect_tail_to_stand_out_everywhere(seed: Int) {
   }
 }
 
-// With seed 7 the first lantern's tail is against a post, and with 10 a frog's is against the
-// statue.
-test "his tail can be told from a post, and from a statue of himself" {
+// With seed 7 the first lantern's tail is against a post, and with 10 a frog's is against a statue
+// of himself.
+test "wherever he hides in a furnished inn, nothing like fur touches his tail" {
   set_time_limit(5m)
-  expect_tail_to_stand_out_everywhere(each(7, 10))
+  expect_tail_to_stand_out(each(1..=12), List.filled_by(67, place => place))
 }
 
-test "wherever he hides in any furnished inn, nothing like fur touches his tail" (seed: Int) {
+test "nothing like fur touches his tail in any other inn" (seed: Int, place: u8) {
   set_time_limit(5m)
-  expect_tail_to_stand_out_everywhere(seed)
+  expect_tail_to_stand_out(seed, [Size(place % 67)])
 }
