@@ -62,6 +62,8 @@ pub type World {
   claim if @stage == :copies and not @painter.is_idle() {
     @gaps.size > 0 and @painter.is_copying(@gaps[0].filling)
   }
+  // It isn't signed until it's furnished.
+  claim if @stage == :signature { @tale.painted >= @tale.to_furnish }
   // Only a step can change him or the paint. Anything else, now or later, can at most startle him.
   claim every pub method except [step] {
     identical(@tale, old @tale)
@@ -211,7 +213,8 @@ fn World.next_to_sneeze(self) -> Size? {
 
 fn World.sneeze(edit self, guest: Size) {
   require guest < @guests.size
-  proved require @is_open()
+  proved require @is_open() and @guests[guest].is_on_the_brink()
+  claim @guests[guest].tickle == 0
   claim @tale.suits_sneeze(old @tale, old @guests[guest].actor.character.force)
   claim @tale.disguise.place != old @tale.disguise.place
   claim @tale.disguise.shape != old @tale.disguise.shape
