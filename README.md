@@ -22,34 +22,71 @@ take about a quarter of an hour if you only watch, the inn is furnished and the 
 - A guest holds a sneeze in until he has landed and settled.
 - His strokes stretch and change color to make a disguise. In the air, each has the color of its
   place in his fur, and for a moment they fall together as his true self.
+- His tail has a thin rim of bare paper, so that it shows against a post or anything else brown.
 - The guests and the tanuki are wet paint, and move. The scenery and the copies are finished paint.
 
 ## The rules
 
-**Proved,** by the claims in tale.stet, tanuki.stet, painter.stet and world.stet:
+Most of the claims are in tale.stet, tanuki.stet and world.stet.
 
-- Every sneeze gives him a different shape and a different place.
-- The shape is of the sneeze's size, as long as a place of that size is still to be furnished.
-- Each disguise that he leaves, outside a hideout, is listed for the painter with its shape and
-  place. No two of those share a place, and he's never in one of their places.
-- He takes to the hideouts only when he has been everywhere else.
-- A step that reports no sneeze leaves his disguise as it was, and so does a tap or a hint.
-- He's drawn with exactly 3,000 strokes, at rest or in flight. No step, tap or hint changes the list
-  of what each stroke is in his true form.
-- A step only adds to the list of finished strokes, and a tap or a hint leaves it alone.
+**He's always made of the very same strokes.**
 
-The proofs are about those lists and numbers. They don't cover where things are on the paper, or
-what the GPU draws, and they don't rule out a panic.
+- *Proved:* He's drawn with exactly 3,000, and once the inn is open, every frame has them all. His
+  coat, which says what each one is in his true form, never changes. In any flight, each stroke
+  leaves from just where it lay, is its own hair of that coat in midair, and ends just where it
+  will rest. At rest he's drawn from his tail, which never changes either, and the 2,800 strokes of
+  his pose. Those have the disguise's shape and color, so it's the flight that ties them to the coat.
+- *Only tested:* Between those moments no stroke jumps, in 73 flights that leave and reach all 72
+  shapes. A sample of strokes changes size and paint gradually, and in the air they have their own
+  colors. No shape shrinks a stroke to nothing.
 
-**Only tested:**
+**Every disguise leaves a bit of tail showing.**
 
-- Each of his strokes flies from one disguise to the next without a jump, and in its own color.
-- All 72 shapes have a tail that's joined on and isn't hidden, and a belly swells even a plain box.
-- A copy is his likeness without the tail, and an inn that's left alone gets all 60 and is signed.
+- *Proved:* At rest, his tail's 200 strokes are drawn at the disguise's rump. Nothing is drawn in
+  front of him but the last layer, which has the lettering, rings, pollen and brush.
+- *Only tested:* That it can be seen. All 72 shapes, facing either way and wagging, leave a good
+  patch of it uncovered. In every place of 12 furnished inns, and some places of generated ones,
+  it's on the paper and no color like its own touches its outline. What's in front soon clears.
+
+**He changes only on a sneeze.**
+
+- *Proved:* Every sneeze gives him a different shape and a different place, and nothing else changes
+  those or starts a flight. A tap, a hint, pollen, a breeze or any public method that's added to
+  World can at most startle him. His pose is always the likeness of his disguise.
+- *Proved:* Only a guest with a full nose sneezes, and not while he's in the air, or before the
+  count of seconds since he landed reaches two.
+- *Proved:* The shape is of that guest's size, as long as a place of that size is still to be
+  furnished, and otherwise of the nearest size that's left. He takes to the hideouts only when he
+  has been everywhere else.
+- *Only tested:* That sneezes do come. Pollen under a nose brings on that guest's, one that's held
+  in comes two seconds after he lands, and guests who are waiting take turns.
+
+**Finished paint stays put, and each gap gets its copy.**
+
+- *Proved:* A step only adds to the list of finished strokes, and nothing else touches it.
+- *Proved:* Each disguise that he leaves, outside a hideout, is listed for the painter, and its gap
+  is made from its likeness. No two share a place, and he's never in one of their places. When a
+  copy is counted, the finished paint gains exactly the likeness that has waited longest. From the
+  opening until the inn is furnished, it gains nothing else.
+- *Only tested:* That the painter gets round to each gap, so that an inn that's left alone gets all
+  60 copies and is signed. A gap is drawn until it's filled, and a copy looks like him without the
+  tail.
+
+**Where the proofs stop.** They're about lists and numbers, and not about what the GPU draws. They
+don't rule out a panic, and they suppose that the code which makes a drawing returns. They take a
+likeness to be whatever `Plan.likeness` gives. So these are only tested too:
+
+- A likeness is its own shape at its own place, and a belly swells even a plain box.
 - Places don't crowd each other. A seed always gives the same inn and guests, and seeds differ.
-- Pollen under a nose brings on that guest's sneeze, and guests who are waiting take turns.
-- The picture shows the inn, the guests, the brush, pollen, the flock, a gap, a copy and his tail
-  where they should be, and comes back if the GPU is lost.
+- Random taps, pollen, hints and breezes don't stop the world.
+- The picture shows the inn, the guests, the brush, pollen, petals, the flock, a gap, a copy, his
+  tail and the signature where they should be, and comes back if the GPU is lost. The first copy
+  has the same colors after 59 more.
+- Dragging, tapping, pinching, the wheel and the right button do what's said above. A page test
+  can't drag with the right button, so that one gives its events straight to hand.stet.
+
+The tests of every shape and place look at a plain model of the picture, in eye.tests, and one page
+test compares that with the GPU's.
 
 Nobody has listened to the sound: a test only checks that the tale goes on while it's playing. The
 page has been drawn only by Chromium's software GPU.
@@ -64,7 +101,7 @@ It's all in site/src. Start with tale.stet, which has the rules, and world.stet,
 | What the seed decides | inn, cast, places and plan |
 | The tanuki | tanuki, flock, likeness, belly and true_form |
 | The drawings | repertoire/ for his shapes, scenery for the inn, and bodies and faces for the guests |
-| The page | app, theater, controls, narrator and sound |
+| The page | app, theater, controls, hand, narrator and sound |
 
 To add a shape, give it a row in shapes.stet, a drawing in repertoire/ and a line in repertoire.stet.
 
