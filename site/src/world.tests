@@ -61,6 +61,19 @@ test "a sneeze that's held in comes two seconds after he lands" {
   expect world.step(0.125).has(:sneezed(:child, :pine_tree))
 }
 
+test "the kettle is seen for two seconds, even if a nose was tickled before he was painted" {
+  var world = World(1)
+  while world.stage != :tanuki { _ = world.step(0.125) }
+  tickle(edit world, :cook)
+  while not world.is_open() { _ = world.step(0.125) }
+  for _ in 0..16 {
+    expect world.tale.disguise.shape == :kettle
+    _ = world.step(0.125)
+  }
+
+  expect world.tale.disguise.shape == :pine_tree
+}
+
 test "left alone for a minute, he moves three to five times" {
   var world = World(each(1..=3))
   _ = run(edit world, 60)
