@@ -52,6 +52,8 @@ pub type World {
 }
   // He's posed as the tale's disguise.
   claim is_pose_of(@tanuki.pose, @plan, @tale.disguise)
+  // The time before he's painted doesn't count toward his settling.
+  claim @stage is :copies | :signature or @tanuki.since_landing == 0
   // Each gap is made from the thing that he was there.
   claim @gaps.size == @tale.shed.size - @tale.painted
   claim every k in 0..@gaps.size {
@@ -149,6 +151,9 @@ pub fn World.step(edit self, seconds: F32) -> List<News> {
   claim if result.any(item => item is :sneezed(_, _)) {
     not (old @tanuki).is_flying() and old @tanuki.since_landing + seconds >= 2
   }
+
+  // He's never blown away in the moment that he first appears.
+  claim if result.any(item => item is :sneezed(_, _)) and seconds < 2 { (old self).is_open() }
 
   // The news names the shape that he left, and his new one is the size of that guest's sneeze.
   claim every item in result {
@@ -295,7 +300,7 @@ fn World.paint(edit self, seconds: F32, edit news: List<News>) {
 
 // Begins on a guest, or on the tanuki when there are no more.
 fn World.bring_in(edit self, number: Size) {
-  proved require @gaps.is_empty()
+  proved require not @is_open() and @gaps.is_empty()
   claim identical(self, World { ..old self, stage: @stage, painter: @painter })
   claim identical(@painter.finished, old @painter.finished)
 
