@@ -19,7 +19,7 @@ take about a quarter of an hour if you only watch, the inn is furnished and the 
 
 - When the inn is full, he goes on moving among seven hideouts, which the painter leaves empty.
 - When the places of one size run out, a sneeze gets the nearest size that's left.
-- A guest holds a sneeze in until he has landed and settled.
+- A guest holds a sneeze in until he has settled, even as the first kettle.
 - His strokes stretch and change color to make a disguise. In the air, each has the color of its
   place in his fur, and for a moment they fall together as his true self.
 - His tail has a thin rim of bare paper, so that it shows against a post or anything else brown.
@@ -53,8 +53,8 @@ Most of the claims are in tale.stet, tanuki.stet and world.stet.
 - *Proved:* Every sneeze gives him a different shape and a different place, and nothing else changes
   those or starts a flight. A tap, a hint, pollen, a breeze or any public method that's added to
   World can at most startle him. His pose is always the likeness of his disguise.
-- *Proved:* Only a guest with a full nose sneezes, and not while he's in the air, or before the
-  count of seconds since he landed reaches two.
+- *Proved:* Only a guest with a full nose sneezes, and not while he's in the air, or within two
+  seconds of his being painted or landing.
 - *Proved:* The shape is of that guest's size, as long as a place of that size is still to be
   furnished, and otherwise of the nearest size that's left. He takes to the hideouts only when he
   has been everywhere else.

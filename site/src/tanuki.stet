@@ -24,7 +24,7 @@ const straggling: F32 = 0.9
 // It ends a moment after the last stroke has come to rest.
 const flight_seconds = unmasked_until + straggling + second_leg + 0.05
 
-// The next sneeze waits this long after he lands, so that every disguise is seen.
+// The next sneeze waits this long after he's painted or lands, so that every disguise is seen.
 const settling: F32 = 2
 
 // Where each stroke lies in one disguise.
@@ -57,7 +57,7 @@ pub type Tanuki {
   tail: List<Stroke>,
   pub readonly pose: Pose,
   flight: Flight? = none,
-  pub readonly since_landing: F32 = settling,
+  pub readonly since_landing: F32 = 0,
   since_fright: F32 = settling,
 }
   claim @coat.size == stroke_count and @tail.size == tail_count

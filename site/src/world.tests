@@ -7,12 +7,14 @@ fn run(edit world: World, seconds: Int) -> List<News> {
   news
 }
 
-// Everyone has been painted, and the first wisp of pollen has been cleared away.
+// Everyone has been painted, he has settled, and no wisp of pollen has come.
 fn opened(seed: Int) -> World {
   var world = World(seed)
-  while not world.is_open() { _ = world.step(0.05) }
-  world.pollen = Pollen()
-  world.breeze.drop()
+  while not world.tanuki.is_settled() {
+    _ = world.step(0.05)
+    world.breeze.drop()
+  }
+
   world
 }
 
@@ -66,7 +68,9 @@ test "the kettle is seen for two seconds, even if a nose was tickled before he w
   while world.stage != :tanuki { _ = world.step(0.125) }
   tickle(edit world, :cook)
   while not world.is_open() { _ = world.step(0.125) }
-  for _ in 0..16 {
+
+  // His last stroke went down a step ago.
+  for _ in 1..16 {
     expect world.tale.disguise.shape == :kettle
     _ = world.step(0.125)
   }
