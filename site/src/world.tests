@@ -113,6 +113,20 @@ test "a tap tells him from his copy, and being caught doesn't change him" {
   expect world.finds == 2
 }
 
+test "a tap on the bare garden beside a pine's trunk is a puff of pollen" {
+  var world = opened(1)
+  for _ in 0..2 {
+    tickle(edit world, :cook)
+    _ = run(edit world, 13)
+  }
+
+  pine = world.tale.copies()[1]
+  expect world.tap(world.plan.likeness(pine).belly.center) == :only_a_copy(:pine_tree)
+  world.pollen = Pollen()
+  expect world.tap(world.plan.place_of(pine).foot + vec2(85, -20)) is none
+  expect world.pollen.grains.size == grains_in_puff
+}
+
 test "he can't be caught before he's painted, or in the air" {
   var unpainted = World(1), world = opened(1)
   expect unpainted.tap(unpainted.tanuki.belly().center) is none
