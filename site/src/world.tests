@@ -1,3 +1,4 @@
+import ./eye
 import ./guest
 import ./true_form
 
@@ -125,6 +126,48 @@ test "a tap on the bare garden beside a pine's trunk is a puff of pollen" {
   world.pollen = Pollen()
   expect world.tap(world.plan.place_of(pine).foot + vec2(85, -20)) is none
   expect world.pollen.grains.size == grains_in_puff
+}
+
+fn furnished(seed: Int) -> World {
+  var world = opened(seed)
+  while not world.tale.is_furnished() or world.tanuki.is_flying() {
+    while world.guests[0].inhale() {}
+    _ = world.step(0.5)
+  }
+
+  world
+}
+
+// The solid paint of one thing in the picture, and what a tap on it should tell.
+data Target { paint: List<Stroke>, answer: News }
+
+fn Target.new(drawn: [Stroke], answer: News) -> Target {
+  Target { paint: drawn.filter(stroke => stroke.paint.bleed == 0), answer }
+}
+
+test "a tap names the topmost thing that's painted there, and never one that's out of reach" {
+  set_time_limit(5m)
+  var world = furnished(each(1..=3))
+  var targets = world.tale.copies().map(thing => {
+    Target(world.plan.likeness(thing).strokes(), :only_a_copy(thing.shape))
+  })
+
+  his = Target(world.tanuki.strokes(), :caught(world.tale.disguise.shape))
+  targets.push(his)
+  points = world.plan.parts.flat_map(
+    part => eye.points_near(part.place.center(), part.place.radius() * 1.6)
+  )
+  for at in points {
+    answer = world.tap(at)
+    in_reach = targets.filter(target => not eye.near(target.paint, at, 10).is_empty())
+    expect answer is none or in_reach.any(target => answer == target.answer)
+
+    // A near miss catches him, even on his neighbor's paint.
+    if answer != his.answer
+        and in_reach.last_where(target => eye.is_painted(target.paint, at)) is some(top) {
+      expect answer == top.answer
+    }
+  }
 }
 
 test "he can't be caught before he's painted, or in the air" {
