@@ -1,10 +1,12 @@
 // Deals out the shapes among the places, and numbers those places for the tale.
+import shading { Vec2 }
 import ./dice { Dice }
 import ./inn { Inn }
 import ./likeness { Likeness }
 import ./places { Place }
 import ./routes { Stance }
 import ./shapes { Niche, Shape }
+import ./strokes
 import ./tale { Role, Tale, Thing }
 
 // These get the lowest numbers, so each is the first thing that a sneeze of its size brings.
@@ -54,4 +56,15 @@ pub fn Plan.place_of(self, thing: Thing) -> Place { @parts[thing.place].place }
 pub fn Plan.likeness(self, thing: Thing) -> Likeness {
   place = @place_of(thing)
   Likeness(thing.shape, Stance { at: place.foot, scale: place.niche.scale, facing: place.facing })
+}
+
+// Which of these things a finger is on, or else beside. The later ones are on top.
+pub fn Plan.thing_at(self, point: Vec2, things: [Thing]) -> Thing? {
+  // A likeness is slow to make, so the things that are far away are passed over.
+  touched = things.filter(thing => {
+    @place_of(thing).is_near(point) and strokes.are_touched(@likeness(thing).strokes(), point)
+  })
+
+  touched.last_where(thing => strokes.are_under(@likeness(thing).strokes(), point))
+    else touched.last()
 }

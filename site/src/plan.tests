@@ -58,7 +58,7 @@ test "a thing's likeness is its own shape, at its own place" {
       alone = Likeness(shape, Stance { scale: shape.niche.scale, facing: part.place.facing })
       expect here.sweeps.map(sweep => sweep.paint) == alone.sweeps.map(sweep => sweep.paint)
       expect (here.belly.center - alone.belly.center - part.place.foot).length() < 0.01
-      expect part.place.contains(here.belly.center)
+      expect (here.belly.center - part.place.center()).max_abs_component() < part.place.radius()
     }
   }
 }

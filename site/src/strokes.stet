@@ -70,6 +70,16 @@ pub fn hide(strokes: [Stroke], point: Vec2) -> Bool {
   strokes.any(stroke => stroke.paint.cover > 0.5 and stroke.contains(point))
 }
 
+// Whether any of these strokes, other than a haze, has paint at a point.
+pub fn are_under(strokes: [Stroke], point: Vec2) -> Bool {
+  strokes.any(stroke => stroke.paint.bleed == 0 and stroke.contains(point))
+}
+
+// Whether a finger at a point is on such paint, or nearly.
+pub fn are_touched(strokes: [Stroke], point: Vec2) -> Bool {
+  strokes.any(stroke => stroke.paint.bleed == 0 and stroke.distance_to(point) < 9)
+}
+
 // A point is inside if a ray from it crosses the stroke's sides an odd number of times.
 fn Stroke.contains(self, point: Vec2) -> Bool {
   (from, to) = (@from.center - point, @to.center - point)

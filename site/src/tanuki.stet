@@ -99,8 +99,7 @@ pub fn Tanuki.belly(self) -> Belly { @pose.belly }
 
 // Whether a finger at this point is on him, or nearly.
 pub fn Tanuki.is_touched(self, point: Vec2) -> Bool {
-  not @is_flying()
-    and @strokes().any(stroke => stroke.paint.bleed == 0 and stroke.distance_to(point) < 9)
+  not @is_flying() and strokes.are_touched(@strokes(), point)
 }
 
 pub spec fn Tanuki.is_at_most_startled(self, before: Tanuki) -> Bool {

@@ -114,9 +114,7 @@ pub fn World.tap(edit self, at: Vec2) -> News? {
     return :caught(@tale.disguise.shape)
   }
 
-  for thing in @tale.copies() {
-    if @plan.place_of(thing).contains(at) { return :only_a_copy(thing.shape) }
-  }
+  if @plan.thing_at(at, @tale.copies()) is some(thing) { return :only_a_copy(thing.shape) }
 
   for _ in 0..grains_in_puff { @shed_pollen(at) }
   none
