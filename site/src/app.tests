@@ -356,6 +356,28 @@ test "the wheel zooms in, 0 zooms out, and only the left button's click sheds po
   expect count_near(tab, middle, 14, pigments.gold) >= 3
 }
 
+// Each press of an arrow key goes 20 units across the paper.
+fn steer(tab: BrowserTab, from: Vec2, to: Vec2) {
+  way = (to - from) / 20
+  for (key, presses) in [("right", way.x), ("left", -way.x), ("down", way.y), ("up", -way.y)] {
+    for _ in 0..presses.round().to_int_clamped(0, 99) { tab.press(key) }
+  }
+}
+
+test "the keyboard alone can catch him, and choose who sneezes" {
+  set_time_limit(12m)
+  (tab, kettle) = (open_inn(), likeness_at(0).belly.center)
+  wait_for(tab, "Everyone has a spring cold, and the kettle has a tail.")
+  tab.press("tab")
+  steer(tab, sheet.size / 2, kettle)
+  tab.press("enter")
+  wait_for(tab, "Found him! He insists that he's a kettle.")
+
+  steer(tab, kettle, nose_of(:child))
+  tab.press("space")
+  wait_for(tab, "The child squeaks, and the kettle takes wing!")
+}
+
 test "a new inn starts on a whole bare sheet, with its own seed in the address" {
   set_time_limit(12m)
   tab = open_inn()
