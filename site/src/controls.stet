@@ -29,6 +29,8 @@ pub fn lift(event: PointerEvent) {
 
 pub fn cancel(event: PointerEvent) { @hand.cancel(event) }
 
-pub fn press_key(event: KeyEvent) { @hand.press_key(event) }
+pub fn press_key(event: KeyEvent) {
+  if @hand.press_key(event) is some(at) { ask(:tap(at)) }
+}
 
 pub fn look(motion: Motion) { @hand.look(motion) }

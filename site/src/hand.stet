@@ -39,8 +39,10 @@ pub fn Hand.cancel(edit self, event: PointerEvent) {
   @pointers.cancel(event)
 }
 
-pub fn Hand.press_key(edit self, event: KeyEvent) {
+// Returns the point of the paper that was tapped, if this key taps.
+pub fn Hand.press_key(edit self, event: KeyEvent) -> Vec2? {
   if gestures.key(event, F64(@window.x), F64(@window.y)) is some(motion) { @look(motion) }
+  none
 }
 
 pub fn Hand.look(edit self, motion: Motion) {

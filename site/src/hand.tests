@@ -48,3 +48,40 @@ test "a click of the left button is a tap, and a pan that goes nowhere isn't" {
   hand.press(mouse(600.0, 540.0, button: right_button))
   expect hand.lift(mouse(600.0, 540.0, button: right_button)) is none
 }
+
+fn key_named(name: Str) -> KeyEvent { KeyEvent { key: name, target_is_self: true } }
+
+fn tap_by_key(edit hand: Hand) -> Vec2 {
+  hand.press_key(key_named("Enter")) else panic("Enter didn't tap")
+}
+
+fn arrow_toward(way: Vec2) -> KeyEvent {
+  if way.x.abs() > way.y.abs() {
+    key_named(if way.x > 0 { "ArrowRight" } else { "ArrowLeft" })
+  } else {
+    key_named(if way.y > 0 { "ArrowDown" } else { "ArrowUp" })
+  }
+}
+
+// The smallest shape is 32 units across.
+test "at any zoom, the keys can tap within 10 units of any point, and keep it in sight" (
+  across: u8,
+  down: u8,
+  zoom_presses: u8,
+  is_phone: Bool,
+) {
+  goal = vec2(F32(across), F32(down)) / 255 * sheet.size
+  window = if is_phone { vec2(390, 650) } else { vec2(2500, 900) }
+  var hand = Hand()
+  hand.resize(window)
+  for _ in 0..zoom_presses % 4 { expect hand.press_key(key_named("+")) is none }
+  for _ in 0..100 {
+    at = tap_by_key(edit hand)
+    seen = hand.viewpoint.camera(window)
+    expect at.max(seen.top_left).min(seen.top_left + seen.size) == at
+    if (goal - at).max_abs_component() <= 10 { break }
+    expect hand.press_key(arrow_toward(goal - at)) is none
+  }
+
+  expect (goal - tap_by_key(edit hand)).max_abs_component() <= 10
+}
