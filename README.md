@@ -10,8 +10,9 @@ take about a quarter of an hour if you only watch, the inn is furnished and the 
 
 - **Drag or tap** to shed pollen under a nose. The louder the guest, the bigger the shape.
 - **Tap whatever has a tail** to catch him. *Hint* rings the part of the paper that he's in.
-- **Scroll or pinch** to look closer, and move about with two fingers or the right button. The keys
-  are `+`, `-`, `0` and the arrows, once the painting has the focus.
+- **Scroll or pinch** to look closer, and move about with two fingers or the right button.
+- **By keyboard,** Tab to the painting. The arrows move a cross, which the view follows, Enter or
+  Space taps there, and `+`, `-` and `0` zoom.
 - *Breeze* sends pollen to someone, *Sound* lets you hear it, and *New inn* starts a fresh sheet.
   The seed is in the address, as in `/?seed=7`.
 
@@ -107,6 +108,6 @@ To add a shape, give it a row in shapes.stet, a drawing in repertoire/ and a lin
 
 Of Stet's parts, the page uses icons and extra/gestures. It leaves out extra/zoomable, which takes
 every drag for panning, where here a drag sheds pollen. Toasts would cover the painting, so there's
-one caption instead. The buttons have their words on them and need no tooltips, and extra/gestures
-reads the only keys, so there are no shortcuts. The graphics starter comes without the look, and
+one caption instead. The buttons have their words on them and need no tooltips, and the only keys
+are the painting's own, so there are no shortcuts. The graphics starter comes without the look, and
 the page is styled as the painting's silk mount.

@@ -3,7 +3,10 @@ html, body { margin: 0; height: 100%; overflow: hidden; }
 body { font: 17px/1.3 "Iowan Old Style", "Palatino Linotype", Palatino, Georgia, serif; color: #f3ead3; background: #202a38; }
 
 main { position: fixed; inset: 0; display: grid; grid-template: minmax(0, 1fr) auto / minmax(0, 1fr); }
-canvas { width: 100%; height: 100%; touch-action: none; cursor: pointer; outline-offset: -2px; }
+.painting { position: relative; }
+canvas { display: block; width: 100%; height: 100%; touch-action: none; cursor: pointer; outline-offset: -2px; }
+.cross { position: absolute; translate: -50% -50%; color: #211d1c; filter: drop-shadow(0 0 1px #fffbef) drop-shadow(0 0 1px #fffbef); pointer-events: none; }
+.cross svg { display: block; width: 28px; height: 28px; }
 
 footer { display: flex; align-items: center; gap: 0.6rem 1rem; padding: 0.2rem max(1rem, 3vw) 0.6rem; }
 .words { flex: 1; min-width: 0; }

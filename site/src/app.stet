@@ -9,6 +9,12 @@ import ./theater
 // The seed is kept in the address, so that an inn can be shared or visited again.
 view Page(edit seed: Int? = none) at "/" {
   var screen: HTMLCanvasElement? = none
+  var is_aiming = false
+
+  // Of the Tab that gives it the focus, the canvas hears only the keyup.
+  fn show_cross(event: KeyEvent) {
+    if event.key is not "Control" | "Alt" | "Meta" | "Shift" { @is_aiming = true }
+  }
 
   task play {
     run while @screen is some(canvas)
@@ -23,21 +29,32 @@ view Page(edit seed: Int? = none) at "/" {
 
   <title>"The Inn of Sneezes"</title>
   <main>
-    <canvas
-      role="img"
-      aria-label="A brush painting of an inn and its garden, where a tanuki is hiding as one of the things"
-      tabindex="0"
-      on.mount={@screen = element}
-      on.pointerdown={controls.press(event)}
-      on.pointermove={controls.move(event)}
-      on.pointerup={controls.lift(event)}
-      on.pointercancel={controls.cancel(event)}
-      on.contextmenu={event.prevent_default()}
-      on.keydown={controls.press_key(event)}
-      on.wheel.prevent={controls.look(gestures.wheel(event, always_zooms: true))}
-    ></canvas>
+    <div class="painting">
+      <canvas
+        role="img"
+        aria-label="A brush painting of an inn and its garden, where a tanuki is hiding as one of the things"
+        tabindex="0"
+        on.mount={@screen = element}
+        on.pointerdown={
+          @is_aiming = false
+          controls.press(event)
+        }
+        on.pointermove={controls.move(event)}
+        on.pointerup={controls.lift(event)}
+        on.pointercancel={controls.cancel(event)}
+        on.contextmenu={event.prevent_default()}
+        on.keydown={
+          show_cross(event)
+          controls.press_key(event)
+        }
+        on.keyup={show_cross(event)}
+        on.blur={@is_aiming = false}
+        on.wheel.prevent={controls.look(gestures.wheel(event, always_zooms: true))}
+      ></canvas>
+      if @is_aiming { <Cross/> }
+    </div>
     <footer>
-      <Words/>
+      <Words is_aiming={@is_aiming}/>
       <div class="buttons">
         <button on.click={controls.ask(:breeze)}><Icon name={icons.wind}/>"Breeze"</button>
         <button on.click={controls.ask(:hint)}><Icon name={icons.paw_print}/>"Hint"</button>
@@ -50,7 +67,13 @@ view Page(edit seed: Int? = none) at "/" {
   </main>
 }
 
-view Words() {
+view Cross() {
+  live at = controls.hand.aim_in_window()
+
+  <div class="cross" style.left="{@at.x}%" style.top="{@at.y}%"><Icon name={icons.crosshair}/></div>
+}
+
+view Words(is_aiming: Bool) {
   <div class="words">
     if theater.has_gpu == false {
       <p role="alert">"This painting needs a browser with WebGPU."</p>
@@ -58,7 +81,11 @@ view Words() {
       tally = theater.tally
       <p role="status">{theater.caption}</p>
       <small>
-        "Drag pollen under a nose. Tap whatever has a tail. Scroll or pinch to look closer. "
+        if is_aiming {
+          "The arrows move the cross. Press Enter on a nose or a tail, and + to look closer. "
+        } else {
+          "Drag pollen under a nose. Tap whatever has a tail. Scroll or pinch to look closer. "
+        }
         <b>
           "{tally.painted} of {tally.to_furnish} copied, found {tally.finds.with_noun("time", "times")}"
         </b>

@@ -378,6 +378,29 @@ test "the keyboard alone can catch him, and choose who sneezes" {
   wait_for(tab, "The child squeaks, and the kettle takes wing!")
 }
 
+fn has_cross_at(tab: BrowserTab, point: Vec2) -> Bool {
+  (cross, (x, y)) = (tab.bounding_box(css(".cross")), on_screen(tab, point))
+  (cross.x + cross.width / 2 - x).abs() < 1 and (cross.y + cross.height / 2 - y).abs() < 1
+}
+
+test "a cross shows where the keys would tap, until the pointer is used or the focus leaves" {
+  set_time_limit(12m)
+  (tab, aside) = (open_inn(), sheet.size / 2 + vec2(-60, 40))
+  wait(600ms)
+  expect tab.count(css(".cross")) == 0
+  tab.press("tab")
+  expect has_cross_at(tab, sheet.size / 2)
+  steer(tab, sheet.size / 2, aside)
+  expect has_cross_at(tab, aside)
+
+  tab.click(css("canvas"))
+  expect tab.count(css(".cross")) == 0
+  tab.press("enter")
+  expect has_cross_at(tab, aside)
+  tab.press("tab")
+  expect tab.count(css(".cross")) == 0
+}
+
 test "a new inn starts on a whole bare sheet, with its own seed in the address" {
   set_time_limit(12m)
   tab = open_inn()

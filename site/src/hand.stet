@@ -1,8 +1,11 @@
-// What the person's fingers or mouse are doing to the painting. It has no vars, so that a plain
-// test can use the right button, which a page test can't drag.
+// What the person's fingers, mouse or keys are doing to the painting. It has no vars, so that a
+// plain test can use the right button, which a page test can't drag.
 import shading { Vec2, vec2 }
 import extra/gestures { Motion, Pointers }
 import ./sheet { View }
+
+// In the paper's units. It's too short to step over the smallest shape.
+const arrow_stride: F32 = 20
 
 // `held` is where one finger or the mouse is held down, shedding pollen. `window` is the canvas's
 // size, in the units of pointer events.
@@ -41,8 +44,19 @@ pub fn Hand.cancel(edit self, event: PointerEvent) {
 
 // Returns the point of the paper that was tapped, if this key taps.
 pub fn Hand.press_key(edit self, event: KeyEvent) -> Vec2? {
-  if gestures.key(event, F64(@window.x), F64(@window.y)) is some(motion) { @look(motion) }
+  if event.key is "Enter" | " " and not event.repeat { return @viewpoint.aim() }
+
+  // A motion is the paper's, so the aim goes the other way.
+  motion = try gestures.key(event, F64(@window.x), F64(@window.y))
+  way = vec2(F32(-motion.dx), F32(-motion.dy)).normalize_or_zero()
+  @viewpoint = @viewpoint.steered(way * arrow_stride, F32(motion.scale))
   none
+}
+
+// Where the keys would tap, as a percentage of the way across and down the canvas.
+pub fn Hand.aim_in_window(self) -> Vec2 {
+  camera = @viewpoint.camera(@window)
+  (@viewpoint.aim() - camera.top_left) / camera.size * 100
 }
 
 pub fn Hand.look(edit self, motion: Motion) {

@@ -85,3 +85,9 @@ test "at any zoom, the keys can tap within 10 units of any point, and keep it in
 
   expect (goal - tap_by_key(edit hand)).max_abs_component() <= 10
 }
+
+test "a key that's held down taps only once" {
+  var hand = zoomed_in()
+  expect hand.press_key(key_named(" ")) == sheet.size / 2
+  expect hand.press_key(KeyEvent { ..key_named(" "), repeat: true }) is none
+}

@@ -35,3 +35,10 @@ pub fn View.pinched(self, window: Vec2, from: Vec2, to: Vec2, scale: F32) -> Vie
   seen = View { zoom }.camera(window).size
   View { center: @point_under(window, from) - (to / window - 0.5) * seen, zoom }
 }
+
+// The point that the keys act on. The camera follows it as far as the sheet's edges let it.
+pub fn View.aim(self) -> Vec2 { @center.max(Vec2.zero()).min(size) }
+
+pub fn View.steered(self, offset: Vec2, scale: F32) -> View {
+  View { center: @aim() + offset, zoom: (@zoom * scale).clamp(1, most_zoom) }
+}
