@@ -401,6 +401,26 @@ test "a cross shows where the keys would tap, until the pointer is used or the f
   expect tab.count(css(".cross")) == 0
 }
 
+// With this seed, the snow monkey's third sneeze has one of the longest captions.
+const wordy_seed = 4
+
+fn bring_on_a_long_caption(tab: BrowserTab) {
+  point_at(tab, World(wordy_seed).guests[5].nose())
+  tab.pointer_down()
+  wait(10s)
+  wait_for(tab, "The snow monkey sneezes, and the string of persimmons takes wing!")
+  tab.pointer_up()
+}
+
+test "a long caption doesn't move the painting, on a phone that's held sideways" {
+  set_time_limit(12m)
+  tab = open_inn(number: wordy_seed)
+  tab.resize(874, 402)
+  before = tab.bounding_box(css("canvas"))
+  bring_on_a_long_caption(tab)
+  expect tab.bounding_box(css("canvas")) == before
+}
+
 test "a new inn starts on a whole bare sheet, with its own seed in the address" {
   set_time_limit(12m)
   tab = open_inn()
