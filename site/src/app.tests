@@ -101,6 +101,18 @@ fn nose_of(character: Character) -> Vec2 {
     else panic("not here")
 }
 
+// The painting's height in windows of many widths, from a small phone's up.
+fn canvas_heights(tab: BrowserTab) -> List<F64> {
+  width = tab.bounding_box(css("canvas")).width.to_int() else panic("it has no width")
+  heights = List.filled_by(50, k => {
+    tab.resize(320 + 20 * k, 720)
+    tab.bounding_box(css("canvas")).height
+  })
+
+  tab.resize(width, 720)
+  heights
+}
+
 test "the paper starts bare, and gets an inn, a garden, guests and a kettle with a tail" {
   set_time_limit(12m)
   tab = open_inn()
@@ -258,12 +270,14 @@ test "after 60 copies the title and the seal are painted, and the first copy is 
 
   // Pollen under the cook's nose brings a sneeze every seven seconds.
   tab.set_gpu_drawing(false)
+  heights = canvas_heights(tab)
   point_at(tab, nose_of(:cook) + vec2(0, 20))
   tab.pointer_down()
   wait(400s)
   wait_for(tab, "The inn is furnished and the painter has signed it. He's still in there.")
   expect tab.texts(css("b")) == ["60 of 60 copied, found 0 times"]
   tab.pointer_up()
+  expect canvas_heights(tab) == heights
 
   // Let the last flock land, and look through a window that's as wide as it was before.
   wait(8s)
@@ -419,6 +433,17 @@ test "a long caption doesn't move the painting, on a phone that's held sideways"
   before = tab.bounding_box(css("canvas"))
   bring_on_a_long_caption(tab)
   expect tab.bounding_box(css("canvas")) == before
+}
+
+test "at no width do the words under the painting move it" {
+  set_time_limit(12m)
+  tab = open_inn(number: wordy_seed)
+  heights = canvas_heights(tab)
+  bring_on_a_long_caption(tab)
+  expect canvas_heights(tab) == heights
+  tab.press("left")
+  expect tab.has_text(css("footer"), "The arrows move the cross.")
+  expect canvas_heights(tab) == heights
 }
 
 test "a new inn starts on a whole bare sheet, with its own seed in the address" {
