@@ -9,7 +9,9 @@ canvas { display: block; width: 100%; height: 100%; touch-action: none; cursor: 
 .cross svg { display: block; width: 28px; height: 28px; }
 
 footer { display: flex; align-items: center; gap: 0.6rem 1rem; padding: 0.2rem max(1rem, 3vw) 0.6rem; }
-.words { flex: 1; min-width: 0; }
+.words { flex: 1; min-width: 0; display: grid; }
+.words > * { grid-area: 1 / 1; align-self: end; }
+.words .spacer { visibility: hidden; }
 .words p { margin: 0; font-size: 1.15em; font-style: italic; }
 .words small { font-size: 0.8em; color: #aab2bf; }
 .words b { font-weight: normal; color: #e2c27c; white-space: nowrap; }
@@ -21,7 +23,4 @@ button svg { width: 1.1em; height: 1.1em; color: #e2c27c; }
 
 @media (max-width: 860px) {
   footer { flex-direction: column; text-align: center; }
-
-  /* There's always room for two lines, so that a longer caption doesn't move the painting. */
-  .words p { min-height: 2.6em; }
 }

@@ -3,8 +3,9 @@ import browser
 import icons { Icon }
 import extra/gestures
 import ./controls
+import ./narrator
 import ./sound
-import ./theater
+import ./theater { Tally }
 
 // The seed is kept in the address, so that an inn can be shared or visited again.
 view Page(edit seed: Int? = none) at "/" {
@@ -78,18 +79,31 @@ view Words(is_aiming: Bool) {
     if theater.has_gpu == false {
       <p role="alert">"This painting needs a browser with WebGPU."</p>
     } else {
-      tally = theater.tally
-      <p role="status">{theater.caption}</p>
-      <small>
-        if is_aiming {
-          "The arrows move the cross. Press Enter on a nose or a tail, and + to look closer. "
-        } else {
-          "Drag pollen under a nose. Tap whatever has a tail. Scroll or pinch to look closer. "
-        }
-        <b>
-          "{tally.painted} of {tally.to_furnish} copied, found {tally.finds.with_noun("time", "times")}"
-        </b>
-      </small>
+      <div>
+        <p role="status">{theater.caption}</p>
+        <Advice is_aiming={is_aiming} tally={theater.tally}/>
+      </div>
+    }
+
+    // These keep room for the most that's ever said, so that new words don't move the painting.
+    for is_for_keys in [false, true] {
+      <div class="spacer">
+        <p>{narrator.longest}</p>
+        <Advice is_aiming={is_for_keys} tally={Tally { painted: 99, to_furnish: 99, finds: 999 }}/>
+      </div>
     }
   </div>
+}
+
+view Advice(is_aiming: Bool, tally: Tally) {
+  <small>
+    if is_aiming {
+      "The arrows move the cross. Press Enter on a nose or a tail, and + to look closer. "
+    } else {
+      "Drag pollen under a nose. Tap whatever has a tail. Scroll or pinch to look closer. "
+    }
+    <b>
+      "{tally.painted} of {tally.to_furnish} copied, found {tally.finds.with_noun("time", "times")}"
+    </b>
+  </small>
 }

@@ -4,6 +4,8 @@ import ./world { News }
 
 pub const opening = "Bare paper, and a wet brush."
 
+pub const longest = caption(:signed)
+
 // It never says what he has turned into, since that would spoil the hunt.
 pub fn caption(news: News) -> Text {
   match news {
