@@ -460,6 +460,14 @@ test "a new inn starts on a whole bare sheet, with its own seed in the address" 
   expect tab.address().contains("seed=") and not tab.address().ends_with("seed=1")
 }
 
+test "every button fits on a narrow phone" {
+  tab = open_inn()
+  tab.resize(320, 568)
+  for button in tab.bounding_boxes(css("button")) {
+    expect button.x >= 0 and button.x + button.width <= 320
+  }
+}
+
 test "a browser without WebGPU is told so" {
   tab = open_tab("/")
   expect becomes_true(1s, () => tab.is_visible("This painting needs a browser with WebGPU."))
