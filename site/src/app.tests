@@ -460,11 +460,14 @@ test "a new inn starts on a whole bare sheet, with its own seed in the address" 
   expect tab.address().contains("seed=") and not tab.address().ends_with("seed=1")
 }
 
-test "every button fits on a narrow phone" {
+test "the buttons and words fit in the window, at any width from a narrow phone's up" {
+  set_time_limit(12m)
   tab = open_inn()
-  tab.resize(320, 568)
-  for button in tab.bounding_boxes(css("button")) {
-    expect button.x >= 0 and button.x + button.width <= 320
+  for width in 280..=1300 by 20 {
+    tab.resize(width, 568)
+    for part in tab.bounding_boxes(css("footer *")) {
+      expect part.x >= 0 and part.x + part.width <= F64(width) and part.y + part.height <= 568
+    }
   }
 }
 
