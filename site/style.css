@@ -16,7 +16,7 @@ footer { display: flex; align-items: center; gap: 0.6rem 1rem; padding: 0.2rem m
 .words small { font-size: 0.8em; color: #aab2bf; }
 .words b { font-weight: normal; color: #e2c27c; white-space: nowrap; }
 
-.buttons { display: flex; gap: 0.4rem; }
+.buttons { display: flex; flex-wrap: wrap; justify-content: center; gap: 0.4rem; }
 button { display: flex; align-items: center; gap: 0.35em; padding: 0.5em 0.7em; border: 1px solid #9e804566; border-radius: 3px; font: inherit; font-size: 0.85em; color: inherit; background: none; white-space: nowrap; cursor: pointer; }
 button:hover, button[aria-pressed="true"] { background: #9e804555; }
 button svg { width: 1.1em; height: 1.1em; color: #e2c27c; }
