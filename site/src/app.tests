@@ -460,6 +460,25 @@ test "a new inn starts on a whole bare sheet, with its own seed in the address" 
   expect tab.address().contains("seed=") and not tab.address().ends_with("seed=1")
 }
 
+test "Back returns to each inn that New inn left" {
+  set_time_limit(12m)
+  tab = open_inn()
+  tab.click("New inn")
+  wait(1s)
+  second = tab.address()
+  tab.click("New inn")
+  wait(1s)
+  expect tab.address() != second
+
+  tab.back()
+  expect tab.address() == second
+  tab.back()
+  expect tab.address() == "/?seed=1"
+  wait_for(tab, "Everyone has a spring cold, and the kettle has a tail.")
+  tap(tab, likeness_at(0).belly.center)
+  wait_for(tab, "Found him! He insists that he's a kettle.")
+}
+
 test "the buttons and words fit in the window, at any width from a narrow phone's up" {
   set_time_limit(12m)
   tab = open_inn()
