@@ -14,7 +14,7 @@ take about a quarter of an hour if you only watch, the inn is furnished and the 
 - **By keyboard,** Tab to the painting. The arrows move a cross, which the view follows, Enter or
   Space taps there, and `+`, `-` and `0` zoom.
 - *Breeze* sends pollen to someone, *Sound* lets you hear it, and *New inn* starts a fresh sheet.
-  The seed is in the address, as in `/?seed=7`.
+  The seed is in the address, as in `/?seed=7`, and Back paints the last inn again.
 
 ## Where the brief was silent
 

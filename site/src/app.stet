@@ -1,6 +1,7 @@
 // The page: the painting, with a caption and a few buttons under it.
 import browser
 import icons { Icon }
+import router
 import extra/gestures
 import ./controls
 import ./narrator
@@ -62,7 +63,7 @@ view Page(edit seed: Int? = none) at "/" {
         <button aria-pressed={sound.is_on} on.click={sound.toggle()}>
           <Icon name={icons.volume_2}/>"Sound"
         </button>
-        <button on.click={@seed = none}><Icon name={icons.brush}/>"New inn"</button>
+        <button on.click={router.step("/")}><Icon name={icons.brush}/>"New inn"</button>
       </div>
     </footer>
   </main>

@@ -466,7 +466,7 @@ test "Back returns to each inn that New inn left" {
   tab.click("New inn")
   wait(1s)
   second = tab.address()
-  tab.click("New inn")
+  tab.press_in("New inn", "enter")
   wait(1s)
   expect tab.address() != second
 
