@@ -62,7 +62,11 @@ pub fn Guest.step(edit self, seconds: F32) {
 
 pub fn Guest.is_on_the_brink(self) -> Bool { @tickle == grains_to_sneeze and @rearing >= 1 }
 
-pub fn Guest.sneeze(edit self) { (@tickle, @rearing, @since_sneeze) = (0, 0, 0) }
+pub fn Guest.sneeze(edit self) {
+  proved require @tickle == grains_to_sneeze
+
+  (@tickle, @rearing, @since_sneeze) = (0, 0, 0)
+}
 
 pub fn Guest.nose(self) -> Vec2 { @head().place(faces.nose) }
 

@@ -132,6 +132,9 @@ pub fn Tanuki.step(edit self, seconds: F32) {
     not @is_flying() and identical(@since_landing, old @since_landing + seconds)
   }
 
+  // A flight isn't cut short before its last stroke has come to rest.
+  claim if old @flight is some(flown) and flown.age + seconds < 4.96 { @flight is not none }
+
   if edit @flight is some(flight) {
     flight.age += seconds
     if flight.age >= flight_seconds { @flight = none }

@@ -160,6 +160,12 @@ pub fn World.step(edit self, seconds: F32) -> List<News> {
     }
   }
 
+  // Every sneeze that's reported is a guest's, and no guest sneezes unreported.
+  claim Guest.sneeze.calls.size == result.count(item => item is :sneezed(_, _))
+
+  // Once he has been painted, the inn stays open, and so he stays in the picture.
+  claim if (old self).is_open() or result.has(:opened) { @is_open() }
+
   // He keeps the very same strokes.
   claim identical(@tanuki.coat, old @tanuki.coat)
 
@@ -217,7 +223,7 @@ fn World.next_to_sneeze(self) -> Size? {
 fn World.sneeze(edit self, guest: Size) {
   require guest < @guests.size
   proved require @is_open() and @guests[guest].is_on_the_brink()
-  claim @guests[guest].tickle == 0
+  claim @guests[guest].tickle == 0 and Guest.sneeze.calls.size == 1
   claim @tale.suits_sneeze(old @tale, old @guests[guest].actor.character.force)
   claim @tale.disguise.place != old @tale.disguise.place
   claim @tale.disguise.shape != old @tale.disguise.shape
@@ -269,6 +275,7 @@ spec fn World.paints_just_the_next_copy(self, before: World) -> Bool {
 fn World.paint(edit self, seconds: F32, edit news: List<News>) {
   proved require news.is_empty()
   claim every item in news { item is not :sneezed(_, _) }
+  claim if (old self).is_open() or news.has(:opened) { @is_open() }
   claim identical(@tanuki, old @tanuki) and @tale.disguise == old @tale.disguise
   claim @tale.shed == old @tale.shed and identical(@plan, old @plan)
   claim painter.only_adds(old @painter.finished, @painter.finished)
