@@ -81,6 +81,12 @@ spec fn is_pose_of(pose: Pose, plan: Plan, thing: Thing) -> Bool {
   pose.shows(plan.likeness(thing))
 }
 
+// Without this, the proof of a sneeze is at the limit of what the prover finds by itself.
+proof fn is_posed(pose: Pose, plan: Plan, thing: Thing) {
+  require pose.shows(plan.likeness(thing))
+  claim is_pose_of(pose, plan, thing)
+}
+
 spec fn is_copy_of(work: [Stroke], plan: Plan, thing: Thing) -> Bool {
   opaque
 
@@ -247,6 +253,7 @@ fn World.sneeze(edit self, guest: Size) {
 
   away = (@tanuki.belly().center - nose).normalize_or_zero() - vec2(0, 0.4)
   @tanuki.blow_into(@plan.likeness(@tale.disguise), away * (50 + 45 * F32(Int(force))))
+  proof is_posed(@tanuki.pose, @plan, @tale.disguise)
 }
 
 fn gap_left_by(plan: Plan, thing: Thing) -> Gap {
