@@ -19,6 +19,30 @@ test "every shape's paint stays near its box" {
   }
 }
 
+// A shape's width or height on the paper, whichever is greater.
+fn extent(shape: Shape) -> F32 {
+  body = in_its_niche(shape, 1).strokes().filter(stroke => stroke.paint.bleed == 0)
+  var low = body[0].center(), high = low
+  for stroke in body {
+    low = low.min(stroke.from.center - stroke.from.reach.abs())
+    high = high.max(stroke.from.center + stroke.from.reach.abs())
+  }
+
+  (high - low).max_abs_component()
+}
+
+// The claim in shapes.stet is about scales, and a drawing needn't fill its box.
+test "a squeak's shapes are drawn smallest, and a roar's are bigger than any sniffle's" {
+  drawn = Shape.all.map(shape => (shape.niche.force, extent(shape)))
+  for (soft, small) in drawn {
+    for (loud, large) in drawn {
+      if (soft == :squeak and loud != :squeak) or (soft == :sniffle and loud == :roar) {
+        expect small < large
+      }
+    }
+  }
+}
+
 test "no two shapes share a drawing" {
   drawings = Shape.all.map(shape => Likeness(shape, Stance {}))
   for k, drawing in drawings { expect not drawings[..k].has(drawing) }
