@@ -8,13 +8,24 @@ take about a quarter of an hour if you only watch, the inn is furnished and the 
     stet run    # serves it at http://127.0.0.1:8080, for a browser that has WebGPU
     stet test   # the page's tests draw on a software GPU, and take a few minutes
 
-- **Drag or tap** to shed pollen under a nose. The louder the guest, the bigger the shape.
+- **Drag or tap** to shed pollen under a nose. As a rule, a louder guest gets a bigger shape.
 - **Tap whatever has a tail** to catch him. *Hint* rings the part of the paper that he's in.
 - **Scroll or pinch** to look closer, and move about with two fingers or the right button.
 - **By keyboard,** Tab to the painting. The arrows move a cross, which the view follows, Enter or
   Space taps there, and `+`, `-` and `0` zoom.
 - *Breeze* sends pollen to someone, *Sound* lets you hear it, and *New inn* starts a fresh sheet.
   The seed is in the address, as in `/?seed=7`, and Back paints the last inn again.
+
+## Questions for the owner
+
+- **May "the very same strokes" stretch and change color?** They do, so that he looks just like his
+  copy. If each kept its size and color, every disguise would be a mosaic in the colors of his fur.
+- **Should a sneeze always get its own size?** There are eight places for a roar, so the ninth gets
+  something smaller, and if only the cook sneezes, a roar gets a teacup in the end. The other way is
+  to send him to a hideout of the right size, which would leave no copy.
+- **Should the tale go on in a hidden tab, or survive a reload?** It waits while it's hidden, so
+  "look away for a minute" needs the page on show. A reload or Back starts that inn from bare paper.
+- **Should Hint zoom out?** It leaves the view alone, so from close up its ring may be out of sight.
 
 ## Where the brief was silent
 
@@ -44,10 +55,11 @@ Most of the claims are in tale.stet, tanuki.stet and world.stet.
 **Every disguise leaves a bit of tail showing.**
 
 - *Proved:* At rest, his tail's 200 strokes are drawn at the disguise's rump. Nothing is drawn in
-  front of him but the last layer, which has the lettering, rings, pollen and brush.
+  front of him but the last layer.
 - *Only tested:* That it can be seen. All 72 shapes, facing either way and wagging, leave a good
   patch of it uncovered. In every place of 12 furnished inns, and some places of generated ones,
-  it's on the paper and no color like its own touches its outline. What's in front soon clears.
+  it's on the paper and no color like its own touches its outline. The last layer, which has the
+  lettering, rings, pollen and brush, soon clears.
 
 **He changes only on a sneeze.**
 
@@ -59,6 +71,8 @@ Most of the claims are in tale.stet, tanuki.stet and world.stet.
 - *Proved:* The shape is of that guest's size, as long as a place of that size is still to be
   furnished, and otherwise of the nearest size that's left. He takes to the hideouts only when he
   has been everywhere else.
+- *Only tested:* The sizes as they're drawn. A squeak's shapes are the smallest, and a roar's are
+  bigger than a sniffle's. A honk's overlap the last two: the well is taller than the moon.
 - *Only tested:* That sneezes do come. Pollen under a nose brings on that guest's, one that's held
   in comes two seconds after he lands, and guests who are waiting take turns.
 
@@ -71,7 +85,7 @@ Most of the claims are in tale.stet, tanuki.stet and world.stet.
   opening until the inn is furnished, it gains nothing else.
 - *Only tested:* That the painter gets round to each gap, so that an inn that's left alone gets all
   60 copies and is signed. A gap is drawn until it's filled, and a copy looks like him without the
-  tail.
+  tail. The words under the painting don't move it, at 50 widths of window.
 
 **Where the proofs stop.** They're about lists and numbers, and not about what the GPU draws. They
 don't rule out a panic, and they suppose that the code which makes a drawing returns. They take a
@@ -83,6 +97,7 @@ likeness to be whatever `Plan.likeness` gives. So these are only tested too:
 - The picture shows the inn, the guests, the brush, pollen, petals, the flock, a gap, a copy, his
   tail and the signature where they should be, and comes back if the GPU is lost. The first copy
   has the same colors after 59 more.
+- A tap names what's painted there, and the keys can tap all over the paper.
 - Dragging, tapping, pinching, the wheel and the right button do what's said above. A page test
   can't drag with the right button, so that one gives its events straight to hand.stet.
 
@@ -90,7 +105,8 @@ The tests of every shape and place look at a plain model of the picture, in eye.
 test compares that with the GPU's.
 
 Nobody has listened to the sound: a test only checks that the tale goes on while it's playing. The
-page has been drawn only by Chromium's software GPU.
+page has been drawn only by Chromium's software GPU. The guests' clocks are F32s, which stop after
+115 hours on show. The guests then stop breathing and blinking, though they still sneeze.
 
 ## The code
 
