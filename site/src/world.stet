@@ -183,6 +183,7 @@ pub fn World.step(edit self, seconds: F32) -> List<News> {
   claim identical(@plan, old @plan)
   claim @paints_just_the_next_copy(old self)
 
+  prove if not @is_open() and seconds < 2 { @tanuki.since_landing + seconds < 2 }
   var news = List<News>()
   @paint(seconds, edit news)
   for edit mark in @flourishes { mark.step(seconds) }
