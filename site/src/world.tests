@@ -79,6 +79,34 @@ test "the kettle is seen for two seconds, even if a nose was tickled before he w
   expect world.tale.disguise.shape == :pine_tree
 }
 
+// Nobody else sneezes meanwhile, and he has settled again by the end.
+fn bring_on_sneeze(edit world: World, character: Character) {
+  tickle(edit world, character)
+  var news = List<News>()
+  for _ in 0..9 {
+    news.append(run(edit world, 1))
+    world.breeze.drop()
+  }
+
+  expect news.count(item => item is :sneezed(_, _)) == 1 and world.tanuki.is_settled()
+}
+
+test "twelve roars take him to the eight big places, and then from one big hideout to another" {
+  var world = opened(7)
+  for roar in 1..=12 {
+    before = world.tale.disguise
+    bring_on_sneeze(edit world, :cook)
+    after = world.tale.disguise
+    expect after.shape.niche.force == :roar
+    expect after.place != before.place and after.shape != before.shape
+    expect world.plan.parts[after.place].is_hideout == (roar > 8)
+  }
+
+  expect world.tale.painted == 9 and world.gaps.is_empty()
+  expect world.tale.copies()[0].shape == :kettle
+  expect world.tale.copies()[1..].all(thing => thing.shape.niche.force == :roar)
+}
+
 test "left alone for a minute, he moves three to five times" {
   var world = World(each(1..=3))
   _ = run(edit world, 60)
