@@ -63,13 +63,6 @@ pub fn Tale.sneeze(edit self, force: Force, luck: Size = 0) {
     @shed[k] == (old @shed)[k] and @shed[k].place != @disguise.place
   }
 
-  // The shape is as big as the sneeze, while the inn has room for one of that size.
-  claim every place in 0..@to_furnish {
-    if (old self).is_free(place) and @roles[place].usual.niche.force == force {
-      @disguise.shape.niche.force == force
-    }
-  }
-
   claim @suits_sneeze(old self, force)
 
   place = @best_place(force, luck)
@@ -85,17 +78,15 @@ pub spec fn Tale.lists_what_he_left(self, before: Tale) -> Bool {
   if is_gap { @shed == before.shed + [left] } else { @shed == before.shed }
 }
 
-// No place that was free before the sneeze is nearer to its size than the shape that he took.
-// The hideouts only count once he's in one.
+// His shape is the size of the sneeze. If a place of that size was still to be furnished, he isn't
+// in a hideout.
 pub spec fn Tale.suits_sneeze(self, before: Tale, force: Force) -> Bool {
-  every place in 0..before.roles.size {
-    if before.is_free(place) and (place < @to_furnish or @disguise.place >= @to_furnish) {
-      sizes_off(@disguise.shape, force) <= sizes_off(before.roles[place].usual, force)
+  @disguise.shape.niche.force == force and every place in 0..before.to_furnish {
+    if before.is_free(place) and before.roles[place].usual.niche.force == force {
+      @disguise.place < before.to_furnish
     }
   }
 }
-
-spec fn sizes_off(shape: Shape, force: Force) -> Int { (Int(shape.niche.force) - Int(force)).abs() }
 
 fn Tale.best_place(self, force: Force, luck: Size) -> Size {
   claim result < @roles.size and @is_free(result)
