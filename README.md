@@ -8,7 +8,7 @@ take about a quarter of an hour if you only watch, the inn is furnished and the 
     stet run    # serves it at http://127.0.0.1:8080, for a browser that has WebGPU
     stet test   # the page's tests draw on a software GPU, and take a few minutes
 
-- **Drag or tap** to shed pollen under a nose. As a rule, a louder guest gets a bigger shape.
+- **Drag or tap** to shed pollen under a nose. A louder guest gets a bigger shape.
 - **Tap whatever has a tail** to catch him. *Hint* rings the part of the paper that he's in.
 - **Scroll or pinch** to look closer, and move about with two fingers or the right button.
 - **By keyboard,** Tab to the painting. The arrows move a cross, which the view follows, Enter or
@@ -18,22 +18,22 @@ take about a quarter of an hour if you only watch, the inn is furnished and the 
 
 ## Questions for the owner
 
-- **May "the very same strokes" stretch and change color?** They do, so that he looks just like his
-  copy. If each kept its size and color, every disguise would be a mosaic in the colors of his fur.
-- **Should a sneeze always get its own size?** There are eight places for a roar, so the ninth gets
-  something smaller, and if only the cook sneezes, a roar gets a teacup in the end. The other way is
-  to send him to a hideout of the right size, which would leave no copy.
 - **Should the tale go on in a hidden tab, or survive a reload?** It waits while it's hidden, so
   "look away for a minute" needs the page on show. A reload or Back starts that inn from bare paper.
 - **Should Hint zoom out?** It leaves the view alone, so from close up its ring may be out of sight.
 
+## What the owner has settled
+
+- **"The very same strokes" may stretch and change color,** so that he looks just like his copy.
+- **A sneeze always gets its own size.** While a place of that size is still to be furnished, he
+  goes to one. Otherwise he goes to one of that size's two hideouts, even if the inn isn't full.
+  Leaving a hideout makes no gap and no copy.
+
 ## Where the brief was silent
 
-- When the inn is full, he goes on moving among seven hideouts, which the painter leaves empty.
-- When the places of one size run out, a sneeze gets the nearest size that's left.
 - A guest holds a sneeze in until he has settled, even as the first kettle.
-- His strokes stretch and change color to make a disguise. In the air, each has the color of its
-  place in his fur, and for a moment they fall together as his true self.
+- In the air, each of his strokes has the color of its place in his fur, and for a moment they fall
+  together as his true self.
 - His tail has a thin rim of bare paper, so that it shows against a post or anything else brown.
 - The guests and the tanuki are wet paint, and move. The scenery and the copies are finished paint.
 
@@ -68,9 +68,10 @@ Most of the claims are in tale.stet, tanuki.stet and world.stet.
   World can at most startle him. His pose is always the likeness of his disguise.
 - *Proved:* Only a guest with a full nose sneezes, and not while he's in the air, or within two
   seconds of his being painted or landing.
-- *Proved:* The shape is of that guest's size, as long as a place of that size is still to be
-  furnished, and otherwise of the nearest size that's left. He takes to the hideouts only when he
-  has been everywhere else.
+- *Proved:* His new shape is always of that guest's size. He takes to a hideout only when no place
+  of that size is left to furnish. With two hideouts of each size, he always has somewhere to go.
+- *Only tested:* That every seed has those hideouts, and that the breeze wastes no sneeze on one,
+  even after a visitor has used up a size.
 - *Only tested:* The sizes as they're drawn. A squeak's shapes are the smallest, and a roar's are
   bigger than a sniffle's. A honk's overlap the last two: the well is taller than the moon.
 - *Only tested:* That sneezes do come. Pollen under a nose brings on that guest's, one that's held

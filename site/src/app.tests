@@ -240,9 +240,10 @@ fn is_pink(tab: BrowserTab, point: Vec2) -> Bool {
   difference(color_at(tab, point), pigments.blossom) < 0.12
 }
 
+// With this seed, the pine tree lands at the far edge, where he hides none of them.
 test "petals fall through the garden" {
   set_time_limit(12m)
-  tab = open_inn()
+  tab = open_inn(number: 7)
   wait_for(tab, "Everyone has a spring cold, and the kettle has a tail.")
   wait(23.6s)
   look(tab)
@@ -268,15 +269,23 @@ test "after 60 copies the title and the seal are painted, and the first copy is 
   expect not shows(tab, seal, pigments.vermilion)
   expect not title.any(point => shows(tab, point, pigments.sumi))
 
-  // Pollen under the cook's nose brings a sneeze every seven seconds.
+  // The breeze sends him to the pine. After that, pollen under the right nose brings a sneeze every
+  // seven seconds, for each place where he hasn't been and then for a hideout.
   tab.set_gpu_drawing(false)
-  heights = canvas_heights(tab)
-  point_at(tab, nose_of(:cook) + vec2(0, 20))
-  tab.pointer_down()
-  wait(400s)
+  (heights, inn) = (canvas_heights(tab), World(seed))
+  wait_for(tab, "The cook roars, and the lantern takes wing!")
+  for part in [inn.plan.parts[2]] + inn.plan.parts[4..=60] {
+    wait(5s)
+    sneezers = inn.guests.filter(guest => guest.actor.character.force == part.place.niche.force)
+    point_at(tab, sneezers[0].nose())
+    tab.pointer_down()
+    wait(600ms)
+    tab.pointer_up()
+    wait(1.4s)
+  }
+
   wait_for(tab, "The inn is furnished and the painter has signed it. He's still in there.")
   expect tab.texts(css("b")) == ["60 of 60 copied, found 0 times"]
-  tab.pointer_up()
   expect canvas_heights(tab) == heights
 
   // Let the last flock land, and look through a window that's as wide as it was before.
@@ -416,7 +425,7 @@ test "a cross shows where the keys would tap, until the pointer is used or the f
 }
 
 // With this seed, the snow monkey's third sneeze has one of the longest captions.
-const wordy_seed = 4
+const wordy_seed = 67
 
 fn bring_on_a_long_caption(tab: BrowserTab) {
   point_at(tab, World(wordy_seed).guests[5].nose())

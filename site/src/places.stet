@@ -83,7 +83,7 @@ fn outdoors() -> List<Place> {
     + at(:air, "215,112 420,108 620,110 820,108")
     + at(:grove, "1245,708 1445,722 1648,736")
     + at(:horizon, "1245,462 1440,470 1630,472")
-    + at(:sky, "1005,150 1320,180 1470,268")
+    + at(:sky, "1005,150 1285,288 1350,140 1470,268")
 }
 
 pub fn Place.center(self) -> Vec2 { @foot - vec2(0, @radius()) }

@@ -12,8 +12,8 @@ import ./tale { Role, Tale, Thing }
 // These get the lowest numbers, so each is the first thing that a sneeze of its size brings.
 const favorites: [Shape; _] = [:kettle, :lantern, :teacup, :pine_tree, :moon]
 
-// One place of each of these kinds is kept as a hideout.
-const hideouts: [Niche; _] = [:shelf, :grass, :hook, :roof, :yard, :air, :horizon]
+// One place of each of these kinds is kept as a hideout, which makes two for each size.
+const hideouts: [Niche; _] = [:shelf, :grass, :hook, :roof, :yard, :air, :horizon, :sky]
 
 pub data Part { place: Place, role: Role, is_hideout: Bool }
 

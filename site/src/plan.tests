@@ -27,7 +27,10 @@ test "every tale opens as the brief tells it, beginning in the tea room" (seed: 
 test "every place is dealt a shape that belongs there, and the hideouts come last" (seed: Int) {
   plan = plan_for(seed)
   expect plan.parts.all(part => part.role.usual.niche == part.place.niche)
-  expect plan.parts.size == 67 and plan.parts.find_where(part => part.is_hideout) == 60
+  expect plan.parts.size == 68 and plan.parts.find_where(part => part.is_hideout) == 60
+  for force in shapes.Force.all {
+    expect plan.parts[60..].count(part => part.place.niche.force == force) == 2
+  }
 }
 
 test "no two places crowd each other" (seed: Int) {

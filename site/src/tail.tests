@@ -107,14 +107,14 @@ fn expect_tail_to_stand_out(seed: Int, places: [Size]) {
   }
 }
 
-// With seed 7 the first lantern's tail is against a post, and with 10 a frog's is against a statue
+// With seed 7 the first lantern's tail is against a post, and with 1 a frog's is against a statue
 // of himself.
 test "wherever he hides in a furnished inn, nothing like fur touches his tail" {
   set_time_limit(5m)
-  expect_tail_to_stand_out(each(1..=12), List.filled_by(67, place => place))
+  expect_tail_to_stand_out(each(1..=12), List.filled_by(68, place => place))
 }
 
 test "nothing like fur touches his tail in any other inn" (seed: Int, place: u8) {
   set_time_limit(5m)
-  expect_tail_to_stand_out(seed, [Size(place % 67)])
+  expect_tail_to_stand_out(seed, [Size(place % 68)])
 }

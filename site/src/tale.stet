@@ -8,7 +8,7 @@ pub data Role { usual: Shape, spare: Shape } where usual != spare and usual.nich
 pub data Thing { place: Size, shape: Shape }
 
 // The places below `to_furnish` each get a copy. The rest are hideouts, which are never painted, so
-// that he still has somewhere to go when the inn is full.
+// that he still has somewhere to go when the places of a size run out.
 //
 // `shed` has the disguises that he has left behind, oldest first. The first `painted` of them are
 // finished copies, and the others are gaps that wait for the painter.
@@ -20,6 +20,7 @@ pub type Tale {
   pub readonly painted: Size = 0,
 }
   claim @to_furnish + 2 <= @roles.size and @disguise.place < @roles.size
+  claim has_hideouts_enough(@roles, @to_furnish)
   claim @painted <= @shed.size
   // He never sits on a copy or in a gap, and no two of those share a place.
   claim every thing in @shed { thing.place < @to_furnish and thing.place != @disguise.place }
@@ -28,14 +29,25 @@ pub type Tale {
   }
   // His shape is one that belongs where he is.
   claim @disguise.shape.niche == @roles[@disguise.place].usual.niche
-  // He takes to the hideouts only when he has been everywhere else.
+  // He's in a hideout only when he has been in every other place of its size.
   claim if @disguise.place >= @to_furnish {
-    every place in 0..@to_furnish { @shed.any(thing => thing.place == place) }
+    every place in 0..@to_furnish {
+      if @roles[place].usual.niche.force == @disguise.shape.niche.force {
+        @shed.any(thing => thing.place == place)
+      }
+    }
   }
+
+// Each size has two, so that a sneeze can move him even if he's in one already.
+fn has_hideouts_enough(roles: [Role], to_furnish: Size) -> Bool {
+  require to_furnish <= roles.size
+
+  Force.all.all(force => roles[to_furnish..].count(role => role.usual.niche.force == force) >= 2)
+}
 
 // He begins in the first place.
 pub fn Tale.new(take roles: List<Role>, to_furnish: Size) -> Tale {
-  require 1 <= to_furnish <= roles.size - 2
+  require 1 <= to_furnish <= roles.size - 2 and has_hideouts_enough(roles, to_furnish)
   claim result.shed.is_empty()
 
   disguise = Thing { place: 0, shape: roles[0].usual }
@@ -88,29 +100,39 @@ pub spec fn Tale.suits_sneeze(self, before: Tale, force: Force) -> Bool {
   }
 }
 
-fn Tale.best_place(self, force: Force, luck: Size) -> Size {
-  claim result < @roles.size and @is_free(result)
-  claim every place in 0..@roles.size {
-    if @is_free(place) { @misfit(result, force) <= @misfit(place, force) }
+// Whether a place of this size is still to be furnished, other than the one that he's in.
+pub fn Tale.has_room_for(self, force: Force) -> Bool {
+  for place in 0..@to_furnish {
+    if @fits(place, force) { return true }
   }
 
-  // He can't be in two hideouts at once, so one of the first two is free.
-  var best: Size = if @disguise.place == @to_furnish { @to_furnish + 1 } else { @to_furnish }
-  for place in 0..@roles.size {
-    if not @is_free(place) { continue }
-    gain = @misfit(best, force) - @misfit(place, force)
-    if gain > 0 or (gain == 0 and (place - luck).abs() < (best - luck).abs()) { best = place }
-  }
-
-  best
+  false
 }
 
-// How badly a place suits a sneeze. Any hideout is worse than any other place.
-fn Tale.misfit(self, place: Int, force: Force) -> Int {
+fn Tale.best_place(self, force: Force, luck: Size) -> Size {
+  claim result < @roles.size and @fits(result, force)
+  claim (result < @to_furnish) == @has_room_for(force)
+
+  // He always has somewhere to go.
+  claim never panics
+
+  (start, end) = if @has_room_for(force) { (0, @to_furnish) } else { (@to_furnish, @roles.size) }
+  var best: Size? = none
+  for place in start..end {
+    invariant best is not none or every earlier in start..place { not @fits(earlier, force) }
+
+    if not @fits(place, force) { continue }
+    if best is some(other) and (other - luck).abs() <= (place - luck).abs() { continue }
+    best = place
+  }
+
+  best else panic("he's in two hideouts at once")
+}
+
+fn Tale.fits(self, place: Int, force: Force) -> Bool {
   require 0 <= place < @roles.size
 
-  sizes_apart = (Int(@roles[place].usual.niche.force) - Int(force)).abs()
-  if place < @to_furnish { sizes_apart } else { sizes_apart + Force.all.size }
+  @is_free(place) and @roles[place].usual.niche.force == force
 }
 
 // The gap that has waited longest.

@@ -1,10 +1,11 @@
-// Five places to furnish, and then two hideouts.
+// Five places to furnish, none of them for a honk, and then two hideouts of each size.
 fn small_inn() -> Tale {
   hearth = Role { usual: :kettle, spare: :stewpot }
   hook = Role { usual: :lantern, spare: :wind_chime }
   shelf = Role { usual: :teacup, spare: :daruma }
+  yard = Role { usual: :well, spare: :crane }
   sky = Role { usual: :moon, spare: :cloud }
-  Tale([hearth, hook, shelf, shelf, sky, hook, hook], 5)
+  Tale([hearth, hook, shelf, shelf, sky, shelf, shelf, hook, hook, yard, yard, sky, sky], 5)
 }
 
 test "the kettle becomes a lantern, and the painter fills its gap with a kettle" {
@@ -28,20 +29,22 @@ test "a squeak gets a teacup, and a roar gets a moon" {
   expect tale.disguise.shape == :moon
 }
 
-test "he isn't a teacup twice running, and takes the next size up when the shelves are full" {
+test "he isn't a teacup twice running, and takes to a small hideout when the shelves are full" {
   var tale = small_inn()
-  for shape in [Shape.teacup, Shape.daruma, Shape.lantern] {
+  for (place, shape) in [(2, Shape.teacup), (3, Shape.daruma), (5, Shape.teacup)] {
     tale.sneeze(:squeak)
-    expect tale.disguise.shape == shape
+    expect tale.disguise == Thing { place, shape }
   }
 }
 
-test "a roar takes the next size down when the sky is full" {
+test "roars move him between the big hideouts when the sky is full, and leave no gaps there" {
   var tale = small_inn()
-  for shape in [Shape.moon, Shape.lantern, Shape.teacup] {
+  for (place, shape) in [(4, Shape.moon), (11, Shape.cloud), (12, Shape.moon), (11, Shape.cloud)] {
     tale.sneeze(:roar)
-    expect tale.disguise.shape == shape
+    expect tale.disguise == Thing { place, shape }
   }
+
+  expect tale.shed.map(thing => thing.place) == [0, 4]
 }
 
 test "luck chooses between places that suit him equally" {
@@ -50,13 +53,19 @@ test "luck chooses between places that suit him equally" {
   expect tale.disguise.place == 3
 }
 
-test "any five sneezes furnish the inn, and more add nothing" (sneezes: List<(Force, u8)>) {
-  var tale = small_inn()
+test "any sneezes use up the places of their own sizes, and each one that he leaves is copied" (
+  sneezes: List<(Force, u8)>,
+) {
+  var tale = small_inn(), room = [2, 1, 0, 1], is_hiding = false, copies = 0
   for (force, luck) in sneezes {
     tale.sneeze(force, luck: luck)
     tale.finish_copy()
+    if not is_hiding { copies += 1 }
+    is_hiding = room[Int(force)] == 0
+    if not is_hiding { room[Int(force)] -= 1 }
+    expect tale.disguise.shape.niche.force == force and (tale.disguise.place >= 5) == is_hiding
   }
 
-  expect tale.painted == min(sneezes.size, 5)
-  expect tale.is_furnished() == (sneezes.size >= 5)
+  expect tale.painted == copies
+  expect tale.is_furnished() == (copies == 5)
 }

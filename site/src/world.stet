@@ -245,12 +245,10 @@ fn World.sneeze(edit self, guest: Size) {
   @breeze.drop()
   @is_found = false
 
-  if @tale.disguise.place < @tale.to_furnish {
-    @gaps.push(gap_left_by(@plan, @tale.disguise))
-    @tale.sneeze(force)
-  } else {
-    @tale.sneeze(force, luck: @any_hideout())
-  }
+  // The places are furnished in order, and only a hideout is left to chance.
+  luck = if @tale.has_room_for(force) { 0 } else { @any_hideout() }
+  if @tale.disguise.place < @tale.to_furnish { @gaps.push(gap_left_by(@plan, @tale.disguise)) }
+  @tale.sneeze(force, luck: luck)
 
   away = (@tanuki.belly().center - nose).normalize_or_zero() - vec2(0, 0.4)
   @tanuki.blow_into(@plan.likeness(@tale.disguise), away * (50 + 45 * F32(Int(force))))

@@ -107,6 +107,43 @@ test "twelve roars take him to the eight big places, and then from one big hideo
   expect world.tale.copies()[1..].all(thing => thing.shape.niche.force == :roar)
 }
 
+test "a squeak fetches him out of a hideout with no gap, and the rest is furnished as usual" {
+  set_time_limit(3m)
+  var world = opened(7)
+  for _ in 0..12 { bring_on_sneeze(edit world, :cook) }
+  bring_on_sneeze(edit world, :child)
+  expect world.tale.disguise == Thing { place: 2, shape: :teacup }
+  expect world.tale.painted == 9 and world.gaps.is_empty()
+  bring_on_sneeze(edit world, :child)
+  expect world.tale.painted == 10 and world.gaps.is_empty()
+
+  expect sneezes_to_furnish(edit world) == 50
+  expect run(edit world, 120).count(item => item == :signed) == 1 and world.tale.painted == 60
+}
+
+// Leaves the inn alone until he has been everywhere.
+fn sneezes_to_furnish(edit world: World) -> Int {
+  var sneezes = 0
+  while world.tale.shed.size < 60 {
+    sneezes += run(edit world, 1).count(item => item is :sneezed(_, _))
+  }
+
+  sneezes
+}
+
+test "the breeze wastes no sneeze on a hideout, whichever guest a visitor has worn out" {
+  set_time_limit(3m)
+  number = each(0..6)
+  var world = opened(number)
+  for _ in 0..each(0, 25) {
+    bring_on_sneeze(edit world, world.guests[number].actor.character)
+  }
+
+  // It takes a sneeze to reach each place where he hasn't been, and one to leave the last.
+  places_left = List.filled_by(60, place => place).count(place => world.tale.is_free(place))
+  expect sneezes_to_furnish(edit world) == places_left + 1
+}
+
 test "left alone for a minute, he moves three to five times" {
   var world = World(each(1..=3))
   _ = run(edit world, 60)
@@ -159,11 +196,30 @@ test "a tap on the bare garden beside a pine's trunk is a puff of pollen" {
 fn furnished(seed: Int) -> World {
   var world = opened(seed)
   while not world.tale.is_furnished() or world.tanuki.is_flying() {
-    while world.guests[0].inhale() {}
+    for edit one in world.guests {
+      while one.inhale() {}
+    }
+
     _ = world.step(0.5)
   }
 
   world
+}
+
+test "in a signed inn, every sneeze still gets its own size, and nothing is copied" {
+  set_time_limit(3m)
+  var world = opened(7)
+  while not run(edit world, 1).has(:signed) {}
+  while not world.tanuki.is_settled() { _ = world.step(0.05) }
+  paint = copy world.painter.finished
+  for character in world.guests.map(one => one.actor.character) {
+    for _ in 0..3 {
+      bring_on_sneeze(edit world, character)
+      expect world.tale.disguise.shape.niche.force == character.force
+    }
+  }
+
+  expect world.painter.finished == paint and world.gaps.is_empty()
 }
 
 // The solid paint of one thing in the picture, and what a tap on it should tell.
