@@ -27,7 +27,8 @@ take about a quarter of an hour if you only watch, the inn is furnished and the 
 - **"The very same strokes" may stretch and change color,** so that he looks just like his copy.
 - **A sneeze always gets its own size.** While a place of that size is still to be furnished, he
   goes to one. Otherwise he goes to one of that size's two hideouts, even if the inn isn't full.
-  Leaving a hideout makes no gap and no copy.
+  Leaving a hideout makes no gap and no copy. If other places are still to be furnished, the caption
+  says to try another nose, and goes on saying so until the next sneeze.
 
 ## Where the brief was silent
 
@@ -72,6 +73,8 @@ Most of the claims are in tale.stet, tanuki.stet and world.stet.
   of that size is left to furnish. With two hideouts of each size, he always has somewhere to go.
 - *Only tested:* That every seed has those hideouts, and that the breeze wastes no sneeze on one,
   even after a visitor has used up a size.
+- *Proved:* The advice to try another nose is due just when he's in a hideout and some place is left
+  to furnish, and the size that it names has no room. That the caption shows it is only tested.
 - *Only tested:* The sizes as they're drawn. A squeak's shapes are the smallest, and a roar's are
   bigger than a sniffle's. A honk's overlap the last two: the well is taller than the moon.
 - *Only tested:* That sneezes do come. Pollen under a nose brings on that guest's, one that's held

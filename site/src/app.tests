@@ -1,5 +1,5 @@
 import shading { Rgb, Vec2, rgb, vec2 }
-import test_tabs { BrowserTab, becomes_true, css, open_blank_tab, open_tab, wait }
+import test_tabs { BrowserTab, becomes_true, css, open_blank_tab, open_tab, role, wait }
 import ./ambience
 import ./bodies
 import ./cast { Character }
@@ -453,6 +453,34 @@ test "at no width do the words under the painting move it" {
   tab.press("left")
   expect tab.has_text(css("footer"), "The arrows move the cross.")
   expect canvas_heights(tab) == heights
+}
+
+const no_room = "There's no room for more roar-sized things, so try another nose."
+
+test "the advice to try another nose outlasts other news, and doesn't move the painting" {
+  set_time_limit(12m)
+  tab = open_inn()
+  (heights, nose) = (canvas_heights(tab), nose_of(:cook))
+  wait_for(tab, "The grandmother sneezes, and the kettle takes wing!")
+  for _ in 1..=9 {
+    expect not tab.has_text(role(:status), no_room)
+    wait(5s)
+    tap(tab, nose)
+    wait(2.6s)
+  }
+
+  expect tab.has_text(role(:status), "takes wing! {no_room}")
+  expect canvas_heights(tab) == heights
+
+  tap(tab, likeness_at(0).belly.center)
+  wait_for(tab, "That's only a kettle, if a plump one. {no_room}")
+  expect not becomes_true(9s, () => not tab.has_text(role(:status), no_room))
+  expect becomes_true(3s, () => tab.has_text(role(:status), "But where is he? {no_room}"))
+  expect tab.texts(css("b")) == ["10 of 60 copied, found 0 times"]
+
+  tap(tab, nose_of(:child))
+  expect becomes_true(5s, () => tab.has_text(role(:status), "The child squeaks"))
+  expect not tab.has_text(role(:status), no_room)
 }
 
 test "a new inn starts on a whole bare sheet, with its own seed in the address" {

@@ -109,6 +109,23 @@ pub fn Tale.has_room_for(self, force: Force) -> Bool {
   false
 }
 
+// The size of the sneeze that sent him to a hideout, if other places are still to be furnished.
+pub fn Tale.size_run_out(self) -> Force? {
+  spec is_unfinished = any place in 0..@to_furnish { @is_free(place) }
+  claim (result is not none) == (@disguise.place >= @to_furnish and is_unfinished)
+  claim if result is some(force) { force == @disguise.shape.niche.force }
+
+  // Nobody is sent away from a nose that would still get a copy.
+  claim if result is some(force) { not @has_room_for(force) }
+
+  if @disguise.place < @to_furnish { return none }
+  for place in 0..@to_furnish {
+    if @is_free(place) { return @disguise.shape.niche.force }
+  }
+
+  none
+}
+
 fn Tale.best_place(self, force: Force, luck: Size) -> Size {
   claim result < @roles.size and @fits(result, force)
   claim (result < @to_furnish) == @has_room_for(force)

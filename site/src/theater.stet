@@ -50,7 +50,7 @@ pub fn play(canvas: HTMLCanvasElement, seed: Int) {
     obey_controls(edit world)
     while unspent >= step_seconds {
       if controls.hand.held is some(at) { world.shed_pollen(at) }
-      for news in world.step(F32(step_seconds)) { tell(news) }
+      for news in world.step(F32(step_seconds)) { tell(news, world) }
       unspent -= step_seconds
     }
 
@@ -63,7 +63,7 @@ pub fn play(canvas: HTMLCanvasElement, seed: Int) {
 fn obey_controls(edit world: World) {
   for request in controls.take_requests() {
     match request {
-      :tap(at) => if world.tap(at) is some(news) { tell(news) }
+      :tap(at) => if world.tap(at) is some(news) { tell(news, world) }
       :breeze => world.call_breeze()
       :hint => world.hint()
     }
@@ -75,8 +75,8 @@ fn keep_tally(world: World) {
   if now != @tally { @tally = now }
 }
 
-fn tell(news: News) {
-  @caption = narrator.caption(news)
+fn tell(news: News, world: World) {
+  @caption = narrator.caption(news, world.tale)
   sound.play(news)
 }
 
