@@ -8,6 +8,7 @@ import ./garden
 import ./hills
 import ./inn { Inn }
 import ./likeness { Likeness }
+import ./narrator
 import ./pigments
 import ./scenery
 import ./sheet { View }
@@ -539,4 +540,40 @@ test "sound is off until it's asked for, and the tale goes on with it" {
   tab.click("Sound")
   expect tab.attribute("Sound", "aria-pressed") == "true"
   wait_for(tab, "Now there's a real kettle. But where is he?")
+}
+
+// Expects the caption, the count and the disguise that seed 7 has after this long, untouched.
+fn expect_as_on_show(tab: BrowserTab, seconds: Int) {
+  var model = World(7), caption: Text = narrator.opening
+  for _ in 0..seconds * 60 {
+    for news in model.step(1.0 / 60) { caption = narrator.caption(news, model.tale) }
+  }
+
+  wait(200ms)
+  expect tab.texts(role(:status)) == [caption]
+  expect tab.texts(css("b")) == ["{model.tale.painted} of 60 copied, found 0 times"]
+
+  // He can't be caught until he has landed.
+  while not model.tanuki.is_settled() {
+    for _ in 0..12 { _ = model.step(1.0 / 60) }
+    wait(200ms)
+  }
+
+  tap(tab, model.tanuki.belly().center)
+  wait(200ms)
+  expect tab.is_visible(narrator.caption(:caught(model.tale.disguise.shape), model.tale))
+}
+
+fn look_away(tab: BrowserTab, time: Duration) {
+  tab.hide()
+  wait(time)
+  tab.show()
+}
+
+test "after a minute in another tab, the tale is a minute further on" {
+  set_time_limit(12m)
+  tab = open_inn(number: 7)
+  wait(30s)
+  look_away(tab, 1m)
+  expect_as_on_show(tab, 90)
 }
