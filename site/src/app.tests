@@ -13,7 +13,7 @@ import ./pigments
 import ./scenery
 import ./sheet { View }
 import ./tale { Thing }
-import ./world { World }
+import ./world { News, World }
 
 with test_tabs
 
@@ -562,6 +562,14 @@ fn expect_as_on_show(tab: BrowserTab, seconds: Int) {
   tap(tab, model.tanuki.belly().center)
   wait(200ms)
   expect tab.is_visible(narrator.caption(:caught(model.tale.disguise.shape), model.tale))
+
+  // The next news comes on time, give or take two frames.
+  var due = 0s, next = List<News>()
+  while next.is_empty() { (due, next) = (due + 1s / 60, model.step(1.0 / 60)) }
+  next_caption = narrator.caption(next[next.size - 1], model.tale)
+  wait(max(due - 600ms, 0s))
+  expect not tab.is_visible(next_caption)
+  expect becomes_true(800ms, () => tab.is_visible(next_caption))
 }
 
 fn look_away(tab: BrowserTab, time: Duration) {
@@ -576,4 +584,61 @@ test "after a minute in another tab, the tale is a minute further on" {
   wait(30s)
   look_away(tab, 1m)
   expect_as_on_show(tab, 90)
+}
+
+// They begin as the scenery is painted, as the guests are, in a flight, during a copy and at rest.
+test "whenever an absence begins, up to two minutes of it count" {
+  set_time_limit(12m)
+  (watched, away) = each((1, 3), (2, 119), (13, 16), (21, 120), (25, 125), (33, 600))
+  tab = open_inn(number: 7)
+  wait(1s * watched)
+  look_away(tab, 1s * away)
+  expect_as_on_show(tab, watched + min(away, 120))
+}
+
+test "each absence has its own two minutes, and many short ones add up" {
+  set_time_limit(12m)
+  tab = open_inn(number: 7)
+  for away in [180, 180] + List.filled(22, 1) {
+    wait(1s)
+    look_away(tab, 1s * away)
+  }
+
+  expect_as_on_show(tab, 24 + 240 + 22)
+}
+
+test "a finger or button that's down as the page is hidden sheds nothing, and never taps" {
+  set_time_limit(12m)
+  (tab, is_finger) = (open_inn(number: 7), each(true, false))
+  wait(1s)
+  (x, y) = on_screen(tab, World(7).guests[0].nose())
+  tab.point_at(css("canvas"), x, y)
+  if is_finger { tab.finger_down(css("canvas"), x, y) } else { tab.pointer_down() }
+  look_away(tab, 86s)
+  wait(1s)
+  if is_finger { tab.finger_up() } else { tab.pointer_up() }
+  wait(2s)
+  expect_as_on_show(tab, 90)
+}
+
+test "an absence counts even if the GPU was lost during it" {
+  set_time_limit(12m)
+  tab = open_inn(number: 7)
+  wait(1s)
+  tab.hide()
+  tab.lose_gpu(missing_for: 87s)
+  wait(85s)
+  tab.show()
+  expect becomes_true(6s, () => tab.texts(css("b")) == ["5 of 60 copied, found 0 times"])
+}
+
+test "after an absence, a reload or Back still starts from bare paper" {
+  set_time_limit(12m)
+  (tab, is_reloaded) = (open_inn(number: 7), each(true, false))
+  if not is_reloaded { tab.click("New inn") }
+  wait(1s)
+  look_away(tab, 1m)
+  if is_reloaded { tab.reload() } else { tab.back() }
+  wait(1s)
+  expect tab.address() == "/?seed=7" and tab.is_visible("Bare paper, and a wet brush.")
 }
