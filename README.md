@@ -18,8 +18,6 @@ take about a quarter of an hour if you only watch, the inn is furnished and the 
 
 ## Questions for the owner
 
-- **Should the tale go on in a hidden tab, or survive a reload?** It waits while it's hidden, so
-  "look away for a minute" needs the page on show. A reload or Back starts that inn from bare paper.
 - **Should Hint zoom out?** It leaves the view alone, so from close up its ring may be out of sight.
 
 ## What the owner has settled
@@ -29,9 +27,13 @@ take about a quarter of an hour if you only watch, the inn is furnished and the 
   goes to one. Otherwise he goes to one of that size's two hideouts, even if the inn isn't full.
   Leaving a hideout makes no gap and no copy. If other places are still to be furnished, the caption
   says to try another nose, and goes on saying so until the next sneeze.
+- **The tale goes on in a hidden tab,** for up to two minutes of each absence, and the rest is
+  dropped. The page catches up in silence when it's shown, and has the latest caption. Hiding it
+  lets go of any finger or button. A reload or Back starts that inn from bare paper.
 
 ## Where the brief was silent
 
+- A page that's opened in a background tab waits, with bare paper, until it's first seen.
 - A guest holds a sneeze in until he has settled, even as the first kettle.
 - In the air, each of his strokes has the color of its place in his fur, and for a moment they fall
   together as his true self.
@@ -90,6 +92,14 @@ Most of the claims are in tale.stet, tanuki.stet and world.stet.
 - *Only tested:* That the painter gets round to each gap, so that an inn that's left alone gets all
   60 copies and is signed. A gap is drawn until it's filled, and a copy looks like him without the
   tail. The words under the painting don't move it, at 50 widths of window.
+
+**The tale goes on while you look away.**
+
+- *Proved:* Catching up plays no sound and sheds no pollen of yours. It's done by ordinary steps, so
+  all that's proved above holds while you're away too.
+- *Only tested:* That it takes the right number of steps. After absences of many lengths, from the
+  opening on, the page says what a world that stayed on show would. Two minutes took from 0.1 to
+  0.25 seconds to catch up in Chromium, which was timed by hand.
 
 **Where the proofs stop.** They're about lists and numbers, and not about what the GPU draws. They
 don't rule out a panic, and they suppose that the code which makes a drawing returns. They take a

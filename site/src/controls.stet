@@ -1,15 +1,29 @@
 // What the person is asking for. The handlers note it here, and the frame loop collects it.
 import shading { Vec2 }
+import tab
 import extra/gestures { Motion }
 import ./hand { Hand }
 import ./sheet { View }
 
 // Places are in the paper's units.
-pub type Request = tap(Vec2) | breeze | hint
+pub type Request = tap(Vec2) | breeze | hint | catch_up(absence: Duration)
 
 pub var hand = Hand()
 
 var requests: List<Request> = []
+
+// A page that's opened in the background waits to be seen. An absence is timed by the wall clock,
+// since the others may stop while a phone sleeps.
+task notice_absences {
+  await until tab.visible
+  loop {
+    await until not tab.visible
+    @hand.let_go()
+    hidden_at = Clock.now()
+    await until tab.visible
+    ask(:catch_up(Clock.now() - hidden_at))
+  }
+}
 
 pub fn resize(size: Vec2) { @hand.resize(size) }
 

@@ -42,6 +42,9 @@ pub fn Hand.cancel(edit self, event: PointerEvent) {
   @pointers.cancel(event)
 }
 
+// A hidden page may never hear that a finger or a button has been lifted.
+pub fn Hand.let_go(edit self) { (@held, @pointers) = (none, Pointers()) }
+
 // Returns the point of the paper that was tapped, if this key taps.
 pub fn Hand.press_key(edit self, event: KeyEvent) -> Vec2? {
   if event.key is "Enter" | " " and not event.repeat { return @viewpoint.aim() }

@@ -3,13 +3,17 @@ import browser
 import gpu
 import graphics
 import shading { vec2 }
-import ./controls
+import ./controls { Request }
 import ./easel { Easel }
 import ./narrator
 import ./sound
 import ./world { News, World }
 
-const step_seconds = 1.0 / 60.0
+const steps_a_second = 60
+const step_seconds = 1.0 / F64(steps_a_second)
+
+// Any more is dropped, so that a lunch break doesn't spend the whole painting.
+const longest_absence = 2m
 
 pub data Tally { painted: Size = 0, to_furnish: Size = 0, finds: Size = 0 }
 
@@ -38,16 +42,21 @@ pub fn play(canvas: HTMLCanvasElement, seed: Int) {
   var world = World(seed)
   (@easel, @caption) = (Easel(), narrator.opening)
   controls.show_whole_sheet()
+  _ = controls.take_requests()  // Those were meant for the last inn.
   var last_frame = await Window.next_frame(), unspent = step_seconds / 4.0
   loop {
     now = await Window.next_frame()
-
-    // Steps are all the same length. A hidden tab gets no frames, so the gap is limited.
-    unspent = min(unspent + (now - last_frame) / 1000.0, 15.25 * step_seconds)
-    last_frame = now
+    since_frame = (now - replace(edit last_frame, now)) / 1000.0
     if @has_gpu != true { continue }
 
-    obey_controls(edit world)
+    var on_show = since_frame
+    for request in controls.take_requests() {
+      obey(edit world, request)
+      if request is :catch_up(absence) { on_show = max(on_show - absence.float_seconds(), 0.0) }
+    }
+
+    // Steps are all the same length, and a slow frame gets only so many.
+    unspent = min(unspent + on_show, 15.25 * step_seconds)
     while unspent >= step_seconds {
       if controls.hand.held is some(at) { world.shed_pollen(at) }
       for news in world.step(F32(step_seconds)) { tell(news, world) }
@@ -60,13 +69,21 @@ pub fn play(canvas: HTMLCanvasElement, seed: Int) {
   }
 }
 
-fn obey_controls(edit world: World) {
-  for request in controls.take_requests() {
-    match request {
-      :tap(at) => if world.tap(at) is some(news) { tell(news, world) }
-      :breeze => world.call_breeze()
-      :hint => world.hint()
-    }
+fn obey(edit world: World, request: Request) {
+  match request {
+    :tap(at) => if world.tap(at) is some(news) { tell(news, world) }
+    :breeze => world.call_breeze()
+    :hint => world.hint()
+    :catch_up(absence) => catch_up(edit world, absence)
+  }
+}
+
+// A hidden tab gets no frames, so this takes the very steps that it missed.
+fn catch_up(edit world: World, absence: Duration) {
+  claim sound.play never called and World.shed_pollen never called
+
+  for _ in 0..min(absence, longest_absence) * steps_a_second / 1s {
+    for news in world.step(F32(step_seconds)) { @caption = narrator.caption(news, world.tale) }
   }
 }
 
