@@ -642,3 +642,14 @@ test "after an absence, a reload or Back still starts from bare paper" {
   wait(1s)
   expect tab.address() == "/?seed=7" and tab.is_visible("Bare paper, and a wet brush.")
 }
+
+test "Back starts from bare paper even if the browser has kept the page" {
+  set_time_limit(12m)
+  tab = open_inn(number: 7)
+  wait_for(tab, "Everyone has a spring cold, and the kettle has a tail.")
+  tab.visit("/?seed=3")
+  wait(1s)
+  tab.back()
+  wait(1s)
+  expect tab.address() == "/?seed=7" and tab.is_visible("Bare paper, and a wet brush.")
+}
