@@ -8,6 +8,14 @@ import ./narrator
 import ./sound
 import ./theater { Tally }
 
+// A browser may keep the page when it's left for another. Back would then look like the end of
+// an absence, where it should start from bare paper.
+task start_afresh_if_kept {
+  await Window.wait_for(["pagehide"])
+  await Window.wait_for(["pageshow"])
+  Nav.reload()
+}
+
 // The seed is kept in the address, so that an inn can be shared or visited again.
 view Page(edit seed: Int? = none) at "/" {
   var screen: HTMLCanvasElement? = none
