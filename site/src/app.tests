@@ -314,6 +314,23 @@ test "a hint rings his part of the paper, and a breeze brings the next sneeze ea
   expect becomes_true(4s, () => tab.is_visible("The cook roars, and the lantern takes wing!"))
 }
 
+test "from close up on the mountains, a hint shows the whole sheet with its ring" {
+  set_time_limit(12m)
+  (tab, mounts) = (open_inn(number: 7), [vec2(-9, 400), vec2(1769, 400)])
+  wait(25s)
+  point_at(tab, vec2(1440, 420))
+  tab.scroll_by(css("canvas"), 0.0, -900.0)
+  look(tab)
+  expect mounts.all(point => color_at(tab, point).r > 0.3)
+
+  tab.click("Hint")
+  wait(600ms)
+  expect mounts.all(point => color_at(tab, point).r < 0.3)
+  lantern = World(7).plan.likeness(Thing { place: 1, shape: :lantern })
+  above = List.filled_by(55, k => lantern.belly.center - vec2(0, 85 + F32(k) * 4))
+  expect above.any(point => shows(tab, point, pigments.vermilion))
+}
+
 test "pollen that's dragged under the cook's nose gets a pine tree" {
   set_time_limit(12m)
   tab = open_inn()
