@@ -442,6 +442,24 @@ test "a cross shows where the keys would tap, until the pointer is used or the f
   expect tab.count(css(".cross")) == 0
 }
 
+test "however the view was left, a hint fits the whole sheet to the window, and keeps the aim" {
+  set_time_limit(12m)
+  tab = open_inn()
+  tab.resize(each(390, 1200), 720)
+  wait(600ms)
+  tab.press("tab")
+  var aim = sheet.size / 2
+  for k, way in [vec2(400, -200), vec2(-800, 0), vec2(0, 400), vec2(800, 0)] {
+    for _ in 0..k * 3 { tab.press("+") }
+    steer(tab, aim, aim + way)
+    aim += way
+    tab.press_in("Hint", "enter")
+    wait(200ms)
+    tab.press_in(css("canvas"), "x")
+    expect has_cross_at(tab, aim)
+  }
+}
+
 // With this seed, the snow monkey's third sneeze has one of the longest captions.
 const wordy_seed = 67
 
