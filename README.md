@@ -9,16 +9,12 @@ take about a quarter of an hour if you only watch, the inn is furnished and the 
     stet test   # the page's tests draw on a software GPU, and take a few minutes
 
 - **Drag or tap** to shed pollen under a nose. A louder guest gets a bigger shape.
-- **Tap whatever has a tail** to catch him. *Hint* rings the part of the paper that he's in.
+- **Tap whatever has a tail** to catch him. *Hint* zooms out, and rings the part that he's in.
 - **Scroll or pinch** to look closer, and move about with two fingers or the right button.
 - **By keyboard,** Tab to the painting. The arrows move a cross, which the view follows, Enter or
   Space taps there, and `+`, `-` and `0` zoom.
 - *Breeze* sends pollen to someone, *Sound* lets you hear it, and *New inn* starts a fresh sheet.
   The seed is in the address, as in `/?seed=7`, and Back paints the last inn again.
-
-## Questions for the owner
-
-- **Should Hint zoom out?** It leaves the view alone, so from close up its ring may be out of sight.
 
 ## What the owner has settled
 
@@ -30,6 +26,7 @@ take about a quarter of an hour if you only watch, the inn is furnished and the 
 - **The tale goes on in a hidden tab,** for up to two minutes of each absence, and the rest is
   dropped. The page catches up in silence when it's shown, and has the latest caption. Hiding it
   lets go of any finger or button. A reload or Back starts that inn from bare paper.
+- **Hint first brings the whole sheet back into view.** The keyboard's cross stays where it was.
 
 ## Where the brief was silent
 
@@ -112,8 +109,8 @@ likeness to be whatever `Plan.likeness` gives. So these are only tested too:
   tail and the signature where they should be, and comes back if the GPU is lost. The first copy
   has the same colors after 59 more.
 - A tap names what's painted there, and the keys can tap all over the paper.
-- Dragging, tapping, pinching, the wheel and the right button do what's said above. A page test
-  can't drag with the right button, so that one gives its events straight to hand.stet.
+- Dragging, tapping, pinching, the wheel, the right button and Hint do what's said above. A page
+  test can't drag with the right button, so that one gives its events straight to hand.stet.
 
 The tests of every shape and place look at a plain model of the picture, in eye.tests, and one page
 test compares that with the GPU's.

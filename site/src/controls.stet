@@ -27,7 +27,10 @@ task notice_absences {
 
 pub fn resize(size: Vec2) { @hand.resize(size) }
 
-pub fn show_whole_sheet() { @hand.viewpoint = View {} }
+pub fn reset_view() { @hand.viewpoint = View {} }
+
+// Shows the whole sheet, and leaves the keys' cross where it is on the paper.
+pub fn zoom_out() { @hand.viewpoint.zoom = 1 }
 
 pub fn ask(request: Request) { @requests.push(request) }
 

@@ -41,7 +41,7 @@ task find_gpu {
 pub fn play(canvas: HTMLCanvasElement, seed: Int) {
   var world = World(seed)
   (@easel, @caption) = (Easel(), narrator.opening)
-  controls.show_whole_sheet()
+  controls.reset_view()
   _ = controls.take_requests()  // Those were meant for the last inn.
   var last_frame = await Window.next_frame(), unspent = step_seconds / 4.0
   loop {
@@ -73,7 +73,10 @@ fn obey(edit world: World, request: Request) {
   match request {
     :tap(at) => if world.tap(at) is some(news) { tell(news, world) }
     :breeze => world.call_breeze()
-    :hint => world.hint()
+    :hint => {
+      controls.zoom_out()
+      world.hint()
+    }
     :catch_up(absence) => catch_up(edit world, absence)
   }
 }
