@@ -32,3 +32,16 @@ test "a guest rears back, is thrown forward, and ends where they began" {
   pass_time(edit guest, 30)
   expect (guest.nose() - at_ease).length() < 2
 }
+
+test "after 30 days on show, a guest still breathes and blinks" {
+  var guest = cook(), noses = List<F32>(), blinks = 0
+  guest.step(30 * 24 * 3600)
+  for _ in 0..600 {
+    was_calm = guest.expression() == :calm
+    guest.step(1.0 / 60)
+    noses.push(guest.nose().x)
+    if was_calm and guest.expression() == :blinking { blinks += 1 }
+  }
+
+  expect noses.any(x => (x - noses[0]).abs() > 0.5) and 2 <= blinks <= 3
+}
