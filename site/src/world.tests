@@ -310,6 +310,60 @@ test "whatever can be in front of his tail is soon gone" {
   expect world.strokes_in_front().is_empty()
 }
 
+// A point on each guest, on each wisp of steam and on each petal.
+fn restless_points(world: World) -> List<Vec2> {
+  drawn = world.strokes_behind()
+  in_air = drawn[drawn.size - ambience.steam(0).size - ambience.petals(0).size..]
+  world.guests.map(one => one.nose()) + in_air.map(stroke => stroke.center())
+}
+
+// Of 420 frames, the number in which each of those points moves, and then his tail, and the eddies.
+fn frames_in_motion(edit world: World) -> List<Int> {
+  var counts = List.filled(restless_points(world).size + 2, 0)
+  for _ in 0..420 {
+    (points, tail, air) = (restless_points(world), world.tanuki.strokes()[100], drift(world))
+    world.breeze.drop()
+    expect world.step(1.0 / 60).is_empty()
+    for k, point in restless_points(world) { counts[k] += Int(point != points[k]) }
+    counts[points.size] += Int(
+      (world.tanuki.strokes()[100].center() - tail.center()).length() > 0.01
+    )
+    counts[points.size + 1] += Int(drift(world) != air)
+  }
+
+  counts
+}
+
+// How the air would move a new grain that's far from any nose.
+fn drift(world: World) -> Vec2 {
+  var air = copy world.pollen, guests = copy world.guests, dice = Dice(1, :weather)
+  air.shed(edit dice, vec2(1400, 300), Vec2.zero())
+  air.step(0.001, edit guests)
+  air.grains[air.grains.size - 1].velocity
+}
+
+// Every clock has run for this long, without even a sneeze to reset one.
+fn aged(hours: Int) -> World {
+  var world = opened(1)
+  for _ in 0..hours { expect world.step(3600).is_empty() }
+
+  // The last wisp fades, and no other follows it.
+  for _ in 0..2 {
+    world.breeze.drop()
+    _ = world.step(8)
+  }
+
+  world
+}
+
+test "all that moves by itself is as lively after a day, a week, a month or a year" {
+  set_time_limit(3m)
+  var young = aged(1), elderly = aged(24 * each(1, 7, 31, 365))
+  expected = frames_in_motion(edit young)
+  expect expected.all(frames => frames >= 40)
+  for k, frames in frames_in_motion(edit elderly) { expect (frames - expected[k]).abs() <= 4 }
+}
+
 // A point may be far off the paper.
 type Deed = tap(i16, i16) | shed(i16, i16) | tap_nose(u8) | catch_him | hint | breeze
 type Deeds = List<Deed> where it.size <= 30
