@@ -16,6 +16,11 @@ take about a quarter of an hour if you only watch, the inn is furnished and the 
 - *Breeze* sends pollen to someone, *Sound* lets you hear it, and *New inn* starts a fresh sheet.
   The seed is in the address, as in `/?seed=7`, and Back paints the last inn again.
 
+## A question for the owner
+
+- **Is a page that's opened in a background tab an absence?** It isn't taken for one. It waits with
+  bare paper until it's first seen, so that nobody misses the opening.
+
 ## What the owner has settled
 
 - **"The very same strokes" may stretch and change color,** so that he looks just like his copy.
@@ -30,7 +35,6 @@ take about a quarter of an hour if you only watch, the inn is furnished and the 
 
 ## Where the brief was silent
 
-- A page that's opened in a background tab waits, with bare paper, until it's first seen.
 - A guest holds a sneeze in until he has settled, even as the first kettle.
 - In the air, each of his strokes has the color of its place in his fur, and for a moment they fall
   together as his true self.
@@ -104,6 +108,7 @@ likeness to be whatever `Plan.likeness` gives. So these are only tested too:
 
 - A likeness is its own shape at its own place, and a belly swells even a plain box.
 - Places don't crowd each other. A seed always gives the same inn and guests, and seeds differ.
+- The guests, steam, petals, pollen and tail move as smoothly with a year on their clocks as at first.
 - Random taps, pollen, hints and breezes don't stop the world.
 - The picture shows the inn, the guests, the brush, pollen, petals, the flock, a gap, a copy, his
   tail and the signature where they should be, and comes back if the GPU is lost. The first copy
@@ -116,8 +121,7 @@ The tests of every shape and place look at a plain model of the picture, in eye.
 test compares that with the GPU's.
 
 Nobody has listened to the sound: a test only checks that the tale goes on while it's playing. The
-page has been drawn only by Chromium's software GPU. The guests' clocks are F32s, which stop after
-115 hours on show. The guests then stop breathing and blinking, though they still sneeze.
+page has been drawn only by Chromium's software GPU.
 
 ## The code
 
@@ -129,6 +133,7 @@ It's all in site/src. Start with tale.stet, which has the rules, and world.stet,
 | What the seed decides | inn, cast, places and plan |
 | The tanuki | tanuki, flock, likeness, belly and true_form |
 | The drawings | repertoire/ for his shapes, scenery for the inn, and bodies and faces for the guests |
+| Motion that repeats | rhythm, and ambience for the steam and petals |
 | The page | app, theater, controls, hand, narrator and sound |
 
 To add a shape, give it a row in shapes.stet, a drawing in repertoire/ and a line in repertoire.stet.

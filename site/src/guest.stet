@@ -1,9 +1,10 @@
 // A guest with a cold: how a tickle builds, and how a sneeze throws them about.
-import shading { Vec2, fract, mix, sin, smoothstep, vec2 }
+import shading { Vec2, mix, sin, smoothstep, vec2 }
 import ./bodies
 import ./cast { Actor }
 import ./faces { Expression }
 import ./pigments { vermilion }
+import ./rhythm { cycle, phase }
 import ./routes { Stance }
 import ./sketch { strokes_of }
 import ./strokes { Paint, Stroke }
@@ -23,7 +24,7 @@ pub type Guest {
   rearing: F32 = 0,
   pub readonly seconds_on_the_brink: F32 = 0,
   since_sneeze: F32 = 99,
-  age: F32 = 0,
+  age: F64 = 0,
   puppet: Puppet,
 }
 
@@ -74,8 +75,8 @@ pub fn Guest.nose(self) -> Vec2 { @head().place(faces.nose) }
 
 // How far the guest is bent forward. It's negative as they rear back.
 fn Guest.lean(self) -> F32 {
-  breath = sin(@age * 1.7 / @actor.character.scale) * 0.06
-  gasps = @rearing * (1 + sin(@age * 13) * 0.14)
+  breath = sin(phase(@age * 1.7 / @actor.character.scale)) * 0.06
+  gasps = @rearing * (1 + sin(phase(@age * 13)) * 0.14)
   jolt = mix(-1, 1.9, smoothstep(0, 0.09, @since_sneeze)) * smoothstep(1.3, 0.3, @since_sneeze)
   breath - gasps + jolt
 }
@@ -90,14 +91,14 @@ fn Guest.head(self) -> Stance {
 // The handkerchief always comes up too late.
 fn Guest.arm(self) -> Stance {
   raised = smoothstep(0.6, 1.1, @since_sneeze) * smoothstep(3.2, 2.5, @since_sneeze)
-  angle = raised * (sin(@age * 11) * 0.07 - 1.1) - @rearing * 0.35
+  angle = raised * (sin(phase(@age * 11)) * 0.07 - 1.1) - @rearing * 0.35
   @trunk().jointed(bodies.shoulder(@actor.character.posture), angle: angle)
 }
 
 fn Guest.expression(self) -> Expression {
   if @since_sneeze < 0.9 { return :sneezing }
   if @rearing > 0.25 { return :tickled }
-  is_blinking = @since_sneeze < 3 or fract(@age * 0.23 / @actor.character.scale) > 0.95
+  is_blinking = @since_sneeze < 3 or cycle(@age * 0.23 / @actor.character.scale) > 0.95
   if is_blinking { :blinking } else { :calm }
 }
 

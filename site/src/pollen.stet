@@ -10,6 +10,9 @@ pub const most_grains = 600
 // A breath draws grains in from this far away.
 const breath_reach: F32 = 75
 
+// The eddies start over after this many seconds, long before an F32 gets too coarse to time them.
+const eddy_seconds: F32 = 1000
+
 // A grain that's `bound_for` a guest is carried to them by the wind, past everyone else.
 pub data Grain { at: Vec2, velocity: Vec2, size: F32, seconds_left: F32, bound_for: Size? }
 
@@ -32,7 +35,7 @@ pub fn Pollen.shed(edit self, edit dice: Dice, at: Vec2, velocity: Vec2, bound_f
 }
 
 pub fn Pollen.step(edit self, seconds: F32, edit guests: [Guest]) {
-  @time += seconds
+  @time = (@time + seconds).floor_mod(eddy_seconds)
   noses = guests.map(guest => guest.nose())
   for edit grain in @grains {
     grain.velocity = grain.velocity.mix(grain.air(@time, noses), min(seconds * 2.5, 1))

@@ -1,8 +1,9 @@
 // The tanuki's body: one set of strokes, which a sneeze blows from pose to pose.
-import shading { Vec2, direction, exp, fract, sin, smoothstep, vec2 }
+import shading { Vec2, direction, exp, sin, smoothstep, vec2 }
 import ./belly { Belly }
 import ./flock { Leg, Sparrow }
 import ./likeness { Likeness }
+import ./rhythm { cycle, phase }
 import ./routes { Stance }
 import ./sheet
 import ./sketch { Sketch }
@@ -58,7 +59,7 @@ pub type Tanuki {
   pub readonly pose: Pose,
   flight: Flight? = none,
   pub readonly since_landing: F32 = 0,
-  since_fright: F32 = settling,
+  since_fright: F64 = settling,
 }
   claim @coat.size == stroke_count and @tail.size == tail_count
   claim if @flight is not none { @since_landing == 0 }
@@ -193,8 +194,8 @@ fn delay(number: Size, sparrow: Sparrow) -> F32 {
 
 // His tail quivers after a fright, and he can't help twitching it now and then.
 fn Tanuki.wag(self) -> F32 {
-  twitch = smoothstep(0.07, 0, (fract(@since_fright / 7) - 0.9).abs())
-  sin(@since_fright * 14) * (exp(-@since_fright * 1.8) * 0.7 + twitch * 0.25)
+  twitch = smoothstep(0.07, 0, (cycle(@since_fright / 7) - 0.9).abs())
+  sin(phase(@since_fright * 14)) * (exp(F32(@since_fright) * -1.8) * 0.7 + twitch * 0.25)
 }
 
 // He tumbles through a point above the middle of his journey, well inside the paper's edges.

@@ -356,7 +356,7 @@ fn World.strokes_behind(self) -> List<Stroke> {
   var all = @gaps.flat_map(gap => gap.blank) + @painter.wet()
   for guest in @guests[..@guests_present()] { all.append(guest.strokes()) }
   if @is_open() {
-    all.append(ambience.steam(F32(@seconds_open)) + ambience.petals(F32(@seconds_open)))
+    all.append(ambience.steam(@seconds_open) + ambience.petals(@seconds_open))
   }
 
   all
