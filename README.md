@@ -8,7 +8,7 @@ take about a quarter of an hour if you only watch, the inn is furnished and the 
     stet run    # serves it at http://127.0.0.1:8080, for a browser that has WebGPU
     stet test   # the page's tests draw on a software GPU, and take a few minutes
 
-- **Drag or tap** to shed pollen under a nose. A louder guest gets a bigger shape.
+- **Drag or tap** to shed pollen under a nose. The guest that you choose decides his next size.
 - **Tap whatever has a tail** to catch him. *Hint* zooms out, and rings the part that he's in.
 - **Scroll or pinch** to look closer, and move about with two fingers or the right button.
 - **By keyboard,** Tab to the painting. The arrows move a cross, which the view follows, Enter or
@@ -96,8 +96,8 @@ Most of the claims are in tale.stet, tanuki.stet and world.stet.
 
 **The tale goes on while you look away.**
 
-- *Proved:* Catching up plays no sound and sheds no pollen of yours. It's done by ordinary steps, so
-  all that's proved above holds while you're away too.
+- *Proved:* Catching up plays no sound and sheds no pollen of yours. The claims above are about any
+  step, so they hold while you're away too.
 - *Only tested:* That it takes the right number of steps. After absences of many lengths, from the
   opening on, the page says what a world that stayed on show would. Two minutes took from 0.1 to
   0.25 seconds to catch up in Chromium, which was timed by hand.
@@ -108,7 +108,8 @@ likeness to be whatever `Plan.likeness` gives. So these are only tested too:
 
 - A likeness is its own shape at its own place, and a belly swells even a plain box.
 - Places don't crowd each other. A seed always gives the same inn and guests, and seeds differ.
-- The guests, steam, petals, pollen and tail move as smoothly with a year on their clocks as at first.
+- The guests, the steam, the petals, the pollen and his tail move as smoothly as ever when their
+  clocks have been run forward by a year.
 - Random taps, pollen, hints and breezes don't stop the world.
 - The picture shows the inn, the guests, the brush, pollen, petals, the flock, a gap, a copy, his
   tail and the signature where they should be, and comes back if the GPU is lost. The first copy
@@ -120,8 +121,9 @@ likeness to be whatever `Plan.likeness` gives. So these are only tested too:
 The tests of every shape and place look at a plain model of the picture, in eye.tests, and one page
 test compares that with the GPU's.
 
-Nobody has listened to the sound: a test only checks that the tale goes on while it's playing. The
-page has been drawn only by Chromium's software GPU.
+Nobody has listened to the sound: a test only checks that the tale goes on while it's playing. No
+test can hear that a return is silent, but a count by hand found that it started no tones. The page
+has been drawn only by Chromium's software GPU.
 
 ## The code
 

@@ -616,6 +616,7 @@ fn look_away(tab: BrowserTab, time: Duration) {
 test "after a minute in another tab, the tale is a minute further on" {
   set_time_limit(12m)
   tab = open_inn(number: 7)
+  tab.click("Sound")
   wait(30s)
   look_away(tab, 1m)
   expect_as_on_show(tab, 90)
