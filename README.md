@@ -16,10 +16,22 @@ take about a quarter of an hour if you only watch, the inn is furnished and the 
 - *Breeze* sends pollen to someone, *Sound* lets you hear it, and *New inn* starts a fresh sheet.
   The seed is in the address, as in `/?seed=7`, and Back paints the last inn again.
 
-## A question for the owner
+## Hide and seek
 
-- **Is a page that's opened in a background tab an absence?** It isn't taken for one. It waits with
-  bare paper until it's first seen, so that nobody misses the opening.
+Once he has been painted, *Hide and seek* starts a game of five rounds in this inn.
+
+- **He hides.** Paper screens slide shut, and the tale runs ahead in silence through three ordinary
+  sneezes, or four if he's back where he began the round. Full noses go first, and the breeze
+  chooses the rest. The screens open on the whole sheet, with every gap filled and nothing but his
+  tail to give him away.
+- **You seek,** for 40 seconds, while nobody sneezes. Tapping him scores the seconds left, rounded
+  up. A tap on a copy costs 5 seconds, and *Hint* costs 15. If the time runs out, the round scores 0.
+  Either way he's ringed and named, and the next round begins three seconds later.
+- **Throughout,** you shed no pollen, *Breeze* is disabled, and a drag moves the view. Taps and
+  *Hint* count only while you're seeking, and no caption says to try another nose. While the page is
+  hidden or has no GPU, the game and the tale both wait, and that time isn't caught up.
+- **At the end** the caption gives your total out of 200, for five seconds at least, and this
+  browser remembers your best. *Stop*, *New inn*, Back or a reload ends a game, and sets no best.
 
 ## What the owner has settled
 
@@ -28,9 +40,11 @@ take about a quarter of an hour if you only watch, the inn is furnished and the 
   goes to one. Otherwise he goes to one of that size's two hideouts, even if the inn isn't full.
   Leaving a hideout makes no gap and no copy. If other places are still to be furnished, the caption
   says to try another nose, and goes on saying so until the next sneeze.
-- **The tale goes on in a hidden tab,** for up to two minutes of each absence, and the rest is
-  dropped. The page catches up in silence when it's shown, and has the latest caption. Hiding it
-  lets go of any finger or button. A reload or Back starts that inn from bare paper.
+- **A hideout never gives the shape that he last wore there,** and in time gives all that suit it.
+- **The tale goes on in a hidden tab,** outside a game, for up to two minutes of each absence, and
+  the rest is dropped. The page catches up in silence when it's shown, and has the latest caption.
+  Hiding it lets go of any finger or button. A reload or Back starts that inn from bare paper.
+- **A page that's opened in a background tab** waits with bare paper until it's first seen.
 - **Hint first brings the whole sheet back into view.** The keyboard's cross stays where it was.
 
 ## Where the brief was silent
@@ -40,6 +54,15 @@ take about a quarter of an hour if you only watch, the inn is furnished and the 
   together as his true self.
 - His tail has a thin rim of bare paper, so that it shows against a post or anything else brown.
 - The guests and the tanuki are wet paint, and move. The scenery and the copies are finished paint.
+
+## Where the ticket for hide and seek was silent
+
+- If he's in the air as a round begins, he began it in the place that he's flying to.
+- The breeze blows only behind the screens, so no nose fills while you're seeking.
+- The best is 0 until it's beaten. One that can't be saved lasts until the page is reloaded.
+- News that comes in the total's five seconds waits until they're over. Starting another game doesn't.
+- Taps and *Hint* do nothing while a game is waiting for the GPU, but *Stop* still works.
+- A frame that takes more than a second costs you only one.
 
 ## The rules
 
