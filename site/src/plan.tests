@@ -33,6 +33,24 @@ test "every place is dealt a shape that belongs there, and the hideouts come las
   }
 }
 
+test "whoever sneezes, a hideout never repeats its last shape, and comes to give them all" (
+  seed: Int,
+) {
+  var story = plan_for(seed).begin_tale(), dice = Dice(seed, :weather)
+  var visits = List.filled(68, List<Shape>())
+  for _ in 0..600 {
+    force = dice.pick(shapes.Force.all)
+    story.sneeze(force, luck: 60 + dice.below(8))
+    expect visits[story.disguise.place].last() != story.disguise.shape
+    visits[story.disguise.place].push(story.disguise.shape)
+  }
+
+  for place in 60..68 {
+    suitable = Shape.all.filter(shape => shape.niche == story.roles[place].usual.niche)
+    expect Shape.all.filter(shape => visits[place].has(shape)) == suitable
+  }
+}
+
 test "no two places crowd each other" (seed: Int) {
   spots = places.all(Inn(seed))
   for k, a in spots {

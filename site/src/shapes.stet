@@ -107,3 +107,24 @@ pub table Shape  | noun: Str              | niche: Niche {
   cloud          | "cloud"                | :sky
   crescent       | "crescent moon"        | :sky
 }
+
+// The shapes of a niche, which are listed together, take turns. After the last comes the first.
+pub fn Shape.next_in_niche(self) -> Shape {
+  if Shape.all.get(Int(self) + 1) is some(next) and next.niche == @niche { return next }
+  Shape.all.first_where(shape => shape.niche == @niche) else self
+}
+
+// Every niche has three shapes at least, so he can always avoid two.
+claim every shape: Shape {
+  spec next = shape.next_in_niche()
+  next.niche == shape.niche and next != shape and next.next_in_niche() != shape
+}
+
+test "from any shape, one turn each goes through all the shapes of its niche" {
+  for first in Shape.all {
+    kin = Shape.all.filter(shape => shape.niche == first.niche)
+    var worn: List<Shape> = [first]
+    for k in 1..kin.size { worn.push(worn[k - 1].next_in_niche()) }
+    expect worn.sorted_by(shape => Int(shape)) == kin
+  }
+}

@@ -79,7 +79,7 @@ test "however he wags, every shape covers the root of his tail, and leaves a goo
   }
 }
 
-// Tries both of each place's shapes, with a copy in every other place.
+// Tries every shape that he can have in each place, with a copy in every other place.
 fn expect_tail_to_stand_out(seed: Int, places: [Size]) {
   world = World(seed)
   (plan, backdrop) = (world.plan, scenery.paint(seed, Inn(seed)))
@@ -89,8 +89,9 @@ fn expect_tail_to_stand_out(seed: Int, places: [Size]) {
   })
 
   for place in places {
-    role = plan.parts[place].role
-    for shape in [role.usual, role.spare] {
+    part = plan.parts[place]
+    suitable = Shape.all.filter(shape => shape.niche == part.place.niche)
+    for shape in if part.is_hideout { suitable } else { [part.role.usual, part.role.spare] } {
       him = Tanuki(plan.likeness(Thing { place, shape })).strokes()
       middle = middle_of_tail(him)
       var picture = eye.near(backdrop, middle, tail_reach)

@@ -12,12 +12,15 @@ pub data Thing { place: Size, shape: Shape }
 //
 // `shed` has the disguises that he has left behind, oldest first. The first `painted` of them are
 // finished copies, and the others are gaps that wait for the painter.
+//
+// `last_worn` has his latest shape in each place where he has been. He only returns to hideouts.
 pub type Tale {
   pub readonly roles: List<Role>,
   pub readonly to_furnish: Size,
   pub readonly disguise: Thing,
   pub readonly shed: List<Thing> = [],
   pub readonly painted: Size = 0,
+  last_worn: Map<Size, Shape>,
 }
   claim @to_furnish + 2 <= @roles.size and @disguise.place < @roles.size
   claim has_hideouts_enough(@roles, @to_furnish)
@@ -29,6 +32,10 @@ pub type Tale {
   }
   // His shape is one that belongs where he is.
   claim @disguise.shape.niche == @roles[@disguise.place].usual.niche
+  claim every place, shape in @last_worn {
+    place < @roles.size and shape.niche == @roles[place].usual.niche
+  }
+  claim @last_worn.get(@disguise.place) == @disguise.shape
   // He's in a hideout only when he has been in every other place of its size.
   claim if @disguise.place >= @to_furnish {
     every place in 0..@to_furnish {
@@ -51,7 +58,9 @@ pub fn Tale.new(take roles: List<Role>, to_furnish: Size) -> Tale {
   claim result.shed.is_empty()
 
   disguise = Thing { place: 0, shape: roles[0].usual }
-  Tale { roles, to_furnish, disguise }
+  var last_worn = Map<Size, Shape>()
+  last_worn[disguise.place] = disguise.shape
+  Tale { roles, to_furnish, disguise, last_worn }
 }
 
 pub fn Tale.is_free(self, place: Int) -> Bool {
@@ -77,11 +86,25 @@ pub fn Tale.sneeze(edit self, force: Force, luck: Size = 0) {
 
   claim @suits_sneeze(old self, force)
 
+  // He never wears what he last wore there, and nothing that he wore elsewhere is forgotten.
+  claim (old @last_worn).get(@disguise.place) != @disguise.shape
+  claim every other, worn in old @last_worn {
+    other == @disguise.place or @last_worn.get(other) == worn
+  }
+
   place = @best_place(force, luck)
-  role = @roles[place]
+  role = if @last_worn.get(place) is some(worn) { role_after(worn) } else { @roles[place] }
   shape = if role.usual == @disguise.shape { role.spare } else { role.usual }
   if @disguise.place < @to_furnish { @shed.push(@disguise) }
   @disguise = Thing { place, shape }
+  @last_worn[place] = shape
+}
+
+// A place that he has been in before moves on to its niche's next shape.
+fn role_after(worn: Shape) -> Role {
+  claim result.usual.niche == worn.niche and result.usual != worn and result.spare != worn
+
+  Role { usual: worn.next_in_niche(), spare: worn.next_in_niche().next_in_niche() }
 }
 
 pub spec fn Tale.lists_what_he_left(self, before: Tale) -> Bool {

@@ -39,12 +39,28 @@ test "he isn't a teacup twice running, and takes to a small hideout when the she
 
 test "roars move him between the big hideouts when the sky is full, and leave no gaps there" {
   var tale = small_inn()
-  for (place, shape) in [(4, Shape.moon), (11, Shape.cloud), (12, Shape.moon), (11, Shape.cloud)] {
+  for (place, shape) in [
+    (4, Shape.moon),
+    (11, Shape.cloud),
+    (12, Shape.moon),
+    (11, Shape.crescent),
+  ] {
     tale.sneeze(:roar)
     expect tale.disguise == Thing { place, shape }
   }
 
   expect tale.shed.map(thing => thing.place) == [0, 4]
+}
+
+test "a hideout moves on to its next shape, and past that if he arrives in it" {
+  var tale = small_inn()
+  for force in [Force.roar, Force.roar, Force.roar, Force.squeak] { tale.sneeze(force) }
+
+  // He was last a cloud in 11 and a moon in 12.
+  for (place, shape) in [(12, Shape.cloud), (11, Shape.crescent), (12, Shape.moon)] {
+    tale.sneeze(:roar, luck: 12)
+    expect tale.disguise == Thing { place, shape }
+  }
 }
 
 test "luck chooses between places that suit him equally" {

@@ -222,6 +222,22 @@ test "in a signed inn, every sneeze still gets its own size, and nothing is copi
   expect world.painter.finished == paint and world.gaps.is_empty()
 }
 
+test "in a signed inn, 200 squeaks give all 20 small shapes, and none twice running in a hideout" {
+  set_time_limit(3m)
+  var world = opened(7), last_worn = Map<Size, Shape>(), seen = Set<Shape>()
+  while not run(edit world, 1).has(:signed) {}
+  while not world.tanuki.is_settled() { _ = world.step(0.05) }
+  for _ in 0..200 {
+    bring_on_sneeze(edit world, :child)
+    Thing { place, shape } = world.tale.disguise
+    expect last_worn.get(place) != shape and shape.niche.force == :squeak
+    last_worn[place] = shape
+    seen.add(shape)
+  }
+
+  expect last_worn.size == 2 and seen.size == 20
+}
+
 // The solid paint of one thing in the picture, and what a tap on it should tell.
 data Target { paint: List<Stroke>, answer: News }
 
