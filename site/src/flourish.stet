@@ -9,24 +9,25 @@ import ./sketch { Sketch, strokes_of }
 import ./strokes { Stroke }
 
 const seconds_to_draw: F32 = 0.35
-const lifetime: F32 = 2.2
+const seconds_to_fade: F32 = 1.1
+pub const usual_lifetime: F32 = 2.2
 
-pub type Flourish { marks: List<Stroke>, age: F32 = 0 }
+pub type Flourish { marks: List<Stroke>, lifetime: F32 = usual_lifetime, age: F32 = 0 }
 
 pub fn Flourish.step(edit self, seconds: F32) { @age += seconds }
 
-pub fn Flourish.has_faded(self) -> Bool { @age >= lifetime }
+pub fn Flourish.has_faded(self) -> Bool { @age >= @lifetime }
 
 pub fn Flourish.strokes(self) -> List<Stroke> {
   shown = (@age / seconds_to_draw * F32(@marks.size)).to_int_clamped(0, @marks.size)
-  left = smoothstep(lifetime, lifetime / 2, @age)
+  left = smoothstep(@lifetime, @lifetime - seconds_to_fade, @age)
   @marks[..shown].map(stroke => stroke.thinned(left))
 }
 
-pub fn ring(center: Vec2, radius: F32) -> Flourish {
+pub fn ring(center: Vec2, radius: F32, lifetime: F32 = usual_lifetime) -> Flourish {
   route =
     List.filled_by(45, k => center + direction(F32(k) / 40 * tau + 4) * (radius + F32(k) * 0.2))
-  Flourish { marks: strokes_of((edit sketch) => sketch.brush(route, 9, vermilion)) }
+  Flourish { marks: strokes_of((edit sketch) => sketch.brush(route, 9, vermilion)), lifetime }
 }
 
 // A blast from the nose, with its sound written above it.

@@ -28,6 +28,9 @@ const flight_seconds = unmasked_until + straggling + second_leg + 0.05
 // The next sneeze waits this long after he's painted or lands, so that every disguise is seen.
 const settling: F32 = 2
 
+// By this long after he lands, his tail's quiver is far smaller than a pixel.
+const quivering: F32 = 4
+
 // Where each stroke lies in one disguise.
 pub type Pose { body: List<Stroke>, rump: Stance, belly: Belly }
   claim @body.size == stroke_count - tail_count
@@ -89,6 +92,8 @@ pub fn Tanuki.new(disguise: Likeness) -> Tanuki {
 pub fn Tanuki.is_flying(self) -> Bool { @flight is not none }
 
 pub fn Tanuki.is_settled(self) -> Bool { @since_landing >= settling }
+
+pub fn Tanuki.has_stopped_quivering(self) -> Bool { @since_landing >= quivering }
 
 // Whether he's in the air, and none of his strokes has begun to settle.
 pub fn Tanuki.is_bursting(self) -> Bool {

@@ -7,10 +7,7 @@ import ./controls { Request }
 import ./easel { Easel }
 import ./narrator
 import ./sound
-import ./world { News, World }
-
-const steps_a_second = 60
-const step_seconds = 1.0 / F64(steps_a_second)
+import ./world { News, World, step_seconds, steps_a_second }
 
 // Any more is dropped, so that a lunch break doesn't spend the whole painting.
 const longest_absence = 2m

@@ -17,6 +17,9 @@ import ./strokes { Stroke }
 import ./tale { Tale, Thing }
 import ./tanuki { Pose, Tanuki }
 
+pub const steps_a_second = 60
+pub const step_seconds = 1.0 / F64(steps_a_second)
+
 const grains_in_puff = 24
 
 // What the world has to tell the page.
@@ -112,18 +115,29 @@ pub fn World.call_breeze(edit self) { @breeze.rise() }
 
 // A tap accuses whatever is there of being the tanuki. Anywhere else, it's a puff of pollen.
 pub fn World.tap(edit self, at: Vec2) -> News? {
-  if @is_open() and @tanuki.is_touched(at) {
-    @tanuki.startle()
-    if not replace(edit @is_found, true) { @finds += 1 }
-    place = @plan.place_of(@tale.disguise)
-    @flourishes.push(flourish.ring(place.center(), place.radius() + 22))
-    return :caught(@tale.disguise.shape)
-  }
-
-  if @plan.thing_at(at, @tale.copies()) is some(thing) { return :only_a_copy(thing.shape) }
+  if @accuse(at) is some(news) { return news }
 
   for _ in 0..grains_in_puff { @shed_pollen(at) }
   none
+}
+
+// A tap without the pollen.
+pub fn World.accuse(edit self, at: Vec2) -> News? {
+  claim (result is some(:caught(_))) == (old @is_open() and old @tanuki.is_touched(at))
+
+  if @is_open() and @tanuki.is_touched(at) {
+    @tanuki.startle()
+    if not replace(edit @is_found, true) { @finds += 1 }
+    @ring_him(flourish.usual_lifetime)
+    return :caught(@tale.disguise.shape)
+  }
+
+  :only_a_copy((try @plan.thing_at(at, @tale.copies())).shape)
+}
+
+pub fn World.ring_him(edit self, seconds: F32) {
+  place = @plan.place_of(@tale.disguise)
+  @flourishes.push(flourish.ring(place.center(), place.radius() + 22, lifetime: seconds))
 }
 
 // Rings a wide patch of the paper that he's somewhere in.
@@ -134,7 +148,10 @@ pub fn World.hint(edit self) {
 
 // ## Time passing
 
-pub fn World.step(edit self, seconds: F32) -> List<News> {
+// In a step that `is_hushed`, the breeze is still and everyone holds their sneezes in.
+pub fn World.step(edit self, seconds: F32, is_hushed: Bool = false) -> List<News> {
+  claim if is_hushed { not result.any(item => item is :sneezed(_, _)) }
+
   // He changes on every sneeze, and only then.
   claim if result.any(item => item is :sneezed(_, _)) {
     @tale.disguise.place != old @tale.disguise.place
@@ -192,7 +209,7 @@ pub fn World.step(edit self, seconds: F32) -> List<News> {
   present = @guests_present()
   for edit guest in @guests[..present] { guest.step(seconds) }
   @pollen.step(seconds, edit @guests[..present])
-  if present == @guests.size {
+  if present == @guests.size and not is_hushed {
     @breeze.step(seconds, edit @dice, edit @pollen, @guests, @tale)
   }
 
@@ -202,7 +219,7 @@ pub fn World.step(edit self, seconds: F32) -> List<News> {
   @tanuki.step(seconds)
 
   // Anyone who needs to sneeze before he has settled has to hold it in.
-  if @tanuki.is_settled() and @next_to_sneeze() is some(k) {
+  if not is_hushed and @tanuki.is_settled() and @next_to_sneeze() is some(k) {
     news.push(:sneezed(@guests[k].actor.character, @tale.disguise.shape))
     @sneeze(k)
   }
@@ -212,6 +229,17 @@ pub fn World.step(edit self, seconds: F32) -> List<News> {
 
 // Whether everyone has been painted.
 pub fn World.is_open(self) -> Bool { @stage is :copies | :signature }
+
+// Whether all trace of the last sneeze has gone, and there's nothing in front of him.
+pub fn World.is_calm(self) -> Bool {
+  claim if result { not @tanuki.is_flying() and @tale.painted == @tale.shed.size }
+  claim if result { @painter.is_idle() and @strokes_in_front().is_empty() }
+
+  @tanuki.has_stopped_quivering()
+    and @gaps.is_empty()
+    and @painter.is_idle()
+    and @strokes_in_front().is_empty()
+}
 
 fn World.guests_present(self) -> Size {
   match @stage {
