@@ -1,13 +1,14 @@
-// Runs a world: steps it 60 times a second, draws it at each frame, and keeps what the page says.
+// Runs a visit: steps it 60 times a second, draws it at each frame, and keeps what the page says.
 import browser
 import gpu
 import graphics
 import shading { vec2 }
 import ./controls { Request }
 import ./easel { Easel }
-import ./narrator
+import ./narrator { Narrator }
 import ./sound
-import ./world { News, World, step_seconds, steps_a_second }
+import ./visit { Event, Visit }
+import ./world { World, step_seconds, steps_a_second }
 
 // Any more is dropped, so that a lunch break doesn't spend the whole painting.
 const longest_absence = 2m
@@ -19,6 +20,7 @@ pub var caption: Text = narrator.opening
 pub var tally = Tally {}
 
 var easel = Easel()
+var teller = Narrator()
 
 // A browser may take its GPU away, as after a long sleep, and then have none for a while. Only the
 // easel goes with it, so the painting carries on from where it was.
@@ -36,8 +38,9 @@ task find_gpu {
 }
 
 pub fn play(canvas: HTMLCanvasElement, seed: Int) {
-  var world = World(seed)
-  (@easel, @caption) = (Easel(), narrator.opening)
+  var visit = Visit(seed)
+  (@easel, @teller) = (Easel(), Narrator())
+  report(visit)
   controls.reset_view()
   _ = controls.take_requests()  // Those were meant for the last inn.
   var last_frame = await Window.next_frame(), unspent = step_seconds / 4.0
@@ -48,58 +51,64 @@ pub fn play(canvas: HTMLCanvasElement, seed: Int) {
 
     var on_show = since_frame
     for request in controls.take_requests() {
-      obey(edit world, request)
+      obey(edit visit, request)
       if request is :catch_up(absence) { on_show = max(on_show - absence.float_seconds(), 0.0) }
     }
 
     // Steps are all the same length, and a slow frame gets only so many.
     unspent = min(unspent + on_show, 15.25 * step_seconds)
     while unspent >= step_seconds {
-      if controls.hand.held is some(at) { world.shed_pollen(at) }
-      for news in world.step(F32(step_seconds)) { tell(news, world) }
+      if controls.hand.held is some(at) { visit.shed_pollen(at) }
+      @teller.step()
+      for event in visit.step() { tell(event) }
       unspent -= step_seconds
     }
 
-    keep_tally(world)
+    report(visit)
 
-    draw(canvas, world)
+    draw(canvas, visit)
   }
 }
 
-fn obey(edit world: World, request: Request) {
+fn obey(edit visit: Visit, request: Request) {
   match request {
-    :tap(at) => if world.tap(at) is some(news) { tell(news, world) }
-    :breeze => world.call_breeze()
+    :tap(at) => if visit.tap(at) is some(event) { tell(event) }
+    :breeze => visit.call_breeze()
     :hint => {
-      controls.zoom_out()
-      world.hint()
+      if visit.takes_hints() { controls.zoom_out() }
+      if visit.hint() is some(event) { tell(event) }
     }
-    :catch_up(absence) => catch_up(edit world, absence)
+    :catch_up(absence) => catch_up(edit visit, absence)
   }
 }
 
 // A hidden tab gets no frames, so this takes the very steps that it missed.
-fn catch_up(edit world: World, absence: Duration) {
+fn catch_up(edit visit: Visit, absence: Duration) {
   claim sound.play never called and World.shed_pollen never called
 
   for _ in 0..min(absence, longest_absence) * steps_a_second / 1s {
-    for news in world.step(F32(step_seconds)) { @caption = narrator.caption(news, world.tale) }
+    @teller.step()
+    for event in visit.step() { @teller.hear(event) }
   }
 }
 
-fn keep_tally(world: World) {
-  now = Tally { painted: world.tale.painted, to_furnish: world.tale.to_furnish, finds: world.finds }
-  if now != @tally { @tally = now }
+fn tell(event: Event) {
+  @teller.hear(event)
+  if event is :tale(news) { sound.play(news) }
 }
 
-fn tell(news: News, world: World) {
-  @caption = narrator.caption(news, world.tale)
-  sound.play(news)
+// Brings what the page says up to date.
+fn report(visit: Visit) {
+  inn = visit.inn
+  words = @teller.caption(inn.tale, is_playing: visit.is_playing())
+  if words != @caption { @caption = words }
+  counts = Tally { painted: inn.tale.painted, to_furnish: inn.tale.to_furnish, finds: inn.finds }
+  if counts != @tally { @tally = counts }
 }
 
-fn draw(canvas: HTMLCanvasElement, world: World) {
+fn draw(canvas: HTMLCanvasElement, visit: Visit) {
   graphics.resize_to_display(canvas)
   controls.resize(vec2(F32(canvas.client_width), F32(canvas.client_height)))
   camera = controls.hand.viewpoint.camera(vec2(F32(canvas.width), F32(canvas.height)))
-  @easel.show(canvas, camera, world.painter.finished, world.moving_strokes())
+  @easel.show(canvas, camera, visit.inn.painter.finished, visit.inn.moving_strokes())
 }
