@@ -9,16 +9,26 @@ canvas { display: block; width: 100%; height: 100%; touch-action: none; cursor: 
 .cross svg { display: block; width: 28px; height: 28px; }
 
 footer { display: flex; align-items: center; gap: 0.6rem 1rem; padding: 0.2rem max(1rem, 3vw) 0.6rem; }
-.words { flex: 1; min-width: 0; display: grid; }
-.words > * { grid-area: 1 / 1; align-self: end; }
-.words .spacer { visibility: hidden; }
+.stacked { display: grid; }
+.stacked > * { grid-area: 1 / 1; align-self: end; }
+.spacer { visibility: hidden; }
+.words { flex: 1; min-width: 0; }
 .words p { margin: 0; font-size: 1.15em; font-style: italic; }
 .words small { font-size: 0.8em; color: #aab2bf; }
 .words b { font-weight: normal; color: #e2c27c; white-space: nowrap; }
 
+.controls { display: grid; gap: 0.4rem; }
+.game { display: flex; flex-wrap: wrap; justify-content: center; align-items: center; gap: 0.4rem; }
+
+/* Its size doesn't depend on what's in it, so that a game doesn't move the painting. */
+.game dl { flex: 1 0 10em; contain: size; height: 2.15em; margin: 0; display: flex; justify-content: space-evenly; align-items: center; text-align: center; white-space: nowrap; line-height: 1.1; }
+.game dt { font-size: 0.7em; color: #aab2bf; }
+.game dd { margin: 0; color: #e2c27c; font-variant-numeric: lining-nums tabular-nums; }
+
 .buttons { display: flex; flex-wrap: wrap; justify-content: center; gap: 0.4rem; }
 button { display: flex; align-items: center; gap: 0.35em; padding: 0.5em 0.7em; border: 1px solid #9e804566; border-radius: 3px; font: inherit; font-size: 0.85em; color: inherit; background: none; white-space: nowrap; cursor: pointer; }
-button:hover, button[aria-pressed="true"] { background: #9e804555; }
+button:enabled:hover, button[aria-pressed="true"] { background: #9e804555; }
+button:disabled { opacity: 0.45; cursor: default; }
 button svg { width: 1.1em; height: 1.1em; color: #e2c27c; }
 
 @media (max-width: 860px) {

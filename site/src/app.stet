@@ -4,6 +4,7 @@ import icons { Icon }
 import router
 import extra/gestures
 import ./controls
+import ./game
 import ./narrator
 import ./sound
 import ./theater { Tally }
@@ -65,16 +66,48 @@ view Page(edit seed: Int? = none) at "/" {
     </div>
     <footer>
       <Words is_aiming={@is_aiming}/>
-      <div class="buttons">
-        <button on.click={controls.ask(:breeze)}><Icon name={icons.wind}/>"Breeze"</button>
-        <button on.click={controls.ask(:hint)}><Icon name={icons.paw_print}/>"Hint"</button>
-        <button aria-pressed={sound.is_on} on.click={sound.toggle()}>
-          <Icon name={icons.volume_2}/>"Sound"
-        </button>
-        <button on.click={router.step("/")}><Icon name={icons.brush}/>"New inn"</button>
+      <div class="controls">
+        <div class="game"><GameButton/><Scoreboard/></div>
+        <div class="buttons">
+          <button disabled={theater.is_playing} on.click={controls.ask(:breeze)}>
+            <Icon name={icons.wind}/>"Breeze"
+          </button>
+          <button on.click={controls.ask(:hint)}><Icon name={icons.paw_print}/>"Hint"</button>
+          <button aria-pressed={sound.is_on} on.click={sound.toggle()}>
+            <Icon name={icons.volume_2}/>"Sound"
+          </button>
+          <button on.click={router.step("/")}><Icon name={icons.brush}/>"New inn"</button>
+        </div>
       </div>
     </footer>
   </main>
+}
+
+// It's one button, and one width, so that it keeps the focus and nothing moves when a game begins.
+view GameButton() {
+  <button
+    disabled={not theater.is_open}
+    on.click={controls.ask(if theater.is_playing { :stop_game } else { :start_game })}
+  >
+    <Icon name={if theater.is_playing { icons.square } else { icons.eye_off }}/>
+    <span class="stacked">
+      <span>
+        if theater.is_playing { "Stop" } else { "Hide and seek" }
+      </span>
+      <span class="spacer">"Hide and seek"</span>
+    </span>
+  </button>
+}
+
+// It isn't a live region, or a screen reader would read out every second.
+view Scoreboard() {
+  <dl>
+    if theater.board is some(board) {
+      <div><dt>"Round"</dt><dd>"{board.round} of {game.rounds}"</dd></div>
+      <div><dt>"Seconds"</dt><dd><span role="timer">"{board.seconds_left}"</span></dd></div>
+      <div><dt>"Score"</dt><dd>"{board.score}"</dd></div>
+    }
+  </dl>
 }
 
 view Cross() {
@@ -84,33 +117,44 @@ view Cross() {
 }
 
 view Words(is_aiming: Bool) {
-  <div class="words">
+  <div class="words stacked">
     if theater.has_gpu == false {
       <p role="alert">"This painting needs a browser with WebGPU."</p>
     } else {
       <div>
         <p role="status">{theater.caption}</p>
-        <Advice is_aiming={is_aiming} tally={theater.tally}/>
+        <Advice is_aiming={is_aiming} is_playing={theater.is_playing} tally={theater.tally}/>
       </div>
     }
 
     // These keep room for the most that's ever said, so that new words don't move the painting.
     for is_for_keys in [false, true] {
-      <div class="spacer">
-        <p>{narrator.longest}</p>
-        <Advice is_aiming={is_for_keys} tally={Tally { painted: 99, to_furnish: 99, finds: 999 }}/>
-      </div>
+      for is_for_game in [false, true] {
+        <div class="spacer">
+          <p>{narrator.longest}</p>
+          <Advice
+            is_aiming={is_for_keys}
+            is_playing={is_for_game}
+            tally={Tally { painted: 99, to_furnish: 99, finds: 999 }}
+          />
+        </div>
+      }
     }
   </div>
 }
 
-view Advice(is_aiming: Bool, tally: Tally) {
+const costs = "A copy costs {game.cost_of_copy} seconds, and Hint {game.cost_of_hint}."
+
+table how_to(is_aiming: Bool, is_playing: Bool) -> Text {
+  false | false => "Drag pollen under a nose. Tap whatever has a tail. Scroll or pinch to look closer."
+  true  | false => "The arrows move the cross. Press Enter on a nose or a tail, and + to look closer."
+  false | true  => "Tap whatever has a tail. {costs} Drag to move."
+  true  | true  => "The arrows move the cross, and Enter taps. {costs}"
+}
+
+view Advice(is_aiming: Bool, is_playing: Bool, tally: Tally) {
   <small>
-    if is_aiming {
-      "The arrows move the cross. Press Enter on a nose or a tail, and + to look closer. "
-    } else {
-      "Drag pollen under a nose. Tap whatever has a tail. Scroll or pinch to look closer. "
-    }
+    "{how_to(is_aiming, is_playing)} "
     <b>
       "{tally.painted} of {tally.to_furnish} copied, found {tally.finds.with_noun("time", "times")}"
     </b>

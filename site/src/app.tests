@@ -13,6 +13,8 @@ import ./pigments
 import ./scenery
 import ./sheet { View }
 import ./tale { Thing }
+import ./true_form
+import ./visit { Visit, bare_paper, in_first_round, run_to }
 import ./world { News, World }
 
 with test_tabs
@@ -688,4 +690,246 @@ test "Back starts from bare paper even if the browser has kept the page" {
   tab.back()
   wait(1s)
   expect tab.address() == "/?seed=7" and tab.is_visible("Bare paper, and a wet brush.")
+}
+
+// ## Hide and seek
+// These take the same steps in a Visit of their own, to learn where he has gone.
+
+fn wait_for_round(tab: BrowserTab, round: Int) {
+  caption = "Round {round} of 5. You have 40 seconds to find him."
+  expect becomes_true(8s, () => tab.is_visible(caption))
+}
+
+// Seed 7 is untouched for 25 seconds, as it is for `in_first_round`.
+fn begin_game() -> BrowserTab {
+  tab = open_inn(number: 7)
+  wait(25s)
+  tab.click("Hide and seek")
+  wait_for_round(tab, 1)
+  tab
+}
+
+fn him(model: Visit) -> Vec2 { model.inn.tanuki.belly().center }
+
+fn first_copy(model: Visit) -> Vec2 {
+  model.inn.plan.likeness(model.inn.tale.copies()[0]).belly.center
+}
+
+// The round, the seconds left and the score.
+fn board(tab: BrowserTab) -> Text { tab.texts(css("dd"))[..3].join(", ") }
+
+fn shows_whole_sheet(tab: BrowserTab) -> Bool {
+  [vec2(-9, 400), vec2(1769, 400)].all(point => color_at(tab, point).r < 0.3)
+}
+
+fn zoom_in(tab: BrowserTab) {
+  point_at(tab, sheet.size / 2)
+  tab.scroll_by(css("canvas"), 0.0, -900.0)
+}
+
+test "the screens shut over the painting, and open on the whole sheet with four copies made" {
+  set_time_limit(12m)
+  (tab, model, sun) = (open_inn(number: 7), in_first_round(), vec2(800, 300))
+  wait(1s)
+  expect tab.is_disabled("Hide and seek")
+  wait(24s)
+  expect tab.is_visible("The painter finds a gap in the shape of a kettle.")
+  zoom_in(tab)
+  tab.click("Hide and seek")
+  wait(1.2s)
+  look(tab)
+  expect tab.is_visible("The screens slide shut for round 1. No peeking!")
+  expect shows(tab, sun, pigments.vermilion) and shows_whole_sheet(tab)
+  expect [vec2(60, 60), vec2(1400, 480), vec2(700, 700)].all(at => color_at(tab, at).b < 0.7)
+
+  tab.set_gpu_drawing(false)
+  zoom_in(tab)
+  expect becomes_true(3s, () => tab.has_text(role(:status), "Round 1 of 5."))
+  look(tab)
+  expect board(tab) == "1 of 5, 40, 0" and tab.texts(css("b")) == ["4 of 60 copied, found 0 times"]
+  expect shows_whole_sheet(tab) and not shows(tab, sun, pigments.vermilion)
+  tail = model.inn.plan.likeness(model.inn.tale.disguise).rump.place(true_form.tail_middle)
+  expect count_near(tab, tail, 6, pigments.fur) >= 5
+  expect tab.is_disabled("Breeze") and tab.is_enabled("Stop")
+}
+
+test "left alone, a game names each shape and ends with 0, and tells a screen reader no more" {
+  set_time_limit(12m)
+  tab = begin_game()
+  var model = in_first_round(), expected = List<Text>(), heard = List<Text>()
+  for round in 1..=5 {
+    if round > 1 {
+      expected.push("The screens slide shut for round {round}. No peeking!")
+    }
+
+    expected.push("Round {round} of 5. You have 40 seconds to find him.")
+    run_to(edit model, :seeking)
+    run_to(edit model, :ringed)
+    expected.push(
+      "Time's up! He was a {model.inn.tale.disguise.shape.noun}. Round {round} scores 0."
+    )
+  }
+
+  tab.set_frame_rate(1)
+  while tab.is_disabled("Breeze") {
+    caption = tab.texts(role(:status))[0]
+    if heard.last() != caption { heard.push(caption) }
+    wait(1s)
+  }
+
+  expect heard == expected and tab.count(css("[aria-live] dd, [role=status] dd")) == 0
+  expect tab.texts(css("b")) == ["16 of 60 copied, found 0 times"]
+  tab.set_frame_rate(5)
+  tap(tab, first_copy(model))
+  wait(3s)
+  expect tab.is_visible("You scored 0 out of 200.") and tab.is_enabled("Hide and seek")
+  expect becomes_true(3s, () => tab.is_visible("That's only a kettle, if a plump one."))
+  expect becomes_true(15s, () => tab.has_text(role(:status), "takes wing!"))
+}
+
+test "two taps on a copy and a hint leave 9 seconds after 6.5, and a drag sheds no pollen" {
+  set_time_limit(12m)
+  (tab, model) = (begin_game(), in_first_round())
+  cook = World(7).guests.first_where(one => one.actor.character == :cook) else panic("not here")
+  for point in [first_copy(model), first_copy(model), bare_paper] { tap(tab, point) }
+  point_at(tab, cook.nose() + vec2(-30, 20))
+  tab.pointer_down()
+  point_at(tab, cook.nose() + vec2(0, 20))
+  wait(1s)
+  look(tab)
+  expect count_near(tab, cook.nose(), 30, pigments.gold) == 0
+  expect count_near(tab, bare_paper, 14, pigments.gold) == 0
+  tab.set_gpu_drawing(false)
+  tab.pointer_up()
+  tab.click("Hint")
+  wait(5s)
+  expect tab.is_visible("That's only a kettle, if a plump one.") and board(tab) == "1 of 5, 9, 0"
+
+  for _ in 0..2 {
+    tap(tab, him(model))
+    wait(1s)
+    expect tab.has_text(role(:status), "Found him!") and tab.has_text(role(:status), "scores 9.")
+    expect board(tab) == "1 of 5, 9, 9" and tab.texts(css("b")) == ["4 of 60 copied, found 1 time"]
+  }
+}
+
+test "a hint with 12 seconds left ends the round, and he's ringed but can't be caught" {
+  set_time_limit(12m)
+  (tab, model) = (begin_game(), in_first_round())
+  wait(28s)
+  expect board(tab) == "1 of 5, 12, 0"
+  tab.click("Hint")
+  wait(200ms)
+  expect tab.has_text(role(:status), "Time's up!")
+  tap(tab, him(model))
+  wait(1.8s)
+  look(tab)
+  place = model.inn.plan.place_of(model.inn.tale.disguise)
+  above = List.filled_by(12, k => place.center() - vec2(0, place.radius() + 18 + F32(k)))
+  expect above.any(point => shows(tab, point, pigments.vermilion))
+  expect board(tab) == "1 of 5, 0, 0" and tab.texts(css("b")) == ["4 of 60 copied, found 0 times"]
+}
+
+test "in a game one finger moves the view, and running out of time shows the whole sheet" {
+  set_time_limit(12m)
+  tab = begin_game()
+  for _ in 0..2 { tab.press_in(css("canvas"), "+") }
+  tab.finger_down(css("canvas"), 100.0, 300.0)
+  tab.finger_move(css("canvas"), 1190.0, 300.0)
+  tab.finger_up()
+  look(tab)
+
+  // The mount shows at the left alone.
+  expect tab.color_at(css("canvas"), 3.0, 300.0).r < 80 and not shows_whole_sheet(tab)
+  tab.set_gpu_drawing(false)
+  expect becomes_true(40s, () => tab.has_text(role(:status), "Time's up!"))
+  look(tab)
+  expect shows_whole_sheet(tab)
+}
+
+test "a game waits while the page is hidden, and after Stop an absence is caught up again" {
+  set_time_limit(12m)
+  (tab, model) = (begin_game(), in_first_round())
+  wait(20s)
+  expect board(tab) == "1 of 5, 20, 0"
+  look_away(tab, 10m)
+  wait(200ms)
+  expect board(tab) == "1 of 5, 20, 0" and tab.texts(css("b")) == ["4 of 60 copied, found 0 times"]
+  tap(tab, him(model))
+  wait(200ms)
+  expect tab.has_text(role(:status), "he's a {model.inn.tale.disguise.shape.noun}.")
+
+  tab.click("Stop")
+  wait(200ms)
+  expect tab.is_visible("The game is stopped, and the tale goes on.") and tab.is_enabled("Breeze")
+  look_away(tab, 1m)
+  wait(200ms)
+  var inn = copy model.inn
+  for _ in 0..60 * 60 { _ = inn.step(1.0 / 60) }
+  expect inn.tale.painted >= 7
+  expect tab.texts(css("b")) == ["{inn.tale.painted} of 60 copied, found 1 time"]
+}
+
+test "a game waits while there's no GPU, when Hint costs nothing and Stop still works" {
+  set_time_limit(12m)
+  tab = begin_game()
+  tab.lose_gpu(missing_for: 59s)
+  wait(1s)
+  tab.click("Hint")
+  look_away(tab, 30s)
+  wait(28s)
+  expect board(tab) == "1 of 5, 40, 0"
+  expect becomes_true(6s, () => board(tab) != "1 of 5, 40, 0")
+  expect board(tab) == "1 of 5, 39, 0" and tab.texts(css("b")) == ["4 of 60 copied, found 0 times"]
+
+  tab.lose_gpu(missing_for: 59s)
+  wait(1s)
+  tab.click("Stop")
+  wait(200ms)
+  expect tab.is_visible("Hide and seek")
+}
+
+test "a game keeps time at one frame a second" {
+  set_time_limit(12m)
+  tab = begin_game()
+  tab.set_frame_rate(1)
+  wait(30.5s)
+  expect board(tab) == "1 of 5, 10, 0"
+}
+
+test "New inn, Back and a reload each end a game" {
+  set_time_limit(12m)
+  (tab, way_out) = (open_inn(), each("New inn", "Back", "reload"))
+  tab.click("New inn")
+  wait(15s)
+  tab.click("Hide and seek")
+  wait_for_round(tab, 1)
+  match way_out {
+    "Back" => tab.back()
+    "reload" => tab.reload()
+    else => tab.click(way_out)
+  }
+
+  wait(1s)
+  expect tab.is_visible("Bare paper, and a wet brush.") and tab.count(role(:timer)) == 0
+  expect tab.is_disabled("Hide and seek") and tab.is_enabled("Breeze")
+}
+
+test "a game drops the advice to try another nose, and Stop brings it back" {
+  set_time_limit(12m)
+  (tab, nose) = (open_inn(), nose_of(:cook))
+  wait_for(tab, "The grandmother sneezes, and the kettle takes wing!")
+  for _ in 1..=9 {
+    wait(5s)
+    tap(tab, nose)
+    wait(2.6s)
+  }
+
+  expect tab.has_text(role(:status), no_room)
+  tab.click("Hide and seek")
+  wait(200ms)
+  expect tab.is_visible("The screens slide shut for round 1. No peeking!")
+  tab.click("Stop")
+  wait(200ms)
+  expect tab.is_visible("The game is stopped, and the tale goes on. {no_room}")
 }

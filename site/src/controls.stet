@@ -6,7 +6,7 @@ import ./hand { Hand }
 import ./sheet { View }
 
 // Places are in the paper's units.
-pub type Request = tap(Vec2) | breeze | hint | catch_up(absence: Duration)
+pub type Request = tap(Vec2) | breeze | hint | start_game | stop_game | catch_up(absence: Duration)
 
 pub var hand = Hand()
 
@@ -32,9 +32,17 @@ pub fn reset_view() { @hand.viewpoint = View {} }
 // Shows the whole sheet, and leaves the keys' cross where it is on the paper.
 pub fn zoom_out() { @hand.viewpoint.zoom = 1 }
 
+pub fn allow_pollen(is_allowed: Bool) {
+  if is_allowed != @hand.has_pollen { @hand.set_pollen(is_allowed) }
+}
+
 pub fn ask(request: Request) { @requests.push(request) }
 
 pub fn take_requests() -> List<Request> { replace(edit @requests, []) }
+
+pub fn take_request() -> Request? {
+  if @requests.is_empty() { none } else { @requests.remove(0) }
+}
 
 pub fn press(event: PointerEvent) { @hand.press(event) }
 

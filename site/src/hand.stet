@@ -12,6 +12,7 @@ const arrow_stride: F32 = 20
 pub type Hand {
   pub viewpoint: View = View {},
   pub readonly held: Vec2? = none,
+  pub readonly has_pollen: Bool = true,
   pointers: Pointers = Pointers(),
   window: Vec2 = vec2(1, 1),
 }
@@ -20,9 +21,13 @@ pub fn Hand.new() -> Hand { Hand {} }
 
 pub fn Hand.resize(edit self, size: Vec2) { @window = size.max(vec2(1, 1)) }
 
+// Without pollen, every drag moves the view, even one that has already begun.
+pub fn Hand.set_pollen(edit self, has_pollen: Bool) { (@has_pollen, @held) = (has_pollen, none) }
+
 pub fn Hand.press(edit self, event: PointerEvent) {
   @pointers.press(event)
-  @held = if @pointers.count() == 1 and event.button == 0 { @on_paper(event) } else { none }
+  is_shedding = @has_pollen and @pointers.count() == 1 and event.button == 0
+  @held = if is_shedding { @on_paper(event) } else { none }
 }
 
 // A drag that isn't shedding pollen moves the view.

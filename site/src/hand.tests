@@ -41,6 +41,20 @@ test "a drag with the left button sheds pollen until it ends, and the paper stay
   expect hand.held is none
 }
 
+test "without pollen, the paper follows a drag with the left button, and a click still taps" {
+  var hand = zoomed_in()
+  is_under_way = each(true, false)
+  if not is_under_way { hand.set_pollen(false) }
+  hand.press(mouse(500.0, 500.0, button: left_button))
+  if is_under_way { hand.set_pollen(false) }
+  hand.move(mouse(600.0, 540.0))
+  expect hand.held is none and is_at(hand.viewpoint.center, 830, 450)
+  expect hand.lift(mouse(600.0, 540.0, button: left_button)) is none
+
+  hand.press(mouse(600.0, 540.0, button: left_button))
+  expect is_at(hand.lift(mouse(600.0, 540.0, button: left_button)), 683, 478)
+}
+
 test "a click of the left button is a tap, and a pan that goes nowhere isn't" {
   var hand = zoomed_in()
   hand.press(mouse(600.0, 540.0, button: left_button))

@@ -6,6 +6,7 @@ import shading { vec2 }
 import ./controls { Request }
 import ./easel { Easel }
 import ./narrator { Narrator }
+import ./screens { Screens }
 import ./sound
 import ./visit { Event, Visit }
 import ./world { World, step_seconds, steps_a_second }
@@ -15,12 +16,21 @@ const longest_absence = 2m
 
 pub data Tally { painted: Size = 0, to_furnish: Size = 0, finds: Size = 0 }
 
+// How a game stands.
+pub data Board { round: Int, seconds_left: Int, score: Int }
+
 pub var has_gpu: Bool? = none
 pub var caption: Text = narrator.opening
 pub var tally = Tally {}
+pub var is_open = false
+pub var board: Board? = none
+pub live is_playing = @board is not none
 
 var easel = Easel()
 var teller = Narrator()
+
+// They're painted for the first game.
+var screens: Screens? = none
 
 // A browser may take its GPU away, as after a long sleep, and then have none for a while. Only the
 // easel goes with it, so the painting carries on from where it was.
@@ -47,7 +57,10 @@ pub fn play(canvas: HTMLCanvasElement, seed: Int) {
   loop {
     now = await Window.next_frame()
     since_frame = (now - replace(edit last_frame, now)) / 1000.0
-    if @has_gpu != true { continue }
+    if @has_gpu != true {
+      wait_for_gpu(edit visit)
+      continue
+    }
 
     var on_show = since_frame
     for request in controls.take_requests() {
@@ -55,8 +68,10 @@ pub fn play(canvas: HTMLCanvasElement, seed: Int) {
       if request is :catch_up(absence) { on_show = max(on_show - absence.float_seconds(), 0.0) }
     }
 
-    // Steps are all the same length, and a slow frame gets only so many.
-    unspent = min(unspent + on_show, 15.25 * step_seconds)
+    // Steps are all the same length, and a slow frame gets only so many. A game gets more, so that
+    // its clock keeps time on a slow GPU.
+    most_steps = if visit.is_playing() { 60.25 } else { 15.25 }
+    unspent = min(unspent + on_show, most_steps * step_seconds)
     while unspent >= step_seconds {
       if controls.hand.held is some(at) { visit.shed_pollen(at) }
       @teller.step()
@@ -70,6 +85,15 @@ pub fn play(canvas: HTMLCanvasElement, seed: Int) {
   }
 }
 
+// A game that can't be seen can only be stopped. Outside one, requests keep until the GPU is back.
+fn wait_for_gpu(edit visit: Visit) {
+  while visit.is_playing() and controls.take_request() is some(request) {
+    if request == :stop_game { obey(edit visit, request) }
+  }
+
+  report(visit)
+}
+
 fn obey(edit visit: Visit, request: Request) {
   match request {
     :tap(at) => if visit.tap(at) is some(event) { tell(event) }
@@ -78,14 +102,18 @@ fn obey(edit visit: Visit, request: Request) {
       if visit.takes_hints() { controls.zoom_out() }
       if visit.hint() is some(event) { tell(event) }
     }
+    :start_game => if visit.start_game() is some(event) { tell(event) }
+    :stop_game => if visit.stop_game() is some(event) { tell(event) }
     :catch_up(absence) => catch_up(edit visit, absence)
   }
 }
 
-// A hidden tab gets no frames, so this takes the very steps that it missed.
+// A hidden tab gets no frames, so this takes the very steps that it missed. A game misses none.
 fn catch_up(edit visit: Visit, absence: Duration) {
   claim sound.play never called and World.shed_pollen never called
+  claim if old visit.is_playing() { identical(visit, old visit) }
 
+  if visit.is_playing() { return }
   for _ in 0..min(absence, longest_absence) * steps_a_second / 1s {
     @teller.step()
     for event in visit.step() { @teller.hear(event) }
@@ -94,21 +122,38 @@ fn catch_up(edit visit: Visit, absence: Duration) {
 
 fn tell(event: Event) {
   @teller.hear(event)
+  if event is :hiding(_) | :seeking(_) | :round_over(_) { controls.zoom_out() }
   if event is :tale(news) { sound.play(news) }
+  if event is :round_over(outcome) and outcome.tap is some(news) { sound.play(news) }
 }
 
-// Brings what the page says up to date.
+// Brings the page's words and controls up to date.
 fn report(visit: Visit) {
   inn = visit.inn
   words = @teller.caption(inn.tale, is_playing: visit.is_playing())
   if words != @caption { @caption = words }
   counts = Tally { painted: inn.tale.painted, to_furnish: inn.tale.to_furnish, finds: inn.finds }
   if counts != @tally { @tally = counts }
+  standing = visit.game.map(now => Board {
+    round: now.round,
+    seconds_left: now.seconds_left(),
+    score: now.total(),
+  })
+
+  if standing != @board { @board = standing }
+  @is_open = inn.is_open()
+  controls.allow_pollen(not visit.is_playing())
 }
 
 fn draw(canvas: HTMLCanvasElement, visit: Visit) {
   graphics.resize_to_display(canvas)
   controls.resize(vec2(F32(canvas.client_width), F32(canvas.client_height)))
   camera = controls.hand.viewpoint.camera(vec2(F32(canvas.width), F32(canvas.height)))
-  @easel.show(canvas, camera, visit.inn.painter.finished, visit.inn.moving_strokes())
+  var moving = visit.inn.moving_strokes()
+  if visit.game is some(now) {
+    if @screens is none { @screens = Screens() }
+    if @screens is some(painted) { moving.append(painted.strokes(now.screens_shut())) }
+  }
+
+  @easel.show(canvas, camera, visit.inn.painter.finished, moving)
 }
