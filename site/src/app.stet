@@ -107,6 +107,8 @@ view Scoreboard() {
       <div><dt>"Seconds"</dt><dd><span role="timer">"{board.seconds_left}"</span></dd></div>
       <div><dt>"Score"</dt><dd>"{board.score}"</dd></div>
     }
+
+    <div><dt>"Best"</dt><dd>"{theater.best_total}"</dd></div>
   </dl>
 }
 

@@ -933,3 +933,108 @@ test "a game drops the advice to try another nose, and Stop brings it back" {
   wait(200ms)
   expect tab.is_visible("The game is stopped, and the tale goes on. {no_room}")
 }
+
+fn best(tab: BrowserTab) -> Text { tab.texts(css("dd")).last() else panic("there's no best") }
+
+// Waits until he has been painted in seed 7's inn, and returns a Visit that has come as far.
+fn wait_until_painted(tab: BrowserTab) -> Visit {
+  tab.set_frame_rate(5)
+  expect becomes_true(30s, () => tab.is_enabled("Hide and seek"))
+  var model = Visit(7)
+  while not model.inn.is_open() { _ = model.step() }
+  model
+}
+
+// Starts a game, and catches him for each of these scores. It ends as he's ringed for the last.
+fn score(tab: BrowserTab, edit model: Visit, scores: [Int]) {
+  tab.click("Hide and seek")
+  _ = model.start_game()
+  for k, points in scores {
+    wait_for_round(tab, k + 1)
+    run_to(edit model, :seeking)
+    wait(1s * (40 - points))
+    for _ in 0..(40 - points) * 60 { _ = model.step() }
+    tap(tab, him(model))
+    _ = model.tap(him(model))
+    wait(200ms)
+    expect tab.has_text(role(:status), "Round {k + 1} scores {points}.")
+  }
+}
+
+fn expect_ending(tab: BrowserTab, edit model: Visit, caption: Str) {
+  expect becomes_true(3.2s, () => tab.is_visible(caption))
+  while model.is_playing() { _ = model.step() }
+}
+
+test "the best outlasts a stopped game, a new inn and a reload, and only a higher total beats it" {
+  set_time_limit(12m)
+  tab = open_inn(number: 7)
+  var model = wait_until_painted(tab)
+  expect best(tab) == "0"
+  score(tab, edit model, [40, 30, 20, 10, 20])
+  expect_ending(tab, edit model, "You scored 120 out of 200, which beats your best!")
+  score(tab, edit model, [40, 40, 30, 20])
+  expect board(tab) == "4 of 5, 20, 130"
+  tab.click("Stop")
+  wait(10s)
+  tab.click("New inn")
+  wait(1s)
+  expect best(tab) == "120"
+  tab.reload()
+  expect best(tab) == "120"
+
+  tab.visit("/?seed=7")
+  model = wait_until_painted(tab)
+  score(tab, edit model, [24, 24, 24, 24, 24])
+  expect_ending(tab, edit model, "You scored 120 out of 200.")
+  score(tab, edit model, [24, 24, 25, 24, 24])
+  expect best(tab) == "120"
+  expect_ending(tab, edit model, "You scored 121 out of 200, which beats your best!")
+  expect best(tab) == "121"
+}
+
+test "a game works if the best can't be read or saved" {
+  set_time_limit(12m)
+  tab = open_inn(number: 7)
+  tab.store(:local, "best", each("scribble", `{"total":999}`))
+  tab.set_storage_full(true)
+  tab.reload()
+  var model = wait_until_painted(tab)
+  expect best(tab) == "0"
+  score(tab, edit model, [40, 40, 40, 40, 39])
+  expect_ending(tab, edit model, "You scored 199 out of 200, which beats your best!")
+  expect best(tab) == "199"
+  score(tab, edit model, [40, 40, 40, 40, 38])
+  expect_ending(tab, edit model, "You scored 198 out of 200.")
+  expect best(tab) == "199"
+}
+
+test "a higher best from another tab isn't overwritten, even if this one hasn't heard of it" {
+  set_time_limit(12m)
+  tab = open_inn(number: 7)
+  var model = wait_until_painted(tab)
+  score(tab, edit model, [40, 40, 40, 40, 38])
+  tab.store(:local, "best", `{"total":199}`, is_heard: false)
+  expect_ending(tab, edit model, "You scored 198 out of 200.")
+  expect best(tab) == "199" and tab.stored(:local, "best") == `{"total":199}`
+}
+
+test "a game's words and buttons fit at any width, and don't move the painting" {
+  set_time_limit(12m)
+  tab = open_inn(number: 7)
+  var model = wait_until_painted(tab)
+  heights = canvas_heights(tab)
+  tab.store(:local, "best", `{"total":188}`)
+  score(tab, edit model, [40, 40, 38])
+  expect canvas_heights(tab) == heights
+  tab.press_in(css("canvas"), "left")
+  expect tab.has_text(css("footer"), "The arrows move the cross, and Enter taps.")
+  expect canvas_heights(tab) == heights
+  for width in 280..=1300 by 20 {
+    tab.resize(width, 568)
+    expect not tab.overflows_horizontally(css("dl"))
+    for part in tab.bounding_boxes(css("footer *")) {
+      expect part.x >= 0 and part.x + part.width <= F64(width) and part.y + part.height <= 568
+    }
+  }
+}

@@ -3,6 +3,8 @@ import browser
 import gpu
 import graphics
 import shading { vec2 }
+import storage
+import ./best { Best }
 import ./controls { Request }
 import ./easel { Easel }
 import ./narrator { Narrator }
@@ -25,6 +27,10 @@ pub var tally = Tally {}
 pub var is_open = false
 pub var board: Board? = none
 pub live is_playing = @board is not none
+
+// A game is just as good if this can't be saved, so nobody is told.
+live saved_best = storage.slot("best", Best {}, shows_notice: false)
+pub live best_total = @saved_best.value.total
 
 var easel = Easel()
 var teller = Narrator()
@@ -121,7 +127,8 @@ fn catch_up(edit visit: Visit, absence: Duration) {
 }
 
 fn tell(event: Event) {
-  @teller.hear(event)
+  is_best = event is :finished(total) and @saved_best.change(it => it.record(total))
+  @teller.hear(event, is_best: is_best)
   if event is :hiding(_) | :seeking(_) | :round_over(_) { controls.zoom_out() }
   if event is :tale(news) { sound.play(news) }
   if event is :round_over(outcome) and outcome.tap is some(news) { sound.play(news) }
