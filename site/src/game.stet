@@ -42,11 +42,7 @@ pub type Game {
 
 pub fn Game.new() -> Game { Game {} }
 
-pub fn Game.total(self) -> Total {
-  claim result == @scores.sum()
-
-  @scores.sum()
-}
+pub fn Game.total(self) -> Total { @scores.sum() }
 
 // The seconds left for seeking, rounded up. Once he's ringed, the clock has stopped at the score.
 pub fn Game.seconds_left(self) -> Score {
@@ -70,7 +66,13 @@ pub fn Game.screens_shut(self) -> F32 {
   }
 }
 
-pub fn Game.step(edit self) { @spend(1) }
+pub fn Game.step(edit self) {
+  // The screens never open without having met.
+  claim if old @phase == :closing { @phase is :closing | :shut }
+  claim if @phase == :shut { old @phase is :closing | :shut }
+
+  @spend(1)
+}
 
 pub fn Game.charge(edit self, seconds: Size) {
   proved require @phase == :seeking

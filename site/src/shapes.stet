@@ -108,11 +108,13 @@ pub table Shape  | noun: Str              | niche: Niche {
   crescent       | "crescent moon"        | :sky
 }
 
-// The shapes of a niche, which are listed together, take turns. After the last comes the first.
-pub fn Shape.next_in_niche(self) -> Shape {
-  if Shape.all.get(Int(self) + 1) is some(next) and next.niche == @niche { return next }
-  Shape.all.first_where(shape => shape.niche == @niche) else self
-}
+// The shapes of a niche take turns. After the last comes the first.
+pub fn Shape.next_in_niche(self) -> Shape { successors[Int(self)] }
+
+const successors: List<Shape> = Shape.all.map(shape => {
+  kin = Shape.all.filter(other => other.niche == shape.niche)
+  kin.first_where(other => Int(other) > Int(shape)) else kin[0]
+})
 
 // Every niche has three shapes at least, so he can always avoid two.
 claim every shape: Shape {

@@ -148,7 +148,7 @@ fn report(visit: Visit) {
   })
 
   if standing != @board { @board = standing }
-  @is_open = inn.is_open()
+  if inn.is_open() != @is_open { @is_open = inn.is_open() }
   controls.allow_pollen(not visit.is_playing())
 }
 

@@ -22,22 +22,17 @@ pub type Event =
   | finished(Total)
   | stopped
 
-// `start` is the place where he began the round.
-pub type Visit { pub readonly inn: World, pub readonly game: Game? = none, start: Size = 0 }
+pub type Visit { pub readonly inn: World, pub readonly game: Game? = none }
   claim if @game is some(now) { now.phase != :over and @inn.is_open() }
-  // He stays where he began until the screens have shut.
-  claim if @game is some(now) and now.phase == :closing { @inn.tale.disguise.place == @start }
-  // From then until the next round, he's at rest somewhere else, and there are no gaps.
-  claim if @game is some(now) and now.phase != :closing {
-    @inn.tale.disguise.place != @start
-      and not @inn.tanuki.is_flying()
-      and @inn.tale.painted == @inn.tale.shed.size
-  }
+  // From when the screens meet until the next round, he's at rest and there are no gaps.
+  claim if @have_screens_met() { is_hidden(@inn) }
   // Only a tap can raise the score.
   claim every pub method except [tap] { @score() <= old @score() }
-  // Only a step can change him or the paint.
+  // Only a step can change him or the paint, or get a round past the closing of its screens.
   claim every pub method except [step] {
-    identical(@inn.tale, old @inn.tale) and identical(@inn.painter, old @inn.painter)
+    identical(@inn.tale, old @inn.tale)
+      and identical(@inn.painter, old @inn.painter)
+      and (not @have_screens_met() or old @have_screens_met())
   }
 
 pub fn Visit.new(seed: Int) -> Visit { Visit { inn: World(seed) } }
@@ -46,13 +41,20 @@ pub fn Visit.is_playing(self) -> Bool { @game is not none }
 
 fn Visit.phase(self) -> Phase? { @game?.phase }
 
+// In this round, that is.
+spec fn Visit.have_screens_met(self) -> Bool { @game is some(now) and now.phase != :closing }
+
+spec fn is_hidden(inn: World) -> Bool {
+  not inn.tanuki.is_flying() and inn.tale.painted == inn.tale.shed.size
+}
+
 spec fn Visit.score(self) -> Int { @game?.total() else 0 }
 
 // ## What a person can do
 
 pub fn Visit.start_game(edit self) -> Event? {
   if @is_playing() or not @inn.is_open() { return none }
-  (@game, @start) = (Game(), @inn.tale.disguise.place)
+  @game = Game()
   :hiding(1)
 }
 
@@ -107,9 +109,11 @@ pub fn Visit.hint(edit self) -> Event? {
 // ## Time passing
 
 pub fn Visit.step(edit self) -> List<Event> {
-  // In a game, he changes only as the screens meet.
-  claim if old @is_playing() and not (old @phase() == :closing and @phase() == :shut) {
-    @inn.tale.disguise == old @inn.tale.disguise
+  // In a game he changes only as the screens meet, and then he ends up somewhere else.
+  claim if old @phase() == :closing and @phase() != :closing {
+    @inn.tale.disguise.place != old @inn.tale.disguise.place
+  } else {
+    not old @is_playing() or @inn.tale.disguise == old @inn.tale.disguise
   }
 
   claim painter.only_adds(old @inn.painter.finished, @inn.painter.finished)
@@ -122,35 +126,58 @@ pub fn Visit.step(edit self) -> List<Event> {
   }
 
   edit now = @game else return @inn.step(F32(step_seconds)).map(news => Event.tale(news))
-
-  // The only news could be the painter's, as the screens shut, and that goes untold.
-  _ = @inn.step(F32(step_seconds), is_hushed: true)
+  step_quietly(edit @inn)
   before = now.phase
   now.step()
   if now.phase == before { return [] }
+  if now.phase != :over { return begin_phase(edit @inn, now) }
+
+  total = now.total()
+  @game = none
+  [:finished(total)]
+}
+
+// He's as he was, though he may have landed, and the painter may have got on with the gaps.
+spec fn has_not_sneezed(inn: World, before: World) -> Bool {
+  inn.tale.disguise == before.tale.disguise
+    and (is_hidden(inn) or not is_hidden(before))
+    and (inn.is_open() or not before.is_open())
+}
+
+// The only news could be the painter's, as the screens shut, and that goes untold.
+fn step_quietly(edit inn: World) {
+  claim has_not_sneezed(inn, old inn)
+  claim painter.only_adds(old inn.painter.finished, inn.painter.finished)
+
+  _ = inn.step(F32(step_seconds), is_hushed: true)
+}
+
+fn begin_phase(edit inn: World, now: Game) -> List<Event> {
+  proved require inn.is_open()
+  claim if now.phase == :shut {
+    inn.is_open() and is_hidden(inn) and inn.tale.disguise.place != old inn.tale.disguise.place
+  } else {
+    has_not_sneezed(inn, old inn)
+  }
+
+  claim painter.only_adds(old inn.painter.finished, inn.painter.finished)
+  claim every event in result { event is not :finished(_) }
 
   match now.phase {
-    :closing => {
-      @start = @inn.tale.disguise.place
-      [:hiding(now.round)]
-    }
+    :closing => [:hiding(now.round)]
     :shut => {
-      hiding.run_ahead(edit @inn)
+      hiding.run_ahead(edit inn)
       []
     }
-    :opening => []
     :seeking => [:seeking(now.round)]
-    :ringed => [end_round(edit @inn, now)]
-    :over => {
-      total = now.total()
-      @game = none
-      [:finished(total)]
-    }
+    :ringed => [end_round(edit inn, now)]
+    :opening | :over => []
   }
 }
 
 fn end_round(edit inn: World, now: Game, tap: News? = none) -> Event {
   proved require now.phase == :ringed
+  claim has_not_sneezed(inn, old inn) and identical(inn.painter, old inn.painter)
 
   inn.ring_him(ring_seconds)
   (round, shape) = (now.round, inn.tale.disguise.shape)
