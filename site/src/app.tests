@@ -781,7 +781,7 @@ test "left alone, a game names each shape and ends with 0, and tells a screen re
   expect tab.texts(css("b")) == ["16 of 60 copied, found 0 times"]
   tab.set_frame_rate(5)
   tap(tab, first_copy(model))
-  wait(3s)
+  wait(5s)
   expect tab.is_visible("You scored 0 out of 200.") and tab.is_enabled("Hide and seek")
   expect becomes_true(3s, () => tab.is_visible("That's only a kettle, if a plump one."))
   expect becomes_true(15s, () => tab.has_text(role(:status), "takes wing!"))

@@ -9,7 +9,8 @@ pub const opening = "Bare paper, and a wet brush."
 
 pub const longest = "{describe(:signed)} {no_room_for(:sniffle)}"
 
-const steps_for_total = 5 * steps_a_second
+// The total is seen for five seconds, even if a slow frame shows it a second late.
+const steps_for_total = 6 * steps_a_second
 
 // `latest` describes the latest event. A game's `total` is shown in its place for `steps_held`
 // more.

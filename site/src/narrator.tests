@@ -82,12 +82,12 @@ test "the advice to try another nose is left out of a game, and returns afterwar
   expect not teller.caption(tale_after([Force.squeak])).contains("nose")
 }
 
-test "the total stays for five seconds, and then any news that it has kept waiting is told" {
+test "the total stays for six seconds, and then any news that it has kept waiting is told" {
   var teller = Narrator()
   story = tale_after([])
   teller.hear(:finished(121), is_best: true)
   teller.hear(:tale(:sneezed(:cook, :moon)))
-  for _ in 0..5 * 60 {
+  for _ in 0..6 * 60 {
     expect teller.caption(story) == "You scored 121 out of 200, which beats your best!"
     teller.step()
   }
