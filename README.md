@@ -6,7 +6,7 @@ Each sneeze scatters his 3,000 strokes like sparrows, and they land somewhere el
 take about a quarter of an hour if you only watch, the inn is furnished and the painter signs it.
 
     stet run    # serves it at http://127.0.0.1:8080, for a browser that has WebGPU
-    stet test   # the page's tests draw on a software GPU, and take a few minutes
+    stet test   # the page's tests draw on a software GPU, and take a quarter of an hour
 
 - **Drag or tap** to shed pollen under a nose. The guest that you choose decides his next size.
 - **Tap whatever has a tail** to catch him. *Hint* zooms out, and rings the part that he's in.
@@ -60,13 +60,16 @@ Once he has been painted, *Hide and seek* starts a game of five rounds in this i
 - If he's in the air as a round begins, he began it in the place that he's flying to.
 - The breeze blows only behind the screens, so no nose fills while you're seeking.
 - The best is 0 until it's beaten. One that can't be saved lasts until the page is reloaded.
-- News that comes in the total's five seconds waits until they're over. Starting another game doesn't.
+- The total stays for six seconds, and news that comes meanwhile waits. But starting another game
+  replaces it at once, so that the first round is announced on time.
 - Taps and *Hint* do nothing while a game is waiting for the GPU, but *Stop* still works.
-- A frame that takes more than a second costs you only one.
+- A tap counts at the time that the page was showing. A frame that takes over a second costs one.
+- A hideout's shapes come round in a fixed order, from a start that the seed decides.
 
 ## The rules
 
-Most of the claims are in tale.stet, tanuki.stet and world.stet.
+Most of the claims are in tale.stet, tanuki.stet and world.stet, and the game's are in game.stet,
+hiding.stet and visit.stet.
 
 **He's always made of the very same strokes.**
 
@@ -81,12 +84,12 @@ Most of the claims are in tale.stet, tanuki.stet and world.stet.
 
 **Every disguise leaves a bit of tail showing.**
 
-- *Proved:* At rest, his tail's 200 strokes are drawn at the disguise's rump. Nothing is drawn in
-  front of him but the last layer.
+- *Proved:* At rest, his tail's 200 strokes are drawn at the disguise's rump. The world draws nothing
+  in front of him but the last layer. A game's screens are drawn over all of it.
 - *Only tested:* That it can be seen. All 72 shapes, facing either way and wagging, leave a good
   patch of it uncovered. In every place of 12 furnished inns, and some places of generated ones,
-  it's on the paper and no color like its own touches its outline. The last layer, which has the
-  lettering, rings, pollen and brush, soon clears.
+  it's on the paper and no color like its own touches its outline, whichever shape he has there.
+  The last layer, which has the lettering, rings, pollen and brush, soon clears.
 
 **He changes only on a sneeze.**
 
@@ -99,8 +102,11 @@ Most of the claims are in tale.stet, tanuki.stet and world.stet.
   of that size is left to furnish. With two hideouts of each size, he always has somewhere to go.
 - *Only tested:* That every seed has those hideouts, and that the breeze wastes no sneeze on one,
   even after a visitor has used up a size.
+- *Proved:* He never wears the shape that he last wore in a hideout.
+- *Only tested:* That in time each hideout gives every shape that suits it.
 - *Proved:* The advice to try another nose is due just when he's in a hideout and some place is left
-  to furnish, and the size that it names has no room. That the caption shows it is only tested.
+  to furnish, and the size that it names has no room. That the caption shows it, except in a game,
+  is only tested.
 - *Only tested:* The sizes as they're drawn. A squeak's shapes are the smallest, and a roar's are
   bigger than a sniffle's. A honk's overlap the last two: the well is taller than the moon.
 - *Only tested:* That sneezes do come. Pollen under a nose brings on that guest's, one that's held
@@ -125,6 +131,28 @@ Most of the claims are in tale.stet, tanuki.stet and world.stet.
   opening on, the page says what a world that stayed on show would. Two minutes took from 0.1 to
   0.25 seconds to catch up in Chromium, which was timed by hand.
 
+**While you seek, he's at rest, and never where he began the round.**
+
+- *Proved:* In a game he changes only as the screens meet. There are three or four sneezes then, and
+  he ends up in another place, with the painter idle and nothing in the last layer. Until the next
+  round he stays on the ground, and there are no gaps. The tale runs ahead by the world's own steps,
+  so all the claims above hold behind the screens too.
+- *Only tested:* That running ahead comes to an end, that full noses go first, and that a fourth
+  sneeze comes only when he's back. His tail has stopped quivering by then, and still twitches. The
+  screens hide the whole sheet, and are open again after 3.2 seconds. Running ahead to the signature
+  took 0.05 seconds in Chromium, which was timed by hand.
+
+**A round scores once, from 0 to 40, and above 0 only if you tapped him in time.**
+
+- *Proved:* Each round that has ended has one score in that range, which never changes. A tap on him
+  while you're seeking scores the seconds left, rounded up, and nothing else raises the score. A
+  total is given only after five rounds, and is their sum. Only a higher total replaces a best.
+- *Proved:* In a game, your pollen and Breeze do nothing, and nor do taps and Hint unless you're
+  seeking. Catching up on an absence leaves a game and its inn just as they were.
+- *Only tested:* The clock and the costs, against a referee that keeps its own, and on the page at
+  one and five frames a second. So are the wait for the GPU, the ring, the zoom, the drag, the
+  captions, the layout from 280 pixels up, and saving the best, even when storage is full or garbled.
+
 **Where the proofs stop.** They're about lists and numbers, and not about what the GPU draws. They
 don't rule out a panic, and they suppose that the code which makes a drawing returns. They take a
 likeness to be whatever `Plan.likeness` gives. So these are only tested too:
@@ -145,7 +173,8 @@ The tests of every shape and place look at a plain model of the picture, in eye.
 test compares that with the GPU's.
 
 Nobody has listened to the sound: a test only checks that the tale goes on while it's playing. No
-test can hear that a return is silent, but a count by hand found that it started no tones. The page
+test can hear that a return is silent, but a count by hand found that it started no tones. Nobody
+has used a screen reader: a test only checks what the live caption says through a game. The page
 has been drawn only by Chromium's software GPU.
 
 ## The code
@@ -159,12 +188,13 @@ It's all in site/src. Start with tale.stet, which has the rules, and world.stet,
 | The tanuki | tanuki, flock, likeness, belly and true_form |
 | The drawings | repertoire/ for his shapes, scenery for the inn, and bodies and faces for the guests |
 | Motion that repeats | rhythm, and ambience for the steam and petals |
+| Hide and seek | game for the rules, visit to play them in a world, hiding, screens and best |
 | The page | app, theater, controls, hand, narrator and sound |
 
 To add a shape, give it a row in shapes.stet, a drawing in repertoire/ and a line in repertoire.stet.
 
-Of Stet's parts, the page uses icons and extra/gestures. It leaves out extra/zoomable, which takes
-every drag for panning, where here a drag sheds pollen. Toasts would cover the painting, so there's
-one caption instead. The buttons have their words on them and need no tooltips, and the only keys
-are the painting's own, so there are no shortcuts. The graphics starter comes without the look, and
-the page is styled as the painting's silk mount.
+Of Stet's parts, the page uses icons, storage and extra/gestures. It leaves out extra/zoomable,
+which takes every drag for panning, where outside a game a drag sheds pollen. Toasts would cover the
+painting, so there's one caption instead. The buttons have their words on them and need no tooltips,
+and the only keys are the painting's own, so there are no shortcuts. The graphics starter comes
+without the look, and the page is styled as the painting's silk mount.
