@@ -25,7 +25,7 @@ Once he has been painted, *Hide and seek* starts a game of five rounds in this i
   chooses the rest. The screens open on the whole sheet, with every gap filled and nothing but his
   tail to give him away.
 - **You seek,** for 40 seconds, while nobody sneezes. Tapping him scores the seconds left, rounded
-  up. A tap on a copy costs 5 seconds, and *Hint* costs 15. If the time runs out, the round scores 0.
+  up. A tap on a copy costs 5 seconds, and *Hint* costs 15. If time runs out, the round scores 0.
   Either way he's ringed and named, and the next round begins three seconds later.
 - **Throughout,** you shed no pollen, *Breeze* is disabled, and a drag moves the view. Taps and
   *Hint* count only while you're seeking, and no caption says to try another nose. While the page is
@@ -84,8 +84,8 @@ hiding.stet and visit.stet.
 
 **Every disguise leaves a bit of tail showing.**
 
-- *Proved:* At rest, his tail's 200 strokes are drawn at the disguise's rump. The world draws nothing
-  in front of him but the last layer. A game's screens are drawn over all of it.
+- *Proved:* At rest, his tail's 200 strokes are drawn at the disguise's rump. The world draws
+  nothing in front of him but the last layer. A game's screens are drawn over all of it.
 - *Only tested:* That it can be seen. All 72 shapes, facing either way and wagging, leave a good
   patch of it uncovered. In every place of 12 furnished inns, and some places of generated ones,
   it's on the paper and no color like its own touches its outline, whichever shape he has there.
@@ -133,10 +133,10 @@ hiding.stet and visit.stet.
 
 **While you seek, he's at rest, and never where he began the round.**
 
-- *Proved:* In a game he changes only as the screens meet. There are three or four sneezes then, and
-  he ends up in another place, with the painter idle and nothing in the last layer. Until the next
-  round he stays on the ground, and there are no gaps. The tale runs ahead by the world's own steps,
-  so all the claims above hold behind the screens too.
+- *Proved:* In a game he changes only as the screens meet, and then he ends up in another place.
+  Until the next round he stays on the ground, and there are no gaps. Running ahead takes three or
+  four sneezes, and ends with the painter idle and nothing in the last layer. It takes the world's
+  own steps, so all the claims above hold behind the screens too.
 - *Only tested:* That running ahead comes to an end, that full noses go first, and that a fourth
   sneeze comes only when he's back. His tail has stopped quivering by then, and still twitches. The
   screens hide the whole sheet, and are open again after 3.2 seconds. Running ahead to the signature
@@ -151,7 +151,7 @@ hiding.stet and visit.stet.
   seeking. Catching up on an absence leaves a game and its inn just as they were.
 - *Only tested:* The clock and the costs, against a referee that keeps its own, and on the page at
   one and five frames a second. So are the wait for the GPU, the ring, the zoom, the drag, the
-  captions, the layout from 280 pixels up, and saving the best, even when storage is full or garbled.
+  captions, the layout from 280 pixels up, and saving the best, even to full or garbled storage.
 
 **Where the proofs stop.** They're about lists and numbers, and not about what the GPU draws. They
 don't rule out a panic, and they suppose that the code which makes a drawing returns. They take a
