@@ -33,6 +33,29 @@ Once he has been painted, *Hide and seek* starts a game of five rounds in this i
 - **At the end** the caption gives your total out of 200, for five seconds at least, and this
   browser remembers your best. *Stop*, *New inn*, Back or a reload ends a game, and sets no best.
 
+## He learns to tuck his tail in
+
+- **The more often you've found him in this inn, the less of his tail shows:** about nine tenths of
+  its length after one find, and eight tenths after two. It keeps its colors and its twitch.
+- **A find is what the page counts as one,** in a game or out of one, so a disguise teaches him only
+  once. From one that you don't find, he learns nothing and forgets nothing.
+- **What he learns shows from the next sneeze on,** and he lands with his tail already tucked in. A
+  find or a Hint leaves the disguise that he's wearing as it is.
+- **Hint makes him careless.** From the next sneeze on he shows his whole tail, even if you find him
+  before that sneeze, and he learns afresh from there. The page's count of finds carries on.
+- *New inn*, Back or a reload starts him with his whole tail.
+
+Where that ticket was silent:
+
+- **He never tucks in more than about half,** since every disguise has to leave a bit of tail
+  showing. So each later find gains him less: 72% shows after three, 63% after five, and 55% after
+  ten.
+- The tail gets shorter but no thinner, so all its stripes still show. His true self, in midair,
+  has the whole of it.
+- A tap goes by the tail as it's drawn, and not by where the whole one would reach.
+- If he's in the air at a Hint, he lands as he was going to, and is careless from the sneeze after.
+- A Hint that a game ignores doesn't make him careless.
+
 ## What the owner has settled
 
 - **"The very same strokes" may stretch and change color,** so that he looks just like his copy.
@@ -47,15 +70,7 @@ Once he has been painted, *Hide and seek* starts a game of five rounds in this i
 - **A page that's opened in a background tab** waits with bare paper until it's first seen.
 - **Hint first brings the whole sheet back into view.** The keyboard's cross stays where it was.
 
-## Where the brief was silent
-
-- A guest holds a sneeze in until he has settled, even as the first kettle.
-- In the air, each of his strokes has the color of its place in his fur, and for a moment they fall
-  together as his true self.
-- His tail has a thin rim of bare paper, so that it shows against a post or anything else brown.
-- The guests and the tanuki are wet paint, and move. The scenery and the copies are finished paint.
-
-## Where the ticket for hide and seek was silent
+In hide and seek:
 
 - If he's in the air as a round begins, he began it in the place that he's flying to.
 - The breeze blows only behind the screens, so no nose fills while you're seeking.
@@ -65,6 +80,14 @@ Once he has been painted, *Hide and seek* starts a game of five rounds in this i
 - Taps and *Hint* do nothing while a game is waiting for the GPU, but *Stop* still works.
 - A tap counts at the time that the page was showing. A frame that takes over a second costs one.
 - A hideout's shapes come round in a fixed order, from a start that the seed decides.
+
+## Where the brief was silent
+
+- A guest holds a sneeze in until he has settled, even as the first kettle.
+- In the air, each of his strokes has the color of its place in his fur, and for a moment they fall
+  together as his true self.
+- His tail has a thin rim of bare paper, so that it shows against a post or anything else brown.
+- The guests and the tanuki are wet paint, and move. The scenery and the copies are finished paint.
 
 ## The rules
 
