@@ -20,6 +20,17 @@ const tail_count = 200
 // No part of a tail is this far from its middle.
 const tail_reach: F32 = 40
 
+// After this many finds, he can tuck it in no further.
+const most_lessons = 1_000_000
+
+// He has just landed after learning from this many finds, and his tail is about to quiver.
+fn landed_as(disguise: Likeness, lessons: Size) -> Tanuki {
+  var tanuki = Tanuki(disguise)
+  tanuki.blow_into(disguise, Vec2.zero(), lessons: lessons)
+  tanuki.step(5)
+  tanuki
+}
+
 fn is_like_fur(color: Rgb) -> Bool {
   [fur, umber, sumi].any(own => eye.difference(color, own) < 0.2)
 }
@@ -64,23 +75,74 @@ fn middle_of_tail(him: [Stroke]) -> Vec2 {
   total / tail_count
 }
 
+// How far it is from where his tail comes out from behind him to the end of its fur.
+fn length_showing(him: [Stroke], disguise: Likeness) -> F32 {
+  furry = him[..tail_count].filter(stroke => is_like_fur(stroke.paint.color))
+  body = eye.near(him[tail_count..], disguise.rump.at, 60).filter(stroke => stroke.paint.bleed == 0)
+  line = routes.divided([disguise.rump.at, disguise.rump.place(vec2(37, -20) * 1.2)], 300)
+  start = line.first_where(point => not eye.is_painted(body, point)) else panic("it's all covered")
+  end = line.last_where(point => eye.is_painted(furry, point)) else panic("he has no tail")
+  (end - start).length()
+}
+
+// The length of tail that he shows at rest, as a share of what an untaught tanuki's would be.
+pub fn share_drawn(tanuki: Tanuki, disguise: Likeness) -> F32 {
+  whole = landed_as(disguise, 0).strokes()
+  length_showing(tanuki.strokes(), disguise) / length_showing(whole, disguise)
+}
+
+test "every shape shows nine tenths of its tail after a find, eight after two, and half at least" {
+  set_time_limit(5m)
+  shape = Shape.all[each(0..Shape.all.size)]
+  disguise = Likeness(shape, Stance { scale: shape.niche.scale, facing: each(1, -1) })
+  for (lessons, share) in [(1, F32(0.9)), (2, F32(0.8)), (3, F32(0.72)), (most_lessons, F32(0.5))] {
+    expect (share_drawn(landed_as(disguise, lessons), disguise) - share).abs() < 0.02
+  }
+}
+
+fn bearing(tanuki: Tanuki, disguise: Likeness) -> Vec2 {
+  (middle_of_tail(tanuki.strokes()) - disguise.rump.at).normalize_or_zero()
+}
+
+test "a tail that's tucked in keeps its colors, and swings and twitches just as a whole one does" {
+  disguise = Likeness(:kettle, Stance {})
+  var whole = landed_as(disguise, 0), tucked = landed_as(disguise, each(1, 2, most_lessons))
+  expect tucked.strokes().map(stroke => stroke.paint) == whole.strokes().map(stroke => stroke.paint)
+  expect tucked.strokes()[tail_count..] == whole.strokes()[tail_count..]
+  (whole_at_rest, tucked_at_rest) = (bearing(whole, disguise), bearing(tucked, disguise))
+  var twitches = 0
+  for frame in 1..=150 {
+    whole.step(0.05)
+    tucked.step(0.05)
+    swing = bearing(tucked, disguise).cross(tucked_at_rest)
+    expect (swing - bearing(whole, disguise).cross(whole_at_rest)).abs() < 0.001
+    if frame > 100 and swing.abs() > 0.1 { twitches += 1 }
+  }
+
+  expect twitches > 0
+}
+
 test "however he wags, every shape covers the root of his tail, and leaves a good patch showing" {
   set_time_limit(5m)
   shape = Shape.all[each(0..Shape.all.size)]
-  var tanuki = Tanuki(Likeness(shape, Stance { scale: shape.niche.scale, facing: each(1, -1) }))
+
+  // The moon has the least, since its halo pales the fur that's near it.
+  (lessons, least_area) = each((0, 100), (2, 80), (most_lessons, 45))
+  stance = Stance { scale: shape.niche.scale, facing: each(1, -1) }
+  var tanuki = landed_as(Likeness(shape, stance), lessons)
 
   // A fright swings it furthest, first down and then up.
   tanuki.startle()
   for _ in 0..4 {
     him = tanuki.strokes()
-    expect area_showing(him) >= 100
+    expect area_showing(him) >= least_area
     expect him[..tail_count].any(root => strokes.hide(him[tail_count..], root.center()))
     tanuki.step(0.11)
   }
 }
 
 // Tries every shape that he can have in each place, with a copy in every other place.
-fn expect_tail_to_stand_out(seed: Int, places: [Size]) {
+fn expect_tail_to_stand_out(seed: Int, places: [Size], tucks: [Size]) {
   world = World(seed)
   (plan, backdrop) = (world.plan, scenery.paint(seed, Inn(seed)))
   on_top = scenery.signature() + world.guests.flat_map(guest => guest.strokes())
@@ -92,18 +154,24 @@ fn expect_tail_to_stand_out(seed: Int, places: [Size]) {
     part = plan.parts[place]
     suitable = Shape.all.filter(shape => shape.niche == part.place.niche)
     for shape in if part.is_hideout { suitable } else { [part.role.usual, part.role.spare] } {
-      him = Tanuki(plan.likeness(Thing { place, shape })).strokes()
-      middle = middle_of_tail(him)
-      var picture = eye.near(backdrop, middle, tail_reach)
-      for other, painted in copies {
-        if other != place { picture.append(eye.near(painted, middle, tail_reach)) }
-      }
+      disguise = plan.likeness(Thing { place, shape })
+      for lessons in tucks {
+        him = landed_as(disguise, lessons).strokes()
+        middle = middle_of_tail(him)
+        var picture = eye.near(backdrop, middle, tail_reach)
+        for other, painted in copies {
+          if other != place { picture.append(eye.near(painted, middle, tail_reach)) }
+        }
 
-      picture.append(eye.near(on_top, middle, tail_reach) + eye.near(him, middle, tail_reach))
-      edge = outline(him)
-      expect edge.size >= 12 and edge.all(point => sheet.distance_outside(point) < 0)
-      lost = edge.count(point => is_like_fur(eye.color_at(picture, point)))
-      expect (place, shape, lost) == (place, shape, 0)
+        picture.append(eye.near(on_top, middle, tail_reach) + eye.near(him, middle, tail_reach))
+        edge = outline(him)
+
+        // A pagoda's eaves border more of a tail that's well tucked in.
+        expect edge.size >= if shape == :pagoda and lessons > 3 { 10 } else { 12 }
+        expect edge.all(point => sheet.distance_outside(point) < 0)
+        lost = edge.count(point => is_like_fur(eye.color_at(picture, point)))
+        expect (place, shape, lessons, lost) == (place, shape, lessons, 0)
+      }
     }
   }
 }
@@ -112,10 +180,10 @@ fn expect_tail_to_stand_out(seed: Int, places: [Size]) {
 // of himself.
 test "wherever he hides in a furnished inn, nothing like fur touches his tail" {
   set_time_limit(5m)
-  expect_tail_to_stand_out(each(1..=12), List.filled_by(68, place => place))
+  expect_tail_to_stand_out(each(1..=12), List.filled_by(68, place => place), [0, 2, most_lessons])
 }
 
-test "nothing like fur touches his tail in any other inn" (seed: Int, place: u8) {
+test "nothing like fur touches his tail in any other inn" (seed: Int, place: u8, lessons: u8) {
   set_time_limit(5m)
-  expect_tail_to_stand_out(seed, [Size(place % 68)])
+  expect_tail_to_stand_out(seed, [Size(place % 68)], [0, Size(lessons)])
 }

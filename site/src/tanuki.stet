@@ -9,6 +9,7 @@ import ./sheet
 import ./sketch { Sketch }
 import ./strokes { Stroke }
 import ./true_form
+import ./tuck { Tuck }
 
 const stroke_count = 3000
 
@@ -32,12 +33,17 @@ const settling: F32 = 2
 const quivering: F32 = 4
 
 // Where each stroke lies in one disguise.
-pub type Pose { body: List<Stroke>, rump: Stance, belly: Belly }
+pub type Pose { body: List<Stroke>, rump: Stance, belly: Belly, pub readonly tuck: Tuck }
   claim @body.size == stroke_count - tail_count
 
-fn Pose.new(likeness: Likeness) -> Pose {
+fn Pose.new(likeness: Likeness, lessons: Size = 0) -> Pose {
   body = strokes.cut_exactly(likeness.sweeps, stroke_count - tail_count)
-  Pose { body, rump: likeness.rump, belly: likeness.belly }
+  Pose {
+    body,
+    rump: likeness.rump,
+    belly: likeness.belly,
+    tuck: Tuck(lessons, body, likeness.rump),
+  }
 }
 
 // The pose is this likeness, cut into as many strokes as his body has.
@@ -119,14 +125,14 @@ pub fn Tanuki.startle(edit self) {
   @since_fright = 0
 }
 
-pub fn Tanuki.blow_into(edit self, disguise: Likeness, gust: Vec2) {
-  claim @pose.shows(disguise)
+pub fn Tanuki.blow_into(edit self, disguise: Likeness, gust: Vec2, lessons: Size = 0) {
+  claim @pose.shows(disguise) and @pose.tuck.lessons == lessons
 
   // The flight starts from just the strokes that he was drawn with.
   claim @flight is some(flight) and flight.age == 0 and identical(flight.from, (old self).strokes())
 
   @flight = Flight { from: @strokes(), start: @pose.belly.center, gust }
-  @pose = Pose(disguise)
+  @pose = Pose(disguise, lessons: lessons)
   (@since_landing, @since_fright) = (0, 0)
 }
 
@@ -166,7 +172,8 @@ pub fn Tanuki.strokes(self) -> List<Stroke> {
   claim if @flight is some(flight) and 4.96 <= flight.age <= 5 { @is_resting_as(result) }
   claim if @flight is none { @is_resting_as(result) }
 
-  landed = strokes.placed(@tail, @pose.rump.jointed(Vec2.zero(), angle: @wag())) + @pose.body
+  tail = @tail.map(stroke => @pose.tuck.press(stroke))
+  landed = strokes.placed(tail, @pose.rump.jointed(Vec2.zero(), angle: @wag())) + @pose.body
   flight = @flight else return landed
   tumbling = flight.stance_in_midair(@pose.belly.center)
   bursting = Leg { gust: flight.gust, spread: 170 + flight.gust.length() * 0.8, time: flight.age }
@@ -183,11 +190,13 @@ pub fn Tanuki.strokes(self) -> List<Stroke> {
   })
 }
 
-// His own tail comes first, on the pose's rump, and then the pose's body.
+// His own tail comes first, tucked in at the pose's rump, and then the pose's body.
 spec fn Tanuki.is_resting_as(self, drawn: [Stroke]) -> Bool {
   wagging = @pose.rump.jointed(Vec2.zero(), angle: @wag())
   drawn.size == 3000
-    and every k in 0..200 { identical(drawn[k], @tail[k].placed(wagging)) }
+    and every k in 0..200 {
+      identical(drawn[k], @pose.tuck.press(@tail[k]).placed(wagging))
+    }
     and every k in 200..3000 { identical(drawn[k], @pose.body[k - 200]) }
 }
 

@@ -39,10 +39,10 @@ test "none of his strokes is shrunk or thinned to nothing in any shape" {
 }
 
 // No stroke may move as far as `stride` in a frame.
-fn expect_smooth_flight(from: Likeness, to: Likeness, gust: Vec2, stride: F32) {
-  var tanuki = Tanuki(from)
+fn expect_smooth_flight(from: Pose, to: Likeness, gust: Vec2, stride: F32, lessons: Size = 0) {
+  var tanuki = Tanuki { ..Tanuki(to), pose: from }
   var before = tanuki.strokes()
-  tanuki.blow_into(to, gust)
+  tanuki.blow_into(to, gust, lessons: lessons)
   expect tanuki.strokes() == before
   while tanuki.is_flying() {
     tanuki.step(1.0 / 60)
@@ -59,7 +59,9 @@ fn expect_smooth_flight(from: Likeness, to: Likeness, gust: Vec2, stride: F32) {
 }
 
 test "each stroke flies from the old shape to the new one without a jump" {
-  expect_smooth_flight(disguise(:kettle, 300), disguise(:pine_tree, 1400), vec2(100, 0), 45)
+  (before, after) = each((0, 0), (0, 1), (1, 2), (50, 0))
+  kettle = Pose(disguise(:kettle, 300), lessons: before)
+  expect_smooth_flight(kettle, disguise(:pine_tree, 1400), vec2(100, 0), 45, lessons: after)
 }
 
 test "he leaves every shape and lands as every shape without a jump, whichever way he's blown" {
@@ -70,7 +72,7 @@ test "he leaves every shape and lands as every shape without a jump, whichever w
   end = 300 + 275 * F32(k % 5)
 
   // This is the hardest that the cook can blow, and the flock bolts faster for it.
-  expect_smooth_flight(disguise(from, start), disguise(to, end), direction(F32(k)) * 260, 60)
+  expect_smooth_flight(Pose(disguise(from, start)), disguise(to, end), direction(F32(k)) * 260, 60)
 }
 
 test "whatever he's turning into, he's the same tanuki in midair" {
