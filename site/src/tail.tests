@@ -86,7 +86,9 @@ fn length_showing(him: [Stroke], disguise: Likeness) -> F32 {
 }
 
 // The length of tail that he shows at rest, as a share of what an untaught tanuki's would be.
-pub fn share_drawn(tanuki: Tanuki, disguise: Likeness) -> F32 {
+pub fn share_drawn(take tanuki: Tanuki, disguise: Likeness) -> F32 {
+  // At the very moment of a fright, it hasn't swung either way.
+  tanuki.startle()
   whole = landed_as(disguise, 0).strokes()
   length_showing(tanuki.strokes(), disguise) / length_showing(whole, disguise)
 }

@@ -279,7 +279,8 @@ fn World.sneeze(edit self, guest: Size) {
   @tale.sneeze(force, luck: luck)
 
   away = (@tanuki.belly().center - nose).normalize_or_zero() - vec2(0, 0.4)
-  @tanuki.blow_into(@plan.likeness(@tale.disguise), away * (50 + 45 * F32(Int(force))))
+  gust = away * (50 + 45 * F32(Int(force)))
+  @tanuki.blow_into(@plan.likeness(@tale.disguise), gust, lessons: @finds)
   proof is_posed(@tanuki.pose, @plan, @tale.disguise)
 }
 

@@ -1,0 +1,116 @@
+// He learns from being found. These tests measure the tail that he's drawn with.
+import ./hiding { pass_time }
+import ./shapes { Shape }
+import ./tail { share_drawn }
+import ./visit { in_first_round, run_to }
+import ./world { News, World, step_seconds }
+
+// Seed 7 is untouched for 30 seconds.
+fn at_the_lantern() -> World {
+  var inn = World(7)
+  pass_time(edit inn, 30)
+  expect inn.tale.disguise.shape == :lantern and not inn.tanuki.is_flying()
+  inn
+}
+
+fn find(edit inn: World) {
+  expect inn.tap(inn.tanuki.belly().center) == :caught(inn.tale.disguise.shape)
+}
+
+// Returns the news of the sneeze.
+fn await_sneeze(edit inn: World) -> ignorable News {
+  loop {
+    news = inn.step(F32(step_seconds))
+    if news.first_where(item => item is :sneezed(_, _)) is some(sneeze) { return sneeze }
+  }
+}
+
+// It ends at the very step in which he lands.
+fn await_landing(edit inn: World) {
+  if not inn.tanuki.is_flying() { await_sneeze(edit inn) }
+  while inn.tanuki.is_flying() { _ = inn.step(F32(step_seconds)) }
+}
+
+fn expect_share(inn: World, share: F32) {
+  expect (share_drawn(inn.tanuki, inn.plan.likeness(inn.tale.disguise)) - share).abs() < 0.02
+}
+
+fn expect_disguise(inn: World, shape: Shape, share: F32) {
+  expect inn.tale.disguise.shape == shape
+  expect_share(inn, share)
+}
+
+test "the lantern keeps its tail until the cook roars, and the pine tree lands with nine tenths" {
+  var inn = at_the_lantern()
+  find(edit inn)
+  expect_disguise(inn, :lantern, 1)
+
+  // Apart from the fright, he's drawn as he would be if he hadn't been found.
+  var unfound = at_the_lantern().tanuki
+  unfound.startle()
+  while not inn.step(F32(step_seconds)).has(:sneezed(:cook, :lantern)) {
+    unfound.step(F32(step_seconds))
+    expect inn.tanuki.strokes() == unfound.strokes()
+  }
+
+  await_landing(edit inn)
+  expect_disguise(inn, :pine_tree, 0.9)
+}
+
+// He has been found as the lantern and as the pine tree.
+fn at_the_teacup() -> World {
+  var inn = at_the_lantern()
+  for _ in 0..2 {
+    find(edit inn)
+    await_landing(edit inn)
+  }
+
+  inn
+}
+
+test "after two finds the teacup shows eight tenths, and left alone, so does the paper lamp" {
+  var inn = at_the_teacup()
+  expect_disguise(inn, :teacup, 0.8)
+  await_landing(edit inn)
+  expect_disguise(inn, :paper_lamp, 0.8)
+}
+
+test "three taps on him and one on a copy are one find" {
+  var inn = at_the_lantern()
+  for _ in 0..3 { find(edit inn) }
+  expect inn.tap(inn.plan.likeness(inn.tale.copies()[0]).belly.center) == :only_a_copy(:kettle)
+  await_landing(edit inn)
+  expect inn.finds == 1
+  expect_disguise(inn, :pine_tree, 0.9)
+}
+
+test "a round that's won teaches him, and one that runs out doesn't" {
+  var visit = in_first_round()
+  expect_share(visit.inn, 1)
+  _ = visit.tap(visit.inn.tanuki.belly().center)
+  run_to(edit visit, :seeking)
+  expect_share(visit.inn, 0.9)
+  run_to(edit visit, :ringed)
+  run_to(edit visit, :seeking)
+  expect visit.game?.round == 3 and visit.game?.total() == 40
+  expect_share(visit.inn, 0.9)
+}
+
+test "found 70 times, he goes where he would have, leaves the same copies, and still shows half" {
+  set_time_limit(3m)
+  var hunted = at_the_lantern(), untouched = at_the_lantern()
+  for _ in 0..70 {
+    // The tap is on his tail, so what's left of that has to be enough to catch him by.
+    expect hunted.tap(hunted.tanuki.strokes()[100].center()) is some(:caught(_))
+    expect await_sneeze(edit hunted) == await_sneeze(edit untouched)
+    await_landing(edit hunted)
+    await_landing(edit untouched)
+    expect hunted.tale == untouched.tale
+    expect hunted.tanuki.strokes()[200..] == untouched.tanuki.strokes()[200..]
+  }
+
+  expect hunted.finds == 70 and hunted.tale.is_furnished()
+  expect hunted.painter.finished == untouched.painter.finished
+  expect_share(hunted, 0.5)
+  expect_share(untouched, 1)
+}
