@@ -1,4 +1,5 @@
 // He learns from being found. These tests measure the tail that he's drawn with.
+import ./game { Phase }
 import ./hiding { pass_time }
 import ./shapes { Shape }
 import ./tail { share_drawn }
@@ -84,6 +85,31 @@ test "three taps on him and one on a copy are one find" {
   expect_disguise(inn, :pine_tree, 0.9)
 }
 
+test "after a hint he shows his whole tail, even if he's found first, and then learns afresh" {
+  var inn = at_the_teacup()
+  inn.hint()
+  find(edit inn)
+  expect_disguise(inn, :teacup, 0.8)
+  expect inn.finds == 3
+  await_landing(edit inn)
+  expect_share(inn, 1)
+  find(edit inn)
+  await_landing(edit inn)
+  expect_share(inn, 0.9)
+  expect inn.finds == 4
+}
+
+test "a hint while he's in the air leaves that disguise as it is, and undoes the next" {
+  var inn = at_the_teacup()
+  await_sneeze(edit inn)
+  inn.hint()
+  await_landing(edit inn)
+  expect_disguise(inn, :paper_lamp, 0.8)
+  find(edit inn)
+  await_landing(edit inn)
+  expect_share(inn, 1)
+}
+
 test "a round that's won teaches him, and one that runs out doesn't" {
   var visit = in_first_round()
   expect_share(visit.inn, 1)
@@ -94,6 +120,19 @@ test "a round that's won teaches him, and one that runs out doesn't" {
   run_to(edit visit, :seeking)
   expect visit.game?.round == 3 and visit.game?.total() == 40
   expect_share(visit.inn, 0.9)
+}
+
+test "in a game, a hint makes him careless only if it counts" {
+  var visit = in_first_round()
+  _ = visit.tap(visit.inn.tanuki.belly().center)
+  phase = each(Phase.ringed, Phase.closing, Phase.shut, Phase.opening, Phase.seeking)
+  run_to(edit visit, phase)
+  _ = visit.hint()
+  run_to(edit visit, :seeking)
+  expect_share(visit.inn, 0.9)
+  _ = visit.tap(visit.inn.tanuki.belly().center)
+  run_to(edit visit, :seeking)
+  expect_share(visit.inn, if phase == :seeking { 1 } else { 0.8 })
 }
 
 test "found 70 times, he goes where he would have, leaves the same copies, and still shows half" {
@@ -113,4 +152,44 @@ test "found 70 times, he goes where he would have, leaves the same copies, and s
   expect hunted.painter.finished == untouched.painter.finished
   expect_share(hunted, 0.5)
   expect_share(untouched, 1)
+}
+
+type Deed = tap_him | hint | await_sneeze | await_landing
+type Deeds = List<Deed> where it.size <= 24
+
+// What became of one disguise while he wore it.
+data Hunt { is_found: Bool = false, is_hinted: Bool = false }
+
+// From the ticket's words: he has learned from each disguise that was found since the last one that
+// was hinted at.
+fn lessons_from(past: [Hunt]) -> Int {
+  start = past.find_last_where(hunt => hunt.is_hinted).map(k => k + 1) else 0
+  past[start..].count(hunt => hunt.is_found)
+}
+
+test "in any order of taps, hints and sneezes, each disguise has learned from those before it" (
+  seed: Int,
+  deeds: Deeds,
+) {
+  set_time_limit(5m)
+  var inn = World(seed), past = List<Hunt>(), hunt = Hunt {}
+  for deed in deeds {
+    match deed {
+      :tap_him => if inn.accuse(inn.tanuki.belly().center) is some(:caught(_)) {
+        hunt.is_found = true
+      }
+      :hint => {
+        inn.hint()
+        hunt.is_hinted = true
+      }
+      :await_sneeze | :await_landing => {
+        await_sneeze(edit inn)
+        past.push(replace(edit hunt, Hunt {}))
+        if deed == :await_landing { await_landing(edit inn) }
+      }
+    }
+
+    expect inn.tanuki.pose.tuck.lessons == lessons_from(past)
+    expect inn.finds == (past + [hunt]).count(one => one.is_found)
+  }
 }

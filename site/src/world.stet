@@ -36,7 +36,8 @@ pub type News =
 type Stage = scenery | guest(Size) | tanuki | copies | signature
 
 // `gaps` has the look of each of the tale's gaps, in the same order. `finds` counts the disguises
-// that the person has seen through.
+// that the person has seen through, and he has learned from all but `finds_forgotten` of them. He
+// `is_careless` from a hint until the next sneeze.
 pub type World {
   pub readonly plan: Plan,
   pub readonly tale: Tale,
@@ -45,6 +46,8 @@ pub type World {
   pub readonly painter: Painter,
   pub readonly finds: Size = 0,
   is_found: Bool = false,
+  finds_forgotten: Size = 0,
+  is_careless: Bool = false,
   stage: Stage = :scenery,
   seconds_open: F64 = 0,
   gaps: List<Gap> = [],
@@ -55,6 +58,7 @@ pub type World {
 }
   // He's posed as the tale's disguise.
   claim is_pose_of(@tanuki.pose, @plan, @tale.disguise)
+  claim @finds_forgotten <= @finds
   // The time before he's painted doesn't count toward his settling.
   claim @stage is :copies | :signature or @tanuki.since_landing == 0
   // Each gap is made from the thing that he was there.
@@ -140,8 +144,9 @@ pub fn World.ring_him(edit self, seconds: F32) {
   @flourishes.push(flourish.ring(place.center(), place.radius() + 22, lifetime: seconds))
 }
 
-// Rings a wide patch of the paper that he's somewhere in.
+// Rings a wide patch of the paper that he's somewhere in, and makes him careless.
 pub fn World.hint(edit self) {
+  @is_careless = true
   @tanuki.startle()
   @flourishes.push(flourish.ring(@tanuki.belly().center + @dice.offset(90, 90), 200))
 }
@@ -272,6 +277,7 @@ fn World.sneeze(edit self, guest: Size) {
   @pollen.blow_away(nose)
   @breeze.drop()
   @is_found = false
+  if replace(edit @is_careless, false) { @finds_forgotten = @finds }
 
   // The places are furnished in order, and only a hideout is left to chance.
   luck = if @tale.has_room_for(force) { 0 } else { @any_hideout() }
@@ -280,7 +286,7 @@ fn World.sneeze(edit self, guest: Size) {
 
   away = (@tanuki.belly().center - nose).normalize_or_zero() - vec2(0, 0.4)
   gust = away * (50 + 45 * F32(Int(force)))
-  @tanuki.blow_into(@plan.likeness(@tale.disguise), gust, lessons: @finds)
+  @tanuki.blow_into(@plan.likeness(@tale.disguise), gust, lessons: @finds - @finds_forgotten)
   proof is_posed(@tanuki.pose, @plan, @tale.disguise)
 }
 
