@@ -7,11 +7,13 @@ import ./eye { difference, points_near }
 import ./garden
 import ./hills
 import ./inn { Inn }
+import ./learning { await_landing }
 import ./likeness { Likeness }
 import ./narrator
 import ./pigments
 import ./scenery
 import ./sheet { View }
+import ./tail { ends_of_whole_tail }
 import ./tale { Thing }
 import ./true_form
 import ./visit { Visit, bare_paper, in_first_round, run_to }
@@ -1037,4 +1039,128 @@ test "a game's words and buttons fit at any width, and don't move the painting" 
       expect part.x >= 0 and part.x + part.width <= F64(width) and part.y + part.height <= 568
     }
   }
+}
+
+// ## Tucking his tail in
+// A World of their own says where he is, and the length of his tail is read from the picture.
+
+fn likeness_in(model: World) -> Likeness { model.plan.likeness(model.tale.disguise) }
+
+// Pinches right in, and looks for the dark tip and the pale rim beyond it. It takes 0.6 seconds.
+fn expect_tail(tab: BrowserTab, model: World, share: F32) {
+  (start, end) = ends_of_whole_tail(likeness_in(model))
+  look(tab)
+  (frame, (x, y)) = (tab.bounding_box(css("canvas")), on_screen(tab, end))
+  tab.finger_down(css("canvas"), x, y)
+  tab.finger_down(css("canvas"), x, y + 20.0, finger: 2)
+  tab.finger_move(css("canvas"), x, y + 100.0, finger: 2)
+  tab.finger_up()
+  tab.finger_up(finger: 2)
+  wait(200ms)
+
+  (window, finger) = (vec2(F32(frame.width), F32(frame.height)), vec2(F32(x), F32(y)))
+  camera = View {}.pinched(window, finger + vec2(0, 10), finger + vec2(0, 50), 5).camera(window)
+  is_pale = [share - 0.04, share + 0.04].map(along => {
+    at = (start.mix(end, along) - camera.top_left) / camera.size * window
+    tab.color_at(css("canvas"), F64(at.x), F64(at.y)).b > 160
+  })
+
+  expect is_pale == [false, true]
+  tab.set_gpu_drawing(false)
+  tab.press_in(css("canvas"), "0")
+}
+
+fn find_him(tab: BrowserTab, model: World) {
+  tap(tab, model.tanuki.belly().center)
+  wait_for(tab, narrator.caption(:caught(model.tale.disguise.shape), model.tale))
+}
+
+// Waits until he has landed, and his tail has all but stopped quivering.
+fn wait_for_next_disguise(tab: BrowserTab, edit model: World) {
+  left = "the {model.tale.disguise.shape.noun} takes wing!"
+  expect becomes_true(30s, () => tab.has_text(role(:status), left))
+  wait(7s)
+  await_landing(edit model)
+}
+
+// Seed 7 is untouched for 30 seconds.
+fn wait_for_lantern(tab: BrowserTab) -> World {
+  var model = World(7)
+  wait(30s)
+  await_landing(edit model)
+  model
+}
+
+test "the picture shows nine tenths of his tail, then eight, and the whole again after a hint" {
+  set_time_limit(12m)
+  tab = open_inn(number: 7)
+  var model = wait_for_lantern(tab)
+  for _ in 0..3 { find_him(tab, model) }
+  tap(tab, model.plan.likeness(model.tale.shed[0]).belly.center)
+  wait_for(tab, "That's only a kettle, if a plump one.")
+  wait(1.6s)
+  expect_tail(tab, model, 1)
+
+  wait_for_next_disguise(tab, edit model)
+  expect model.tale.disguise.shape == :pine_tree
+  expect_tail(tab, model, 0.9)
+  find_him(tab, model)
+  wait_for_next_disguise(tab, edit model)
+  expect model.tale.disguise.shape == :teacup
+  expect_tail(tab, model, 0.8)
+
+  tab.click("Hint")
+  model.hint()
+  find_him(tab, model)
+  wait(2s)
+  expect_tail(tab, model, 0.8)
+  expect tab.texts(css("b")) == ["3 of 60 copied, found 3 times"]
+  wait_for_next_disguise(tab, edit model)
+  expect_tail(tab, model, 1)
+  find_him(tab, model)
+  wait_for_next_disguise(tab, edit model)
+  expect_tail(tab, model, 0.9)
+}
+
+test "in a game the picture shows nine tenths after a round that's won, and after one that's lost" {
+  set_time_limit(12m)
+  tab = begin_game()
+  var model = in_first_round()
+  for k, share in [F32(1), F32(0.9), F32(0.9)] {
+    wait_for_round(tab, k + 1)
+    run_to(edit model, :seeking)
+
+    // His tail may be twitching as the screens open.
+    wait(1s)
+    expect_tail(tab, model.inn, share)
+    if k == 0 {
+      tap(tab, him(model))
+      _ = model.tap(him(model))
+    } else {
+      wait(38s)
+      run_to(edit model, :ringed)
+    }
+  }
+}
+
+test "after two finds, New inn, Back or a reload starts him with his whole tail" {
+  set_time_limit(12m)
+  tab = open_inn(number: 7)
+  var model = wait_for_lantern(tab)
+  for _ in 0..2 {
+    find_him(tab, model)
+    wait_for_next_disguise(tab, edit model)
+  }
+
+  expect_tail(tab, model, 0.8)
+  way_out = each("New inn", "Back", "reload")
+  if way_out == "reload" { tab.reload() } else { tab.click("New inn") }
+  wait(1s)
+  if way_out == "Back" { tab.back() }
+  model = World(tab.address().strip_prefix("/?seed=")?.to_int() else panic("there's no seed"))
+  wait_for(tab, "Everyone has a spring cold, and the kettle has a tail.")
+  expect_tail(tab, model, 1)
+  wait_for_next_disguise(tab, edit model)
+  expect model.tale.disguise.shape == :lantern
+  expect_tail(tab, model, 1)
 }

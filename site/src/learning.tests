@@ -27,7 +27,7 @@ fn await_sneeze(edit inn: World) -> ignorable News {
 }
 
 // It ends at the very step in which he lands.
-fn await_landing(edit inn: World) {
+pub fn await_landing(edit inn: World) {
   if not inn.tanuki.is_flying() { await_sneeze(edit inn) }
   while inn.tanuki.is_flying() { _ = inn.step(F32(step_seconds)) }
 }

@@ -75,22 +75,27 @@ fn middle_of_tail(him: [Stroke]) -> Vec2 {
   total / tail_count
 }
 
-// How far it is from where his tail comes out from behind him to the end of its fur.
-fn length_showing(him: [Stroke], disguise: Likeness) -> F32 {
+// Where his tail comes out from behind him, and where its fur ends.
+fn ends_showing(him: [Stroke], disguise: Likeness) -> (Vec2, Vec2) {
   furry = him[..tail_count].filter(stroke => is_like_fur(stroke.paint.color))
   body = eye.near(him[tail_count..], disguise.rump.at, 60).filter(stroke => stroke.paint.bleed == 0)
   line = routes.divided([disguise.rump.at, disguise.rump.place(vec2(37, -20) * 1.2)], 300)
   start = line.first_where(point => not eye.is_painted(body, point)) else panic("it's all covered")
   end = line.last_where(point => eye.is_painted(furry, point)) else panic("he has no tail")
-  (end - start).length()
+  (start, end)
+}
+
+pub fn ends_of_whole_tail(disguise: Likeness) -> (Vec2, Vec2) {
+  ends_showing(landed_as(disguise, 0).strokes(), disguise)
 }
 
 // The length of tail that he shows at rest, as a share of what an untaught tanuki's would be.
 pub fn share_drawn(take tanuki: Tanuki, disguise: Likeness) -> F32 {
   // At the very moment of a fright, it hasn't swung either way.
   tanuki.startle()
-  whole = landed_as(disguise, 0).strokes()
-  length_showing(tanuki.strokes(), disguise) / length_showing(whole, disguise)
+  (start, end) = ends_showing(tanuki.strokes(), disguise)
+  (whole_start, whole_end) = ends_of_whole_tail(disguise)
+  (end - start).length() / (whole_end - whole_start).length()
 }
 
 test "every shape shows nine tenths of its tail after a find, eight after two, and half at least" {
