@@ -80,7 +80,7 @@ pub type Tanuki {
   claim every method { identical(@coat, old @coat) and identical(@tail, old @tail) }
 
 pub fn Tanuki.new(disguise: Likeness) -> Tanuki {
-  claim result.pose.shows(disguise)
+  claim result.pose.shows(disguise) and result.pose.tuck.lessons == 0
 
   var sketch = Sketch {}
   true_form.paint_tail(edit sketch)

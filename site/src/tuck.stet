@@ -10,8 +10,15 @@ const heading = vec2(0.88, -0.475)
 // How much of its length shows after he has learned from this many finds. It closes in on a half,
 // since every disguise has to leave a bit of tail showing.
 fn share_showing(lessons: Size) -> F32 {
+  claim 0.5 <= result <= 1
+  claim (result == 1) == (lessons == 0)
+
   finds = F32(lessons)
   0.5 + 6 / (12 + finds * (finds + 2))
+}
+
+pub proof fn more_finds_never_show_more(fewer: Size, more: Size) {
+  claim if fewer <= more { share_showing(more) <= share_showing(fewer) }
 }
 
 // `lessons` counts the finds that he had learned from when he took a disguise, and `hidden_length`

@@ -80,6 +80,11 @@ pub type World {
       and identical(@painter, old @painter)
       and @tanuki.is_at_most_startled(old @tanuki)
   }
+  // Only a tap can teach him, and only a hint can make him careless.
+  claim every pub method except [tap, accuse] { @finds == old @finds }
+  claim every pub method except [step] { @finds_forgotten == old @finds_forgotten }
+  claim every pub method except [step, hint] { @is_careless == old @is_careless }
+  claim every pub method except [step, tap, accuse] { @is_found == old @is_found }
 
 // These are opaque to keep the prover out of the 72 drawings.
 spec fn is_pose_of(pose: Pose, plan: Plan, thing: Thing) -> Bool {
@@ -101,6 +106,8 @@ spec fn is_copy_of(work: [Stroke], plan: Plan, thing: Thing) -> Bool {
 }
 
 pub fn World.new(seed: Int) -> World {
+  claim result.finds == 0 and result.tanuki.pose.tuck.lessons == 0 and not result.is_careless
+
   house = Inn(seed)
   plan = Plan(seed, house)
   tale = plan.begin_tale()
@@ -119,6 +126,8 @@ pub fn World.call_breeze(edit self) { @breeze.rise() }
 
 // A tap accuses whatever is there of being the tanuki. Anywhere else, it's a puff of pollen.
 pub fn World.tap(edit self, at: Vec2) -> News? {
+  claim @counts_each_disguise_once(old self, result)
+
   if @accuse(at) is some(news) { return news }
 
   for _ in 0..grains_in_puff { @shed_pollen(at) }
@@ -128,6 +137,7 @@ pub fn World.tap(edit self, at: Vec2) -> News? {
 // A tap without the pollen.
 pub fn World.accuse(edit self, at: Vec2) -> News? {
   claim (result is some(:caught(_))) == (old @is_open() and old @tanuki.is_touched(at))
+  claim @counts_each_disguise_once(old self, result)
 
   if @is_open() and @tanuki.is_touched(at) {
     @tanuki.startle()
@@ -139,6 +149,11 @@ pub fn World.accuse(edit self, at: Vec2) -> News? {
   :only_a_copy((try @plan.thing_at(at, @tale.copies())).shape)
 }
 
+spec fn World.counts_each_disguise_once(self, before: World, answer: News?) -> Bool {
+  is_new = answer is some(:caught(_)) and not before.is_found
+  @finds == before.finds + (if is_new { 1 } else { 0 }) and @is_found == (is_new or before.is_found)
+}
+
 pub fn World.ring_him(edit self, seconds: F32) {
   place = @plan.place_of(@tale.disguise)
   @flourishes.push(flourish.ring(place.center(), place.radius() + 22, lifetime: seconds))
@@ -146,6 +161,8 @@ pub fn World.ring_him(edit self, seconds: F32) {
 
 // Rings a wide patch of the paper that he's somewhere in, and makes him careless.
 pub fn World.hint(edit self) {
+  claim @is_careless
+
   @is_careless = true
   @tanuki.startle()
   @flourishes.push(flourish.ring(@tanuki.belly().center + @dice.offset(90, 90), 200))
@@ -194,6 +211,15 @@ pub fn World.step(edit self, seconds: F32, is_hushed: Bool = false) -> List<News
   // Once he has been painted, the inn stays open, and so he stays in the picture.
   claim if (old self).is_open() or result.has(:opened) { @is_open() }
 
+  // What he has learned shows at a sneeze, and nothing is forgotten between them.
+  claim if result.any(item => item is :sneezed(_, _)) {
+    @shows_what_he_learned(old self)
+  } else {
+    @finds_forgotten == old @finds_forgotten
+      and @is_careless == old @is_careless
+      and @is_found == old @is_found
+  }
+
   // He keeps the very same strokes.
   claim identical(@tanuki.coat, old @tanuki.coat)
 
@@ -230,6 +256,14 @@ pub fn World.step(edit self, seconds: F32, is_hushed: Bool = false) -> List<News
   }
 
   news
+}
+
+// His new disguise has learned from every find that he hasn't forgotten. After a hint that's none.
+spec fn World.shows_what_he_learned(self, before: World) -> Bool {
+  @finds_forgotten == (if before.is_careless { before.finds } else { before.finds_forgotten })
+    and @tanuki.pose.tuck.lessons == before.finds - @finds_forgotten
+    and not @is_careless
+    and not @is_found
 }
 
 // Whether everyone has been painted.
@@ -270,6 +304,7 @@ fn World.sneeze(edit self, guest: Size) {
   claim @tanuki.is_flying() and identical(@tanuki.coat, old @tanuki.coat)
   claim @tale.lists_what_he_left(old @tale) and @tale.painted == old @tale.painted
   claim identical(@painter, old @painter) and identical(@plan, old @plan)
+  claim @shows_what_he_learned(old self) and @finds == old @finds
 
   (nose, force) = (@guests[guest].nose(), @guests[guest].actor.character.force)
   @guests[guest].sneeze()
@@ -321,6 +356,8 @@ fn World.paint(edit self, seconds: F32, edit news: List<News>) {
   claim @tale.shed == old @tale.shed and identical(@plan, old @plan)
   claim painter.only_adds(old @painter.finished, @painter.finished)
   claim @paints_just_the_next_copy(old self)
+  claim @finds == old @finds and @finds_forgotten == old @finds_forgotten
+  claim @is_found == old @is_found and @is_careless == old @is_careless
 
   if @painter.step(seconds) {
     match @stage {
