@@ -6,7 +6,7 @@ Each sneeze scatters his 3,000 strokes like sparrows, and they land somewhere el
 take about a quarter of an hour if you only watch, the inn is furnished and the painter signs it.
 
     stet run    # serves it at http://127.0.0.1:8080, for a browser that has WebGPU
-    stet test   # the page's tests draw on a software GPU, and take a quarter of an hour
+    stet test   # the page's tests draw on a software GPU, and take about 20 minutes
 
 - **Drag or tap** to shed pollen under a nose. The guest that you choose decides his next size.
 - **Tap whatever has a tail** to catch him. *Hint* zooms out, and rings the part that he's in.
@@ -91,17 +91,18 @@ In hide and seek:
 
 ## The rules
 
-Most of the claims are in tale.stet, tanuki.stet and world.stet, and the game's are in game.stet,
-hiding.stet and visit.stet.
+Most of the claims are in tale.stet, tanuki.stet, tuck.stet and world.stet, and the game's are in
+game.stet, hiding.stet and visit.stet.
 
 **He's always made of the very same strokes.**
 
 - *Proved:* He's drawn with exactly 3,000, and once the inn is open, every frame has them all. His
   coat, which says what each one is in his true form, never changes. In any flight, each stroke
   leaves from just where it lay, is its own hair of that coat in midair, and ends just where it
-  will rest. At rest he's drawn from his tail, which never changes either, and the 2,800 strokes of
-  his pose. Those have the disguise's shape and color, so it's the flight that ties them to the coat.
-- *Only tested:* Between those moments no stroke jumps, in 73 flights that leave and reach all 72
+  will rest. At rest he's drawn from his tail, which never changes either but may be tucked in, and
+  the 2,800 strokes of his pose. Those have the disguise's shape and color, so it's the flight that
+  ties them to the coat.
+- *Only tested:* Between those moments no stroke jumps, in 76 flights that leave and reach all 72
   shapes. A sample of strokes changes size and paint gradually, and in the air they have their own
   colors. No shape shrinks a stroke to nothing.
 
@@ -109,10 +110,25 @@ hiding.stet and visit.stet.
 
 - *Proved:* At rest, his tail's 200 strokes are drawn at the disguise's rump. The world draws
   nothing in front of him but the last layer. A game's screens are drawn over all of it.
+- *Proved:* However often he's found, the share of its length that he aims to show is at least half.
 - *Only tested:* That it can be seen. All 72 shapes, facing either way and wagging, leave a good
   patch of it uncovered. In every place of 12 furnished inns, and some places of generated ones,
   it's on the paper and no color like its own touches its outline, whichever shape he has there.
-  The last layer, which has the lettering, rings, pollen and brush, soon clears.
+  Both are tried with the whole tail, with eight tenths and with half. The last layer, which has the
+  lettering, rings, pollen and brush, soon clears.
+
+**He learns from each find, from the next sneeze on, until a Hint.**
+
+- *Proved:* A new inn starts him with nothing learned. Only a tap that catches him adds a find, and
+  only once for each disguise. A find or a Hint leaves his pose as it is, tuck and all.
+- *Proved:* Each new disguise has learned from every find that he hasn't forgotten. He forgets only
+  at the first sneeze after a hint, and then he forgets them all.
+- *Proved:* The share that he aims to show is the whole just when he has learned nothing, and never
+  grows as he learns more.
+- *Only tested:* That the tail is drawn to that share, within 2% of its length in all 72 shapes, and
+  keeps its colors and its twitch. The page's tests read its length from the picture, in a game and
+  out of one, and after Hint, New inn, Back and a reload. Seventy finds change neither where he goes
+  nor the copies.
 
 **He changes only on a sneeze.**
 
@@ -208,7 +224,7 @@ It's all in site/src. Start with tale.stet, which has the rules, and world.stet,
 |-|-|
 | Brushwork | routes, sketch and strokes, then ink (the shaders) and easel |
 | What the seed decides | inn, cast, places and plan |
-| The tanuki | tanuki, flock, likeness, belly and true_form |
+| The tanuki | tanuki, flock, likeness, belly, true_form and tuck |
 | The drawings | repertoire/ for his shapes, scenery for the inn, and bodies and faces for the guests |
 | Motion that repeats | rhythm, and ambience for the steam and petals |
 | Hide and seek | game for the rules, visit to play them in a world, hiding, screens and best |
