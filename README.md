@@ -92,60 +92,56 @@ In hide and seek:
 ## The rules
 
 Most of the claims are in tale.stet, tanuki.stet, tuck.stet and world.stet, and the game's are in
-game.stet, hiding.stet and visit.stet.
+game.stet, hiding.stet and visit.stet. "Where the proofs stop", below, applies to every rule.
 
 **He's always made of the very same strokes.**
 
-- *Proved:* He's drawn with exactly 3,000, and once the inn is open, every frame has them all. His
-  coat, which says what each one is in his true form, never changes. In any flight, each stroke
-  leaves from just where it lay, is its own hair of that coat in midair, and ends just where it
-  will rest. At rest he's drawn from his tail, which never changes either but may be tucked in, and
-  the 2,800 strokes of his pose. Those have the disguise's shape and color, so it's the flight that
-  ties them to the coat.
+- *Proved:* Once he has been painted, every frame has all 3,000 of his strokes. At rest, the same
+  200 always make his tail, and the other 2,800 take the disguise's shape and color.
+- *Proved:* In every flight, each stroke leaves from just where it lay, becomes the same hair of his
+  true self in midair, and lands just where it will rest.
 - *Only tested:* Between those moments no stroke jumps, in 76 flights that leave and reach all 72
   shapes. A sample of strokes changes size and paint gradually, and in the air they have their own
   colors. No shape shrinks a stroke to nothing.
 
 **Every disguise leaves a bit of tail showing.**
 
-- *Proved:* At rest, his tail's 200 strokes are drawn at the disguise's rump. The world draws
-  nothing in front of him but the last layer. A game's screens are drawn over all of it.
-- *Proved:* However often he's found, the share of its length that he aims to show is at least half.
+- *Proved:* At rest, his tail is drawn at the disguise's rump. However often he's found, he aims to
+  show at least half of its length.
 - *Only tested:* That it can be seen. All 72 shapes, facing either way and wagging, leave a good
   patch of it uncovered. In every place of 12 furnished inns, and some places of generated ones,
   it's on the paper and no color like its own touches its outline, whichever shape he has there.
-  Both are tried with the whole tail, with eight tenths and with half. The last layer, which has the
-  lettering, rings, pollen and brush, soon clears.
+  Both are tried with the whole tail, with eight tenths and with half. The lettering, rings, pollen
+  and brush can pass in front of him, but soon clear. A game's screens cover him until they open.
 
 **He learns from each find, from the next sneeze on, until a Hint.**
 
 - *Proved:* A new inn starts him with nothing learned. Only a tap that catches him adds a find, and
-  only once for each disguise. A find or a Hint leaves his pose as it is, tuck and all.
-- *Proved:* Each new disguise has learned from every find that he hasn't forgotten. He forgets only
-  at the first sneeze after a hint, and then he forgets them all.
-- *Proved:* The share that he aims to show is the whole just when he has learned nothing, and never
-  grows as he learns more.
-- *Only tested:* That the tail is drawn to that share, within 2% of its length in all 72 shapes, and
-  keeps its colors and its twitch. The page's tests read its length from the picture, in a game and
-  out of one, and after Hint, New inn, Back and a reload. Seventy finds change neither where he goes
-  nor the copies.
+  only once for each disguise. A find or a Hint leaves the disguise that he's wearing as it is, tail
+  and all.
+- *Proved:* Each new disguise has learned from all your finds so far, except that the first sneeze
+  after a Hint makes him forget those for good.
+- *Proved:* He aims to show his whole tail until he has learned something, and less after that.
+  Learning more never makes him aim to show more.
+- *Only tested:* How much less: nine tenths, eight tenths and so on. The tail is drawn to that
+  length, within 2% in all 72 shapes, and keeps its colors and its twitch. The page's tests read its
+  length from the picture, in a game and out of one, and after Hint, New inn, Back and a reload.
+  Seventy finds change neither where he goes nor the copies.
 
 **He changes only on a sneeze.**
 
 - *Proved:* Every sneeze gives him a different shape and a different place, and nothing else changes
-  those or starts a flight. A tap, a hint, pollen, a breeze or any public method that's added to
-  World can at most startle him. His pose is always the likeness of his disguise.
+  those or starts a flight. A tap, Hint, pollen or Breeze can at most make his tail quiver.
 - *Proved:* Only a guest with a full nose sneezes, and not while he's in the air, or within two
   seconds of his being painted or landing.
 - *Proved:* His new shape is always of that guest's size. He takes to a hideout only when no place
   of that size is left to furnish. With two hideouts of each size, he always has somewhere to go.
 - *Only tested:* That every seed has those hideouts, and that the breeze wastes no sneeze on one,
-  even after a visitor has used up a size.
-- *Proved:* He never wears the shape that he last wore in a hideout.
+  even after a visitor has used up a size. REVIEWS.md has inns where the breeze does waste one.
+- *Proved:* A hideout never gives him the shape that he last wore there.
 - *Only tested:* That in time each hideout gives every shape that suits it.
-- *Proved:* The advice to try another nose is due just when he's in a hideout and some place is left
-  to furnish, and the size that it names has no room. That the caption shows it, except in a game,
-  is only tested.
+- *Proved:* The advice to try another nose is due whenever he's in a hideout while some place is
+  left to furnish, and at no other time. The size that it names really has no room left.
 - *Only tested:* The sizes as they're drawn. A squeak's shapes are the smallest, and a roar's are
   bigger than a sniffle's. A honk's overlap the last two: the well is taller than the moon.
 - *Only tested:* That sneezes do come. Pollen under a nose brings on that guest's, one that's held
@@ -153,19 +149,19 @@ game.stet, hiding.stet and visit.stet.
 
 **Finished paint stays put, and each gap gets its copy.**
 
-- *Proved:* A step only adds to the list of finished strokes, and nothing else touches it.
-- *Proved:* Each disguise that he leaves, outside a hideout, is listed for the painter, and its gap
-  is made from its likeness. No two share a place, and he's never in one of their places. When a
-  copy is counted, the finished paint gains exactly the likeness that has waited longest. From the
-  opening until the inn is furnished, it gains nothing else.
+- *Proved:* No finished stroke is ever moved, changed or removed.
+- *Proved:* Each disguise that he leaves, outside a hideout, makes a gap of its own shape. No two
+  gaps or copies share a place, and he never lands in the place of one.
+- *Proved:* Each copy is exactly the disguise whose gap has waited longest. From when he's painted
+  until the inn is furnished, copies are the only new finished paint.
 - *Only tested:* That the painter gets round to each gap, so that an inn that's left alone gets all
   60 copies and is signed. A gap is drawn until it's filled, and a copy looks like him without the
   tail. The words under the painting don't move it, at 50 widths of window.
 
 **The tale goes on while you look away.**
 
-- *Proved:* Catching up plays no sound and sheds no pollen of yours. The claims above are about any
-  step, so they hold while you're away too.
+- *Proved:* Catching up plays no sound and sheds no pollen of yours. All that's proved above holds
+  while you're away too.
 - *Only tested:* That it takes the right number of steps. After absences of many lengths, from the
   opening on, the page says what a world that stayed on show would. Two minutes took from 0.1 to
   0.25 seconds to catch up in Chromium, which was timed by hand.
@@ -173,9 +169,9 @@ game.stet, hiding.stet and visit.stet.
 **While you seek, he's at rest, and never where he began the round.**
 
 - *Proved:* In a game he changes only as the screens meet, and then he ends up in another place.
-  Until the next round he stays on the ground, and there are no gaps. Running ahead takes three or
-  four sneezes, and ends with the painter idle and nothing in the last layer. It takes the world's
-  own steps, so all the claims above hold behind the screens too.
+  Until the next round he stays on the ground, and there are no gaps.
+- *Proved:* Behind the screens, the tale runs ahead by three or four sneezes, and all that's proved
+  above holds there too. It ends with the painter idle, and only the screens in front of him.
 - *Only tested:* That running ahead comes to an end, that full noses go first, and that a fourth
   sneeze comes only when he's back. His tail has stopped quivering by then, and still twitches. The
   screens hide the whole sheet, and are open again after 3.2 seconds. Running ahead to the signature
@@ -185,18 +181,22 @@ game.stet, hiding.stet and visit.stet.
 
 - *Proved:* Each round that has ended has one score in that range, which never changes. A tap on him
   while you're seeking scores the seconds left, rounded up, and nothing else raises the score. A
-  total is given only after five rounds, and is their sum. Only a higher total replaces a best.
+  total is given only after five rounds, and is their sum. Only a higher total beats a best.
 - *Proved:* In a game, your pollen and Breeze do nothing, and nor do taps and Hint unless you're
   seeking. Catching up on an absence leaves a game and its inn just as they were.
 - *Only tested:* The clock and the costs, against a referee that keeps its own, and on the page at
-  one and five frames a second. So are the wait for the GPU, the ring, the zoom, the drag, the
-  captions, the layout from 280 pixels up, and saving the best, even to full or garbled storage.
+  one and five frames a second. So are the clock's wait while the page is hidden or has no GPU, the
+  ring, the zoom, the drag and the layout from 280 pixels wide. So is keeping the best: that only a
+  finished game sets it, and that a game works when storage is full or garbled.
 
-**Where the proofs stop.** They're about lists and numbers, and not about what the GPU draws. They
-don't rule out a panic, and they suppose that the code which makes a drawing returns. They take a
-likeness to be whatever `Plan.likeness` gives. So these are only tested too:
+**Where the proofs stop.** They're about the strokes and numbers that the program works out, and not
+about what the GPU draws. They don't rule out a crash or a freeze. They also take on trust how each
+shape is drawn, what a tap has touched, and the page around the painting. So these are only tested
+too:
 
-- A likeness is its own shape at its own place, and a belly swells even a plain box.
+- A tap on him counts as one, and any other tap names the copy that's painted there.
+- Each button does its job, and the caption and the scoreboard say what the rules have worked out.
+- Each disguise and copy is its own shape at its own place, and a belly swells even a plain box.
 - Places don't crowd each other. A seed always gives the same inn and guests, and seeds differ.
 - The guests, the steam, the petals, the pollen and his tail move as smoothly as ever when their
   clocks have been run forward by a year.
@@ -204,7 +204,7 @@ likeness to be whatever `Plan.likeness` gives. So these are only tested too:
 - The picture shows the inn, the guests, the brush, pollen, petals, the flock, a gap, a copy, his
   tail and the signature where they should be, and comes back if the GPU is lost. The first copy
   has the same colors after 59 more.
-- A tap names what's painted there, and the keys can tap all over the paper.
+- The keys can tap all over the paper.
 - Dragging, tapping, pinching, the wheel, the right button and Hint do what's said above. A page
   test can't drag with the right button, so that one gives its events straight to hand.stet.
 
