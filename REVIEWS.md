@@ -43,3 +43,50 @@ I saw each of these on the page. README allows them, but a visitor could mind.
   absence; an unsaved best through an absence, New inn, Back and another tab's lower best; and
   random steps.
 - **Not tried:** a real GPU, a phone, a screen reader, or listening to the sound.
+
+## 2027-01-08, at fefd895
+
+This one looked where the first didn't: touch, the keys, the sound, and many more inns. I found one
+small bug, and no panic. The code hasn't changed, so all of the above still stands.
+
+### Bug: on a phone, a pinch and a flick can lose the buttons for good
+
+- **Input:** Open `/?seed=7` on a touch screen of 390 by 700. Spread two fingers on the words under
+  the painting until they're twice the size. Then flick down from the words, to see the painting.
+- **Right answer:** Some gesture brings back the caption, the buttons and the whole sheet. The words
+  themselves say to "pinch to look closer", and nothing can be done about a game or a new inn
+  without the buttons.
+- **What it did:** The screen showed only the middle half of the painting, with no words or buttons,
+  and the lantern that he was posing as was out of sight. Pinching in, dragging with one finger or
+  two, a double tap, turning the phone and a reload all left it so.
+- **Where:** I saw it in Chromium's emulation of a phone, and haven't tried a real one. It takes a
+  flick. A slow drag leaves a strip of the words' panel on the screen, and that can be dragged back.
+
+### For the owner to decide
+
+I saw both of these on the page. README allows them, but a visitor could mind.
+
+- **On a phone that's held upright, a tap has to be very exact.** At 390 pixels wide, a near miss
+  counts only within 2 pixels of his paint. A tap 10 pixels below the lantern's middle missed him,
+  and a squeak's shapes are smaller still. Pinching helps, but each round starts zoomed out.
+- **A double click on *Hide and seek* starts a game and stops it,** since the button has become
+  *Stop* by the second click. The caption says "The game is stopped, and the tale goes on."
+
+### What I tried
+
+- **Touch, on the built page:** five fingers, two on the same spot, a canceled touch, turning the
+  phone in a drag, screens of two and three times the density, and a painting that's squeezed to
+  nothing and given its room back.
+- **The rest of the built page:** a game that's started and steered by the keys alone; a whole game
+  with site data blocked; addresses with extra or repeated parts; and the accessibility tree in a
+  game. Some 1,000 random touches, clicks, two-button drags, keys, wheel turns and absences went
+  through five games with no error, though none of them caught him.
+- **The sound,** rendered to samples: 75 seconds of the tale and 12 quick taps peaked at 0.44 of
+  full scale. The start of a game and the return from an absence were silent.
+- **More inns:** 3,200 seeds each build, with 60 places to furnish and both shapes for every place.
+  In 100 more, his tail stands out in every place after 1, 4 and 10 finds. In 20, half a second's
+  drag under a nose always fills that nose and no other.
+- **All 72 shapes:** he matches his copy, and a tap anywhere on the solid paint of either counts.
+  Hint's ring can leave out some of his tail as the mountain, the castle or the cloud, but never
+  the middle of his belly.
+- **Not tried:** a real GPU, phone or screen reader, any browser but Chromium, or listening.
