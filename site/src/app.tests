@@ -1164,3 +1164,49 @@ test "after two finds, New inn, Back or a reload starts him with his whole tail"
   expect model.tale.disguise.shape == :lantern
   expect_tail(tab, model, 1)
 }
+
+// ## Getting to the painting, the words and the buttons
+
+fn open_on_touch_screen(width: Int, height: Int) -> BrowserTab {
+  tab = open_blank_tab()
+  tab.add_gpu()
+  tab.add_touch_screen()
+  tab.resize(width, height)
+  tab.set_gpu_drawing(false)
+  tab.visit("/?seed=7")
+  tab.set_frame_rate(5)
+  tab
+}
+
+// Leaves both fingers down, since a test's browser undoes its own zoom when they lift.
+fn spread_fingers(tab: BrowserTab, target: Str, from: Vec2, to: Vec2) {
+  tab.finger_down(target, F64(from.x), F64(from.y))
+  tab.finger_down(target, F64(to.x), F64(to.y), finger: 2)
+  beyond = from.mix(to, 3)
+  tab.finger_move(target, F64(beyond.x), F64(beyond.y), finger: 2)
+}
+
+fn lift_fingers(tab: BrowserTab) {
+  tab.finger_up()
+  tab.finger_up(finger: 2)
+}
+
+test "a pinch on the words and a flick down leave the sheet, the caption and the buttons in sight" {
+  set_time_limit(12m)
+  (tab, words) = (open_on_touch_screen(390, 700), css(".words"))
+  wait(1s)
+  before = tab.bounding_boxes(css("canvas, [role=status], button"))
+  spread_fingers(tab, words, vec2(100, 40), vec2(160, 40))
+  tab.finger_move(words, 100.0, 200.0)
+  tab.finger_move(words, 280.0, 200.0, finger: 2)
+  expect tab.bounding_boxes(css("canvas, [role=status], button")) == before
+  lift_fingers(tab)
+
+  tab.set_gpu_drawing(true)
+  wait(400ms)
+  expect shows_whole_sheet(tab)
+  spread_fingers(tab, css("canvas"), vec2(165, 220), vec2(205, 220))
+  lift_fingers(tab)
+  wait(400ms)
+  expect not shows_whole_sheet(tab)
+}
