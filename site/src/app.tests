@@ -1182,7 +1182,8 @@ fn open_on_touch_screen(width: Int, height: Int) -> BrowserTab {
 fn spread_fingers(tab: BrowserTab, target: Str, from: Vec2, to: Vec2) {
   tab.finger_down(target, F64(from.x), F64(from.y))
   tab.finger_down(target, F64(to.x), F64(to.y), finger: 2)
-  beyond = from.mix(to, 3)
+  box = tab.bounding_box(target)
+  beyond = from.mix(to, 3).max(vec2(1, 1)).min(vec2(F32(box.width), F32(box.height)) - 1)
   tab.finger_move(target, F64(beyond.x), F64(beyond.y), finger: 2)
 }
 
@@ -1209,4 +1210,23 @@ test "a pinch on the words and a flick down leave the sheet, the caption and the
   lift_fingers(tab)
   wait(400ms)
   expect not shows_whole_sheet(tab)
+}
+
+// The painting keeps every gesture that begins on it, so an enlarged page could be lost behind it.
+test "wherever two fingers are spread, on any screen, the page stays as large as it was" {
+  set_time_limit(12m)
+  (width, height) = each((390, 700), (667, 331), (1024, 768))
+  (tab, page) = (open_on_touch_screen(width, height), css("main"))
+  wait(1s)
+  before = tab.bounding_box(page)
+  parts = tab.bounding_boxes(css("canvas, p, small, dl, button"))
+  middles = parts.map(part => vec2(F32(part.x + part.width / 2), F32(part.y + part.height / 2)))
+  margins = [vec2(3, F32(height - 3)), vec2(F32(width / 2), F32(height - 3))]
+  for from in middles + margins {
+    for to in [from + vec2(30, 0), middles[0] - vec2(0, 30), middles[1] - vec2(30, 0)] {
+      spread_fingers(tab, page, from, to)
+      expect tab.bounding_box(page) == before
+      tab.cancel_touch()
+    }
+  }
 }
