@@ -10,7 +10,9 @@ take about a quarter of an hour if you only watch, the inn is furnished and the 
 
 - **Drag or tap** to shed pollen under a nose. The guest that you choose decides his next size.
 - **Tap whatever has a tail** to catch him. *Hint* zooms out, and rings the part that he's in.
-- **Scroll or pinch** to look closer, and move about with two fingers or the right button.
+- **Scroll or pinch** to look closer, and move about with two fingers or the right button. Fingers
+  on the words enlarge nothing. If the browser has enlarged the whole page anyway, as it does for a
+  trackpad, a pinch, a finger's drag or the wheel moves the page until all of it shows again.
 - **By keyboard,** Tab to the painting. The arrows move a cross, which the view follows, Enter or
   Space taps there, and `+`, `-` and `0` zoom.
 - *Breeze* sends pollen to someone, *Sound* lets you hear it, and *New inn* starts a fresh sheet.

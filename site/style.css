@@ -4,9 +4,14 @@ body { font: 17px/1.3 "Iowan Old Style", "Palatino Linotype", Palatino, Georgia,
 
 main { position: fixed; inset: 0; display: grid; grid-template: minmax(0, 1fr) auto / minmax(0, 1fr); }
 .painting { position: relative; }
-canvas { display: block; width: 100%; height: 100%; touch-action: none; cursor: pointer; outline-offset: -2px; }
+canvas { display: block; width: 100%; height: 100%; cursor: pointer; outline-offset: -2px; }
 .cross { position: absolute; translate: -50% -50%; color: #211d1c; filter: drop-shadow(0 0 1px #fffbef) drop-shadow(0 0 1px #fffbef); pointer-events: none; }
 .cross svg { display: block; width: 28px; height: 28px; }
+
+/* The painting keeps every gesture, so an enlarged page could be lost behind it. Fingers can't enlarge the page, and if something else does, the browser gets them back. */
+main * { touch-action: pan-y; }
+canvas { touch-action: none; }
+.enlarged * { touch-action: auto; }
 
 footer { display: flex; align-items: center; gap: 0.6rem 1rem; padding: 0.2rem max(1rem, 3vw) 0.6rem; }
 .stacked { display: grid; }

@@ -17,6 +17,20 @@ task start_afresh_if_kept {
   Nav.reload()
 }
 
+// Whether the browser is showing only part of the page, as it does after a pinch on a trackpad.
+var is_enlarged = false
+
+fn watch_for_enlarging(page: HTMLElement) {
+  screen = window.visual_viewport else return
+  measure(page, screen)
+  screen.on_resize(_ => measure(page, screen))
+}
+
+// The page's width has been rounded.
+fn measure(page: HTMLElement, screen: VisualViewport) {
+  @is_enlarged = screen.width < F64(page.client_width - 1)
+}
+
 // The seed is kept in the address, so that an inn can be shared or visited again.
 view Page(edit seed: Int? = none) at "/" {
   var screen: HTMLCanvasElement? = none
@@ -39,7 +53,7 @@ view Page(edit seed: Int? = none) at "/" {
   }
 
   <title>"The Inn of Sneezes"</title>
-  <main>
+  <main class.enlarged={@is_enlarged} on.mount={watch_for_enlarging(element)}>
     <div class="painting">
       <canvas
         role="img"
@@ -60,7 +74,12 @@ view Page(edit seed: Int? = none) at "/" {
         }
         on.keyup={show_cross(event)}
         on.blur={@is_aiming = false}
-        on.wheel.prevent={controls.look(gestures.wheel(event, always_zooms: true))}
+        on.wheel={
+          if not @is_enlarged {
+            event.prevent_default()
+            controls.look(gestures.wheel(event, always_zooms: true))
+          }
+        }
       ></canvas>
       if @is_aiming { <Cross/> }
     </div>
