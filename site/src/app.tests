@@ -24,10 +24,17 @@ with test_tabs
 const seed = 1
 
 // The GPU is drawn in software, so these tests run few frames, and draw only when they look.
-fn open_inn(number: Int = seed) -> BrowserTab {
+fn open_inn(number: Int = seed) -> BrowserTab { visit_inn(open_blank_tab(), number, 1200, 720) }
+
+fn open_on_touch_screen(width: Int, height: Int) -> BrowserTab {
   tab = open_blank_tab()
+  tab.add_touch_screen()
+  visit_inn(tab, 7, width, height)
+}
+
+fn visit_inn(tab: BrowserTab, number: Int, width: Int, height: Int) -> BrowserTab {
   tab.add_gpu()
-  tab.resize(1200, 720)
+  tab.resize(width, height)
   tab.set_gpu_drawing(false)
   tab.visit("/?seed={number}")
   tab.set_frame_rate(5)
@@ -1167,17 +1174,6 @@ test "after two finds, New inn, Back or a reload starts him with his whole tail"
 
 // ## Getting to the painting, the words and the buttons
 
-fn open_on_touch_screen(width: Int, height: Int) -> BrowserTab {
-  tab = open_blank_tab()
-  tab.add_gpu()
-  tab.add_touch_screen()
-  tab.resize(width, height)
-  tab.set_gpu_drawing(false)
-  tab.visit("/?seed=7")
-  tab.set_frame_rate(5)
-  tab
-}
-
 // Leaves both fingers down, since a test's browser undoes its own zoom when they lift.
 fn spread_fingers(tab: BrowserTab, target: Str, from: Vec2, to: Vec2) {
   tab.finger_down(target, F64(from.x), F64(from.y))
@@ -1229,4 +1225,35 @@ test "wherever two fingers are spread, on any screen, the page stays as large as
       tab.cancel_touch()
     }
   }
+}
+
+// ## A finger's reach
+
+// At 390 by 700, a pixel is this many of the paper's units.
+const phone_pixel: F32 = 1788.0 / 390
+
+fn touch(tab: BrowserTab, point: Vec2) {
+  (x, y) = on_screen(tab, point)
+  tab.finger_down(css("canvas"), x, y)
+  tab.finger_up()
+}
+
+test "on a phone, a finger catches the lantern from 10 pixels below, and a mouse doesn't" {
+  set_time_limit(12m)
+  tab = open_on_touch_screen(390, 700)
+  middle = World(7).plan.likeness(Thing { place: 1, shape: :lantern }).belly.center
+  (near, far) = (middle + vec2(0, 10 * phone_pixel), middle + vec2(0, 30 * phone_pixel))
+  wait(29s)
+  tab.set_gpu_drawing(true)
+  wait(400ms)
+  before = colors_near(tab, far, 14)
+  touch(tab, far)
+  tap(tab, near)
+  wait(200ms)
+  expect count_changes(before, colors_near(tab, far, 14)) >= 5
+  expect tab.has_text(css("b"), "found 0 times")
+
+  touch(tab, near)
+  wait(200ms)
+  expect tab.is_visible("Found him! He insists that he's a lantern.")
 }
