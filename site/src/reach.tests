@@ -1,0 +1,109 @@
+// How near a tap has to be. These go from a pixel of the screen to what the visit says.
+import shading { Vec2, vec2 }
+import ./eye
+import ./hand { Hand }
+import ./sheet { View }
+import ./strokes { Stroke }
+import ./visit { Event, Visit, run_to }
+import ./world { News }
+
+// Points along the sides of his solid strokes, at most a unit apart.
+fn edges_of(paint: [Stroke]) -> List<Vec2> {
+  var points = List<Vec2>()
+  for stroke in paint {
+    (from, to) = (stroke.from, stroke.to)
+    corners = [
+      from.center - from.reach,
+      from.center + from.reach,
+      to.center + to.reach,
+      to.center - to.reach,
+    ]
+    for k, start in corners {
+      end = corners[(k + 1) % 4]
+      count = (end - start).length().to_int_clamped(0, 9999) + 1
+      for step in 0..count { points.push(start.mix(end, F32(step) / F32(count))) }
+    }
+  }
+
+  points
+}
+
+// It may be up to half a unit too far.
+fn distance_to(paint: [Stroke], edges: [Vec2], point: Vec2) -> F32 {
+  if eye.is_painted(paint, point) { return 0 }
+  edges.map(edge => (edge - point).length()).min() else panic("he has no paint")
+}
+
+// Returns what the tap found.
+fn tap(edit visit: Visit, edit hand: Hand, pixel: Vec2, is_finger: Bool) -> News? {
+  event = PointerEvent { x: F64(pixel.x), y: F64(pixel.y), touch: is_finger }
+  hand.press(event)
+  at = hand.lift(event) else panic("that wasn't a tap")
+  match try visit.tap(at) {
+    :tale(news) => news
+    :round_over(outcome) => outcome.tap
+    else => panic("a tap can't do that")
+  }
+}
+
+fn after_sneezes(seed: Int, sneezes: Int, is_in_game: Bool) -> Visit {
+  var visit = Visit(seed)
+  while not visit.inn.is_open()
+      or visit.inn.tale.shed.size < sneezes
+      or visit.inn.tanuki.is_flying() {
+    _ = visit.step()
+  }
+
+  if is_in_game {
+    _ = visit.start_game()
+    run_to(edit visit, :seeking)
+  }
+
+  visit
+}
+
+test "on any screen at any zoom, a finger that would miss catches him from within 12 pixels" (
+  seed: Int,
+  sneezes: u8,
+  is_in_game: Bool,
+  width: u8,
+  height: u8,
+  zoom: u8,
+) {
+  set_time_limit(5m)
+  visit = after_sneezes(seed, sneezes % 24, is_in_game)
+  (him, story) = (visit.inn.tanuki, visit.inn.tale)
+  paint = him.strokes().filter(stroke => stroke.paint.bleed == 0)
+  edges = edges_of(paint)
+
+  window = vec2(320 + 6 * F32(width), 80 + 4 * F32(height))
+  var hand = Hand()
+  hand.resize(window)
+  hand.viewpoint = View { center: him.belly().center, zoom: 1 + F32(zoom % 5) }
+  camera = hand.viewpoint.camera(window)
+  units_in_pixel = camera.size.x / window.x
+  radius = visit.inn.plan.place_of(story.disguise).radius() + 24 * units_in_pixel
+  for point in eye.points_near(him.belly().center, radius, count: 24) {
+    pixel = (point - camera.top_left) / units_in_pixel
+    at = hand.viewpoint.point_under(window, pixel)
+    var clicked = copy visit, touched = copy visit
+    (by_mouse, by_finger) =
+      (tap(edit clicked, edit hand, pixel, false), tap(edit touched, edit hand, pixel, true))
+
+    // The mouse finds what's under it. So does a finger, if anything is.
+    under: News? = if him.is_touched(at) {
+      :caught(story.disguise.shape)
+    } else {
+      visit.inn.plan.thing_at(at, story.copies()).map(thing => News.only_a_copy(thing.shape))
+    }
+
+    expect by_mouse == under
+    distance = distance_to(paint, edges, at)
+    if under is not none or distance > 12 * units_in_pixel + 0.51 {
+      expect by_finger == under and touched.game == clicked.game
+    } else if distance < 12 * units_in_pixel - 0.01 {
+      expect by_finger == :caught(story.disguise.shape) and touched.inn.finds == 1
+      expect not is_in_game or touched.game?.total() == 40
+    }
+  }
+}
