@@ -9,7 +9,8 @@ take about a quarter of an hour if you only watch, the inn is furnished and the 
     stet test   # the page's tests draw on a software GPU, and take 10 to 15 minutes
 
 - **Drag or tap** to shed pollen under a nose. The guest that you choose decides his next size.
-- **Tap whatever has a tail** to catch him. *Hint* zooms out, and rings the part that he's in.
+- **Tap whatever has a tail** to catch him. A finger that touches no copy catches him from within 12
+  pixels of his paint, at any zoom. *Hint* zooms out, and rings the part that he's in.
 - **Scroll or pinch** to look closer, and move about with two fingers or the right button. Fingers
   on the words enlarge nothing. If the browser has enlarged the whole page anyway, as it does for a
   trackpad, a pinch, a finger's drag or the wheel moves the page until all of it shows again.

@@ -11,6 +11,7 @@ import ./learning { await_landing }
 import ./likeness { Likeness }
 import ./narrator
 import ./pigments
+import ./reach { distance_to, edges_of }
 import ./scenery
 import ./sheet { View }
 import ./tail { ends_of_whole_tail }
@@ -1256,4 +1257,31 @@ test "on a phone, a finger catches the lantern from 10 pixels below, and a mouse
   touch(tab, near)
   wait(200ms)
   expect tab.is_visible("Found him! He insists that he's a lantern.")
+}
+
+// A point that's this many of a phone's pixels from his paint, and touches no copy.
+fn clear_of_copies(inn: World, pixels: F32) -> Vec2 {
+  paint = inn.tanuki.strokes().filter(stroke => stroke.paint.bleed == 0)
+  edges = edges_of(paint)
+  points_near(inn.tanuki.belly().center, 250, count: 400).first_where(point => {
+    (distance_to(paint, edges, point) / phone_pixel - pixels).abs() < 0.5
+      and inn.plan.thing_at(point, inn.tale.copies()) is none
+  }) else panic("there's no such point")
+}
+
+test "in a game on a phone, a finger scores from 10 pixels, and from 20 it costs nothing" {
+  set_time_limit(12m)
+  (tab, model) = (open_on_touch_screen(390, 700), in_first_round())
+  wait(25s)
+  tab.tap("Hide and seek")
+  wait_for_round(tab, 1)
+  touch(tab, clear_of_copies(model.inn, 20))
+  wait(1.2s)
+  expect board(tab) == "1 of 5, 39, 0"
+  touch(tab, first_copy(model))
+  wait(200ms)
+  expect board(tab) == "1 of 5, 34, 0"
+  touch(tab, clear_of_copies(model.inn, 10))
+  wait(200ms)
+  expect board(tab) == "1 of 5, 34, 34"
 }

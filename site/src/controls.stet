@@ -5,8 +5,8 @@ import extra/gestures { Motion }
 import ./hand { Hand }
 import ./sheet { View }
 
-// Places are in the paper's units.
-pub type Request = tap(Vec2) | breeze | hint | start_game | stop_game | catch_up(absence: Duration)
+// Places and distances are in the paper's units.
+pub type Request = tap(at: Vec2, reach: F32) | breeze | hint | start_game | stop_game | catch_up(absence: Duration)
 
 pub var hand = Hand()
 
@@ -49,13 +49,13 @@ pub fn press(event: PointerEvent) { @hand.press(event) }
 pub fn move(event: PointerEvent) { @hand.move(event) }
 
 pub fn lift(event: PointerEvent) {
-  if @hand.lift(event) is some(at) { ask(:tap(at)) }
+  if @hand.lift(event) is some(at) { ask(:tap(at, @hand.reach_of(event))) }
 }
 
 pub fn cancel(event: PointerEvent) { @hand.cancel(event) }
 
 pub fn press_key(event: KeyEvent) {
-  if @hand.press_key(event) is some(at) { ask(:tap(at)) }
+  if @hand.press_key(event) is some(at) { ask(:tap(at, 0)) }
 }
 
 pub fn look(motion: Motion) { @hand.look(motion) }

@@ -7,6 +7,9 @@ import ./sheet { View }
 // In the paper's units. It's too short to step over the smallest shape.
 const arrow_stride: F32 = 20
 
+// In pixels. A finger hides what's under it, so it may miss him by this much.
+const finger_reach: F32 = 12
+
 // `held` is where one finger or the mouse is held down, shedding pollen. `window` is the canvas's
 // size, in the units of pointer events.
 pub type Hand {
@@ -40,6 +43,11 @@ pub fn Hand.move(edit self, event: PointerEvent) {
 pub fn Hand.lift(edit self, event: PointerEvent) -> Vec2? {
   @held = none
   if @pointers.lift(event) and event.button == 0 { @on_paper(event) } else { none }
+}
+
+// How far from his paint this pointer's tap can catch him, in the paper's units.
+pub fn Hand.reach_of(self, event: PointerEvent) -> F32 {
+  if event.touch { finger_reach * @viewpoint.camera(@window).size.x / @window.x } else { 0 }
 }
 
 pub fn Hand.cancel(edit self, event: PointerEvent) {

@@ -8,7 +8,7 @@ import ./visit { Event, Visit, run_to }
 import ./world { News }
 
 // Points along the sides of his solid strokes, at most a unit apart.
-fn edges_of(paint: [Stroke]) -> List<Vec2> {
+pub fn edges_of(paint: [Stroke]) -> List<Vec2> {
   var points = List<Vec2>()
   for stroke in paint {
     (from, to) = (stroke.from, stroke.to)
@@ -29,7 +29,7 @@ fn edges_of(paint: [Stroke]) -> List<Vec2> {
 }
 
 // It may be up to half a unit too far.
-fn distance_to(paint: [Stroke], edges: [Vec2], point: Vec2) -> F32 {
+pub fn distance_to(paint: [Stroke], edges: [Vec2], point: Vec2) -> F32 {
   if eye.is_painted(paint, point) { return 0 }
   edges.map(edge => (edge - point).length()).min() else panic("he has no paint")
 }
@@ -39,7 +39,7 @@ fn tap(edit visit: Visit, edit hand: Hand, pixel: Vec2, is_finger: Bool) -> News
   event = PointerEvent { x: F64(pixel.x), y: F64(pixel.y), touch: is_finger }
   hand.press(event)
   at = hand.lift(event) else panic("that wasn't a tap")
-  match try visit.tap(at) {
+  match try visit.tap(at, reach: hand.reach_of(event)) {
     :tale(news) => news
     :round_over(outcome) => outcome.tap
     else => panic("a tap can't do that")
@@ -106,4 +106,30 @@ test "on any screen at any zoom, a finger that would miss catches him from withi
       expect not is_in_game or touched.game?.total() == 40
     }
   }
+}
+
+test "on a phone, a tap on a copy costs 5 seconds, even within 12 pixels of him" {
+  set_time_limit(3m)
+  var visit = after_sneezes(7, 41, true), hand = Hand()
+  (window, inn) = (vec2(390, 454), copy visit.inn)
+  hand.resize(window)
+  camera = hand.viewpoint.camera(window)
+  units_in_pixel = camera.size.x / window.x
+  paint = inn.tanuki.strokes().filter(stroke => stroke.paint.bleed == 0)
+  edges = edges_of(paint)
+  on_copy = eye.points_near(inn.tanuki.belly().center, 120, count: 200).first_where(point => {
+    inn.plan.thing_at(point, inn.tale.copies()) is not none
+      and 3 < distance_to(paint, edges, point) / units_in_pixel < 11
+  }) else panic("no copy is near him")
+
+  pixel = (on_copy - camera.top_left) / units_in_pixel
+  expect tap(edit visit, edit hand, pixel, true) is some(:only_a_copy(_))
+  expect visit.game?.seconds_left() == 35 and visit.inn.finds == 0
+}
+
+test "however far a tap reaches, he can't be caught before he's painted, or in the air" {
+  var visit = Visit(7)
+  expect visit.tap(visit.inn.tanuki.belly().center, reach: 2000) is none
+  while not visit.inn.tanuki.is_flying() { _ = visit.step() }
+  expect visit.tap(visit.inn.tanuki.belly().center, reach: 2000) is none
 }

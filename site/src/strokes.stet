@@ -80,10 +80,33 @@ pub fn are_touched(strokes: [Stroke], point: Vec2) -> Bool {
   strokes.any(stroke => stroke.paint.bleed == 0 and stroke.distance_to(point) < 9)
 }
 
+// Whether any such paint is less than `distance` from a point.
+pub fn are_within(strokes: [Stroke], distance: F32, point: Vec2) -> Bool {
+  strokes.any(stroke => stroke.paint.bleed == 0 and stroke.gap_to(point) < distance)
+}
+
+// How far a point is from the nearest part of the stroke.
+fn Stroke.gap_to(self, point: Vec2) -> F32 {
+  if @contains(point) { return 0 }
+  corners = @corners_from(point)
+  var gap = corners[0].length()
+  for k in 0..4 {
+    (start, side) = (corners[k], corners[(k + 1) % 4] - corners[k])
+    along = (-start.dot(side) / max(side.length_squared(), 1e-6)).clamp(0, 1)
+    gap = min(gap, (start + side * along).length())
+  }
+
+  gap
+}
+
+fn Stroke.corners_from(self, point: Vec2) -> [Vec2; 4] {
+  (from, to) = (@from.center - point, @to.center - point)
+  [from - @from.reach, from + @from.reach, to + @to.reach, to - @to.reach]
+}
+
 // A point is inside if a ray from it crosses the stroke's sides an odd number of times.
 fn Stroke.contains(self, point: Vec2) -> Bool {
-  (from, to) = (@from.center - point, @to.center - point)
-  corners = [from - @from.reach, from + @from.reach, to + @to.reach, to - @to.reach]
+  corners = @corners_from(point)
   var is_inside = false
   for k in 0..4 {
     (a, b) = (corners[k], corners[(k + 1) % 4])

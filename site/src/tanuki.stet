@@ -114,6 +114,10 @@ pub fn Tanuki.is_touched(self, point: Vec2) -> Bool {
   not @is_flying() and strokes.are_touched(@strokes(), point)
 }
 
+pub fn Tanuki.is_within(self, distance: F32, point: Vec2) -> Bool {
+  not @is_flying() and strokes.are_within(@strokes(), distance, point)
+}
+
 pub spec fn Tanuki.is_at_most_startled(self, before: Tanuki) -> Bool {
   identical(self, Tanuki { ..before, since_fright: @since_fright })
 }

@@ -102,7 +102,7 @@ fn wait_for_gpu(edit visit: Visit) {
 
 fn obey(edit visit: Visit, request: Request) {
   match request {
-    :tap(at) => if visit.tap(at) is some(event) { tell(event) }
+    :tap(at, reach) => if visit.tap(at, reach: reach) is some(event) { tell(event) }
     :breeze => visit.call_breeze()
     :hint => {
       if visit.takes_hints() { controls.zoom_out() }

@@ -76,9 +76,9 @@ pub fn Visit.call_breeze(edit self) {
   if not @is_playing() { @inn.call_breeze() }
 }
 
-pub fn Visit.tap(edit self, at: Vec2) -> Event? {
+pub fn Visit.tap(edit self, at: Vec2, reach: F32 = 0) -> Event? {
   // A tap on him while he's sought scores the seconds left, and no other tap scores.
-  claim if old @game is some(was) and was.phase == :seeking and old @inn.tanuki.is_touched(at) {
+  claim if old @game is some(was) and was.phase == :seeking and (old @inn).is_caught_by(at, reach) {
     @score() == old @score() + was.seconds_left() and @phase() == :ringed
   } else {
     @score() == old @score()
@@ -87,9 +87,9 @@ pub fn Visit.tap(edit self, at: Vec2) -> Event? {
   claim if old @is_playing() and old @phase() != :seeking { identical(self, old self) }
   claim if old @is_playing() { World.shed_pollen never called }
 
-  edit now = @game else return :tale(try @inn.tap(at))
+  edit now = @game else return :tale(try @inn.tap(at, reach: reach))
   if now.phase != :seeking { return none }
-  news = try @inn.accuse(at)
+  news = try @inn.accuse(at, reach: reach)
   if news is :caught(_) { now.win() } else { now.charge(game.cost_of_copy) }
   if now.phase == :seeking { :tale(news) } else { end_round(edit @inn, now, tap: news) }
 }

@@ -125,28 +125,36 @@ pub fn World.shed_pollen(edit self, at: Vec2) { @pollen.shed(edit @dice, at, Vec
 pub fn World.call_breeze(edit self) { @breeze.rise() }
 
 // A tap accuses whatever is there of being the tanuki. Anywhere else, it's a puff of pollen.
-pub fn World.tap(edit self, at: Vec2) -> News? {
+pub fn World.tap(edit self, at: Vec2, reach: F32 = 0) -> News? {
   claim @counts_each_disguise_once(old self, result)
 
-  if @accuse(at) is some(news) { return news }
+  if @accuse(at, reach: reach) is some(news) { return news }
 
   for _ in 0..grains_in_puff { @shed_pollen(at) }
   none
 }
 
 // A tap without the pollen.
-pub fn World.accuse(edit self, at: Vec2) -> News? {
-  claim (result is some(:caught(_))) == (old @is_open() and old @tanuki.is_touched(at))
+pub fn World.accuse(edit self, at: Vec2, reach: F32 = 0) -> News? {
+  claim (result is some(:caught(_))) == (old self).is_caught_by(at, reach)
   claim @counts_each_disguise_once(old self, result)
 
-  if @is_open() and @tanuki.is_touched(at) {
+  thing = @plan.thing_at(at, @tale.copies())
+  is_near_miss = thing is none and @tanuki.is_within(reach, at)
+  if @is_open() and (is_near_miss or @tanuki.is_touched(at)) {
     @tanuki.startle()
     if not replace(edit @is_found, true) { @finds += 1 }
     @ring_him(flourish.usual_lifetime)
     return :caught(@tale.disguise.shape)
   }
 
-  :only_a_copy((try @plan.thing_at(at, @tale.copies())).shape)
+  :only_a_copy((try thing).shape)
+}
+
+// A tap's `reach` counts only where it touches no copy.
+pub spec fn World.is_caught_by(self, at: Vec2, reach: F32) -> Bool {
+  is_on_a_copy = @plan.thing_at(at, @tale.copies()) is not none
+  @is_open() and (@tanuki.is_touched(at) or (not is_on_a_copy and @tanuki.is_within(reach, at)))
 }
 
 spec fn World.counts_each_disguise_once(self, before: World, answer: News?) -> Bool {
