@@ -1228,6 +1228,15 @@ test "wherever two fingers are spread, on any screen, the page stays as large as
   }
 }
 
+test "in a short window the painting has half of the height" {
+  set_time_limit(12m)
+  tab = open_inn(number: 7)
+  for (width, height) in [(667, 331), (546, 260), (455, 217), (341, 162)] {
+    tab.resize(width, height)
+    expect tab.bounding_box(css("canvas")).height >= F64(height) / 2
+  }
+}
+
 // ## A finger's reach
 
 // At 390 by 700, a pixel is this many of the paper's units.
