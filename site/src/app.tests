@@ -1237,6 +1237,31 @@ test "in a short window the painting has half of the height" {
   }
 }
 
+// Each part's top shows once the wheel has gone up, and its bottom once the wheel has gone down.
+fn expect_in_reach(tab: BrowserTab, parts: Str, width: Int, height: Int) {
+  painting = tab.bounding_box(css("canvas"))
+  expect painting.y == 0 and painting.width == F64(width) and painting.height >= F64(height) / 2
+  tab.scroll_by(css("footer"), 0.0, -999.0)
+  for part in tab.bounding_boxes(parts) {
+    expect part.x >= 0 and part.x + part.width <= F64(width) and part.y >= painting.height
+  }
+
+  tab.scroll_by(css("footer"), 0.0, 999.0)
+  for part in tab.bounding_boxes(parts) { expect part.y + part.height <= F64(height) }
+  expect tab.bounding_box(css("canvas")) == painting
+}
+
+test "in any window from 320 by 160 up, the painting has half, and the rest is in reach" {
+  set_time_limit(12m)
+  tab = open_inn(number: 7)
+  for width in [320, 341, 375, 455, 546, 667, 860, 861, 1024, 1366, 2560] {
+    for height in [160, 199, 260, 331, 440, 568, 720, 1440] {
+      tab.resize(width, height)
+      expect_in_reach(tab, css("footer *"), width, height)
+    }
+  }
+}
+
 // ## A finger's reach
 
 // At 390 by 700, a pixel is this many of the paper's units.
