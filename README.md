@@ -16,6 +16,8 @@ take about a quarter of an hour if you only watch, the inn is furnished and the 
   trackpad, a pinch, a finger's drag or the wheel moves the page until all of it shows again.
 - **By keyboard,** Tab to the painting. The arrows move a cross, which the view follows, Enter or
   Space taps there, and `+`, `-` and `0` zoom.
+- **In a short window,** from 320 by 160 up, the painting keeps half of the height. The words and
+  buttons scroll under it if they need more.
 - *Breeze* sends pollen to someone, *Sound* lets you hear it, and *New inn* starts a fresh sheet.
   The seed is in the address, as in `/?seed=7`, and Back paints the last inn again.
 

@@ -2,7 +2,7 @@
 html, body { margin: 0; height: 100%; overflow: hidden; }
 body { font: 17px/1.3 "Iowan Old Style", "Palatino Linotype", Palatino, Georgia, serif; color: #f3ead3; background: #202a38; }
 
-main { position: fixed; inset: 0; display: grid; grid-template: minmax(0, 1fr) auto / minmax(0, 1fr); }
+main { position: fixed; inset: 0; display: grid; grid-template: minmax(50%, 1fr) auto / minmax(0, 1fr); }
 .painting { position: relative; }
 canvas { display: block; width: 100%; height: 100%; cursor: pointer; outline-offset: -2px; }
 .cross { position: absolute; translate: -50% -50%; color: #211d1c; filter: drop-shadow(0 0 1px #fffbef) drop-shadow(0 0 1px #fffbef); pointer-events: none; }
@@ -13,11 +13,16 @@ main * { touch-action: pan-y; }
 canvas { touch-action: none; }
 .enlarged * { touch-action: auto; }
 
-footer { display: flex; align-items: center; gap: 0.6rem 1rem; padding: 0.2rem max(1rem, 3vw) 0.6rem; }
+/* It scrolls if it needs more than half of the window. */
+footer { display: flex; align-items: safe center; gap: 0.6rem 1rem; padding: 0.2rem max(1rem, 3vw) 0.6rem; overflow-y: auto; overflow-anchor: none; scrollbar-width: thin; scrollbar-color: #9e8045 transparent; }
+/* A phone hides the scroll bar, so a glow says that there's more. The end of the footer covers it. */
+footer { background: linear-gradient(#202a38, #202a38) bottom / 100% 2rem no-repeat local, linear-gradient(transparent, #9e804588) bottom / 100% 0.6rem no-repeat; }
 .stacked { display: grid; }
 .stacked > * { grid-area: 1 / 1; align-self: end; }
 .spacer { visibility: hidden; }
 .words { flex: 1; min-width: 0; }
+/* Where they scroll, the words show first, and not the room that's kept above them. */
+.words > :not(.spacer) { position: sticky; bottom: 0; }
 .words p { margin: 0; font-size: 1.15em; font-style: italic; }
 .words small { font-size: 0.8em; color: #aab2bf; }
 .words b { font-weight: normal; color: #e2c27c; white-space: nowrap; }

@@ -564,14 +564,20 @@ test "Back returns to each inn that New inn left" {
   wait_for(tab, "Found him! He insists that he's a kettle.")
 }
 
+// The window is 568 pixels tall. In the narrowest they need more than half of that, and scroll.
+fn expect_to_fit(tab: BrowserTab, width: Int) {
+  if width < 380 { return expect_in_reach(tab, width, 568) }
+  for part in tab.bounding_boxes(css("footer *")) {
+    expect part.x >= 0 and part.x + part.width <= F64(width) and part.y + part.height <= 568
+  }
+}
+
 test "the buttons and words fit in the window, at any width from a narrow phone's up" {
   set_time_limit(12m)
   tab = open_inn()
   for width in 280..=1300 by 20 {
     tab.resize(width, 568)
-    for part in tab.bounding_boxes(css("footer *")) {
-      expect part.x >= 0 and part.x + part.width <= F64(width) and part.y + part.height <= 568
-    }
+    expect_to_fit(tab, width)
   }
 }
 
@@ -1043,9 +1049,7 @@ test "a game's words and buttons fit at any width, and don't move the painting" 
   for width in 280..=1300 by 20 {
     tab.resize(width, 568)
     expect not tab.overflows_horizontally(css("dl"))
-    for part in tab.bounding_boxes(css("footer *")) {
-      expect part.x >= 0 and part.x + part.width <= F64(width) and part.y + part.height <= 568
-    }
+    expect_to_fit(tab, width)
   }
 }
 
@@ -1238,8 +1242,8 @@ test "in a short window the painting has half of the height" {
 }
 
 // Each part's top shows once the wheel has gone up, and its bottom once the wheel has gone down.
-fn expect_in_reach(tab: BrowserTab, parts: Str, width: Int, height: Int) {
-  painting = tab.bounding_box(css("canvas"))
+fn expect_in_reach(tab: BrowserTab, width: Int, height: Int) {
+  (painting, parts) = (tab.bounding_box(css("canvas")), css("footer *"))
   expect painting.y == 0 and painting.width == F64(width) and painting.height >= F64(height) / 2
   tab.scroll_by(css("footer"), 0.0, -999.0)
   for part in tab.bounding_boxes(parts) {
@@ -1257,8 +1261,69 @@ test "in any window from 320 by 160 up, the painting has half, and the rest is i
   for width in [320, 341, 375, 455, 546, 667, 860, 861, 1024, 1366, 2560] {
     for height in [160, 199, 260, 331, 440, 568, 720, 1440] {
       tab.resize(width, height)
-      expect_in_reach(tab, css("footer *"), width, height)
+      expect_in_reach(tab, width, height)
     }
+  }
+}
+
+fn is_in_sight(tab: BrowserTab, target: Str) -> Bool {
+  (part, panel) = (tab.bounding_box(target), tab.bounding_box(css("footer")))
+  part.y > panel.y - 1 and part.y + part.height < panel.y + panel.height + 1
+}
+
+type Means = finger | mouse | keys
+
+// Scrolls a little at a time until the target shows. `way` is 1 for down, and -1 for up.
+fn scroll_to(tab: BrowserTab, target: Str, means: Means, way: F64) {
+  panel = css("footer")
+  for _ in 0..20 {
+    if is_in_sight(tab, target) { return }
+    match means {
+      :finger => {
+        tab.finger_down(panel, 100.0, 40.0)
+        tab.finger_move(panel, 100.0, 40 - 38 * way)
+        tab.finger_up()
+      }
+      :mouse => tab.scroll_by(panel, 0.0, 25 * way)
+      :keys => tab.press(if way > 0 { "tab" } else { "up" })
+    }
+  }
+
+  expect is_in_sight(tab, target)
+}
+
+fn press_button(tab: BrowserTab, name: Str, means: Means) {
+  scroll_to(tab, role(:button, name), means, 1)
+  match means {
+    :finger => tab.tap(name)
+    :mouse => tab.click(name)
+    :keys => tab.press_in(name, "enter")
+  }
+
+  wait(200ms)
+}
+
+test "in a short window, a finger, the mouse or the keys can get to each button and the caption" {
+  set_time_limit(12m)
+  (width, height) = each((667, 331), (546, 260), (455, 217), (341, 162))
+  (tab, caption) = (open_on_touch_screen(width, height), role(:status))
+  painting = tab.bounding_box(css("canvas"))
+  for means in Means.all {
+    expect is_in_sight(tab, caption)
+    tab.set_frame_rate(5)
+    expect becomes_true(30s, () => tab.is_enabled("Hide and seek"))
+    press_button(tab, "Hide and seek", means)
+    button = tab.bounding_box("Stop")
+    wait_for_round(tab, 1)
+    expect tab.bounding_box(css("canvas")) == painting and tab.bounding_box("Stop") == button
+    for name in ["Stop", "Breeze", "Hint", "Sound"] { press_button(tab, name, means) }
+    expect tab.is_visible("The game is stopped, and the tale goes on.")
+    expect tab.attribute("Sound", "aria-pressed")
+      == (if means == :mouse { "false" } else { "true" })
+    press_button(tab, "New inn", means)
+    expect tab.is_visible("Bare paper, and a wet brush.")
+    scroll_to(tab, caption, means, -1)
+    expect tab.bounding_box(css("canvas")) == painting
   }
 }
 
