@@ -1009,6 +1009,19 @@ test "the best outlasts a stopped game, a new inn and a reload, and only a highe
   expect best(tab) == "121"
 }
 
+test "Stop gives the total at once, and keeps it, when he's ringed for the last time" {
+  set_time_limit(12m)
+  tab = open_inn(number: 7)
+  var model = wait_until_painted(tab)
+  score(tab, edit model, [40, 40, 40, 40, 39])
+  wait(800ms)
+  tab.click("Stop")
+  wait(200ms)
+  total = "You scored 199 out of 200, which beats your best!"
+  expect tab.is_visible(total) and best(tab) == "199" and tab.is_enabled("Breeze")
+  expect not becomes_true(5s, () => not tab.is_visible(total))
+}
+
 test "a game works if the best can't be read or saved" {
   set_time_limit(12m)
   tab = open_inn(number: 7)
