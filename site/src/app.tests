@@ -952,11 +952,15 @@ test "a game drops the advice to try another nose, and Stop brings it back" {
 
 fn best(tab: BrowserTab) -> Text { tab.texts(css("dd")).last() else panic("there's no best") }
 
-// Waits until he has been painted in seed 7's inn, and returns a Visit that has come as far.
+fn seed_of(tab: BrowserTab) -> Int {
+  tab.address().strip_prefix("/?seed=")?.to_int() else panic("there's no seed")
+}
+
+// Waits until he has been painted, and returns a Visit that has come as far.
 fn wait_until_painted(tab: BrowserTab) -> Visit {
   tab.set_frame_rate(5)
   expect becomes_true(30s, () => tab.is_enabled("Hide and seek"))
-  var model = Visit(7)
+  var model = Visit(seed_of(tab))
   while not model.inn.is_open() { _ = model.step() }
   model
 }
@@ -1020,6 +1024,66 @@ test "Stop gives the total at once, and keeps it, when he's ringed for the last 
   total = "You scored 199 out of 200, which beats your best!"
   expect tab.is_visible(total) and best(tab) == "199" and tab.is_enabled("Breeze")
   expect not becomes_true(5s, () => not tab.is_visible(total))
+}
+
+// How the fifth round stands.
+type Fifth = still_seeking | caught | out_of_time | spent_on_hints | spent_on_copies
+
+test "however a game is left, it counts toward the best just when all five rounds have scored" {
+  set_time_limit(12m)
+  (fifth, way_out) = each(
+    (Fifth.caught, "New inn"),
+    (Fifth.caught, "Back"),
+    (Fifth.caught, "reload"),
+    (Fifth.out_of_time, "reload"),
+    (Fifth.spent_on_hints, "Stop"),
+    (Fifth.spent_on_copies, "New inn"),
+    (Fifth.still_seeking, "Stop"),
+    (Fifth.still_seeking, "reload"),
+  )
+
+  tab = open_inn()
+  tab.click("New inn")
+  wait(1s)
+  var model = wait_until_painted(tab)
+  score(tab, edit model, [40, 40, 40, 40])
+  wait_for_round(tab, 5)
+  run_to(edit model, :seeking)
+  match fifth {
+    :still_seeking => {}
+    :caught => tap(tab, him(model))
+    :out_of_time => {
+      tab.set_frame_rate(1)
+      wait(41s)
+    }
+    :spent_on_hints => for _ in 0..3 { tab.click("Hint") }
+    :spent_on_copies => for _ in 0..8 { tap(tab, first_copy(model)) }
+  }
+
+  wait(1s)
+  expect tab.has_text(role(:status), "Round 5 scores") == (fifth != :still_seeking)
+  match way_out {
+    "Back" => tab.back()
+    "reload" => tab.reload()
+    else => tab.click(way_out)
+  }
+
+  wait(1s)
+  total = match fifth {
+    :still_seeking => 0
+    :caught => 200
+    else => 160
+  }
+
+  if way_out == "Stop" and total == 0 {
+    expect tab.is_visible("The game is stopped, and the tale goes on.")
+  } else if way_out == "Stop" {
+    expect tab.is_visible("You scored {total} out of 200, which beats your best!")
+  }
+
+  expect best(tab) == "{total}"
+  tab.reload()
+  expect best(tab) == "{total}"
 }
 
 test "a game works if the best can't be read or saved" {
@@ -1182,7 +1246,7 @@ test "after two finds, New inn, Back or a reload starts him with his whole tail"
   if way_out == "reload" { tab.reload() } else { tab.click("New inn") }
   wait(1s)
   if way_out == "Back" { tab.back() }
-  model = World(tab.address().strip_prefix("/?seed=")?.to_int() else panic("there's no seed"))
+  model = World(seed_of(tab))
   wait_for(tab, "Everyone has a spring cold, and the kettle has a tail.")
   expect_tail(tab, model, 1)
   wait_for_next_disguise(tab, edit model)

@@ -59,7 +59,18 @@ pub fn Visit.start_game(edit self) -> Event? {
 }
 
 pub fn Visit.stop_game(edit self) -> Event? {
-  claim not @is_playing() and result is not some(:finished(_))
+  claim not @is_playing()
+
+  // It gives the total just when all five rounds have scored.
+  claim if old @game is some(was) {
+    if was.scores.size == 5 {
+      result is some(:finished(total)) and total == was.scores.sum()
+    } else {
+      result is some(:stopped)
+    }
+  } else {
+    result is none
+  }
 
   @game.take().map(_ => Event.stopped)
 }
