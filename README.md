@@ -36,7 +36,9 @@ Once he has been painted, *Hide and seek* starts a game of five rounds in this i
   *Hint* count only while you're seeking, and no caption says to try another nose. While the page is
   hidden or has no GPU, the game and the tale both wait, and that time isn't caught up.
 - **At the end** the caption gives your total out of 200, for five seconds at least, and this
-  browser remembers your best. *Stop*, *New inn*, Back or a reload ends a game, and sets no best.
+  browser remembers your best. The total counts as soon as the fifth round has its score, however
+  you leave, and *Stop* then gives it at once. Any earlier, *Stop*, *New inn*, Back or a reload ends
+  the game, and sets no best.
 
 ## He learns to tuck his tail in
 

@@ -1008,7 +1008,7 @@ test "the best outlasts a stopped game, a new inn and a reload, and only a highe
   score(tab, edit model, [24, 24, 24, 24, 24])
   expect_ending(tab, edit model, "You scored 120 out of 200.")
   score(tab, edit model, [24, 24, 25, 24, 24])
-  expect best(tab) == "120"
+  expect best(tab) == "121"
   expect_ending(tab, edit model, "You scored 121 out of 200, which beats your best!")
   expect best(tab) == "121"
 }
@@ -1106,8 +1106,10 @@ test "a higher best from another tab isn't overwritten, even if this one hasn't 
   set_time_limit(12m)
   tab = open_inn(number: 7)
   var model = wait_until_painted(tab)
+  is_before_last_score = each(true, false)
+  if is_before_last_score { tab.store(:local, "best", `{"total":199}`, is_heard: false) }
   score(tab, edit model, [40, 40, 40, 40, 38])
-  tab.store(:local, "best", `{"total":199}`, is_heard: false)
+  if not is_before_last_score { tab.store(:local, "best", `{"total":199}`, is_heard: false) }
   expect_ending(tab, edit model, "You scored 198 out of 200.")
   expect best(tab) == "199" and tab.stored(:local, "best") == `{"total":199}`
 }

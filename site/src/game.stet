@@ -44,6 +44,11 @@ pub fn Game.new() -> Game { Game {} }
 
 pub fn Game.total(self) -> Total { @scores.sum() }
 
+// There's none until every round has scored.
+pub fn Game.final_total(self) -> Total? {
+  if @scores.size == rounds { @total() } else { none }
+}
+
 // The seconds left for seeking, rounded up. Once he's ringed, the clock has stopped at the score.
 pub fn Game.seconds_left(self) -> Score {
   claim if @phase == :seeking { (result - 1) * 60 < @steps_left <= result * 60 }

@@ -32,6 +32,9 @@ pub live is_playing = @board is not none
 live saved_best = storage.slot("best", Best {}, shows_notice: false)
 pub live best_total = @saved_best.value.total
 
+// Whether the last game that had a total beat the best with it.
+var has_beaten_best = false
+
 var easel = Easel()
 var teller = Narrator()
 
@@ -127,7 +130,12 @@ fn catch_up(edit visit: Visit, absence: Duration) {
 }
 
 fn tell(event: Event) {
-  is_best = event is :finished(total) and @saved_best.change(it => it.record(total))
+  if event is :round_over(outcome) and outcome.total is some(total) {
+    @has_beaten_best = @saved_best.change(it => it.record(total))
+  }
+
+  // Another tab may have done better while he was ringed.
+  is_best = event is :finished(total) and @has_beaten_best and @saved_best.change(it => it.total <= total)
   @teller.hear(event, is_best: is_best)
   if event is :hiding(_) | :seeking(_) | :round_over(_) { controls.zoom_out() }
   if event is :tale(news) { sound.play(news) }

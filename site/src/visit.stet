@@ -10,8 +10,9 @@ import ./world { News, World, step_seconds }
 // The ring stays until the screens have begun to shut on it.
 const ring_seconds: F32 = 4
 
-// `tap` is what the tap that ended the round found, if a tap did.
-pub data Outcome { round: Round, shape: Shape, score: Score, tap: News? }
+// `tap` is what the tap that ended the round found, if a tap did. The last round's has the
+// game's `total`, which counts toward the best from then on.
+pub data Outcome { round: Round, shape: Shape, score: Score, tap: News?, total: Total? = none }
 
 // What the visit has to tell the page.
 pub type Event =
@@ -28,6 +29,8 @@ pub type Visit { pub readonly inn: World, pub readonly game: Game? = none }
   claim if @have_screens_met() { is_hidden(@inn) }
   // Only a tap can raise the score.
   claim every pub method except [tap] { @score() <= old @score() }
+  // These three can give a game its fifth score, and each claims to report the total if it does.
+  claim every pub method except [tap, hint, step] { @new_total(old self) is none }
   // Only a step can change him or the paint, or get a round past the closing of its screens.
   claim every pub method except [step] {
     identical(@inn.tale, old @inn.tale)
@@ -49,6 +52,20 @@ spec fn is_hidden(inn: World) -> Bool {
 }
 
 spec fn Visit.score(self) -> Int { @game?.total() else 0 }
+
+// The sum of the scores, if the fifth has come since `before`.
+spec fn Visit.new_total(self, before: Visit) -> Int? {
+  (was, now) = (try before.game, try @game)
+  if was.scores.size < 5 and now.scores.size == 5 { now.scores.sum() } else { none }
+}
+
+spec fn total_for_best(event: Event?) -> Int? {
+  if event is some(:round_over(outcome)) and outcome.total is some(total) {
+    Int(total)
+  } else {
+    none
+  }
+}
 
 // ## What a person can do
 
@@ -72,7 +89,8 @@ pub fn Visit.stop_game(edit self) -> Event? {
     result is none
   }
 
-  @game.take().map(_ => Event.stopped)
+  now = try @game.take()
+  if now.final_total() is some(total) { :finished(total) } else { :stopped }
 }
 
 pub fn Visit.shed_pollen(edit self, at: Vec2) {
@@ -97,6 +115,7 @@ pub fn Visit.tap(edit self, at: Vec2, reach: F32 = 0) -> Event? {
 
   claim if old @is_playing() and old @phase() != :seeking { identical(self, old self) }
   claim if old @is_playing() { World.shed_pollen never called }
+  claim total_for_best(result) == @new_total(old self)
 
   edit now = @game else return :tale(try @inn.tap(at, reach: reach))
   if now.phase != :seeking { return none }
@@ -109,6 +128,7 @@ pub fn Visit.takes_hints(self) -> Bool { @phase() is none | some(:seeking) }
 
 pub fn Visit.hint(edit self) -> Event? {
   claim if old @is_playing() and old @phase() != :seeking { identical(self, old self) }
+  claim total_for_best(result) == @new_total(old self)
 
   if not @takes_hints() { return none }
   @inn.hint()
@@ -128,6 +148,9 @@ pub fn Visit.step(edit self) -> List<Event> {
   }
 
   claim painter.only_adds(old @inn.painter.finished, @inn.painter.finished)
+
+  claim @new_total(old self) is none or result.size == 1
+  claim every event in result { total_for_best(event) == @new_total(old self) }
 
   // A total is only given after all five rounds.
   claim every event in result {
@@ -192,5 +215,5 @@ fn end_round(edit inn: World, now: Game, tap: News? = none) -> Event {
 
   inn.ring_him(ring_seconds)
   (round, shape) = (now.round, inn.tale.disguise.shape)
-  :round_over(Outcome { round, shape, score: now.scores[round - 1], tap })
+  :round_over(Outcome { round, shape, score: now.scores[round - 1], tap, total: now.final_total() })
 }

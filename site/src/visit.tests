@@ -35,8 +35,14 @@ fn Visit.him(self) -> Vec2 { @inn.tanuki.belly().center }
 
 fn Visit.kettle(self) -> Vec2 { @inn.plan.likeness(@inn.tale.copies()[0]).belly.center }
 
-fn Visit.outcome(self, round: Round, score: Score, tap: News? = none) -> Event {
-  :round_over(Outcome { round, shape: @inn.tale.disguise.shape, score, tap })
+fn Visit.outcome(
+  self,
+  round: Round,
+  score: Score,
+  tap: News? = none,
+  total: Total? = none,
+) -> Event {
+  :round_over(Outcome { round, shape: @inn.tale.disguise.shape, score, tap, total })
 }
 
 fn Visit.has_ring_round_him(self) -> Bool {
@@ -67,7 +73,7 @@ test "left alone, every round runs out, and then the tale goes on to the signatu
   for round in 1..=5 {
     expect visit.inn.tale.painted == 1 + 3 * round and visit.inn.tale.next_gap() is none
     expect run(edit visit, 40 * 60 - 1).is_empty() and not visit.has_ring_round_him()
-    expect visit.step() == [visit.outcome(round, 0)]
+    expect visit.step() == [visit.outcome(round, 0, total: if round == 5 { 0 } else { none })]
     expect run(edit visit, 3 * 60 - 1).is_empty() and visit.has_ring_round_him()
     if round == 5 { break }
     expect run_to(edit visit, :seeking) == [:hiding(round + 1), :seeking(round + 1)]
@@ -133,6 +139,20 @@ test "a full nose waits through a round, and sneezes once the game is stopped" {
   expect run(edit visit, 30).is_empty()
   expect visit.stop_game() == :stopped and visit.stop_game() is none
   expect run(edit visit, 3 * 60).any(event => event is :tale(:sneezed(:child, _)))
+}
+
+test "Stop gives a total only once the fifth round has scored" {
+  var visit = in_first_round()
+  for round in 1..=5 {
+    for phase in [Phase.closing, Phase.shut, Phase.opening, Phase.seeking, Phase.ringed] {
+      if round == 1 and phase is not :seeking | :ringed { continue }
+      if phase == :ringed { _ = visit.tap(visit.him()) } else { run_to(edit visit, phase) }
+      var stopped = copy visit
+      is_scored = round == 5 and phase == :ringed
+      expect stopped.stop_game() == if is_scored { Event.finished(200) } else { Event.stopped }
+      expect not stopped.is_playing()
+    }
+  }
 }
 
 // Keeps the clock and the score from the ticket's words. `left` is in steps, while he's sought.
