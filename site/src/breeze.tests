@@ -35,3 +35,13 @@ test "Breeze wastes no sneeze, even if it's pressed every second" {
   set_time_limit(3m)
   expect_no_waste(7, [60])
 }
+
+// Breeze can be pressed as often as at every step, or not at all.
+test "in any seed, however Breeze is pressed, the inn is signed with no sneeze wasted" (
+  seed: Int,
+  pauses: List<u8>,
+  slowness: u8,
+) {
+  set_time_limit(10m)
+  expect_no_waste(seed, pauses.map(pause => Int(pause) * (1 + slowness % 8)))
+}
