@@ -70,6 +70,9 @@ Where that ticket was silent:
   goes to one. Otherwise he goes to one of that size's two hideouts, even if the inn isn't full.
   Leaving a hideout makes no gap and no copy. If other places are still to be furnished, the caption
   says to try another nose, and goes on saying so until the next sneeze.
+- **The breeze alone never sends him to a hideout** while another place is still to be furnished.
+  Once a size has run out, the breeze's tickle passes from those noses, even a full one. But if a
+  grain of yours filled the nose, or found it full, that sneeze is yours, and it comes.
 - **A hideout never gives the shape that he last wore there,** and in time gives all that suit it.
 - **The tale goes on in a hidden tab,** outside a game, for up to two minutes of each absence, and
   the rest is dropped. The page catches up in silence when it's shown, and has the latest caption.

@@ -45,3 +45,22 @@ test "in any seed, however Breeze is pressed, the inn is signed with no sneeze w
   set_time_limit(10m)
   expect_no_waste(seed, pauses.map(pause => Int(pause) * (1 + slowness % 8)))
 }
+
+test "twelve roars of your own still go to the eight big places, and then to the big hideouts" {
+  var visit = Visit(7), teller = Narrator(), roars = 0
+  while not visit.inn.is_open() { _ = visit.step() }
+  cook = visit.inn.guests.first_where(one => one.actor.character == :cook) else panic("not here")
+  nose = cook.nose()
+  while roars < 12 {
+    visit.shed_pollen(nose)
+    for event in visit.step() {
+      teller.hear(event)
+      if event is not :tale(:sneezed(:cook, _)) { continue }
+      roars += 1
+      story = visit.inn.tale
+      expect story.disguise.shape.niche.force == :roar
+      expect visit.inn.plan.parts[story.disguise.place].is_hideout == (roars > 8)
+      expect teller.caption(story).ends_with("so try another nose.") == (roars > 8)
+    }
+  }
+}

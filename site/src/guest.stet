@@ -17,16 +17,19 @@ const windup: F32 = 1.1
 
 type Tickle = Int where 0 <= it <= grains_to_sneeze
 
-// `rearing` runs from 0 at ease to 1 on the brink of a sneeze.
+// `yours` is the part of the tickle that's the person's doing, and not the breeze's. `rearing` runs
+// from 0 at ease to 1 on the brink of a sneeze.
 pub type Guest {
   pub readonly actor: Actor,
   pub readonly tickle: Tickle = 0,
+  pub readonly yours: Tickle = 0,
   rearing: F32 = 0,
   pub readonly seconds_on_the_brink: F32 = 0,
   since_sneeze: F32 = 99,
   age: F64 = 0,
   puppet: Puppet,
 }
+  claim @yours <= @tickle
 
 // The parts are painted once, and then only moved. There's a face for each expression.
 data Puppet { body: List<Stroke>, head: List<Stroke>, faces: List<List<Stroke>>, arm: List<Stroke> }
@@ -46,18 +49,31 @@ pub fn Guest.new(actor: Actor) -> Guest {
 
 // ## Sneezing
 
-// Breathes in a grain, unless the nose is full or has only just been cleared.
-pub fn Guest.inhale(edit self) -> Bool {
-  if @tickle == grains_to_sneeze or @since_sneeze < 2 { return false }
-  @tickle += 1
-  true
+// Breathes in a grain, unless the nose is full or has only just been cleared. If a grain of yours
+// fills the nose, or finds it full, the whole sneeze is yours.
+pub fn Guest.inhale(edit self, is_yours: Bool = true) -> Bool {
+  if @since_sneeze < 2 { return false }
+  has_room = @tickle < grains_to_sneeze
+  if has_room { @tickle += 1 }
+  if is_yours {
+    @yours = if @tickle == grains_to_sneeze { @tickle } else { @yours + 1 }
+  }
+
+  has_room
+}
+
+// The breeze's part of the tickle passes.
+pub fn Guest.shake_off_breeze(edit self) {
+  proved require @yours < @tickle
+
+  (@tickle, @seconds_on_the_brink) = (@yours, 0)
 }
 
 pub fn Guest.step(edit self, seconds: F32) {
   @age += seconds
   @since_sneeze += seconds
   limit = if @tickle == grains_to_sneeze { 1 } else { 0.4 * F32(@tickle) / grains_to_sneeze }
-  @rearing = min(@rearing + seconds / windup, limit)
+  @rearing = max(min(@rearing + seconds / windup, limit), @rearing - seconds / windup)
   @seconds_on_the_brink = if @is_on_the_brink() { @seconds_on_the_brink + seconds } else { 0 }
 }
 
@@ -66,7 +82,7 @@ pub fn Guest.is_on_the_brink(self) -> Bool { @tickle == grains_to_sneeze and @re
 pub fn Guest.sneeze(edit self) {
   proved require @tickle == grains_to_sneeze
 
-  (@tickle, @rearing, @since_sneeze) = (0, 0, 0)
+  (@tickle, @yours, @rearing, @since_sneeze) = (0, 0, 0, 0)
 }
 
 pub fn Guest.nose(self) -> Vec2 { @head().place(faces.nose) }

@@ -45,3 +45,17 @@ test "after 30 days on show, a guest still breathes and blinks" {
 
   expect noses.any(x => (x - noses[0]).abs() > 0.5) and 2 <= blinks <= 3
 }
+
+test "when the breeze's tickle passes, a guest eases back, and keeps what your pollen did" {
+  var guest = cook()
+  for _ in 0..3 { expect guest.inhale() }
+  while guest.inhale(is_yours: false) {}
+  pass_time(edit guest, 12)
+  expect guest.is_on_the_brink()
+
+  guest.shake_off_breeze()
+  pass_time(edit guest, 1)
+  expect guest.tickle == 3 and not guest.is_on_the_brink() and guest.rearing > 0.9
+  pass_time(edit guest, 10)
+  expect guest.rearing < 0.1
+}

@@ -13,8 +13,16 @@ const breath_reach: F32 = 75
 // The eddies start over after this many seconds, long before an F32 gets too coarse to time them.
 const eddy_seconds: F32 = 1000
 
-// A grain that's `bound_for` a guest is carried to them by the wind, past everyone else.
-pub data Grain { at: Vec2, velocity: Vec2, size: F32, seconds_left: F32, bound_for: Size? }
+// A grain that's `bound_for` a guest is carried to them by the wind, past everyone else. A sneeze
+// can blow it loose, but it's still the breeze's.
+pub data Grain {
+  at: Vec2,
+  velocity: Vec2,
+  size: F32,
+  seconds_left: F32,
+  bound_for: Size?,
+  is_yours: Bool,
+}
 
 pub type Pollen { pub readonly grains: List<Grain> = [], time: F32 = 0 }
   claim @grains.size <= most_grains
@@ -31,6 +39,7 @@ pub fn Pollen.shed(edit self, edit dice: Dice, at: Vec2, velocity: Vec2, bound_f
     size,
     seconds_left,
     bound_for,
+    is_yours: bound_for is none,
   })
 }
 
@@ -43,7 +52,9 @@ pub fn Pollen.step(edit self, seconds: F32, edit guests: [Guest]) {
     grain.seconds_left -= seconds
     for k, nose in noses {
       if not grain.is_for(k) or (nose - grain.at).length() > 16 { continue }
-      if guests[k].inhale() or grain.bound_for is not none { grain.seconds_left = 0 }
+      if guests[k].inhale(is_yours: grain.is_yours) or grain.bound_for is not none {
+        grain.seconds_left = 0
+      }
     }
   }
 

@@ -132,6 +132,17 @@ pub fn Tale.has_room_for(self, force: Force) -> Bool {
   false
 }
 
+// Whether a sneeze of this size would send him to a hideout while a place is still to be furnished.
+pub fn Tale.has_run_out_of(self, force: Force) -> Bool { not @has_room_for(force) and @has_room() }
+
+fn Tale.has_room(self) -> Bool {
+  for place in 0..@to_furnish {
+    if @is_free(place) { return true }
+  }
+
+  false
+}
+
 // The size of the sneeze that sent him to a hideout, if other places are still to be furnished.
 pub fn Tale.size_run_out(self) -> Force? {
   spec is_unfinished = any place in 0..@to_furnish { @is_free(place) }
@@ -141,12 +152,7 @@ pub fn Tale.size_run_out(self) -> Force? {
   // Nobody is sent away from a nose that would still get a copy.
   claim if result is some(force) { not @has_room_for(force) }
 
-  if @disguise.place < @to_furnish { return none }
-  for place in 0..@to_furnish {
-    if @is_free(place) { return @disguise.shape.niche.force }
-  }
-
-  none
+  if @disguise.place >= @to_furnish and @has_room() { @disguise.shape.niche.force } else { none }
 }
 
 fn Tale.best_place(self, force: Force, luck: Size) -> Size {

@@ -256,6 +256,7 @@ pub fn World.step(edit self, seconds: F32, is_hushed: Bool = false) -> List<News
 
   @seconds_open += seconds
   @tanuki.step(seconds)
+  spare_noses(edit @guests, @tale)
 
   // Anyone who needs to sneeze before he has settled has to hold it in.
   if not is_hushed and @tanuki.is_settled() and @next_to_sneeze() is some(k) {
@@ -293,6 +294,15 @@ fn World.guests_present(self) -> Size {
     :scenery => 0
     :guest(k) => k
     else => @guests.size
+  }
+}
+
+// A size can run out while the breeze is filling a nose, or after it has filled one.
+fn spare_noses(edit guests: [Guest], story: Tale) {
+  for edit guest in guests {
+    if guest.yours < guest.tickle and story.has_run_out_of(guest.actor.character.force) {
+      guest.shake_off_breeze()
+    }
   }
 }
 

@@ -144,6 +144,63 @@ test "the breeze wastes no sneeze on a hideout, whichever guest a visitor has wo
   expect sneezes_to_furnish(edit world) == places_left + 1
 }
 
+// There's one sniffle-sized place left, and the breeze has filled the noses of two who sniffle.
+fn two_noses_for_one_place() -> (World, Character, Character) {
+  var world = opened(7)
+  [first, second, ..] = world.guests
+      .map(one => one.actor.character)
+      .filter(who => who.force == :sniffle)
+    else panic("every inn has two")
+  while List.filled_by(60, place => place).count(place => {
+    world.tale.is_free(place) and world.tale.roles[place].usual.niche.force == :sniffle
+  }) > 1 {
+    bring_on_sneeze(edit world, first)
+  }
+
+  for edit one in world.guests {
+    if one.actor.character == first or one.actor.character == second {
+      while one.inhale(is_yours: false) {}
+    }
+  }
+
+  (world, first, second)
+}
+
+test "a full nose whose size runs out sneezes only if your pollen has got to it" {
+  set_time_limit(3m)
+  (start, first, second) = two_noses_for_one_place()
+  var world = start, sneezers = List<Character>()
+  is_chosen = each(true, false)
+  if is_chosen { tickle(edit world, second) }
+  for _ in 0..20 {
+    for item in run(edit world, 1) {
+      if item is :sneezed(who, _) { sneezers.push(who) }
+    }
+
+    world.breeze.drop()
+  }
+
+  expect sneezers == if is_chosen { [first, second] } else { [first] }
+  expect world.plan.parts[world.tale.disguise.place].is_hideout == is_chosen
+  expect world.tale.disguise.shape.niche.force == :sniffle
+}
+
+test "after you've used up a size, Breeze wastes no sneeze, even on a nose that you've tickled" {
+  set_time_limit(3m)
+  var world = opened(7), sneezes = 0
+  for _ in 0..7 { bring_on_sneeze(edit world, :cook) }
+  while world.tale.shed.size < 60 {
+    for edit one in world.guests {
+      if one.tickle == 0 { _ = one.inhale() }
+    }
+
+    world.call_breeze()
+    sneezes += run(edit world, 1).count(item => item is :sneezed(_, _))
+  }
+
+  expect sneezes == 53
+}
+
 test "left alone for a minute, he moves three to five times" {
   var world = World(each(1..=3))
   _ = run(edit world, 60)
