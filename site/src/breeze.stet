@@ -34,6 +34,8 @@ pub fn Breeze.step(
   guests: [Guest],
   story: Tale,
 ) {
+  claim air.has_none_of_yours() or not (old air).has_none_of_yours()
+
   @wait -= seconds
   if @wait <= 0 {
     force = force_wanted(edit dice, story)

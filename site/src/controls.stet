@@ -6,7 +6,13 @@ import ./hand { Hand }
 import ./sheet { View }
 
 // Places and distances are in the paper's units.
-pub type Request = tap(at: Vec2, reach: F32) | breeze | hint | start_game | stop_game | catch_up(absence: Duration)
+pub type Request =
+  | tap(at: Vec2, reach: F32)
+  | breeze
+  | hint
+  | start_game
+  | stop_game
+  | catch_up(absence: Duration)
 
 pub var hand = Hand()
 

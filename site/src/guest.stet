@@ -34,7 +34,14 @@ pub type Guest {
 // The parts are painted once, and then only moved. There's a face for each expression.
 data Puppet { body: List<Stroke>, head: List<Stroke>, faces: List<List<Stroke>>, arm: List<Stroke> }
 
+// None of them has breathed in any of your pollen since their last sneeze.
+pub spec fn are_untouched(guests: [Guest]) -> Bool {
+  every guest in guests { guest.yours == 0 }
+}
+
 pub fn Guest.new(actor: Actor) -> Guest {
+  claim result.yours == 0
+
   puppet = Puppet {
     body: strokes_of((edit sketch) => bodies.paint_body(edit sketch, actor)),
     head: strokes_of((edit sketch) => faces.paint_head(edit sketch, actor.character)),

@@ -1,7 +1,7 @@
 // Pollen, which drifts on the air until it fades or someone breathes it in.
 import shading { Vec2, direction, noise, smoothstep, vec2 }
 import ./dice { Dice }
-import ./guest { Guest }
+import ./guest { Guest, are_untouched }
 import ./pigments { gold, persimmon }
 import ./strokes { Paint, Stroke }
 
@@ -29,6 +29,10 @@ pub type Pollen { pub readonly grains: List<Grain> = [], time: F32 = 0 }
 
 pub fn Pollen.new() -> Pollen { Pollen {} }
 
+pub spec fn Pollen.has_none_of_yours(self) -> Bool {
+  every grain in @grains { not grain.is_yours }
+}
+
 pub fn Pollen.shed(edit self, edit dice: Dice, at: Vec2, velocity: Vec2, bound_for: Size? = none) {
   if @grains.size == most_grains { _ = @grains.remove(0) }
   (scatter, size) = (dice.offset(1, 1), dice.between(1.5, 3))
@@ -44,6 +48,10 @@ pub fn Pollen.shed(edit self, edit dice: Dice, at: Vec2, velocity: Vec2, bound_f
 }
 
 pub fn Pollen.step(edit self, seconds: F32, edit guests: [Guest]) {
+  claim if (old self).has_none_of_yours() and are_untouched(old guests) {
+    @has_none_of_yours() and are_untouched(guests)
+  }
+
   @time = (@time + seconds).floor_mod(eddy_seconds)
   noses = guests.map(guest => guest.nose())
   for edit grain in @grains {
@@ -83,6 +91,8 @@ fn Grain.air(self, time: F32, noses: [Vec2]) -> Vec2 {
 
 // A sneeze clears the air around it.
 pub fn Pollen.blow_away(edit self, from: Vec2) {
+  claim @has_none_of_yours() or not (old self).has_none_of_yours()
+
   for edit grain in @grains {
     away = grain.at - from
     if away.length() > 170 { continue }

@@ -55,7 +55,7 @@ fn has_hideouts_enough(roles: [Role], to_furnish: Size) -> Bool {
 // He begins in the first place.
 pub fn Tale.new(take roles: List<Role>, to_furnish: Size) -> Tale {
   require 1 <= to_furnish <= roles.size - 2 and has_hideouts_enough(roles, to_furnish)
-  claim result.shed.is_empty()
+  claim result.shed.is_empty() and not result.hides_too_soon()
 
   disguise = Thing { place: 0, shape: roles[0].usual }
   var last_worn = Map<Size, Shape>()
@@ -85,6 +85,7 @@ pub fn Tale.sneeze(edit self, force: Force, luck: Size = 0) {
   }
 
   claim @suits_sneeze(old self, force)
+  claim (old self).has_run_out_of(force) or not @hides_too_soon()
 
   // He never wears what he last wore there, and nothing that he wore elsewhere is forgotten.
   claim (old @last_worn).get(@disguise.place) != @disguise.shape
@@ -130,6 +131,11 @@ pub fn Tale.has_room_for(self, force: Force) -> Bool {
   }
 
   false
+}
+
+// He's in a hideout, and some place is still to be furnished.
+pub spec fn Tale.hides_too_soon(self) -> Bool {
+  @disguise.place >= @to_furnish and any place in 0..@to_furnish { @is_free(place) }
 }
 
 // Whether a sneeze of this size would send him to a hideout while a place is still to be furnished.

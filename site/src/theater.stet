@@ -135,7 +135,8 @@ fn tell(event: Event) {
   }
 
   // Another tab may have done better while he was ringed.
-  is_best = event is :finished(total) and @has_beaten_best and @saved_best.change(it => it.total <= total)
+  is_best =
+    event is :finished(total) and @has_beaten_best and @saved_best.change(it => it.total <= total)
   @teller.hear(event, is_best: is_best)
   if event is :hiding(_) | :seeking(_) | :round_over(_) { controls.zoom_out() }
   if event is :tale(news) { sound.play(news) }

@@ -6,7 +6,7 @@ import ./cast { Character }
 import ./dice { Dice }
 import ./flourish { Flourish }
 import ./gap { Gap }
-import ./guest { Guest }
+import ./guest { Guest, are_untouched }
 import ./inn { Inn }
 import ./painter { Painter }
 import ./plan { Plan }
@@ -80,11 +80,20 @@ pub type World {
       and identical(@painter, old @painter)
       and @tanuki.is_at_most_startled(old @tanuki)
   }
+  // Until you shed pollen, he never goes to a hideout while another place is still to be furnished.
+  claim every pub method except [shed_pollen, tap] {
+    @is_left_to_the_breeze() or not (old self).is_left_to_the_breeze()
+  }
   // Only a tap can teach him, and only a hint can make him careless.
   claim every pub method except [tap, accuse] { @finds == old @finds }
   claim every pub method except [step] { @finds_forgotten == old @finds_forgotten }
   claim every pub method except [step, hint] { @is_careless == old @is_careless }
   claim every pub method except [step, tap, accuse] { @is_found == old @is_found }
+
+// None of your pollen is in the air or in a nose, and no sneeze has been wasted.
+spec fn World.is_left_to_the_breeze(self) -> Bool {
+  @pollen.has_none_of_yours() and are_untouched(@guests) and not @tale.hides_too_soon()
+}
 
 // These are opaque to keep the prover out of the 72 drawings.
 spec fn is_pose_of(pose: Pose, plan: Plan, thing: Thing) -> Bool {
@@ -107,6 +116,7 @@ spec fn is_copy_of(work: [Stroke], plan: Plan, thing: Thing) -> Bool {
 
 pub fn World.new(seed: Int) -> World {
   claim result.finds == 0 and result.tanuki.pose.tuck.lessons == 0 and not result.is_careless
+  claim result.is_left_to_the_breeze()
 
   house = Inn(seed)
   plan = Plan(seed, house)
@@ -299,6 +309,12 @@ fn World.guests_present(self) -> Size {
 
 // A size can run out while the breeze is filling a nose, or after it has filled one.
 fn spare_noses(edit guests: [Guest], story: Tale) {
+  claim every one in guests {
+    one.yours == one.tickle or not story.has_run_out_of(one.actor.character.force)
+  }
+
+  claim if are_untouched(old guests) { are_untouched(guests) }
+
   for edit guest in guests {
     if guest.yours < guest.tickle and story.has_run_out_of(guest.actor.character.force) {
       guest.shake_off_breeze()
@@ -315,6 +331,11 @@ fn World.next_to_sneeze(self) -> Size? {
 fn World.sneeze(edit self, guest: Size) {
   require guest < @guests.size
   proved require @is_open() and @guests[guest].is_on_the_brink()
+
+  // Only a sneeze of yours can be of a size that has run out.
+  proved require @guests[guest].yours == 14
+    or not @tale.has_run_out_of(@guests[guest].actor.character.force)
+  claim @is_left_to_the_breeze() or not (old self).is_left_to_the_breeze()
   claim @guests[guest].tickle == 0 and Guest.sneeze.calls.size == 1
   claim @tale.suits_sneeze(old @tale, old @guests[guest].actor.character.force)
   claim @tale.disguise.place != old @tale.disguise.place
