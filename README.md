@@ -52,17 +52,6 @@ Once he has been painted, *Hide and seek* starts a game of five rounds in this i
   before that sneeze, and he learns afresh from there. The page's count of finds carries on.
 - *New inn*, Back or a reload starts him with his whole tail.
 
-Where that ticket was silent:
-
-- **He never tucks in more than about half,** since every disguise has to leave a bit of tail
-  showing. So each later find gains him less: 72% shows after three, 63% after five, and 55% after
-  ten.
-- The tail gets shorter but no thinner, so all its stripes still show. His true self, in midair,
-  has the whole of it.
-- A tap goes by the tail as it's drawn, and not by where the whole one would reach.
-- If he's in the air at a Hint, he lands as he was going to, and is careless from the sneeze after.
-- A Hint that a game ignores doesn't make him careless.
-
 ## What the owner has settled
 
 - **"The very same strokes" may stretch and change color,** so that he looks just like his copy.
@@ -71,8 +60,6 @@ Where that ticket was silent:
   Leaving a hideout makes no gap and no copy. If other places are still to be furnished, the caption
   says to try another nose, and goes on saying so until the next sneeze.
 - **The breeze alone never sends him to a hideout** while another place is still to be furnished.
-  Once a size has run out, the breeze's tickle passes from those noses, even a full one. But if a
-  grain of yours filled the nose, or found it full, that sneeze is yours, and it comes.
 - **A hideout never gives the shape that he last wore there,** and in time gives all that suit it.
 - **The tale goes on in a hidden tab,** outside a game, for up to two minutes of each absence, and
   the rest is dropped. The page catches up in silence when it's shown, and has the latest caption.
@@ -85,11 +72,23 @@ In hide and seek:
 - If he's in the air as a round begins, he began it in the place that he's flying to.
 - The breeze blows only behind the screens, so no nose fills while you're seeking.
 - The best is 0 until it's beaten. One that can't be saved lasts until the page is reloaded.
+- A double click on *Hide and seek* starts a game and stops it.
 - The total stays for six seconds, and news that comes meanwhile waits. But starting another game
   replaces it at once, so that the first round is announced on time.
 - Taps and *Hint* do nothing while a game is waiting for the GPU, but *Stop* still works.
 - A tap counts at the time that the page was showing. A frame that takes over a second costs one.
 - A hideout's shapes come round in a fixed order, from a start that the seed decides.
+
+In tucking his tail in:
+
+- **He never tucks in more than about half,** since every disguise has to leave a bit of tail
+  showing. So each later find gains him less: 72% shows after three, 63% after five, and 55% after
+  ten.
+- The tail gets shorter but no thinner, so all its stripes still show. His true self, in midair,
+  has the whole of it.
+- A tap goes by the tail as it's drawn, and not by where the whole one would reach.
+- If he's in the air at a Hint, he lands as he was going to, and is careless from the sneeze after.
+- A Hint that a game ignores doesn't make him careless.
 
 ## Where the brief was silent
 
@@ -97,6 +96,11 @@ In hide and seek:
 - In the air, each of his strokes has the color of its place in his fur, and for a moment they fall
   together as his true self.
 - His tail has a thin rim of bare paper, so that it shows against a post or anything else brown.
+- While a size has run out and others haven't, the breeze's tickle passes from those guests' noses,
+  even a full one. But if a grain of yours filled the nose, or found it full, that sneeze comes.
+- A finger's 12 pixels are measured from his solid paint, and not from a glow or a mist around him.
+  A pen taps as the mouse does.
+- The scoreboard shows a new best as soon as the fifth round has scored.
 - The guests and the tanuki are wet paint, and move. The scenery and the copies are finished paint.
 
 ## The rules
@@ -146,8 +150,7 @@ game.stet, hiding.stet and visit.stet. "Where the proofs stop", below, applies t
   seconds of his being painted or landing.
 - *Proved:* His new shape is always of that guest's size. He takes to a hideout only when no place
   of that size is left to furnish. With two hideouts of each size, he always has somewhere to go.
-- *Only tested:* That every seed has those hideouts, and that the breeze wastes no sneeze on one,
-  even after a visitor has used up a size. REVIEWS.md has inns where the breeze does waste one.
+- *Only tested:* That every seed has those hideouts.
 - *Proved:* A hideout never gives him the shape that he last wore there.
 - *Only tested:* That in time each hideout gives every shape that suits it.
 - *Proved:* The advice to try another nose is due whenever he's in a hideout while some place is
@@ -156,6 +159,14 @@ game.stet, hiding.stet and visit.stet. "Where the proofs stop", below, applies t
   bigger than a sniffle's. A honk's overlap the last two: the well is taller than the moon.
 - *Only tested:* That sneezes do come. Pollen under a nose brings on that guest's, one that's held
   in comes two seconds after he lands, and guests who are waiting take turns.
+
+**The breeze alone never sends him to a hideout while another place is still to be furnished.**
+
+- *Proved:* Until you shed pollen or tap, that never happens, in any seed and however often you
+  press Breeze or Hint. After that, it takes a sneeze that's counted as yours.
+- *Only tested:* Which sneezes count as yours, once you've shed pollen, and that those do come. The
+  inn is still signed however Breeze is pressed, and in about a quarter of an hour if it's left
+  alone.
 
 **Finished paint stays put, and each gap gets its copy.**
 
@@ -191,20 +202,36 @@ game.stet, hiding.stet and visit.stet. "Where the proofs stop", below, applies t
 
 - *Proved:* Each round that has ended has one score in that range, which never changes. A tap on him
   while you're seeking scores the seconds left, rounded up, and nothing else raises the score. A
-  total is given only after five rounds, and is their sum. Only a higher total beats a best.
+  total is given only after five rounds, and is their sum.
 - *Proved:* In a game, your pollen and Breeze do nothing, and nor do taps and Hint unless you're
   seeking. Catching up on an absence leaves a game and its inn just as they were.
 - *Only tested:* The clock and the costs, against a referee that keeps its own, and on the page at
   one and five frames a second. So are the clock's wait while the page is hidden or has no GPU, the
-  ring, the zoom, the drag and the layout from 280 pixels wide. So is keeping the best: that only a
-  finished game sets it, and that a game works when storage is full or garbled.
+  ring, the zoom and the drag.
+
+**A game counts toward your best exactly when all five rounds have scored.**
+
+- *Proved:* The tap, Hint or step that makes the fifth score hands the page the total, and nothing
+  else makes one. Stop gives the total if there are five scores, and only then. Only a higher total
+  beats a best.
+- *Only tested:* That the page saves that total, so that it outlasts Stop, New inn, Back and a
+  reload, and that a game works when storage is full or garbled.
+
+**You can always get to the painting, the words and the buttons.**
+
+- *Only tested:* Fingers that are spread on any part of the page don't enlarge it. In 88 windows
+  from 320 by 160 up, and at widths from 280, the painting has half of the height, and every word
+  and button shows or can be scrolled to. In four short ones, each button is pressed by finger,
+  mouse and keys.
+- *Only tried by hand,* in Chromium: getting back from a page that the browser has enlarged.
 
 **Where the proofs stop.** They're about the strokes and numbers that the program works out, and not
 about what the GPU draws. They don't rule out a crash or a freeze. They also take on trust how each
 shape is drawn, what a tap has touched, and the page around the painting. So these are only tested
 too:
 
-- A tap on him counts as one, and any other tap names the copy that's painted there.
+- A tap on him counts as one, and any other tap names the copy that's painted there. A finger's
+  reach is 12 pixels on any screen at any zoom, and the mouse gets none of it.
 - Each button does its job, and the caption and the scoreboard say what the rules have worked out.
 - Each disguise and copy is its own shape at its own place, and a belly swells even a plain box.
 - Places don't crowd each other. A seed always gives the same inn and guests, and seeds differ.
@@ -224,7 +251,7 @@ test compares that with the GPU's.
 Nobody has listened to the sound: a test only checks that the tale goes on while it's playing. No
 test can hear that a return is silent, but a count by hand found that it started no tones. Nobody
 has used a screen reader: a test only checks what the live caption says through a game. The page
-has been drawn only by Chromium's software GPU.
+has been drawn only by Chromium's software GPU, and touched only on Chromium's emulated screens.
 
 ## The code
 
