@@ -184,7 +184,7 @@ fn Tale.best_place(self, force: Force, luck: Size) -> Size {
 fn Tale.fits(self, place: Int, force: Force) -> Bool {
   require 0 <= place < @roles.size
 
-  @is_free(place) and @roles[place].usual.niche.force == force
+  @roles[place].usual.niche.force == force and @is_free(place)
 }
 
 // The gap that has waited longest.
