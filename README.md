@@ -6,7 +6,7 @@ Each sneeze scatters his 3,000 strokes like sparrows, and they land somewhere el
 take about a quarter of an hour if you only watch, the inn is furnished and the painter signs it.
 
     stet run    # serves it at http://127.0.0.1:8080, for a browser that has WebGPU
-    stet test   # the page's tests draw on a software GPU, and take 10 to 15 minutes
+    stet test   # the page's tests draw on a software GPU, and take about 20 minutes
 
 - **Drag or tap** to shed pollen under a nose. The guest that you choose decides his next size.
 - **Tap whatever has a tail** to catch him. A finger that touches no copy catches him from within 12

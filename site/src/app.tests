@@ -1183,7 +1183,7 @@ fn wait_for_lantern(tab: BrowserTab) -> World {
 }
 
 test "the picture shows nine tenths of his tail, then eight, and the whole again after a hint" {
-  set_time_limit(12m)
+  set_time_limit(48m)
   tab = open_inn(number: 7)
   var model = wait_for_lantern(tab)
   for _ in 0..3 { find_him(tab, model) }
