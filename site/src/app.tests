@@ -5,9 +5,11 @@ import ./bodies
 import ./cast { Character }
 import ./eye { difference, points_near }
 import ./garden
+import ./helpers/worlds {
+  await_landing, guest_of, his_belly, his_likeness, kettle_copy_belly, run_seconds,
+}
 import ./hills
 import ./inn { Inn }
-import ./learning { await_landing }
 import ./likeness { Likeness }
 import ./narrator
 import ./pigments
@@ -109,10 +111,7 @@ fn has_tail(tab: BrowserTab, thing: Likeness) -> Bool {
   shows(tab, thing.rump.place(vec2(32, -14)), pigments.sumi)
 }
 
-fn nose_of(character: Character) -> Vec2 {
-  World(seed).guests.first_where(guest => guest.actor.character == character)?.nose()
-    else panic("not here")
-}
+fn nose_of(character: Character) -> Vec2 { guest_of(World(seed), character).nose() }
 
 // The painting's height in windows of many widths, from a small phone's up.
 fn canvas_heights(tab: BrowserTab) -> List<F64> {
@@ -193,7 +192,7 @@ test "his tail stands out from a post, and the GPU draws what the plain model ex
 
   var model = World(7)
   while not model.step(1.0 / 60).has(:copied(:kettle)) {}
-  lantern = model.plan.likeness(model.tale.disguise)
+  lantern = his_likeness(model)
   (post, rim) = (lantern.rump.place(vec2(34, -40)), lantern.rump.place(vec2(40, -16)))
   expect shows(tab, post, pigments.umber) and shows(tab, rim, pigments.paper)
   expect has_tail(tab, lantern)
@@ -612,7 +611,7 @@ fn expect_as_on_show(tab: BrowserTab, seconds: Int) {
     wait(200ms)
   }
 
-  tap(tab, model.tanuki.belly().center)
+  tap(tab, his_belly(model))
   wait(200ms)
   expect tab.is_visible(narrator.caption(:caught(model.tale.disguise.shape), model.tale))
 
@@ -725,12 +724,6 @@ fn begin_game() -> BrowserTab {
   tab
 }
 
-fn him(model: Visit) -> Vec2 { model.inn.tanuki.belly().center }
-
-fn first_copy(model: Visit) -> Vec2 {
-  model.inn.plan.likeness(model.inn.tale.copies()[0]).belly.center
-}
-
 // The round, the seconds left and the score.
 fn board(tab: BrowserTab) -> Text { tab.texts(css("dd"))[..3].join(", ") }
 
@@ -764,7 +757,7 @@ test "the screens shut over the painting, and open on the whole sheet with four 
   look(tab)
   expect board(tab) == "1 of 5, 40, 0" and tab.texts(css("b")) == ["4 of 60 copied, found 0 times"]
   expect shows_whole_sheet(tab) and not shows(tab, sun, pigments.vermilion)
-  tail = model.inn.plan.likeness(model.inn.tale.disguise).rump.place(true_form.tail_middle)
+  tail = his_likeness(model.inn).rump.place(true_form.tail_middle)
   expect count_near(tab, tail, 6, pigments.fur) >= 5
   expect tab.is_disabled("Breeze") and tab.is_enabled("Stop")
 }
@@ -796,7 +789,7 @@ test "left alone, a game names each shape and ends with 0, and tells a screen re
   expect heard == expected and tab.count(css("[aria-live] dd, [role=status] dd")) == 0
   expect tab.texts(css("b")) == ["16 of 60 copied, found 0 times"]
   tab.set_frame_rate(5)
-  tap(tab, first_copy(model))
+  tap(tab, kettle_copy_belly(model.inn))
   wait(5s)
   expect tab.is_visible("You scored 0 out of 200.") and tab.is_enabled("Hide and seek")
   expect becomes_true(3s, () => tab.is_visible("That's only a kettle, if a plump one."))
@@ -806,8 +799,11 @@ test "left alone, a game names each shape and ends with 0, and tells a screen re
 test "two taps on a copy and a hint leave 9 seconds after 6.5, and a drag sheds no pollen" {
   set_time_limit(12m)
   (tab, model) = (begin_game(), in_first_round())
-  cook = World(7).guests.first_where(one => one.actor.character == :cook) else panic("not here")
-  for point in [first_copy(model), first_copy(model), bare_paper] { tap(tab, point) }
+  cook = guest_of(World(7), :cook)
+  for point in [kettle_copy_belly(model.inn), kettle_copy_belly(model.inn), bare_paper] {
+    tap(tab, point)
+  }
+
   point_at(tab, cook.nose() + vec2(-30, 20))
   tab.pointer_down()
   point_at(tab, cook.nose() + vec2(0, 20))
@@ -822,7 +818,7 @@ test "two taps on a copy and a hint leave 9 seconds after 6.5, and a drag sheds 
   expect tab.is_visible("That's only a kettle, if a plump one.") and board(tab) == "1 of 5, 9, 0"
 
   for _ in 0..2 {
-    tap(tab, him(model))
+    tap(tab, his_belly(model.inn))
     wait(1s)
     expect tab.has_text(role(:status), "Found him!") and tab.has_text(role(:status), "scores 9.")
     expect board(tab) == "1 of 5, 9, 9" and tab.texts(css("b")) == ["4 of 60 copied, found 1 time"]
@@ -837,7 +833,7 @@ test "a hint with 12 seconds left ends the round, and he's ringed but can't be c
   tab.click("Hint")
   wait(200ms)
   expect tab.has_text(role(:status), "Time's up!")
-  tap(tab, him(model))
+  tap(tab, his_belly(model.inn))
   wait(1.8s)
   look(tab)
   place = model.inn.plan.place_of(model.inn.tale.disguise)
@@ -871,7 +867,7 @@ test "a game waits while the page is hidden, and after Stop an absence is caught
   look_away(tab, 10m)
   wait(200ms)
   expect board(tab) == "1 of 5, 20, 0" and tab.texts(css("b")) == ["4 of 60 copied, found 0 times"]
-  tap(tab, him(model))
+  tap(tab, his_belly(model.inn))
   wait(200ms)
   expect tab.has_text(role(:status), "he's a {model.inn.tale.disguise.shape.noun}.")
 
@@ -881,7 +877,7 @@ test "a game waits while the page is hidden, and after Stop an absence is caught
   look_away(tab, 1m)
   wait(200ms)
   var inn = copy model.inn
-  for _ in 0..60 * 60 { _ = inn.step(1.0 / 60) }
+  run_seconds(edit inn, 60)
   expect inn.tale.painted >= 7
   expect tab.texts(css("b")) == ["{inn.tale.painted} of 60 copied, found 1 time"]
 }
@@ -974,8 +970,8 @@ fn score(tab: BrowserTab, edit model: Visit, scores: [Int]) {
     run_to(edit model, :seeking)
     wait(1s * (40 - points))
     for _ in 0..(40 - points) * 60 { _ = model.step() }
-    tap(tab, him(model))
-    _ = model.tap(him(model))
+    tap(tab, his_belly(model.inn))
+    _ = model.tap(his_belly(model.inn))
     wait(200ms)
     expect tab.has_text(role(:status), "Round {k + 1} scores {points}.")
   }
@@ -1051,13 +1047,13 @@ test "however a game is left, it counts toward the best just when all five round
   run_to(edit model, :seeking)
   match fifth {
     :still_seeking => {}
-    :caught => tap(tab, him(model))
+    :caught => tap(tab, his_belly(model.inn))
     :out_of_time => {
       tab.set_frame_rate(1)
       wait(41s)
     }
     :spent_on_hints => for _ in 0..3 { tab.click("Hint") }
-    :spent_on_copies => for _ in 0..8 { tap(tab, first_copy(model)) }
+    :spent_on_copies => for _ in 0..8 { tap(tab, kettle_copy_belly(model.inn)) }
   }
 
   wait(1s)
@@ -1135,11 +1131,9 @@ test "a game's words and buttons fit at any width, and don't move the painting" 
 // ## Tucking his tail in
 // A World of their own says where he is, and the length of his tail is read from the picture.
 
-fn likeness_in(model: World) -> Likeness { model.plan.likeness(model.tale.disguise) }
-
 // Pinches right in, and looks for the dark tip and the pale rim beyond it. It takes 0.6 seconds.
 fn expect_tail(tab: BrowserTab, model: World, share: F32) {
-  (start, end) = ends_of_whole_tail(likeness_in(model))
+  (start, end) = ends_of_whole_tail(his_likeness(model))
   look(tab)
   (frame, (x, y)) = (tab.bounding_box(css("canvas")), on_screen(tab, end))
   tab.finger_down(css("canvas"), x, y)
@@ -1162,7 +1156,7 @@ fn expect_tail(tab: BrowserTab, model: World, share: F32) {
 }
 
 fn find_him(tab: BrowserTab, model: World) {
-  tap(tab, model.tanuki.belly().center)
+  tap(tab, his_belly(model))
   wait_for(tab, narrator.caption(:caught(model.tale.disguise.shape), model.tale))
 }
 
@@ -1187,7 +1181,7 @@ test "the picture shows nine tenths of his tail, then eight, and the whole again
   tab = open_inn(number: 7)
   var model = wait_for_lantern(tab)
   for _ in 0..3 { find_him(tab, model) }
-  tap(tab, model.plan.likeness(model.tale.shed[0]).belly.center)
+  tap(tab, kettle_copy_belly(model))
   wait_for(tab, "That's only a kettle, if a plump one.")
   wait(1.6s)
   expect_tail(tab, model, 1)
@@ -1225,8 +1219,8 @@ test "in a game the picture shows nine tenths after a round that's won, and afte
     wait(1s)
     expect_tail(tab, model.inn, share)
     if k == 0 {
-      tap(tab, him(model))
-      _ = model.tap(him(model))
+      tap(tab, his_belly(model.inn))
+      _ = model.tap(his_belly(model.inn))
     } else {
       wait(38s)
       run_to(edit model, :ringed)
@@ -1441,7 +1435,7 @@ test "on a phone, a finger catches the lantern from 10 pixels below, and a mouse
 fn clear_of_copies(inn: World, pixels: F32) -> Vec2 {
   paint = inn.tanuki.strokes().filter(stroke => stroke.paint.bleed == 0)
   edges = edges_of(paint)
-  points_near(inn.tanuki.belly().center, 250, count: 400).first_where(point => {
+  points_near(his_belly(inn), 250, count: 400).first_where(point => {
     (distance_to(paint, edges, point) / phone_pixel - pixels).abs() < 0.5
       and inn.plan.thing_at(point, inn.tale.copies()) is none
   }) else panic("there's no such point")
@@ -1456,7 +1450,7 @@ test "in a game on a phone, a finger scores from 10 pixels, and from 20 it costs
   touch(tab, clear_of_copies(model.inn, 20))
   wait(1.2s)
   expect board(tab) == "1 of 5, 39, 0"
-  touch(tab, first_copy(model))
+  touch(tab, kettle_copy_belly(model.inn))
   wait(200ms)
   expect board(tab) == "1 of 5, 34, 0"
   touch(tab, clear_of_copies(model.inn, 10))

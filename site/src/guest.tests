@@ -2,19 +2,19 @@ fn cook() -> Guest {
   Guest(Actor { character: :cook, stance: Stance {}, robe: vermilion })
 }
 
-fn pass_time(edit guest: Guest, tenths: Int) {
+fn run_tenths(edit guest: Guest, tenths: Int) {
   for _ in 0..tenths { guest.step(0.1) }
 }
 
 test "it takes a full nose and a deep breath to reach the brink" {
   var guest = cook()
   for _ in 1..grains_to_sneeze { expect guest.inhale() }
-  pass_time(edit guest, 100)
+  run_tenths(edit guest, 100)
   expect not guest.is_on_the_brink()
 
   expect guest.inhale()
   expect not guest.inhale() and not guest.is_on_the_brink()
-  pass_time(edit guest, 10)
+  run_tenths(edit guest, 10)
   expect guest.is_on_the_brink() and guest.expression() == :tickled
 }
 
@@ -22,14 +22,14 @@ test "a guest rears back, is thrown forward, and ends where they began" {
   var guest = cook()
   at_ease = guest.nose()
   while guest.inhale() {}
-  pass_time(edit guest, 12)
+  run_tenths(edit guest, 12)
   expect guest.nose().x < at_ease.x - 10
 
   guest.sneeze()
-  pass_time(edit guest, 2)
+  run_tenths(edit guest, 2)
   expect guest.nose().x > at_ease.x + 10 and guest.expression() == :sneezing
   expect not guest.inhale()
-  pass_time(edit guest, 30)
+  run_tenths(edit guest, 30)
   expect (guest.nose() - at_ease).length() < 2
 }
 
@@ -50,12 +50,12 @@ test "when the breeze's tickle passes, a guest eases back, and keeps what your p
   var guest = cook()
   for _ in 0..3 { expect guest.inhale() }
   while guest.inhale(is_yours: false) {}
-  pass_time(edit guest, 12)
+  run_tenths(edit guest, 12)
   expect guest.is_on_the_brink()
 
   guest.shake_off_breeze()
-  pass_time(edit guest, 1)
+  run_tenths(edit guest, 1)
   expect guest.tickle == 3 and not guest.is_on_the_brink() and guest.rearing > 0.9
-  pass_time(edit guest, 10)
+  run_tenths(edit guest, 10)
   expect guest.rearing < 0.1
 }

@@ -1,28 +1,6 @@
-import ./cast { Character }
+import ./helpers/worlds { run_seconds, tickle_to_the_brink, world_just_opened }
 import ./scenery
 import ./shapes { Force }
-
-pub fn pass_time(edit inn: World, seconds: Int) {
-  for _ in 0..seconds * 60 { _ = inn.step(F32(step_seconds)) }
-}
-
-fn just_opened(seed: Int) -> World {
-  var inn = World(seed)
-  while not inn.is_open() { _ = inn.step(F32(step_seconds)) }
-  inn
-}
-
-// Fills a guest's nose, and holds the sneeze in.
-pub fn fill_nose(edit inn: World, number: Int) {
-  while not inn.guests[number].is_on_the_brink() {
-    if inn.guests[number].tickle < 14 { inn.shed_pollen(inn.guests[number].nose()) }
-    _ = inn.step(F32(step_seconds), is_hushed: true)
-  }
-}
-
-pub fn number_of(inn: World, character: Character) -> Int {
-  inn.guests.find_where(one => one.actor.character == character) else panic("not here")
-}
 
 // The size of each disguise that he has had, oldest first, if none was in a hideout.
 fn sizes_worn(inn: World) -> List<Force> {
@@ -44,8 +22,8 @@ fn expect_no_trace(edit inn: World) {
 
 test "wherever the tale has got to, three more sneezes come, and leave no trace" {
   set_time_limit(3m)
-  var inn = just_opened(7)
-  pass_time(edit inn, each(0..=30))
+  var inn = world_just_opened(7)
+  run_seconds(edit inn, each(0..=30))
 
   // A flight that's under way has already put its gap on the list.
   gaps_made = inn.tale.shed.size
@@ -56,14 +34,14 @@ test "wherever the tale has got to, three more sneezes come, and leave no trace"
 
 // The first wisp sets out before he's painted, so these begin once that's over.
 fn hidden_once() -> World {
-  var inn = just_opened(7)
+  var inn = world_just_opened(7)
   run_ahead(edit inn)
   inn
 }
 
 test "a full nose goes first, and the breeze chooses the rest" {
   var inn = hidden_once(), untouched = hidden_once()
-  fill_nose(edit inn, number_of(inn, :child))
+  tickle_to_the_brink(edit inn, :child)
   run_ahead(edit inn)
   run_ahead(edit untouched)
   expect sizes_worn(untouched)[4..6] == [:honk, :roar]
@@ -72,7 +50,10 @@ test "a full nose goes first, and the breeze chooses the rest" {
 
 test "six full noses take turns, and three of them wait for the next round" {
   var inn = hidden_once()
-  for number in 0..6 { fill_nose(edit inn, number) }
+  for number in 0..6 {
+    tickle_to_the_brink(edit inn, inn.guests[number].actor.character)
+  }
+
   expect run_ahead(edit inn) == 3
   expect inn.guests.map(one => one.is_on_the_brink()) == [false, false, false, true, true, true]
   expect run_ahead(edit inn) == 3
@@ -81,7 +62,7 @@ test "six full noses take turns, and three of them wait for the next round" {
 
 test "with 58 copied, the last two are painted and the inn is signed, with him in a hideout" {
   set_time_limit(3m)
-  var inn = just_opened(each(1, 7))
+  var inn = world_just_opened(each(1, 7))
   while inn.tale.painted < 58 or inn.tanuki.is_flying() { _ = inn.step(0.05) }
   expect inn.tale.shed.size == 58
   run_ahead(edit inn)
@@ -93,7 +74,7 @@ test "with 58 copied, the last two are painted and the inn is signed, with him i
 
 test "in a full inn, a fourth sneeze comes just when the third has brought him back" {
   set_time_limit(3m)
-  var inn = just_opened(3), fourths = 0
+  var inn = world_just_opened(3), fourths = 0
   while not inn.tale.is_furnished() { run_ahead(edit inn) }
   for _ in 0..40 {
     var watched = copy inn, places: List<Size> = [inn.tale.disguise.place]

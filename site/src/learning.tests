@@ -1,39 +1,27 @@
 // He learns from being found. These tests measure the tail that he's drawn with.
 import ./game { Phase }
-import ./hiding { pass_time }
+import ./helpers/worlds {
+  await_landing, await_sneeze, his_belly, his_likeness, kettle_copy_belly, run_seconds,
+}
 import ./shapes { Shape }
 import ./tail { share_drawn }
 import ./visit { in_first_round, run_to }
-import ./world { News, World, step_seconds }
+import ./world { World, step_seconds }
 
 // Seed 7 is untouched for 30 seconds.
 fn at_the_lantern() -> World {
   var inn = World(7)
-  pass_time(edit inn, 30)
+  run_seconds(edit inn, 30)
   expect inn.tale.disguise.shape == :lantern and not inn.tanuki.is_flying()
   inn
 }
 
 fn find(edit inn: World) {
-  expect inn.tap(inn.tanuki.belly().center) == :caught(inn.tale.disguise.shape)
-}
-
-// Returns the news of the sneeze.
-fn await_sneeze(edit inn: World) -> ignorable News {
-  loop {
-    news = inn.step(F32(step_seconds))
-    if news.first_where(item => item is :sneezed(_, _)) is some(sneeze) { return sneeze }
-  }
-}
-
-// It ends at the very step in which he lands.
-pub fn await_landing(edit inn: World) {
-  if not inn.tanuki.is_flying() { await_sneeze(edit inn) }
-  while inn.tanuki.is_flying() { _ = inn.step(F32(step_seconds)) }
+  expect inn.tap(his_belly(inn)) == :caught(inn.tale.disguise.shape)
 }
 
 fn expect_share(inn: World, share: F32) {
-  expect (share_drawn(inn.tanuki, inn.plan.likeness(inn.tale.disguise)) - share).abs() < 0.02
+  expect (share_drawn(inn.tanuki, his_likeness(inn)) - share).abs() < 0.02
 }
 
 fn expect_disguise(inn: World, shape: Shape, share: F32) {
@@ -79,7 +67,7 @@ test "after two finds the teacup shows eight tenths, and left alone, so does the
 test "three taps on him and one on a copy are one find" {
   var inn = at_the_lantern()
   for _ in 0..3 { find(edit inn) }
-  expect inn.tap(inn.plan.likeness(inn.tale.copies()[0]).belly.center) == :only_a_copy(:kettle)
+  expect inn.tap(kettle_copy_belly(inn)) == :only_a_copy(:kettle)
   await_landing(edit inn)
   expect inn.finds == 1
   expect_disguise(inn, :pine_tree, 0.9)
@@ -113,7 +101,7 @@ test "a hint while he's in the air leaves that disguise as it is, and undoes the
 test "a round that's won teaches him, and one that runs out doesn't" {
   var visit = in_first_round()
   expect_share(visit.inn, 1)
-  _ = visit.tap(visit.inn.tanuki.belly().center)
+  _ = visit.tap(his_belly(visit.inn))
   run_to(edit visit, :seeking)
   expect_share(visit.inn, 0.9)
   run_to(edit visit, :ringed)
@@ -124,13 +112,13 @@ test "a round that's won teaches him, and one that runs out doesn't" {
 
 test "in a game, a hint makes him careless only if it counts" {
   var visit = in_first_round()
-  _ = visit.tap(visit.inn.tanuki.belly().center)
+  _ = visit.tap(his_belly(visit.inn))
   phase = each(Phase.ringed, Phase.closing, Phase.shut, Phase.opening, Phase.seeking)
   run_to(edit visit, phase)
   _ = visit.hint()
   run_to(edit visit, :seeking)
   expect_share(visit.inn, 0.9)
-  _ = visit.tap(visit.inn.tanuki.belly().center)
+  _ = visit.tap(his_belly(visit.inn))
   run_to(edit visit, :seeking)
   expect_share(visit.inn, if phase == :seeking { 1 } else { 0.8 })
 }
@@ -175,9 +163,7 @@ test "in any order of taps, hints and sneezes, each disguise has learned from th
   var inn = World(seed), past = List<Hunt>(), hunt = Hunt {}
   for deed in deeds {
     match deed {
-      :tap_him => if inn.accuse(inn.tanuki.belly().center) is some(:caught(_)) {
-        hunt.is_found = true
-      }
+      :tap_him => if inn.accuse(his_belly(inn)) is some(:caught(_)) { hunt.is_found = true }
       :hint => {
         inn.hint()
         hunt.is_hinted = true

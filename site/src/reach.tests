@@ -2,6 +2,7 @@
 import shading { Vec2, vec2 }
 import ./eye
 import ./hand { Hand }
+import ./helpers/worlds { his_belly }
 import ./sheet { View }
 import ./strokes { Stroke }
 import ./visit { Event, Visit, run_to }
@@ -117,7 +118,7 @@ test "on a phone, a tap on a copy costs 5 seconds, even within 12 pixels of him"
   units_in_pixel = camera.size.x / window.x
   paint = inn.tanuki.strokes().filter(stroke => stroke.paint.bleed == 0)
   edges = edges_of(paint)
-  on_copy = eye.points_near(inn.tanuki.belly().center, 120, count: 200).first_where(point => {
+  on_copy = eye.points_near(his_belly(inn), 120, count: 200).first_where(point => {
     inn.plan.thing_at(point, inn.tale.copies()) is not none
       and 3 < distance_to(paint, edges, point) / units_in_pixel < 11
   }) else panic("no copy is near him")
@@ -129,7 +130,7 @@ test "on a phone, a tap on a copy costs 5 seconds, even within 12 pixels of him"
 
 test "however far a tap reaches, he can't be caught before he's painted, or in the air" {
   var visit = Visit(7)
-  expect visit.tap(visit.inn.tanuki.belly().center, reach: 2000) is none
+  expect visit.tap(his_belly(visit.inn), reach: 2000) is none
   while not visit.inn.tanuki.is_flying() { _ = visit.step() }
-  expect visit.tap(visit.inn.tanuki.belly().center, reach: 2000) is none
+  expect visit.tap(his_belly(visit.inn), reach: 2000) is none
 }

@@ -1,5 +1,5 @@
 import shading { vec2 }
-import ./hiding { fill_nose, number_of }
+import ./helpers/worlds { guest_of, his_belly, kettle_copy_belly, tickle_to_the_brink }
 import ./pigments
 
 pub const bare_paper = vec2(1100, 280)
@@ -30,10 +30,6 @@ pub fn in_first_round() -> Visit {
   expect run_to(edit visit, :seeking) == [:seeking(1)]
   visit
 }
-
-fn Visit.him(self) -> Vec2 { @inn.tanuki.belly().center }
-
-fn Visit.kettle(self) -> Vec2 { @inn.plan.likeness(@inn.tale.copies()[0]).belly.center }
 
 fn Visit.outcome(
   self,
@@ -88,10 +84,10 @@ test "two taps on a copy and a hint cost 25 seconds, nothing else costs, and he 
   var visit = in_first_round()
   shape = visit.inn.tale.disguise.shape
   for _ in 0..2 {
-    expect visit.tap(visit.kettle()) == :tale(:only_a_copy(:kettle))
+    expect visit.tap(kettle_copy_belly(visit.inn)) == :tale(:only_a_copy(:kettle))
   }
 
-  nose = visit.inn.guests[number_of(visit.inn, :cook)].nose()
+  nose = guest_of(visit.inn, :cook).nose()
   expect visit.tap(bare_paper) is none and visit.tap(nose) is none
   for _ in 0..60 { visit.shed_pollen(nose) }
   visit.call_breeze()
@@ -99,8 +95,8 @@ test "two taps on a copy and a hint cost 25 seconds, nothing else costs, and he 
   expect run(edit visit, 390).is_empty()
   expect visit.inn.guests.all(one => one.tickle == 0)
 
-  expect visit.tap(visit.him()) == visit.outcome(1, 9, tap: :caught(shape))
-  expect visit.tap(visit.him()) is none
+  expect visit.tap(his_belly(visit.inn)) == visit.outcome(1, 9, tap: :caught(shape))
+  expect visit.tap(his_belly(visit.inn)) is none
   expect visit.game?.total() == 9 and visit.inn.finds == 1
 }
 
@@ -111,11 +107,12 @@ test "a hint or a copy that costs too much ends the round, and then he can't be 
     expect visit.hint() == visit.outcome(1, 0)
   } else {
     run(edit visit, 35 * 60)
-    expect visit.tap(visit.kettle()) == visit.outcome(1, 0, tap: :only_a_copy(:kettle))
+    expect visit.tap(kettle_copy_belly(visit.inn))
+      == visit.outcome(1, 0, tap: :only_a_copy(:kettle))
   }
 
   run(edit visit, 60)
-  expect visit.has_ring_round_him() and visit.tap(visit.him()) is none
+  expect visit.has_ring_round_him() and visit.tap(his_belly(visit.inn)) is none
   expect visit.game?.total() == 0 and visit.inn.finds == 0
 }
 
@@ -135,7 +132,7 @@ test "his tail twitches while he's sought, but nothing else of him moves" {
 test "a full nose waits through a round, and sneezes once the game is stopped" {
   var visit = just_started()
   run_to(edit visit, each(Phase.closing, Phase.shut, Phase.opening, Phase.seeking, Phase.ringed))
-  fill_nose(edit visit.inn, number_of(visit.inn, :child))
+  tickle_to_the_brink(edit visit.inn, :child)
   expect run(edit visit, 30).is_empty()
   expect visit.stop_game() == :stopped and visit.stop_game() is none
   expect run(edit visit, 3 * 60).any(event => event is :tale(:sneezed(:child, _)))
@@ -146,7 +143,7 @@ test "Stop gives a total only once the fifth round has scored" {
   for round in 1..=5 {
     for phase in [Phase.closing, Phase.shut, Phase.opening, Phase.seeking, Phase.ringed] {
       if round == 1 and phase is not :seeking | :ringed { continue }
-      if phase == :ringed { _ = visit.tap(visit.him()) } else { run_to(edit visit, phase) }
+      if phase == :ringed { _ = visit.tap(his_belly(visit.inn)) } else { run_to(edit visit, phase) }
       var stopped = copy visit
       is_scored = round == 5 and phase == :ringed
       expect stopped.stop_game() == if is_scored { Event.finished(200) } else { Event.stopped }
@@ -210,7 +207,7 @@ test "whatever a person does before and during a game, a referee agrees with its
     match deed {
       :start => referee.watch(visit.start_game())
       :stop => referee.watch(visit.stop_game())
-      :tap_him => referee.tap(edit visit, visit.him())
+      :tap_him => referee.tap(edit visit, his_belly(visit.inn))
       :tap_copy(k) => if visit.inn.tale.copies().get(k % 4) is some(thing) {
         referee.tap(edit visit, visit.inn.plan.likeness(thing).belly.center)
       }

@@ -1,15 +1,9 @@
 import ./eye
-import ./guest
+import ./helpers/worlds { his_belly, his_likeness, run_seconds_coarsely, shed_a_noseful }
 import ./true_form
 
-fn run(edit world: World, seconds: Int) -> List<News> {
-  var news = List<News>()
-  for _ in 0..seconds * 20 { news.append(world.step(0.05)) }
-  news
-}
-
 // Everyone has been painted, he has settled, and no wisp of pollen has come.
-fn opened(seed: Int) -> World {
+fn settled_in_still_air(seed: Int) -> World {
   var world = World(seed)
   while not world.tanuki.is_settled() {
     _ = world.step(0.05)
@@ -19,20 +13,14 @@ fn opened(seed: Int) -> World {
   world
 }
 
-fn tickle(edit world: World, character: Character) {
-  found = world.guests.first_where(one => one.actor.character == character) else panic("not here")
-  for _ in 0..guest.grains_to_sneeze {
-    world.pollen.shed(edit world.dice, found.nose(), Vec2.zero())
-  }
-}
-
 test "the child's squeak makes him a teacup, and a kettle with no tail takes his place" {
-  var world = opened(1)
-  (kettle, backdrop) = (world.plan.likeness(world.tale.disguise), world.painter.finished.size)
-  tickle(edit world, :child)
-  expect run(edit world, 10) == [:sneezed(:child, :kettle), :found_gap(:kettle), :copied(:kettle)]
+  var world = settled_in_still_air(1)
+  (kettle, backdrop) = (his_likeness(world), world.painter.finished.size)
+  shed_a_noseful(edit world, :child)
+  expect run_seconds_coarsely(edit world, 10)
+    == [:sneezed(:child, :kettle), :found_gap(:kettle), :copied(:kettle)]
   expect world.tale.disguise.shape == :teacup
-  expect world.tanuki.belly() == world.plan.likeness(world.tale.disguise).belly
+  expect world.tanuki.belly() == his_likeness(world).belly
 
   added = world.painter.finished[backdrop..]
   expect added == kettle.strokes()
@@ -40,21 +28,21 @@ test "the child's squeak makes him a teacup, and a kettle with no tail takes his
 }
 
 test "when two guests need to sneeze at once, the second waits for him to settle" {
-  var world = opened(1)
-  tickle(edit world, :child)
-  tickle(edit world, :cook)
-  expect run(edit world, 4) == [:sneezed(:cook, :kettle)]
+  var world = settled_in_still_air(1)
+  shed_a_noseful(edit world, :child)
+  shed_a_noseful(edit world, :cook)
+  expect run_seconds_coarsely(edit world, 4) == [:sneezed(:cook, :kettle)]
 
   // The cook is ready again by then, but can't jump the queue.
-  tickle(edit world, :cook)
-  expect run(edit world, 3) == [:found_gap(:kettle)]
-  expect run(edit world, 2).has(:sneezed(:child, :pine_tree))
+  shed_a_noseful(edit world, :cook)
+  expect run_seconds_coarsely(edit world, 3) == [:found_gap(:kettle)]
+  expect run_seconds_coarsely(edit world, 2).has(:sneezed(:child, :pine_tree))
 }
 
 test "a sneeze that's held in comes two seconds after he lands" {
-  var world = opened(1)
-  tickle(edit world, :child)
-  tickle(edit world, :cook)
+  var world = settled_in_still_air(1)
+  shed_a_noseful(edit world, :child)
+  shed_a_noseful(edit world, :cook)
   while not world.tanuki.is_flying() { _ = world.step(0.125) }
   while world.tanuki.is_flying() { _ = world.step(0.125) }
   for _ in 1..16 {
@@ -67,7 +55,7 @@ test "a sneeze that's held in comes two seconds after he lands" {
 test "the kettle is seen for two seconds, even if a nose was tickled before he was painted" {
   var world = World(1)
   while world.stage != :tanuki { _ = world.step(0.125) }
-  tickle(edit world, :cook)
+  shed_a_noseful(edit world, :cook)
   while not world.is_open() { _ = world.step(0.125) }
 
   // His last stroke went down a step ago.
@@ -81,10 +69,10 @@ test "the kettle is seen for two seconds, even if a nose was tickled before he w
 
 // Nobody else sneezes meanwhile, and he has settled again by the end.
 fn bring_on_sneeze(edit world: World, character: Character) {
-  tickle(edit world, character)
+  shed_a_noseful(edit world, character)
   var news = List<News>()
   for _ in 0..9 {
-    news.append(run(edit world, 1))
+    news.append(run_seconds_coarsely(edit world, 1))
     world.breeze.drop()
   }
 
@@ -92,7 +80,7 @@ fn bring_on_sneeze(edit world: World, character: Character) {
 }
 
 test "twelve roars take him to the eight big places, and then from one big hideout to another" {
-  var world = opened(7)
+  var world = settled_in_still_air(7)
   for roar in 1..=12 {
     before = world.tale.disguise
     bring_on_sneeze(edit world, :cook)
@@ -109,7 +97,7 @@ test "twelve roars take him to the eight big places, and then from one big hideo
 
 test "a squeak fetches him out of a hideout with no gap, and the rest is furnished as usual" {
   set_time_limit(3m)
-  var world = opened(7)
+  var world = settled_in_still_air(7)
   for _ in 0..12 { bring_on_sneeze(edit world, :cook) }
   bring_on_sneeze(edit world, :child)
   expect world.tale.disguise == Thing { place: 2, shape: :teacup }
@@ -118,14 +106,15 @@ test "a squeak fetches him out of a hideout with no gap, and the rest is furnish
   expect world.tale.painted == 10 and world.gaps.is_empty()
 
   expect sneezes_to_furnish(edit world) == 50
-  expect run(edit world, 120).count(item => item == :signed) == 1 and world.tale.painted == 60
+  expect run_seconds_coarsely(edit world, 120).count(item => item == :signed) == 1
+    and world.tale.painted == 60
 }
 
 // Leaves the inn alone until he has been everywhere.
 fn sneezes_to_furnish(edit world: World) -> Int {
   var sneezes = 0
   while world.tale.shed.size < 60 {
-    sneezes += run(edit world, 1).count(item => item is :sneezed(_, _))
+    sneezes += run_seconds_coarsely(edit world, 1).count(item => item is :sneezed(_, _))
   }
 
   sneezes
@@ -134,7 +123,7 @@ fn sneezes_to_furnish(edit world: World) -> Int {
 test "the breeze wastes no sneeze on a hideout, whichever guest a visitor has worn out" {
   set_time_limit(3m)
   number = each(0..6)
-  var world = opened(number)
+  var world = settled_in_still_air(number)
   for _ in 0..each(0, 25) {
     bring_on_sneeze(edit world, world.guests[number].actor.character)
   }
@@ -146,7 +135,7 @@ test "the breeze wastes no sneeze on a hideout, whichever guest a visitor has wo
 
 // There's one sniffle-sized place left, and the breeze has filled the noses of two who sniffle.
 fn two_noses_for_one_place() -> (World, Character, Character) {
-  var world = opened(7)
+  var world = settled_in_still_air(7)
   [first, second, ..] = world.guests
       .map(one => one.actor.character)
       .filter(who => who.force == :sniffle)
@@ -171,9 +160,9 @@ test "a full nose whose size runs out sneezes only if your pollen has got to it"
   (start, first, second) = two_noses_for_one_place()
   var world = start, sneezers = List<Character>()
   is_chosen = each(true, false)
-  if is_chosen { tickle(edit world, second) }
+  if is_chosen { shed_a_noseful(edit world, second) }
   for _ in 0..20 {
-    for item in run(edit world, 1) {
+    for item in run_seconds_coarsely(edit world, 1) {
       if item is :sneezed(who, _) { sneezers.push(who) }
     }
 
@@ -187,7 +176,7 @@ test "a full nose whose size runs out sneezes only if your pollen has got to it"
 
 test "after you've used up a size, Breeze wastes no sneeze, even on a nose that you've tickled" {
   set_time_limit(3m)
-  var world = opened(7), sneezes = 0
+  var world = settled_in_still_air(7), sneezes = 0
   for _ in 0..7 { bring_on_sneeze(edit world, :cook) }
   while world.tale.shed.size < 60 {
     for edit one in world.guests {
@@ -195,7 +184,7 @@ test "after you've used up a size, Breeze wastes no sneeze, even on a nose that 
     }
 
     world.call_breeze()
-    sneezes += run(edit world, 1).count(item => item is :sneezed(_, _))
+    sneezes += run_seconds_coarsely(edit world, 1).count(item => item is :sneezed(_, _))
   }
 
   expect sneezes == 53
@@ -203,44 +192,44 @@ test "after you've used up a size, Breeze wastes no sneeze, even on a nose that 
 
 test "left alone for a minute, he moves three to five times" {
   var world = World(each(1..=3))
-  _ = run(edit world, 60)
+  run_seconds_coarsely(edit world, 60)
   expect 3 <= world.tale.shed.size <= 5
   expect world.tale.shed[1].shape == :lantern
 }
 
 test "left alone, the inn is furnished with just what he has been, and signed, and he still moves" {
   set_time_limit(3m)
-  var world = opened(2)
+  var world = settled_in_still_air(2)
   var expected = copy world.painter.finished
-  expect run(edit world, 20 * 60).count(item => item == :signed) == 1
+  expect run_seconds_coarsely(edit world, 20 * 60).count(item => item == :signed) == 1
   expect world.tale.is_furnished()
   for thing in world.tale.copies() { expected.append(world.plan.likeness(thing).strokes()) }
   expected.append(scenery.signature())
   expect world.painter.finished == expected
-  expect run(edit world, 60).count(item => item is :sneezed(_, _)) >= 3
+  expect run_seconds_coarsely(edit world, 60).count(item => item is :sneezed(_, _)) >= 3
   expect world.painter.finished == expected and world.gaps.is_empty()
 }
 
 test "a tap tells him from his copy, and being caught doesn't change him" {
-  var world = opened(1)
-  kettle = world.tanuki.belly().center
+  var world = settled_in_still_air(1)
+  kettle = his_belly(world)
   expect world.tap(kettle) == :caught(:kettle)
   expect world.flourishes.size == 1 and not world.tanuki.is_flying()
 
-  tickle(edit world, :cook)
-  _ = run(edit world, 10)
+  shed_a_noseful(edit world, :cook)
+  run_seconds_coarsely(edit world, 10)
   expect world.flourishes.is_empty()
   expect world.tap(kettle) == :only_a_copy(:kettle)
-  expect world.tap(world.tanuki.belly().center) == :caught(:pine_tree)
-  expect world.tap(world.tanuki.belly().center) == :caught(:pine_tree)
+  expect world.tap(his_belly(world)) == :caught(:pine_tree)
+  expect world.tap(his_belly(world)) == :caught(:pine_tree)
   expect world.finds == 2
 }
 
 test "a tap on the bare garden beside a pine's trunk is a puff of pollen" {
-  var world = opened(1)
+  var world = settled_in_still_air(1)
   for _ in 0..2 {
-    tickle(edit world, :cook)
-    _ = run(edit world, 13)
+    shed_a_noseful(edit world, :cook)
+    run_seconds_coarsely(edit world, 13)
   }
 
   pine = world.tale.copies()[1]
@@ -251,7 +240,7 @@ test "a tap on the bare garden beside a pine's trunk is a puff of pollen" {
 }
 
 fn furnished(seed: Int) -> World {
-  var world = opened(seed)
+  var world = settled_in_still_air(seed)
   while not world.tale.is_furnished() or world.tanuki.is_flying() {
     for edit one in world.guests {
       while one.inhale() {}
@@ -265,8 +254,8 @@ fn furnished(seed: Int) -> World {
 
 test "in a signed inn, every sneeze still gets its own size, and nothing is copied" {
   set_time_limit(3m)
-  var world = opened(7)
-  while not run(edit world, 1).has(:signed) {}
+  var world = settled_in_still_air(7)
+  while not run_seconds_coarsely(edit world, 1).has(:signed) {}
   while not world.tanuki.is_settled() { _ = world.step(0.05) }
   paint = copy world.painter.finished
   for character in world.guests.map(one => one.actor.character) {
@@ -281,8 +270,8 @@ test "in a signed inn, every sneeze still gets its own size, and nothing is copi
 
 test "in a signed inn, 200 squeaks give all 20 small shapes, and none twice running in a hideout" {
   set_time_limit(3m)
-  var world = opened(7), last_worn = Map<Size, Shape>(), seen = Set<Shape>()
-  while not run(edit world, 1).has(:signed) {}
+  var world = settled_in_still_air(7), last_worn = Map<Size, Shape>(), seen = Set<Shape>()
+  while not run_seconds_coarsely(edit world, 1).has(:signed) {}
   while not world.tanuki.is_settled() { _ = world.step(0.05) }
   for _ in 0..200 {
     bring_on_sneeze(edit world, :child)
@@ -328,40 +317,43 @@ test "a tap names the topmost thing that's painted there, and never one that's o
 }
 
 test "he can't be caught before he's painted, or in the air" {
-  var unpainted = World(1), world = opened(1)
-  expect unpainted.tap(unpainted.tanuki.belly().center) is none
-  tickle(edit world, :cook)
-  _ = run(edit world, 3)
+  var unpainted = World(1), world = settled_in_still_air(1)
+  expect unpainted.tap(his_belly(unpainted)) is none
+  shed_a_noseful(edit world, :cook)
+  run_seconds_coarsely(edit world, 3)
   expect world.tap(world.tanuki.strokes()[500].center()) is none
 }
 
 test "one tap under any nose brings on that guest's sneeze, which is written in the air" {
-  var world = opened(1)
+  var world = settled_in_still_air(1)
   sneezer = world.guests[each(0..6)]
   expect world.tap(sneezer.nose() + vec2(0, 20)) is none
-  expect run(edit world, 3) == [:sneezed(sneezer.actor.character, :kettle)]
+  expect run_seconds_coarsely(edit world, 3) == [:sneezed(sneezer.actor.character, :kettle)]
   expect world.flourishes.size == 1
   expect world.flourishes[0].strokes().any(stroke => stroke.distance_to(sneezer.nose()) < 80)
 }
 
 test "in a storm of pollen every guest gets a turn, and every gap is filled" {
-  var world = opened(3), sneezers = Set<Character>()
+  var world = settled_in_still_air(3), sneezers = Set<Character>()
   for _ in 0..42 {
-    for character in world.guests.map(one => one.actor.character) { tickle(edit world, character) }
-    for item in run(edit world, 1) {
+    for character in world.guests.map(one => one.actor.character) {
+      shed_a_noseful(edit world, character)
+    }
+
+    for item in run_seconds_coarsely(edit world, 1) {
       if item is :sneezed(who, _) { sneezers.add(who) }
     }
   }
 
   expect sneezers.size == 6 and world.tale.shed.size == 6
-  _ = run(edit world, 5)
+  run_seconds_coarsely(edit world, 5)
   expect world.tale.painted == 6
 }
 
 test "a gap is drawn just where he was, until its copy is finished" {
-  var world = opened(1)
-  kettle = world.plan.likeness(world.tale.disguise).strokes()
-  tickle(edit world, :child)
+  var world = settled_in_still_air(1)
+  kettle = his_likeness(world).strokes()
+  shed_a_noseful(edit world, :child)
   while not world.tanuki.is_flying() { _ = world.step(0.05) }
   solid = kettle.filter(stroke => stroke.paint.bleed == 0).map(stroke => (stroke.from, stroke.to))
   for _ in 0..40 {
@@ -374,12 +366,12 @@ test "a gap is drawn just where he was, until its copy is finished" {
 }
 
 test "whatever can be in front of his tail is soon gone" {
-  var world = opened(1)
+  var world = settled_in_still_air(1)
   world.hint()
-  world.shed_pollen(world.tanuki.belly().center)
+  world.shed_pollen(his_belly(world))
   _ = world.step(0.05)
   expect not world.strokes_in_front().is_empty()
-  _ = run(edit world, 7)
+  run_seconds_coarsely(edit world, 7)
   expect world.strokes_in_front().is_empty()
 }
 
@@ -417,7 +409,7 @@ fn drift(world: World) -> Vec2 {
 
 // Every clock has run for this long, without even a sneeze to reset one.
 fn aged(hours: Int) -> World {
-  var world = opened(1)
+  var world = settled_in_still_air(1)
   for _ in 0..hours { expect world.step(3600).is_empty() }
 
   // The last wisp fades, and no other follows it.
@@ -448,23 +440,23 @@ test "whatever a person does, every frame can be drawn and every gap gets filled
   deeds: Deeds,
 ) {
   set_time_limit(5m)
-  var world = if waits_for_the_inn { opened(seed) } else { World(seed) }
+  var world = if waits_for_the_inn { settled_in_still_air(seed) } else { World(seed) }
   for deed in deeds {
     match deed {
       :tap(x, y) => _ = world.tap(vec2(F32(x), F32(y)))
       :shed(x, y) => world.shed_pollen(vec2(F32(x), F32(y)))
       :tap_nose(k) => _ = world.tap(world.guests[k % 6].nose())
-      :catch_him => _ = world.tap(world.tanuki.belly().center)
+      :catch_him => _ = world.tap(his_belly(world))
       :hint => world.hint()
       :breeze => world.call_breeze()
     }
 
-    _ = run(edit world, 2)
+    run_seconds_coarsely(edit world, 2)
     expect world.moving_strokes()
       .all(stroke => (stroke.center() + stroke.from.reach + stroke.to.reach).length().is_finite())
   }
 
   gaps_made = world.tale.shed.size
-  _ = run(edit world, 25)
+  run_seconds_coarsely(edit world, 25)
   expect world.tale.painted >= gaps_made and world.tale.shed.size > gaps_made
 }
