@@ -5,6 +5,9 @@ import ./bodies
 import ./cast { Character }
 import ./eye { difference, points_near }
 import ./garden
+import ./helpers/visits {
+  bare_paper, caption_after, in_first_round, run_steps, run_to_phase, visit_just_opened,
+}
 import ./helpers/worlds {
   await_landing, guest_of, his_belly, his_likeness, kettle_copy_belly, run_seconds,
 }
@@ -19,7 +22,7 @@ import ./sheet { View }
 import ./tail { ends_of_whole_tail }
 import ./tale { Thing }
 import ./true_form
-import ./visit { Visit, bare_paper, in_first_round, run_to }
+import ./visit { Visit }
 import ./world { News, World }
 
 with test_tabs
@@ -598,7 +601,7 @@ test "sound is off until it's asked for, and the tale goes on with it" {
 fn expect_as_on_show(tab: BrowserTab, seconds: Int) {
   var model = World(7), caption: Text = narrator.opening
   for _ in 0..seconds * 60 {
-    for news in model.step(1.0 / 60) { caption = narrator.caption(news, model.tale) }
+    for news in model.step(1.0 / 60) { caption = caption_after(news, model.tale) }
   }
 
   wait(200ms)
@@ -613,12 +616,12 @@ fn expect_as_on_show(tab: BrowserTab, seconds: Int) {
 
   tap(tab, his_belly(model))
   wait(200ms)
-  expect tab.is_visible(narrator.caption(:caught(model.tale.disguise.shape), model.tale))
+  expect tab.is_visible(caption_after(:caught(model.tale.disguise.shape), model.tale))
 
   // The next news comes on time, give or take two frames.
   var due = 0s, next = List<News>()
   while next.is_empty() { (due, next) = (due + 1s / 60, model.step(1.0 / 60)) }
-  next_caption = narrator.caption(next[next.size - 1], model.tale)
+  next_caption = caption_after(next[next.size - 1], model.tale)
   wait(max(due - 600ms, 0s))
   expect not tab.is_visible(next_caption)
   expect becomes_true(800ms, () => tab.is_visible(next_caption))
@@ -772,8 +775,8 @@ test "left alone, a game names each shape and ends with 0, and tells a screen re
     }
 
     expected.push("Round {round} of 5. You have 40 seconds to find him.")
-    run_to(edit model, :seeking)
-    run_to(edit model, :ringed)
+    run_to_phase(edit model, :seeking)
+    run_to_phase(edit model, :ringed)
     expected.push(
       "Time's up! He was a {model.inn.tale.disguise.shape.noun}. Round {round} scores 0."
     )
@@ -956,9 +959,7 @@ fn seed_of(tab: BrowserTab) -> Int {
 fn wait_until_painted(tab: BrowserTab) -> Visit {
   tab.set_frame_rate(5)
   expect becomes_true(30s, () => tab.is_enabled("Hide and seek"))
-  var model = Visit(seed_of(tab))
-  while not model.inn.is_open() { _ = model.step() }
-  model
+  visit_just_opened(seed_of(tab))
 }
 
 // Starts a game, and catches him for each of these scores. It ends as he's ringed for the last.
@@ -967,9 +968,9 @@ fn score(tab: BrowserTab, edit model: Visit, scores: [Int]) {
   _ = model.start_game()
   for k, points in scores {
     wait_for_round(tab, k + 1)
-    run_to(edit model, :seeking)
+    run_to_phase(edit model, :seeking)
     wait(1s * (40 - points))
-    for _ in 0..(40 - points) * 60 { _ = model.step() }
+    run_steps(edit model, (40 - points) * 60)
     tap(tab, his_belly(model.inn))
     _ = model.tap(his_belly(model.inn))
     wait(200ms)
@@ -1044,7 +1045,7 @@ test "however a game is left, it counts toward the best just when all five round
   var model = wait_until_painted(tab)
   score(tab, edit model, [40, 40, 40, 40])
   wait_for_round(tab, 5)
-  run_to(edit model, :seeking)
+  run_to_phase(edit model, :seeking)
   match fifth {
     :still_seeking => {}
     :caught => tap(tab, his_belly(model.inn))
@@ -1157,7 +1158,7 @@ fn expect_tail(tab: BrowserTab, model: World, share: F32) {
 
 fn find_him(tab: BrowserTab, model: World) {
   tap(tab, his_belly(model))
-  wait_for(tab, narrator.caption(:caught(model.tale.disguise.shape), model.tale))
+  wait_for(tab, caption_after(:caught(model.tale.disguise.shape), model.tale))
 }
 
 // Waits until he has landed, and his tail has all but stopped quivering.
@@ -1213,7 +1214,7 @@ test "in a game the picture shows nine tenths after a round that's won, and afte
   var model = in_first_round()
   for k, share in [F32(1), F32(0.9), F32(0.9)] {
     wait_for_round(tab, k + 1)
-    run_to(edit model, :seeking)
+    run_to_phase(edit model, :seeking)
 
     // His tail may be twitching as the screens open.
     wait(1s)
@@ -1223,7 +1224,7 @@ test "in a game the picture shows nine tenths after a round that's won, and afte
       _ = model.tap(his_belly(model.inn))
     } else {
       wait(38s)
-      run_to(edit model, :ringed)
+      run_to_phase(edit model, :ringed)
     }
   }
 }

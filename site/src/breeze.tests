@@ -1,3 +1,4 @@
+import ./helpers/visits { visit_just_opened }
 import ./helpers/worlds { guest_of }
 import ./narrator { Narrator }
 import ./visit { Visit }
@@ -48,8 +49,7 @@ test "in any seed, however Breeze is pressed, the inn is signed with no sneeze w
 }
 
 test "twelve roars of your own still go to the eight big places, and then to the big hideouts" {
-  var visit = Visit(7), teller = Narrator(), roars = 0
-  while not visit.inn.is_open() { _ = visit.step() }
+  var visit = visit_just_opened(7), teller = Narrator(), roars = 0
   nose = guest_of(visit.inn, :cook).nose()
   while roars < 12 {
     visit.shed_pollen(nose)

@@ -1,5 +1,5 @@
-// Returns the number of steps that it took.
-fn run_to(edit game: Game, phase: Phase) -> ignorable Int {
+// Steps a Game that has no inn, and returns the number of steps that it took.
+fn run_clock_to(edit game: Game, phase: Phase) -> ignorable Int {
   var steps = 0
   while game.phase != phase {
     game.step()
@@ -11,7 +11,7 @@ fn run_to(edit game: Game, phase: Phase) -> ignorable Int {
 
 fn after_seeking_for(steps: Int) -> Game {
   var game = Game()
-  run_to(edit game, :seeking)
+  run_clock_to(edit game, :seeking)
   for _ in 0..steps { game.step() }
   game
 }
@@ -20,9 +20,9 @@ test "the screens open within five seconds, then there are 40 to seek and 3 to s
   var game = Game()
   for round in 1..=5 {
     expect (game.round, game.phase) == (round, :closing)
-    expect run_to(edit game, :seeking) <= 5 * 60 and game.seconds_left() == 40
-    expect run_to(edit game, :ringed) == 40 * 60 and game.seconds_left() == 0
-    expect run_to(edit game, if round < 5 { :closing } else { :over }) == 3 * 60
+    expect run_clock_to(edit game, :seeking) <= 5 * 60 and game.seconds_left() == 40
+    expect run_clock_to(edit game, :ringed) == 40 * 60 and game.seconds_left() == 0
+    expect run_clock_to(edit game, if round < 5 { :closing } else { :over }) == 3 * 60
   }
 
   expect game.scores == [0, 0, 0, 0, 0]
@@ -40,13 +40,13 @@ test "a cost that takes all the time that's left ends the round with 0, and he's
   spared.charge(cost_of_hint)
   expect spared.phase == :seeking and spared.seconds_left() == 1
   spent.charge(cost_of_hint)
-  expect spent.scores == [0] and run_to(edit spent, :closing) == 3 * 60
+  expect spent.scores == [0] and run_clock_to(edit spent, :closing) == 3 * 60
 }
 
 test "five catches at once make 200" {
   var game = Game()
   for _ in 0..5 {
-    run_to(edit game, :seeking)
+    run_clock_to(edit game, :seeking)
     game.win()
   }
 

@@ -1,11 +1,11 @@
 // He learns from being found. These tests measure the tail that he's drawn with.
 import ./game { Phase }
+import ./helpers/visits { in_first_round, run_to_phase }
 import ./helpers/worlds {
   await_landing, await_sneeze, his_belly, his_likeness, kettle_copy_belly, run_seconds,
 }
 import ./shapes { Shape }
 import ./tail { share_drawn }
-import ./visit { in_first_round, run_to }
 import ./world { World, step_seconds }
 
 // Seed 7 is untouched for 30 seconds.
@@ -102,10 +102,10 @@ test "a round that's won teaches him, and one that runs out doesn't" {
   var visit = in_first_round()
   expect_share(visit.inn, 1)
   _ = visit.tap(his_belly(visit.inn))
-  run_to(edit visit, :seeking)
+  run_to_phase(edit visit, :seeking)
   expect_share(visit.inn, 0.9)
-  run_to(edit visit, :ringed)
-  run_to(edit visit, :seeking)
+  run_to_phase(edit visit, :ringed)
+  run_to_phase(edit visit, :seeking)
   expect visit.game?.round == 3 and visit.game?.total() == 40
   expect_share(visit.inn, 0.9)
 }
@@ -114,12 +114,12 @@ test "in a game, a hint makes him careless only if it counts" {
   var visit = in_first_round()
   _ = visit.tap(his_belly(visit.inn))
   phase = each(Phase.ringed, Phase.closing, Phase.shut, Phase.opening, Phase.seeking)
-  run_to(edit visit, phase)
+  run_to_phase(edit visit, phase)
   _ = visit.hint()
-  run_to(edit visit, :seeking)
+  run_to_phase(edit visit, :seeking)
   expect_share(visit.inn, 0.9)
   _ = visit.tap(his_belly(visit.inn))
-  run_to(edit visit, :seeking)
+  run_to_phase(edit visit, :seeking)
   expect_share(visit.inn, if phase == :seeking { 1 } else { 0.8 })
 }
 
@@ -148,8 +148,8 @@ type Deeds = List<Deed> where it.size <= 24
 // What became of one disguise while he wore it.
 data Hunt { is_found: Bool = false, is_hinted: Bool = false }
 
-// From the ticket's words: he has learned from each disguise that was found since the last one that
-// was hinted at.
+// README's rule, worked out from the whole past: he has learned from each disguise that was found
+// since the last one that was hinted at.
 fn lessons_from(past: [Hunt]) -> Int {
   start = past.find_last_where(hunt => hunt.is_hinted).map(k => k + 1) else 0
   past[start..].count(hunt => hunt.is_found)

@@ -1,4 +1,5 @@
 import ./cast { Character }
+import ./helpers/visits { caption_after }
 import ./inn { Inn }
 import ./plan { Plan }
 
@@ -8,25 +9,18 @@ fn tale_after(sneezes: [Force]) -> Tale {
   story
 }
 
-// The caption just after this news, outside a game.
-pub fn caption(news: News, story: Tale) -> Text {
-  var teller = Narrator()
-  teller.hear(:tale(news))
-  teller.caption(story)
-}
-
 test "no caption is longer than the one that the page keeps room for" (
   news: News,
   force: Force,
   times: u8,
 ) {
-  expect caption(news, tale_after(List.filled(times, force))).size <= longest.size
+  expect caption_after(news, tale_after(List.filled(times, force))).size <= longest.size
 }
 
 test "nor is any guest's sneeze, whatever shape it bursts" {
   for who in Character.all {
     story = tale_after(List.filled(60, who.force))
-    expect Shape.all.all(shape => caption(:sneezed(who, shape), story).size <= longest.size)
+    expect Shape.all.all(shape => caption_after(:sneezed(who, shape), story).size <= longest.size)
   }
 }
 
@@ -35,8 +29,8 @@ test "from the ninth roar, the caption says to try another nose, until one is tr
   advice = " There's no room for more roar-sized things, so try another nose."
   roars = List.filled(each(1..=12), Force.roar)
   expected = if roars.size <= 8 { "{plain}" } else { "{plain}{advice}" }
-  expect caption(:sneezed(:cook, :cloud), tale_after(roars)) == expected
-  expect caption(:sneezed(:child, :cloud), tale_after(roars + [Force.squeak]))
+  expect caption_after(:sneezed(:cook, :cloud), tale_after(roars)) == expected
+  expect caption_after(:sneezed(:child, :cloud), tale_after(roars + [Force.squeak]))
     == "The child squeaks, and the cloud takes wing!"
 }
 
@@ -45,7 +39,7 @@ test "once he has been everywhere, no caption says to try another nose" {
   for who in Character.all {
     for _ in 0..3 {
       story.sneeze(who.force)
-      expect caption(:sneezed(who, :cloud), story).ends_with("takes wing!")
+      expect caption_after(:sneezed(who, :cloud), story).ends_with("takes wing!")
     }
   }
 }

@@ -2,10 +2,11 @@
 import shading { Vec2, vec2 }
 import ./eye
 import ./hand { Hand }
+import ./helpers/visits { run_to_phase, visit_just_opened }
 import ./helpers/worlds { his_belly }
 import ./sheet { View }
 import ./strokes { Stroke }
-import ./visit { Event, Visit, run_to }
+import ./visit { Event, Visit }
 import ./world { News }
 
 // Points along the sides of his solid strokes, at most a unit apart.
@@ -48,16 +49,12 @@ fn tap(edit visit: Visit, edit hand: Hand, pixel: Vec2, is_finger: Bool) -> News
 }
 
 fn after_sneezes(seed: Int, sneezes: Int, is_in_game: Bool) -> Visit {
-  var visit = Visit(seed)
-  while not visit.inn.is_open()
-      or visit.inn.tale.shed.size < sneezes
-      or visit.inn.tanuki.is_flying() {
-    _ = visit.step()
-  }
+  var visit = visit_just_opened(seed)
+  while visit.inn.tale.shed.size < sneezes or visit.inn.tanuki.is_flying() { _ = visit.step() }
 
   if is_in_game {
     _ = visit.start_game()
-    run_to(edit visit, :seeking)
+    run_to_phase(edit visit, :seeking)
   }
 
   visit

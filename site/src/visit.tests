@@ -1,35 +1,8 @@
-import shading { vec2 }
+import ./helpers/visits {
+  bare_paper, game_just_started, in_first_round, run_steps, run_to_phase, visit_just_opened,
+}
 import ./helpers/worlds { guest_of, his_belly, kettle_copy_belly, tickle_to_the_brink }
 import ./pigments
-
-pub const bare_paper = vec2(1100, 280)
-
-pub fn run(edit visit: Visit, steps: Int) -> ignorable List<Event> {
-  var events = List<Event>()
-  for _ in 0..steps { events.append(visit.step()) }
-  events
-}
-
-pub fn run_to(edit visit: Visit, phase: Phase) -> ignorable List<Event> {
-  var events = List<Event>()
-  while visit.phase() != phase { events.append(visit.step()) }
-  events
-}
-
-// Seed 7 is untouched for 25 seconds, and then a game begins.
-pub fn just_started() -> Visit {
-  var visit = Visit(7)
-  run(edit visit, 25 * 60)
-  expect visit.inn.tale.disguise.shape == :lantern and visit.inn.tale.next_gap()?.shape == :kettle
-  expect visit.start_game() == :hiding(1)
-  visit
-}
-
-pub fn in_first_round() -> Visit {
-  var visit = just_started()
-  expect run_to(edit visit, :seeking) == [:seeking(1)]
-  visit
-}
 
 fn Visit.outcome(
   self,
@@ -59,7 +32,7 @@ test "a game can't begin until he has been painted, or while there is one" {
   }
 
   expect visit.start_game() == :hiding(1)
-  run_to(edit visit, :seeking)
+  run_to_phase(edit visit, :seeking)
   expect visit.start_game() is none and visit.phase() == :seeking
 }
 
@@ -68,15 +41,15 @@ test "left alone, every round runs out, and then the tale goes on to the signatu
   var visit = in_first_round()
   for round in 1..=5 {
     expect visit.inn.tale.painted == 1 + 3 * round and visit.inn.tale.next_gap() is none
-    expect run(edit visit, 40 * 60 - 1).is_empty() and not visit.has_ring_round_him()
+    expect run_steps(edit visit, 40 * 60 - 1).is_empty() and not visit.has_ring_round_him()
     expect visit.step() == [visit.outcome(round, 0, total: if round == 5 { 0 } else { none })]
-    expect run(edit visit, 3 * 60 - 1).is_empty() and visit.has_ring_round_him()
+    expect run_steps(edit visit, 3 * 60 - 1).is_empty() and visit.has_ring_round_him()
     if round == 5 { break }
-    expect run_to(edit visit, :seeking) == [:hiding(round + 1), :seeking(round + 1)]
+    expect run_to_phase(edit visit, :seeking) == [:hiding(round + 1), :seeking(round + 1)]
   }
 
   expect visit.step() == [:finished(0)] and not visit.is_playing() and visit.inn.tale.painted == 16
-  expect run(edit visit, 15 * 60 * 60).count(event => event == :tale(:signed)) == 1
+  expect run_steps(edit visit, 15 * 60 * 60).count(event => event == :tale(:signed)) == 1
   expect visit.inn.tale.painted == 60
 }
 
@@ -92,7 +65,7 @@ test "two taps on a copy and a hint cost 25 seconds, nothing else costs, and he 
   for _ in 0..60 { visit.shed_pollen(nose) }
   visit.call_breeze()
   expect visit.hint() is none
-  expect run(edit visit, 390).is_empty()
+  expect run_steps(edit visit, 390).is_empty()
   expect visit.inn.guests.all(one => one.tickle == 0)
 
   expect visit.tap(his_belly(visit.inn)) == visit.outcome(1, 9, tap: :caught(shape))
@@ -103,15 +76,15 @@ test "two taps on a copy and a hint cost 25 seconds, nothing else costs, and he 
 test "a hint or a copy that costs too much ends the round, and then he can't be caught" {
   var visit = in_first_round()
   if each(true, false) {
-    run(edit visit, 28 * 60)
+    run_steps(edit visit, 28 * 60)
     expect visit.hint() == visit.outcome(1, 0)
   } else {
-    run(edit visit, 35 * 60)
+    run_steps(edit visit, 35 * 60)
     expect visit.tap(kettle_copy_belly(visit.inn))
       == visit.outcome(1, 0, tap: :only_a_copy(:kettle))
   }
 
-  run(edit visit, 60)
+  run_steps(edit visit, 60)
   expect visit.has_ring_round_him() and visit.tap(his_belly(visit.inn)) is none
   expect visit.game?.total() == 0 and visit.inn.finds == 0
 }
@@ -120,7 +93,7 @@ test "his tail twitches while he's sought, but nothing else of him moves" {
   var visit = in_first_round(), twitches = 0
   him = visit.inn.tanuki.strokes()
   for _ in 0..39 * 5 {
-    run(edit visit, 12)
+    run_steps(edit visit, 12)
     now = visit.inn.tanuki.strokes()
     expect now[200..] == him[200..]
     if (now[100].center() - him[100].center()).length() > 1 { twitches += 1 }
@@ -130,12 +103,15 @@ test "his tail twitches while he's sought, but nothing else of him moves" {
 }
 
 test "a full nose waits through a round, and sneezes once the game is stopped" {
-  var visit = just_started()
-  run_to(edit visit, each(Phase.closing, Phase.shut, Phase.opening, Phase.seeking, Phase.ringed))
+  var visit = game_just_started()
+  run_to_phase(
+    edit visit,
+    each(Phase.closing, Phase.shut, Phase.opening, Phase.seeking, Phase.ringed),
+  )
   tickle_to_the_brink(edit visit.inn, :child)
-  expect run(edit visit, 30).is_empty()
+  expect run_steps(edit visit, 30).is_empty()
   expect visit.stop_game() == :stopped and visit.stop_game() is none
-  expect run(edit visit, 3 * 60).any(event => event is :tale(:sneezed(:child, _)))
+  expect run_steps(edit visit, 3 * 60).any(event => event is :tale(:sneezed(:child, _)))
 }
 
 test "Stop gives a total only once the fifth round has scored" {
@@ -143,7 +119,12 @@ test "Stop gives a total only once the fifth round has scored" {
   for round in 1..=5 {
     for phase in [Phase.closing, Phase.shut, Phase.opening, Phase.seeking, Phase.ringed] {
       if round == 1 and phase is not :seeking | :ringed { continue }
-      if phase == :ringed { _ = visit.tap(his_belly(visit.inn)) } else { run_to(edit visit, phase) }
+      if phase == :ringed {
+        _ = visit.tap(his_belly(visit.inn))
+      } else {
+        run_to_phase(edit visit, phase)
+      }
+
       var stopped = copy visit
       is_scored = round == 5 and phase == :ringed
       expect stopped.stop_game() == if is_scored { Event.finished(200) } else { Event.stopped }
@@ -152,7 +133,8 @@ test "Stop gives a total only once the fifth round has scored" {
   }
 }
 
-// Keeps the clock and the score from the ticket's words. `left` is in steps, while he's sought.
+// Keeps a clock and a score of its own, by README's rules for hide and seek, and shares no code
+// with Game. `left` is in steps, while he's sought.
 data Referee { left: Int? = none, total: Int = 0 }
 
 fn Referee.charge(edit self, steps: Int) {
@@ -201,8 +183,7 @@ test "whatever a person does before and during a game, a referee agrees with its
   during: Deeds,
 ) {
   set_time_limit(5m)
-  var visit = Visit(seed), referee = Referee {}
-  while not visit.inn.is_open() { _ = visit.step() }
+  var visit = visit_just_opened(seed), referee = Referee {}
   for (deed, steps) in before + [(Deed.start, u8(200))] + during {
     match deed {
       :start => referee.watch(visit.start_game())
