@@ -3,8 +3,10 @@ import test_tabs { BrowserTab, becomes_true, css, open_blank_tab, open_tab, role
 import ./ambience
 import ./bodies
 import ./cast { Character }
-import ./eye { difference, points_near }
+import ./helpers/disguises { ends_of_whole_tail }
+import ./helpers/eye { difference, points_near }
 import ./garden
+import ./helpers/ruler { Ruler }
 import ./helpers/visits {
   bare_paper, caption_after, in_first_round, run_steps, run_to_phase, visit_just_opened,
 }
@@ -16,10 +18,8 @@ import ./inn { Inn }
 import ./likeness { Likeness }
 import ./narrator
 import ./pigments
-import ./reach { distance_to, edges_of }
 import ./scenery
 import ./sheet { View }
-import ./tail { ends_of_whole_tail }
 import ./tale { Thing }
 import ./true_form
 import ./visit { Visit }
@@ -1434,10 +1434,9 @@ test "on a phone, a finger catches the lantern from 10 pixels below, and a mouse
 
 // A point that's this many of a phone's pixels from his paint, and touches no copy.
 fn clear_of_copies(inn: World, pixels: F32) -> Vec2 {
-  paint = inn.tanuki.strokes().filter(stroke => stroke.paint.bleed == 0)
-  edges = edges_of(paint)
+  ruler = Ruler(inn.tanuki.strokes())
   points_near(his_belly(inn), 250, count: 400).first_where(point => {
-    (distance_to(paint, edges, point) / phone_pixel - pixels).abs() < 0.5
+    (ruler.distance_to(point) / phone_pixel - pixels).abs() < 0.5
       and inn.plan.thing_at(point, inn.tale.copies()) is none
   }) else panic("there's no such point")
 }

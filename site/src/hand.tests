@@ -1,3 +1,5 @@
+import ./helpers/ruler { is_at }
+
 const left_button = 0
 const right_button = 2
 
@@ -11,10 +13,6 @@ fn zoomed_in() -> Hand {
   var hand = Hand { viewpoint: View { zoom: 2 } }
   hand.resize(vec2(1788, 968))
   hand
-}
-
-fn is_at(point: Vec2?, x: F32, y: F32) -> Bool {
-  point is some(at) and (at - vec2(x, y)).length() < 0.01
 }
 
 test "the paper follows a drag with the right button, which sheds no pollen" {

@@ -1,11 +1,11 @@
 // He learns from being found. These tests measure the tail that he's drawn with.
 import ./game { Phase }
+import ./helpers/disguises { share_drawn }
 import ./helpers/visits { in_first_round, run_to_phase }
 import ./helpers/worlds {
   await_landing, await_sneeze, his_belly, his_likeness, kettle_copy_belly, run_seconds,
 }
 import ./shapes { Shape }
-import ./tail { share_drawn }
 import ./world { World, step_seconds }
 
 // Seed 7 is untouched for 30 seconds.

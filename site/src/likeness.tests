@@ -1,12 +1,10 @@
+import ./helpers/disguises { in_its_niche }
+import ./helpers/eye
 import ./pigments
 import ./true_form
 
-fn in_its_niche(shape: Shape, facing: F32) -> Likeness {
-  Likeness(shape, Stance { scale: shape.niche.scale, facing })
-}
-
 test "every disguise has a tail that's joined to it, and doesn't hide that tail" {
-  likeness = in_its_niche(Shape.all[each(0..Shape.all.size)], each(1, -1))
+  likeness = in_its_niche(Shape.all[each(0..Shape.all.size)], facing: each(1, -1))
   body = likeness.strokes()
   expect strokes.hide(body, likeness.rump.at)
   expect not strokes.hide(body, likeness.rump.place(true_form.tail_middle))
@@ -14,14 +12,14 @@ test "every disguise has a tail that's joined to it, and doesn't hide that tail"
 
 test "every shape's paint stays near its box" {
   shape = Shape.all[each(0..Shape.all.size)]
-  for stroke in Likeness(shape, Stance {}).strokes().filter(stroke => stroke.paint.bleed == 0) {
+  for stroke in eye.solid(Likeness(shape, Stance {}).strokes()) {
     expect stroke.center().x.abs() < 62 and -104 < stroke.center().y < 8
   }
 }
 
 // A shape's width or height on the paper, whichever is greater.
 fn extent(shape: Shape) -> F32 {
-  body = in_its_niche(shape, 1).strokes().filter(stroke => stroke.paint.bleed == 0)
+  body = eye.solid(in_its_niche(shape).strokes())
   var low = body[0].center(), high = low
   for stroke in body {
     low = low.min(stroke.from.center - stroke.from.reach.abs())

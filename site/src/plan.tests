@@ -1,4 +1,5 @@
 import shading { vec2 }
+import ./helpers/disguises { in_its_niche }
 import ./sheet
 import ./true_form
 
@@ -76,7 +77,7 @@ test "a thing's likeness is its own shape, at its own place" {
   for place, part in plan.parts {
     for shape in [part.role.usual, part.role.spare] {
       here = plan.likeness(Thing { place, shape })
-      alone = Likeness(shape, Stance { scale: shape.niche.scale, facing: part.place.facing })
+      alone = in_its_niche(shape, facing: part.place.facing)
       expect here.sweeps.map(sweep => sweep.paint) == alone.sweeps.map(sweep => sweep.paint)
       expect (here.belly.center - alone.belly.center - part.place.foot).length() < 0.01
       expect (here.belly.center - part.place.center()).max_abs_component() < part.place.radius()

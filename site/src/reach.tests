@@ -1,43 +1,16 @@
 // How near a tap has to be. These go from a pixel of the screen to what the visit says.
 import shading { Vec2, vec2 }
-import ./eye
+import ./helpers/eye
 import ./hand { Hand }
+import ./helpers/ruler { Ruler }
 import ./helpers/visits { run_to_phase, visit_just_opened }
 import ./helpers/worlds { his_belly }
 import ./sheet { View }
-import ./strokes { Stroke }
 import ./visit { Event, Visit }
 import ./world { News }
 
-// Points along the sides of his solid strokes, at most a unit apart.
-pub fn edges_of(paint: [Stroke]) -> List<Vec2> {
-  var points = List<Vec2>()
-  for stroke in paint {
-    (from, to) = (stroke.from, stroke.to)
-    corners = [
-      from.center - from.reach,
-      from.center + from.reach,
-      to.center + to.reach,
-      to.center - to.reach,
-    ]
-    for k, start in corners {
-      end = corners[(k + 1) % 4]
-      count = (end - start).length().to_int_clamped(0, 9999) + 1
-      for step in 0..count { points.push(start.mix(end, F32(step) / F32(count))) }
-    }
-  }
-
-  points
-}
-
-// It may be up to half a unit too far.
-pub fn distance_to(paint: [Stroke], edges: [Vec2], point: Vec2) -> F32 {
-  if eye.is_painted(paint, point) { return 0 }
-  edges.map(edge => (edge - point).length()).min() else panic("he has no paint")
-}
-
 // Returns what the tap found.
-fn tap(edit visit: Visit, edit hand: Hand, pixel: Vec2, is_finger: Bool) -> News? {
+fn tap_pixel(edit visit: Visit, edit hand: Hand, pixel: Vec2, is_finger: Bool) -> News? {
   event = PointerEvent { x: F64(pixel.x), y: F64(pixel.y), touch: is_finger }
   hand.press(event)
   at = hand.lift(event) else panic("that wasn't a tap")
@@ -71,8 +44,7 @@ test "on any screen at any zoom, a finger that would miss catches him from withi
   set_time_limit(5m)
   visit = after_sneezes(seed, sneezes % 24, is_in_game)
   (him, story) = (visit.inn.tanuki, visit.inn.tale)
-  paint = him.strokes().filter(stroke => stroke.paint.bleed == 0)
-  edges = edges_of(paint)
+  ruler = Ruler(him.strokes())
 
   window = vec2(320 + 6 * F32(width), 80 + 4 * F32(height))
   var hand = Hand()
@@ -85,8 +57,10 @@ test "on any screen at any zoom, a finger that would miss catches him from withi
     pixel = (point - camera.top_left) / units_in_pixel
     at = hand.viewpoint.point_under(window, pixel)
     var clicked = copy visit, touched = copy visit
-    (by_mouse, by_finger) =
-      (tap(edit clicked, edit hand, pixel, false), tap(edit touched, edit hand, pixel, true))
+    (by_mouse, by_finger) = (
+      tap_pixel(edit clicked, edit hand, pixel, false),
+      tap_pixel(edit touched, edit hand, pixel, true),
+    )
 
     // The mouse finds what's under it. So does a finger, if anything is.
     under: News? = if him.is_touched(at) {
@@ -96,7 +70,7 @@ test "on any screen at any zoom, a finger that would miss catches him from withi
     }
 
     expect by_mouse == under
-    distance = distance_to(paint, edges, at)
+    distance = ruler.distance_to(at)
     if under is not none or distance > 12 * units_in_pixel + 0.51 {
       expect by_finger == under and touched.game == clicked.game
     } else if distance < 12 * units_in_pixel - 0.01 {
@@ -113,15 +87,14 @@ test "on a phone, a tap on a copy costs 5 seconds, even within 12 pixels of him"
   hand.resize(window)
   camera = hand.viewpoint.camera(window)
   units_in_pixel = camera.size.x / window.x
-  paint = inn.tanuki.strokes().filter(stroke => stroke.paint.bleed == 0)
-  edges = edges_of(paint)
+  ruler = Ruler(inn.tanuki.strokes())
   on_copy = eye.points_near(his_belly(inn), 120, count: 200).first_where(point => {
     inn.plan.thing_at(point, inn.tale.copies()) is not none
-      and 3 < distance_to(paint, edges, point) / units_in_pixel < 11
+      and 3 < ruler.distance_to(point) / units_in_pixel < 11
   }) else panic("no copy is near him")
 
   pixel = (on_copy - camera.top_left) / units_in_pixel
-  expect tap(edit visit, edit hand, pixel, true) is some(:only_a_copy(_))
+  expect tap_pixel(edit visit, edit hand, pixel, true) is some(:only_a_copy(_))
   expect visit.game?.seconds_left() == 35 and visit.inn.finds == 0
 }
 

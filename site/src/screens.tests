@@ -1,5 +1,5 @@
 import shading
-import ./eye
+import ./helpers/eye
 
 // A color that no pigment is like, so that any of it that shows through can be told.
 const underneath = shading.rgb(0, 1, 0)

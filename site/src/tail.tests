@@ -1,11 +1,11 @@
 // Every disguise leaves a bit of tail showing. These tests look at the strokes that he's drawn
 // with, in front of all that a furnished inn has.
 import math { tau }
-import shading { Rgb, Vec2, direction, vec2 }
-import ./eye
+import shading { Vec2, direction, vec2 }
+import ./helpers/disguises { in_its_niche, is_like_fur, landed_as, share_drawn, tail_count }
+import ./helpers/eye
 import ./inn { Inn }
 import ./likeness { Likeness }
-import ./pigments { fur, sumi, umber }
 import ./routes { Stance }
 import ./scenery
 import ./shapes { Shape }
@@ -15,25 +15,11 @@ import ./tale { Thing }
 import ./tanuki { Tanuki }
 import ./world { World }
 
-const tail_count = 200
-
 // No part of a tail is this far from its middle.
 const tail_reach: F32 = 40
 
 // After this many finds, he can tuck it in no further.
 const most_lessons = 1_000_000
-
-// He has just landed after learning from this many finds, and his tail is about to quiver.
-fn landed_as(disguise: Likeness, lessons: Size) -> Tanuki {
-  var tanuki = Tanuki(disguise)
-  tanuki.blow_into(disguise, Vec2.zero(), lessons: lessons)
-  tanuki.step(5)
-  tanuki
-}
-
-fn is_like_fur(color: Rgb) -> Bool {
-  [fur, umber, sumi].any(own => eye.difference(color, own) < 0.2)
-}
 
 // The area of bare paper that looks like fur because his tail is there.
 fn area_showing(him: [Stroke]) -> Int {
@@ -65,7 +51,7 @@ fn outline(him: [Stroke]) -> List<Vec2> {
     point + pace
   })
 
-  around.filter(point => not eye.is_painted(body.filter(s => s.paint.bleed == 0), point))
+  around.filter(point => not eye.is_painted(eye.solid(body), point))
 }
 
 // The middle of the tail as it's drawn, wherever it has wagged to.
@@ -75,33 +61,10 @@ fn middle_of_tail(him: [Stroke]) -> Vec2 {
   total / tail_count
 }
 
-// Where his tail comes out from behind him, and where its fur ends.
-fn ends_showing(him: [Stroke], disguise: Likeness) -> (Vec2, Vec2) {
-  furry = him[..tail_count].filter(stroke => is_like_fur(stroke.paint.color))
-  body = eye.near(him[tail_count..], disguise.rump.at, 60).filter(stroke => stroke.paint.bleed == 0)
-  line = routes.divided([disguise.rump.at, disguise.rump.place(vec2(37, -20) * 1.2)], 300)
-  start = line.first_where(point => not eye.is_painted(body, point)) else panic("it's all covered")
-  end = line.last_where(point => eye.is_painted(furry, point)) else panic("he has no tail")
-  (start, end)
-}
-
-pub fn ends_of_whole_tail(disguise: Likeness) -> (Vec2, Vec2) {
-  ends_showing(landed_as(disguise, 0).strokes(), disguise)
-}
-
-// The length of tail that he shows at rest, as a share of what an untaught tanuki's would be.
-pub fn share_drawn(take tanuki: Tanuki, disguise: Likeness) -> F32 {
-  // At the very moment of a fright, it hasn't swung either way.
-  tanuki.startle()
-  (start, end) = ends_showing(tanuki.strokes(), disguise)
-  (whole_start, whole_end) = ends_of_whole_tail(disguise)
-  (end - start).length() / (whole_end - whole_start).length()
-}
-
 test "every shape shows nine tenths of its tail after a find, eight after two, and half at least" {
   set_time_limit(5m)
   shape = Shape.all[each(0..Shape.all.size)]
-  disguise = Likeness(shape, Stance { scale: shape.niche.scale, facing: each(1, -1) })
+  disguise = in_its_niche(shape, facing: each(1, -1))
   for (lessons, share) in [(1, F32(0.9)), (2, F32(0.8)), (3, F32(0.72)), (most_lessons, F32(0.5))] {
     expect (share_drawn(landed_as(disguise, lessons), disguise) - share).abs() < 0.02
   }
@@ -135,8 +98,7 @@ test "however he wags, every shape covers the root of his tail, and leaves a goo
 
   // The moon has the least, since its halo pales the fur that's near it.
   (lessons, least_area) = each((0, 100), (2, 80), (most_lessons, 45))
-  stance = Stance { scale: shape.niche.scale, facing: each(1, -1) }
-  var tanuki = landed_as(Likeness(shape, stance), lessons)
+  var tanuki = landed_as(in_its_niche(shape, facing: each(1, -1)), lessons)
 
   // A fright swings it furthest, first down and then up.
   tanuki.startle()

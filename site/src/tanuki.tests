@@ -1,9 +1,8 @@
-import ./eye
+import ./helpers/disguises { in_its_niche }
+import ./helpers/eye
 import ./shapes { Shape }
 
-fn disguise(shape: Shape, x: F32) -> Likeness {
-  Likeness(shape, Stance { at: vec2(x, 600), scale: shape.niche.scale })
-}
+fn disguise(shape: Shape, x: F32) -> Likeness { in_its_niche(shape, at: vec2(x, 600)) }
 
 fn kettle_blown_into(shape: Shape) -> Tanuki {
   var tanuki = Tanuki(disguise(:kettle, 300))

@@ -1,4 +1,4 @@
-import ./eye
+import ./helpers/eye
 import ./helpers/worlds { his_belly, his_likeness, run_seconds_coarsely, shed_a_noseful }
 import ./true_form
 
@@ -288,7 +288,7 @@ test "in a signed inn, 200 squeaks give all 20 small shapes, and none twice runn
 data Target { paint: List<Stroke>, answer: News }
 
 fn Target.new(drawn: [Stroke], answer: News) -> Target {
-  Target { paint: drawn.filter(stroke => stroke.paint.bleed == 0), answer }
+  Target { paint: eye.solid(drawn), answer }
 }
 
 test "a tap names the topmost thing that's painted there, and never one that's out of reach" {
@@ -355,7 +355,7 @@ test "a gap is drawn just where he was, until its copy is finished" {
   kettle = his_likeness(world).strokes()
   shed_a_noseful(edit world, :child)
   while not world.tanuki.is_flying() { _ = world.step(0.05) }
-  solid = kettle.filter(stroke => stroke.paint.bleed == 0).map(stroke => (stroke.from, stroke.to))
+  solid = eye.solid(kettle).map(stroke => (stroke.from, stroke.to))
   for _ in 0..40 {
     drawn = world.moving_strokes()[..solid.size].map(stroke => (stroke.from, stroke.to))
     expect (drawn == solid) == (world.tale.painted == 0)

@@ -1,8 +1,8 @@
 // A slow, plain model of what the GPU draws, for tests that have to look at hundreds of pictures.
 // It leaves out the paper's grain and the bristles' streaks. app.tests compares the two.
 import shading { Rgb, Vec2, direction, mix, saturate, smoothstep, vec2 }
-import ./pigments
-import ./strokes { Stroke }
+import ../pigments
+import ../strokes { Stroke }
 
 pub fn difference(a: Rgb, b: Rgb) -> F32 { (a - b).opaque().xyz().max_abs_component() }
 
@@ -13,6 +13,9 @@ pub fn points_near(center: Vec2, radius: F32, count: Size = 40) -> List<Vec2> {
     k => center + direction(F32(k) * 2.4) * (radius * (F32(k) / F32(count)).sqrt()),
   )
 }
+
+// Leaves out any glow or mist. Like all of this model, it doesn't ask the program which those are.
+pub fn solid(all: [Stroke]) -> List<Stroke> { all.filter(stroke => stroke.paint.bleed == 0) }
 
 // The strokes that might come within `radius` of a point.
 pub fn near(all: [Stroke], point: Vec2, radius: F32) -> List<Stroke> {
