@@ -1,138 +1,41 @@
-import shading { Rgb, Vec2, rgb, vec2 }
-import test_tabs { BrowserTab, becomes_true, css, open_blank_tab, open_tab, role, wait }
+import shading { Vec2, vec2 }
+import test_tabs { BrowserTab, becomes_true, css, open_tab, role, wait }
 import ./ambience
 import ./bodies
-import ./cast { Character }
+import ./cast
+import ./garden
 import ./helpers/disguises { ends_of_whole_tail }
 import ./helpers/eye { difference, points_near }
-import ./garden
+import ./helpers/pixels {
+  color_at, colors_near, count_changes, count_near, flank, has_tail, left_mount, look, right_mount,
+  shows, shows_ring_above, shows_whole_sheet,
+}
+import ./helpers/rounds { begin_game, best, board, score, wait_for_round, wait_until_painted }
 import ./helpers/ruler { Ruler }
-import ./helpers/visits {
-  bare_paper, caption_after, in_first_round, run_steps, run_to_phase, visit_just_opened,
+import ./helpers/tabs {
+  WayOut, canvas_heights, click_at, has_cross_at, leave, lift_fingers, likeness_at, look_away,
+  nose_of, on_screen, open_inn, open_on_touch_screen, point_at, seed_of, steer, touch_at,
+  usual_seed, wait_for, zoom_in,
 }
-import ./helpers/worlds {
-  await_landing, guest_of, his_belly, his_likeness, kettle_copy_belly, run_seconds,
-}
+import ./helpers/visits { bare_paper, caption_after, in_first_round, run_to_phase }
+import ./helpers/worlds { await_landing, his_belly, his_likeness, kettle_copy_belly, run_seconds }
 import ./hills
 import ./inn { Inn }
-import ./likeness { Likeness }
 import ./narrator
 import ./pigments
 import ./scenery
 import ./sheet { View }
-import ./tale { Thing }
 import ./true_form
 import ./visit { Visit }
 import ./world { News, World }
 
 with test_tabs
 
-const seed = 1
-
-// The GPU is drawn in software, so these tests run few frames, and draw only when they look.
-fn open_inn(number: Int = seed) -> BrowserTab { visit_inn(open_blank_tab(), number, 1200, 720) }
-
-fn open_on_touch_screen(width: Int, height: Int) -> BrowserTab {
-  tab = open_blank_tab()
-  tab.add_touch_screen()
-  visit_inn(tab, 7, width, height)
-}
-
-fn visit_inn(tab: BrowserTab, number: Int, width: Int, height: Int) -> BrowserTab {
-  tab.add_gpu()
-  tab.resize(width, height)
-  tab.set_gpu_drawing(false)
-  tab.visit("/?seed={number}")
-  tab.set_frame_rate(5)
-  tab
-}
-
-// Draws two frames. Paint that dried while drawing was off never reached the easel, so this also
-// changes the window's width, which makes the easel start again.
-fn look(tab: BrowserTab) {
-  tab.set_gpu_drawing(true)
-  tab.resize(if tab.bounding_box(css("canvas")).width == 1200.0 { 1201 } else { 1200 }, 720)
-  wait(400ms)
-}
-
-fn wait_for(tab: BrowserTab, caption: Str) {
-  tab.set_gpu_drawing(false)
-  expect becomes_true(30s, () => tab.is_visible(caption))
-}
-
-fn on_screen(tab: BrowserTab, point: Vec2) -> (F64, F64) {
-  frame = tab.bounding_box(css("canvas"))
-  pixels = vec2(F32(frame.width), F32(frame.height))
-  camera = View {}.camera(pixels)
-  at = (point - camera.top_left) / camera.size * pixels
-  (F64(at.x), F64(at.y))
-}
-
-fn point_at(tab: BrowserTab, point: Vec2) {
-  (x, y) = on_screen(tab, point)
-  tab.point_at(css("canvas"), x, y)
-}
-
-fn tap(tab: BrowserTab, point: Vec2) {
-  point_at(tab, point)
-  tab.pointer_down()
-  tab.pointer_up()
-}
-
-// The color at a point of the paper.
-fn color_at(tab: BrowserTab, point: Vec2) -> Rgb {
-  (x, y) = on_screen(tab, point)
-  color = tab.color_at(css("canvas"), x, y)
-  rgb(F32(color.r), F32(color.g), F32(color.b)) / 255
-}
-
-fn shows(tab: BrowserTab, point: Vec2, color: Rgb) -> Bool {
-  difference(color_at(tab, point), color) < 0.2
-}
-
-fn colors_near(tab: BrowserTab, center: Vec2, radius: F32) -> List<Rgb> {
-  points_near(center, radius).map(point => color_at(tab, point))
-}
-
-fn count_near(tab: BrowserTab, center: Vec2, radius: F32, color: Rgb) -> Int {
-  colors_near(tab, center, radius).count(seen => difference(seen, color) < 0.2)
-}
-
-fn count_changes(before: [Rgb], after: [Rgb]) -> Int {
-  List.filled_by(before.size, k => difference(before[k], after[k])).count(change => change > 0.12)
-}
-
-// The first places are the kettle's, the lantern's, the teacup's and the pine tree's.
-fn likeness_at(place: Size) -> Likeness {
-  plan = World(seed).plan
-  plan.likeness(Thing { place, shape: plan.parts[place].role.usual })
-}
-
-fn flank(thing: Likeness) -> Vec2 { thing.rump.at.mix(thing.belly.center, 0.25) }
-
-fn has_tail(tab: BrowserTab, thing: Likeness) -> Bool {
-  shows(tab, thing.rump.place(vec2(32, -14)), pigments.sumi)
-}
-
-fn nose_of(character: Character) -> Vec2 { guest_of(World(seed), character).nose() }
-
-// The painting's height in windows of many widths, from a small phone's up.
-fn canvas_heights(tab: BrowserTab) -> List<F64> {
-  width = tab.bounding_box(css("canvas")).width.to_int() else panic("it has no width")
-  heights = List.filled_by(50, k => {
-    tab.resize(320 + 20 * k, 720)
-    tab.bounding_box(css("canvas")).height
-  })
-
-  tab.resize(width, 720)
-  heights
-}
-
 test "the paper starts bare, and gets an inn, a garden, guests and a kettle with a tail" {
   set_time_limit(12m)
   tab = open_inn()
   look(tab)
-  roof = vec2(600, Inn(seed).upper.ridge() + 30)
+  roof = vec2(600, Inn(usual_seed).upper.ridge() + 30)
   expect tab.is_visible("Bare paper, and a wet brush.")
   expect difference(color_at(tab, garden.pond), pigments.paper) < 0.05
   expect shows(tab, roof, pigments.paper) and not has_tail(tab, likeness_at(0))
@@ -142,7 +45,7 @@ test "the paper starts bare, and gets an inn, a garden, guests and a kettle with
   expect color_at(tab, vec2(1000, 100)).r < 0.8 and color_at(tab, hills.moon).r > 0.95
   expect color_at(tab, roof).r < 0.6
   expect shows(tab, garden.pond - vec2(0, 45), pigments.water)
-  for actor in cast.choose(seed, Inn(seed)) {
+  for actor in cast.choose(usual_seed, Inn(usual_seed)) {
     cloth = if actor.character.posture == :bathing {
       bodies.hide_of(actor.character)
     } else {
@@ -178,16 +81,16 @@ test "a sneeze leaves a gap, he lands as a lantern, and a kettle with no tail is
   // The garden's thin washes would darken if they were laid again.
   expect colors_near(tab, vec2(300, 850), 80) == moss
 
-  tap(tab, kettle.belly.center)
+  click_at(tab, kettle.belly.center)
   wait_for(tab, "That's only a kettle, if a plump one.")
-  tap(tab, lantern.belly.center)
+  click_at(tab, lantern.belly.center)
   wait_for(tab, "Found him! He insists that he's a lantern.")
   expect tab.texts(css("b")) == ["1 of 60 copied, found 1 time"]
 }
 
 test "his tail stands out from a post, and the GPU draws what the plain model expects" {
   set_time_limit(12m)
-  tab = open_inn(number: 7)
+  tab = open_inn(seed: 7)
   wait_for(tab, "Now there's a real kettle. But where is he?")
   tab.set_gpu_drawing(true)
   tab.resize(1800, 1060)
@@ -258,7 +161,7 @@ fn is_pink(tab: BrowserTab, point: Vec2) -> Bool {
 // With this seed, the pine tree lands at the far edge, where he hides none of them.
 test "petals fall through the garden" {
   set_time_limit(12m)
-  tab = open_inn(number: 7)
+  tab = open_inn(seed: 7)
   wait_for(tab, "Everyone has a spring cold, and the kettle has a tail.")
   wait(23.6s)
   look(tab)
@@ -287,7 +190,7 @@ test "after 60 copies the title and the seal are painted, and the first copy is 
   // The breeze sends him to the pine. After that, pollen under the right nose brings a sneeze every
   // seven seconds, for each place where he hasn't been and then for a hideout.
   tab.set_gpu_drawing(false)
-  (heights, inn) = (canvas_heights(tab), World(seed))
+  (heights, inn) = (canvas_heights(tab), World(usual_seed))
   wait_for(tab, "The cook roars, and the lantern takes wing!")
   for part in [inn.plan.parts[2]] + inn.plan.parts[4..=60] {
     wait(5s)
@@ -321,8 +224,7 @@ test "a hint rings his part of the paper, and a breeze brings the next sneeze ea
   tab.click("Hint")
   wait(200ms)
   look(tab)
-  above = List.filled_by(45, k => lantern.belly.center - vec2(0, 85 + F32(k) * 4))
-  expect above.any(point => shows(tab, point, pigments.vermilion))
+  expect shows_ring_above(tab, lantern.belly.center, 85, 261)
 
   tab.set_gpu_drawing(false)
   expect becomes_true(4s, () => tab.is_visible("The cook roars, and the lantern takes wing!"))
@@ -330,19 +232,17 @@ test "a hint rings his part of the paper, and a breeze brings the next sneeze ea
 
 test "from close up on the mountains, a hint shows the whole sheet with its ring" {
   set_time_limit(12m)
-  (tab, mounts) = (open_inn(number: 7), [vec2(-9, 400), vec2(1769, 400)])
+  tab = open_inn(seed: 7)
   wait(25s)
   point_at(tab, vec2(1440, 420))
   tab.scroll_by(css("canvas"), 0.0, -900.0)
   look(tab)
-  expect mounts.all(point => color_at(tab, point).r > 0.3)
+  expect [left_mount, right_mount].all(point => color_at(tab, point).r > 0.3)
 
   tab.click("Hint")
   wait(600ms)
-  expect mounts.all(point => color_at(tab, point).r < 0.3)
-  lantern = World(7).plan.likeness(Thing { place: 1, shape: :lantern })
-  above = List.filled_by(55, k => lantern.belly.center - vec2(0, 85 + F32(k) * 4))
-  expect above.any(point => shows(tab, point, pigments.vermilion))
+  expect shows_whole_sheet(tab)
+  expect shows_ring_above(tab, likeness_at(1, seed: 7).belly.center, 85, 301)
 }
 
 test "pollen that's dragged under the cook's nose gets a pine tree" {
@@ -384,39 +284,30 @@ test "a pinch enlarges what's between the fingers, and taps follow it" {
   tab.finger_down(css("canvas"), x, y + 20.0, finger: 2)
   tab.finger_move(css("canvas"), x, y - 60.0)
   tab.finger_move(css("canvas"), x, y + 60.0, finger: 2)
-  tab.finger_up()
-  tab.finger_up(finger: 2)
+  lift_fingers(tab)
   look(tab)
 
   three_times_as_far = kettle.belly.center.mix(flank(kettle), 3)
   expect shows(tab, three_times_as_far, pigments.iron)
-  tap(tab, three_times_as_far)
+  click_at(tab, three_times_as_far)
   wait_for(tab, "Found him! He insists that he's a kettle.")
 }
 
 test "the wheel zooms in, 0 zooms out, and only the left button's click sheds pollen" {
   set_time_limit(12m)
-  (tab, middle, mount) = (open_inn(), sheet.size / 2, vec2(-9, 400))
+  (tab, middle) = (open_inn(), sheet.size / 2)
   wait(400ms)
   tab.scroll_by(css("canvas"), 0.0, -200.0)
   look(tab)
-  expect color_at(tab, mount).r > 0.6
+  expect color_at(tab, left_mount).r > 0.6
 
   tab.press_in(css("canvas"), "0")
   tab.right_click(css("canvas"))
   wait(200ms)
-  expect color_at(tab, mount).r < 0.3 and count_near(tab, middle, 14, pigments.gold) == 0
+  expect color_at(tab, left_mount).r < 0.3 and count_near(tab, middle, 14, pigments.gold) == 0
   tab.click(css("canvas"))
   wait(200ms)
   expect count_near(tab, middle, 14, pigments.gold) >= 3
-}
-
-// Each press of an arrow key goes 20 units across the paper.
-fn steer(tab: BrowserTab, from: Vec2, to: Vec2) {
-  way = (to - from) / 20
-  for (key, presses) in [("right", way.x), ("left", -way.x), ("down", way.y), ("up", -way.y)] {
-    for _ in 0..presses.round().to_int_clamped(0, 99) { tab.press(key) }
-  }
 }
 
 test "the keyboard alone can catch him, and choose who sneezes" {
@@ -431,11 +322,6 @@ test "the keyboard alone can catch him, and choose who sneezes" {
   steer(tab, kettle, nose_of(:child))
   tab.press("space")
   wait_for(tab, "The child squeaks, and the kettle takes wing!")
-}
-
-fn has_cross_at(tab: BrowserTab, point: Vec2) -> Bool {
-  (cross, (x, y)) = (tab.bounding_box(css(".cross")), on_screen(tab, point))
-  (cross.x + cross.width / 2 - x).abs() < 1 and (cross.y + cross.height / 2 - y).abs() < 1
 }
 
 test "a cross shows where the keys would tap, until the pointer is used or the focus leaves" {
@@ -487,7 +373,7 @@ fn bring_on_a_long_caption(tab: BrowserTab) {
 
 test "a long caption doesn't move the painting, on a phone that's held sideways" {
   set_time_limit(12m)
-  tab = open_inn(number: wordy_seed)
+  tab = open_inn(seed: wordy_seed)
   tab.resize(874, 402)
   before = tab.bounding_box(css("canvas"))
   bring_on_a_long_caption(tab)
@@ -496,7 +382,7 @@ test "a long caption doesn't move the painting, on a phone that's held sideways"
 
 test "at no width do the words under the painting move it" {
   set_time_limit(12m)
-  tab = open_inn(number: wordy_seed)
+  tab = open_inn(seed: wordy_seed)
   heights = canvas_heights(tab)
   bring_on_a_long_caption(tab)
   expect canvas_heights(tab) == heights
@@ -515,20 +401,20 @@ test "the advice to try another nose outlasts other news, and doesn't move the p
   for _ in 1..=9 {
     expect not tab.has_text(role(:status), no_room)
     wait(5s)
-    tap(tab, nose)
+    click_at(tab, nose)
     wait(2.6s)
   }
 
   expect tab.has_text(role(:status), "takes wing! {no_room}")
   expect canvas_heights(tab) == heights
 
-  tap(tab, likeness_at(0).belly.center)
+  click_at(tab, likeness_at(0).belly.center)
   wait_for(tab, "That's only a kettle, if a plump one. {no_room}")
   expect not becomes_true(9s, () => not tab.has_text(role(:status), no_room))
   expect becomes_true(3s, () => tab.has_text(role(:status), "But where is he? {no_room}"))
   expect tab.texts(css("b")) == ["10 of 60 copied, found 0 times"]
 
-  tap(tab, nose_of(:child))
+  click_at(tab, nose_of(:child))
   expect becomes_true(5s, () => tab.has_text(role(:status), "The child squeaks"))
   expect not tab.has_text(role(:status), no_room)
 }
@@ -543,7 +429,7 @@ test "a new inn starts on a whole bare sheet, with its own seed in the address" 
   wait(800ms)
   expect tab.is_visible("Bare paper, and a wet brush.")
   expect difference(color_at(tab, garden.pond), pigments.paper) < 0.05
-  expect color_at(tab, vec2(-9, 400)).r < 0.3
+  expect color_at(tab, left_mount).r < 0.3
   expect tab.address().contains("seed=") and not tab.address().ends_with("seed=1")
 }
 
@@ -562,7 +448,7 @@ test "Back returns to each inn that New inn left" {
   tab.back()
   expect tab.address() == "/?seed=1"
   wait_for(tab, "Everyone has a spring cold, and the kettle has a tail.")
-  tap(tab, likeness_at(0).belly.center)
+  click_at(tab, likeness_at(0).belly.center)
   wait_for(tab, "Found him! He insists that he's a kettle.")
 }
 
@@ -614,7 +500,7 @@ fn expect_as_on_show(tab: BrowserTab, seconds: Int) {
     wait(200ms)
   }
 
-  tap(tab, his_belly(model))
+  click_at(tab, his_belly(model))
   wait(200ms)
   expect tab.is_visible(caption_after(:caught(model.tale.disguise.shape), model.tale))
 
@@ -627,15 +513,9 @@ fn expect_as_on_show(tab: BrowserTab, seconds: Int) {
   expect becomes_true(800ms, () => tab.is_visible(next_caption))
 }
 
-fn look_away(tab: BrowserTab, time: Duration) {
-  tab.hide()
-  wait(time)
-  tab.show()
-}
-
 test "after a minute in another tab, the tale is a minute further on" {
   set_time_limit(12m)
-  tab = open_inn(number: 7)
+  tab = open_inn(seed: 7)
   tab.click("Sound")
   wait(30s)
   look_away(tab, 1m)
@@ -646,7 +526,7 @@ test "after a minute in another tab, the tale is a minute further on" {
 test "whenever an absence begins, up to two minutes of it count" {
   set_time_limit(12m)
   (watched, away) = each((1, 3), (2, 119), (13, 16), (21, 120), (25, 125), (33, 600))
-  tab = open_inn(number: 7)
+  tab = open_inn(seed: 7)
   wait(1s * watched)
   look_away(tab, 1s * away)
   expect_as_on_show(tab, watched + min(away, 120))
@@ -654,7 +534,7 @@ test "whenever an absence begins, up to two minutes of it count" {
 
 test "each absence has its own two minutes, and many short ones add up" {
   set_time_limit(12m)
-  tab = open_inn(number: 7)
+  tab = open_inn(seed: 7)
   for away in [180, 180] + List.filled(22, 1) {
     wait(1s)
     look_away(tab, 1s * away)
@@ -665,7 +545,7 @@ test "each absence has its own two minutes, and many short ones add up" {
 
 test "a finger or button that's down as the page is hidden sheds nothing, and never taps" {
   set_time_limit(12m)
-  (tab, is_finger) = (open_inn(number: 7), each(true, false))
+  (tab, is_finger) = (open_inn(seed: 7), each(true, false))
   wait(1s)
   (x, y) = on_screen(tab, World(7).guests[0].nose())
   tab.point_at(css("canvas"), x, y)
@@ -679,7 +559,7 @@ test "a finger or button that's down as the page is hidden sheds nothing, and ne
 
 test "an absence counts even if the GPU was lost during it" {
   set_time_limit(12m)
-  tab = open_inn(number: 7)
+  tab = open_inn(seed: 7)
   wait(1s)
   tab.hide()
   tab.lose_gpu(missing_for: 87s)
@@ -690,18 +570,17 @@ test "an absence counts even if the GPU was lost during it" {
 
 test "after an absence, a reload or Back still starts from bare paper" {
   set_time_limit(12m)
-  (tab, is_reloaded) = (open_inn(number: 7), each(true, false))
-  if not is_reloaded { tab.click("New inn") }
+  (tab, way_out) = (open_inn(seed: 7), each<WayOut>(:reload, :back))
+  if way_out == :back { tab.click("New inn") }
   wait(1s)
   look_away(tab, 1m)
-  if is_reloaded { tab.reload() } else { tab.back() }
-  wait(1s)
+  leave(tab, way_out)
   expect tab.address() == "/?seed=7" and tab.is_visible("Bare paper, and a wet brush.")
 }
 
 test "Back starts from bare paper even if the browser has kept the page" {
   set_time_limit(12m)
-  tab = open_inn(number: 7)
+  tab = open_inn(seed: 7)
   wait_for(tab, "Everyone has a spring cold, and the kettle has a tail.")
   tab.visit("/?seed=3")
   wait(1s)
@@ -713,35 +592,9 @@ test "Back starts from bare paper even if the browser has kept the page" {
 // ## Hide and seek
 // These take the same steps in a Visit of their own, to learn where he has gone.
 
-fn wait_for_round(tab: BrowserTab, round: Int) {
-  caption = "Round {round} of 5. You have 40 seconds to find him."
-  expect becomes_true(8s, () => tab.is_visible(caption))
-}
-
-// Seed 7 is untouched for 25 seconds, as it is for `in_first_round`.
-fn begin_game() -> BrowserTab {
-  tab = open_inn(number: 7)
-  wait(25s)
-  tab.click("Hide and seek")
-  wait_for_round(tab, 1)
-  tab
-}
-
-// The round, the seconds left and the score.
-fn board(tab: BrowserTab) -> Text { tab.texts(css("dd"))[..3].join(", ") }
-
-fn shows_whole_sheet(tab: BrowserTab) -> Bool {
-  [vec2(-9, 400), vec2(1769, 400)].all(point => color_at(tab, point).r < 0.3)
-}
-
-fn zoom_in(tab: BrowserTab) {
-  point_at(tab, sheet.size / 2)
-  tab.scroll_by(css("canvas"), 0.0, -900.0)
-}
-
 test "the screens shut over the painting, and open on the whole sheet with four copies made" {
   set_time_limit(12m)
-  (tab, model, sun) = (open_inn(number: 7), in_first_round(), vec2(800, 300))
+  (tab, model, sun) = (open_inn(seed: 7), in_first_round(), vec2(800, 300))
   wait(1s)
   expect tab.is_disabled("Hide and seek")
   wait(24s)
@@ -792,7 +645,7 @@ test "left alone, a game names each shape and ends with 0, and tells a screen re
   expect heard == expected and tab.count(css("[aria-live] dd, [role=status] dd")) == 0
   expect tab.texts(css("b")) == ["16 of 60 copied, found 0 times"]
   tab.set_frame_rate(5)
-  tap(tab, kettle_copy_belly(model.inn))
+  click_at(tab, kettle_copy_belly(model.inn))
   wait(5s)
   expect tab.is_visible("You scored 0 out of 200.") and tab.is_enabled("Hide and seek")
   expect becomes_true(3s, () => tab.is_visible("That's only a kettle, if a plump one."))
@@ -802,17 +655,17 @@ test "left alone, a game names each shape and ends with 0, and tells a screen re
 test "two taps on a copy and a hint leave 9 seconds after 6.5, and a drag sheds no pollen" {
   set_time_limit(12m)
   (tab, model) = (begin_game(), in_first_round())
-  cook = guest_of(World(7), :cook)
+  nose = nose_of(:cook, seed: 7)
   for point in [kettle_copy_belly(model.inn), kettle_copy_belly(model.inn), bare_paper] {
-    tap(tab, point)
+    click_at(tab, point)
   }
 
-  point_at(tab, cook.nose() + vec2(-30, 20))
+  point_at(tab, nose + vec2(-30, 20))
   tab.pointer_down()
-  point_at(tab, cook.nose() + vec2(0, 20))
+  point_at(tab, nose + vec2(0, 20))
   wait(1s)
   look(tab)
-  expect count_near(tab, cook.nose(), 30, pigments.gold) == 0
+  expect count_near(tab, nose, 30, pigments.gold) == 0
   expect count_near(tab, bare_paper, 14, pigments.gold) == 0
   tab.set_gpu_drawing(false)
   tab.pointer_up()
@@ -821,7 +674,7 @@ test "two taps on a copy and a hint leave 9 seconds after 6.5, and a drag sheds 
   expect tab.is_visible("That's only a kettle, if a plump one.") and board(tab) == "1 of 5, 9, 0"
 
   for _ in 0..2 {
-    tap(tab, his_belly(model.inn))
+    click_at(tab, his_belly(model.inn))
     wait(1s)
     expect tab.has_text(role(:status), "Found him!") and tab.has_text(role(:status), "scores 9.")
     expect board(tab) == "1 of 5, 9, 9" and tab.texts(css("b")) == ["4 of 60 copied, found 1 time"]
@@ -836,12 +689,11 @@ test "a hint with 12 seconds left ends the round, and he's ringed but can't be c
   tab.click("Hint")
   wait(200ms)
   expect tab.has_text(role(:status), "Time's up!")
-  tap(tab, his_belly(model.inn))
+  click_at(tab, his_belly(model.inn))
   wait(1.8s)
   look(tab)
   place = model.inn.plan.place_of(model.inn.tale.disguise)
-  above = List.filled_by(12, k => place.center() - vec2(0, place.radius() + 18 + F32(k)))
-  expect above.any(point => shows(tab, point, pigments.vermilion))
+  expect shows_ring_above(tab, place.center(), place.radius() + 18, place.radius() + 29, stride: 1)
   expect board(tab) == "1 of 5, 0, 0" and tab.texts(css("b")) == ["4 of 60 copied, found 0 times"]
 }
 
@@ -870,7 +722,7 @@ test "a game waits while the page is hidden, and after Stop an absence is caught
   look_away(tab, 10m)
   wait(200ms)
   expect board(tab) == "1 of 5, 20, 0" and tab.texts(css("b")) == ["4 of 60 copied, found 0 times"]
-  tap(tab, his_belly(model.inn))
+  click_at(tab, his_belly(model.inn))
   wait(200ms)
   expect tab.has_text(role(:status), "he's a {model.inn.tale.disguise.shape.noun}.")
 
@@ -914,18 +766,12 @@ test "a game keeps time at one frame a second" {
 
 test "New inn, Back and a reload each end a game" {
   set_time_limit(12m)
-  (tab, way_out) = (open_inn(), each("New inn", "Back", "reload"))
+  (tab, way_out) = (open_inn(), each<WayOut>(:new_inn, :back, :reload))
   tab.click("New inn")
   wait(15s)
   tab.click("Hide and seek")
   wait_for_round(tab, 1)
-  match way_out {
-    "Back" => tab.back()
-    "reload" => tab.reload()
-    else => tab.click(way_out)
-  }
-
-  wait(1s)
+  leave(tab, way_out)
   expect tab.is_visible("Bare paper, and a wet brush.") and tab.count(role(:timer)) == 0
   expect tab.is_disabled("Hide and seek") and tab.is_enabled("Breeze")
 }
@@ -936,7 +782,7 @@ test "a game drops the advice to try another nose, and Stop brings it back" {
   wait_for(tab, "The grandmother sneezes, and the kettle takes wing!")
   for _ in 1..=9 {
     wait(5s)
-    tap(tab, nose)
+    click_at(tab, nose)
     wait(2.6s)
   }
 
@@ -949,35 +795,6 @@ test "a game drops the advice to try another nose, and Stop brings it back" {
   expect tab.is_visible("The game is stopped, and the tale goes on. {no_room}")
 }
 
-fn best(tab: BrowserTab) -> Text { tab.texts(css("dd")).last() else panic("there's no best") }
-
-fn seed_of(tab: BrowserTab) -> Int {
-  tab.address().strip_prefix("/?seed=")?.to_int() else panic("there's no seed")
-}
-
-// Waits until he has been painted, and returns a Visit that has come as far.
-fn wait_until_painted(tab: BrowserTab) -> Visit {
-  tab.set_frame_rate(5)
-  expect becomes_true(30s, () => tab.is_enabled("Hide and seek"))
-  visit_just_opened(seed_of(tab))
-}
-
-// Starts a game, and catches him for each of these scores. It ends as he's ringed for the last.
-fn score(tab: BrowserTab, edit model: Visit, scores: [Int]) {
-  tab.click("Hide and seek")
-  _ = model.start_game()
-  for k, points in scores {
-    wait_for_round(tab, k + 1)
-    run_to_phase(edit model, :seeking)
-    wait(1s * (40 - points))
-    run_steps(edit model, (40 - points) * 60)
-    tap(tab, his_belly(model.inn))
-    _ = model.tap(his_belly(model.inn))
-    wait(200ms)
-    expect tab.has_text(role(:status), "Round {k + 1} scores {points}.")
-  }
-}
-
 fn expect_ending(tab: BrowserTab, edit model: Visit, caption: Str) {
   expect becomes_true(3.2s, () => tab.is_visible(caption))
   while model.is_playing() { _ = model.step() }
@@ -985,7 +802,7 @@ fn expect_ending(tab: BrowserTab, edit model: Visit, caption: Str) {
 
 test "the best outlasts a stopped game, a new inn and a reload, and only a higher total beats it" {
   set_time_limit(12m)
-  tab = open_inn(number: 7)
+  tab = open_inn(seed: 7)
   var model = wait_until_painted(tab)
   expect best(tab) == "0"
   score(tab, edit model, [40, 30, 20, 10, 20])
@@ -1012,7 +829,7 @@ test "the best outlasts a stopped game, a new inn and a reload, and only a highe
 
 test "Stop gives the total at once, and keeps it, when he's ringed for the last time" {
   set_time_limit(12m)
-  tab = open_inn(number: 7)
+  tab = open_inn(seed: 7)
   var model = wait_until_painted(tab)
   score(tab, edit model, [40, 40, 40, 40, 39])
   wait(800ms)
@@ -1028,15 +845,15 @@ type Fifth = still_seeking | caught | out_of_time | spent_on_hints | spent_on_co
 
 test "however a game is left, it counts toward the best just when all five rounds have scored" {
   set_time_limit(12m)
-  (fifth, way_out) = each(
-    (Fifth.caught, "New inn"),
-    (Fifth.caught, "Back"),
-    (Fifth.caught, "reload"),
-    (Fifth.out_of_time, "reload"),
-    (Fifth.spent_on_hints, "Stop"),
-    (Fifth.spent_on_copies, "New inn"),
-    (Fifth.still_seeking, "Stop"),
-    (Fifth.still_seeking, "reload"),
+  (fifth, way_out) = each<(Fifth, WayOut)>(
+    (:caught, :new_inn),
+    (:caught, :back),
+    (:caught, :reload),
+    (:out_of_time, :reload),
+    (:spent_on_hints, :stop),
+    (:spent_on_copies, :new_inn),
+    (:still_seeking, :stop),
+    (:still_seeking, :reload),
   )
 
   tab = open_inn()
@@ -1048,33 +865,27 @@ test "however a game is left, it counts toward the best just when all five round
   run_to_phase(edit model, :seeking)
   match fifth {
     :still_seeking => {}
-    :caught => tap(tab, his_belly(model.inn))
+    :caught => click_at(tab, his_belly(model.inn))
     :out_of_time => {
       tab.set_frame_rate(1)
       wait(41s)
     }
     :spent_on_hints => for _ in 0..3 { tab.click("Hint") }
-    :spent_on_copies => for _ in 0..8 { tap(tab, kettle_copy_belly(model.inn)) }
+    :spent_on_copies => for _ in 0..8 { click_at(tab, kettle_copy_belly(model.inn)) }
   }
 
   wait(1s)
   expect tab.has_text(role(:status), "Round 5 scores") == (fifth != :still_seeking)
-  match way_out {
-    "Back" => tab.back()
-    "reload" => tab.reload()
-    else => tab.click(way_out)
-  }
-
-  wait(1s)
+  leave(tab, way_out)
   total = match fifth {
     :still_seeking => 0
     :caught => 200
     else => 160
   }
 
-  if way_out == "Stop" and total == 0 {
+  if way_out == :stop and total == 0 {
     expect tab.is_visible("The game is stopped, and the tale goes on.")
-  } else if way_out == "Stop" {
+  } else if way_out == :stop {
     expect tab.is_visible("You scored {total} out of 200, which beats your best!")
   }
 
@@ -1085,7 +896,7 @@ test "however a game is left, it counts toward the best just when all five round
 
 test "a game works if the best can't be read or saved" {
   set_time_limit(12m)
-  tab = open_inn(number: 7)
+  tab = open_inn(seed: 7)
   tab.store(:local, "best", each("scribble", `{"total":999}`))
   tab.set_storage_full(true)
   tab.reload()
@@ -1101,7 +912,7 @@ test "a game works if the best can't be read or saved" {
 
 test "a higher best from another tab isn't overwritten, even if this one hasn't heard of it" {
   set_time_limit(12m)
-  tab = open_inn(number: 7)
+  tab = open_inn(seed: 7)
   var model = wait_until_painted(tab)
   is_before_last_score = each(true, false)
   if is_before_last_score { tab.store(:local, "best", `{"total":199}`, is_heard: false) }
@@ -1113,7 +924,7 @@ test "a higher best from another tab isn't overwritten, even if this one hasn't 
 
 test "a game's words and buttons fit at any width, and don't move the painting" {
   set_time_limit(12m)
-  tab = open_inn(number: 7)
+  tab = open_inn(seed: 7)
   var model = wait_until_painted(tab)
   heights = canvas_heights(tab)
   tab.store(:local, "best", `{"total":188}`)
@@ -1140,8 +951,7 @@ fn expect_tail(tab: BrowserTab, model: World, share: F32) {
   tab.finger_down(css("canvas"), x, y)
   tab.finger_down(css("canvas"), x, y + 20.0, finger: 2)
   tab.finger_move(css("canvas"), x, y + 100.0, finger: 2)
-  tab.finger_up()
-  tab.finger_up(finger: 2)
+  lift_fingers(tab)
   wait(200ms)
 
   (window, finger) = (vec2(F32(frame.width), F32(frame.height)), vec2(F32(x), F32(y)))
@@ -1157,7 +967,7 @@ fn expect_tail(tab: BrowserTab, model: World, share: F32) {
 }
 
 fn find_him(tab: BrowserTab, model: World) {
-  tap(tab, his_belly(model))
+  click_at(tab, his_belly(model))
   wait_for(tab, caption_after(:caught(model.tale.disguise.shape), model.tale))
 }
 
@@ -1179,10 +989,10 @@ fn wait_for_lantern(tab: BrowserTab) -> World {
 
 test "the picture shows nine tenths of his tail, then eight, and the whole again after a hint" {
   set_time_limit(48m)
-  tab = open_inn(number: 7)
+  tab = open_inn(seed: 7)
   var model = wait_for_lantern(tab)
   for _ in 0..3 { find_him(tab, model) }
-  tap(tab, kettle_copy_belly(model))
+  click_at(tab, kettle_copy_belly(model))
   wait_for(tab, "That's only a kettle, if a plump one.")
   wait(1.6s)
   expect_tail(tab, model, 1)
@@ -1220,7 +1030,7 @@ test "in a game the picture shows nine tenths after a round that's won, and afte
     wait(1s)
     expect_tail(tab, model.inn, share)
     if k == 0 {
-      tap(tab, his_belly(model.inn))
+      click_at(tab, his_belly(model.inn))
       _ = model.tap(his_belly(model.inn))
     } else {
       wait(38s)
@@ -1231,7 +1041,7 @@ test "in a game the picture shows nine tenths after a round that's won, and afte
 
 test "after two finds, New inn, Back or a reload starts him with his whole tail" {
   set_time_limit(12m)
-  tab = open_inn(number: 7)
+  tab = open_inn(seed: 7)
   var model = wait_for_lantern(tab)
   for _ in 0..2 {
     find_him(tab, model)
@@ -1239,10 +1049,9 @@ test "after two finds, New inn, Back or a reload starts him with his whole tail"
   }
 
   expect_tail(tab, model, 0.8)
-  way_out = each("New inn", "Back", "reload")
-  if way_out == "reload" { tab.reload() } else { tab.click("New inn") }
-  wait(1s)
-  if way_out == "Back" { tab.back() }
+  way_out = each<WayOut>(:new_inn, :back, :reload)
+  if way_out == :back { leave(tab, :new_inn) }
+  leave(tab, way_out)
   model = World(seed_of(tab))
   wait_for(tab, "Everyone has a spring cold, and the kettle has a tail.")
   expect_tail(tab, model, 1)
@@ -1260,11 +1069,6 @@ fn spread_fingers(tab: BrowserTab, target: Str, from: Vec2, to: Vec2) {
   box = tab.bounding_box(target)
   beyond = from.mix(to, 3).max(vec2(1, 1)).min(vec2(F32(box.width), F32(box.height)) - 1)
   tab.finger_move(target, F64(beyond.x), F64(beyond.y), finger: 2)
-}
-
-fn lift_fingers(tab: BrowserTab) {
-  tab.finger_up()
-  tab.finger_up(finger: 2)
 }
 
 test "a pinch on the words and a flick down leave the sheet, the caption and the buttons in sight" {
@@ -1308,7 +1112,7 @@ test "wherever two fingers are spread, on any screen, the page stays as large as
 
 test "in a short window the painting has half of the height" {
   set_time_limit(12m)
-  tab = open_inn(number: 7)
+  tab = open_inn(seed: 7)
   for (width, height) in [(667, 331), (546, 260), (455, 217), (341, 162)] {
     tab.resize(width, height)
     expect tab.bounding_box(css("canvas")).height >= F64(height) / 2
@@ -1331,7 +1135,7 @@ fn expect_in_reach(tab: BrowserTab, width: Int, height: Int) {
 
 test "in any window from 320 by 160 up, the painting has half, and the rest is in reach" {
   set_time_limit(12m)
-  tab = open_inn(number: 7)
+  tab = open_inn(seed: 7)
   for width in [320, 341, 375, 455, 546, 667, 860, 861, 1024, 1366, 2560] {
     for height in [160, 199, 260, 331, 440, 568, 720, 1440] {
       tab.resize(width, height)
@@ -1406,28 +1210,22 @@ test "in a short window, a finger, the mouse or the keys can get to each button 
 // At 390 by 700, a pixel is this many of the paper's units.
 const phone_pixel: F32 = 1788.0 / 390
 
-fn touch(tab: BrowserTab, point: Vec2) {
-  (x, y) = on_screen(tab, point)
-  tab.finger_down(css("canvas"), x, y)
-  tab.finger_up()
-}
-
 test "on a phone, a finger catches the lantern from 10 pixels below, and a mouse doesn't" {
   set_time_limit(12m)
   tab = open_on_touch_screen(390, 700)
-  middle = World(7).plan.likeness(Thing { place: 1, shape: :lantern }).belly.center
+  middle = likeness_at(1, seed: 7).belly.center
   (near, far) = (middle + vec2(0, 10 * phone_pixel), middle + vec2(0, 30 * phone_pixel))
   wait(29s)
   tab.set_gpu_drawing(true)
   wait(400ms)
   before = colors_near(tab, far, 14)
-  touch(tab, far)
-  tap(tab, near)
+  touch_at(tab, far)
+  click_at(tab, near)
   wait(200ms)
   expect count_changes(before, colors_near(tab, far, 14)) >= 5
   expect tab.has_text(css("b"), "found 0 times")
 
-  touch(tab, near)
+  touch_at(tab, near)
   wait(200ms)
   expect tab.is_visible("Found him! He insists that he's a lantern.")
 }
@@ -1447,13 +1245,13 @@ test "in a game on a phone, a finger scores from 10 pixels, and from 20 it costs
   wait(25s)
   tab.tap("Hide and seek")
   wait_for_round(tab, 1)
-  touch(tab, clear_of_copies(model.inn, 20))
+  touch_at(tab, clear_of_copies(model.inn, 20))
   wait(1.2s)
   expect board(tab) == "1 of 5, 39, 0"
-  touch(tab, kettle_copy_belly(model.inn))
+  touch_at(tab, kettle_copy_belly(model.inn))
   wait(200ms)
   expect board(tab) == "1 of 5, 34, 0"
-  touch(tab, clear_of_copies(model.inn, 10))
+  touch_at(tab, clear_of_copies(model.inn, 10))
   wait(200ms)
   expect board(tab) == "1 of 5, 34, 34"
 }
