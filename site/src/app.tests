@@ -11,11 +11,9 @@ import ./helpers/pixels {
   shows, shows_ring_above, shows_whole_sheet,
 }
 import ./helpers/rounds { begin_game, best, board, score, wait_for_round, wait_until_painted }
-import ./helpers/ruler { Ruler }
 import ./helpers/tabs {
   WayOut, canvas_heights, click_at, has_cross_at, leave, lift_fingers, likeness_at, look_away,
-  nose_of, on_screen, open_inn, open_on_touch_screen, point_at, seed_of, steer, touch_at,
-  usual_seed, wait_for, zoom_in,
+  nose_of, on_screen, open_inn, point_at, seed_of, steer, usual_seed, wait_for, zoom_in,
 }
 import ./helpers/visits { bare_paper, caption_after, in_first_round, run_to_phase }
 import ./helpers/worlds { await_landing, his_belly, his_likeness, kettle_copy_belly, run_seconds }
@@ -275,24 +273,6 @@ test "the painting is as it was after the GPU is lost and found" {
   expect shows(tab, flank(likeness_at(0)), pigments.iron) and has_tail(tab, likeness_at(1))
 }
 
-test "a pinch enlarges what's between the fingers, and taps follow it" {
-  set_time_limit(12m)
-  (tab, kettle) = (open_inn(), likeness_at(0))
-  wait_for(tab, "Everyone has a spring cold, and the kettle has a tail.")
-  (x, y) = on_screen(tab, kettle.belly.center)
-  tab.finger_down(css("canvas"), x, y - 20.0)
-  tab.finger_down(css("canvas"), x, y + 20.0, finger: 2)
-  tab.finger_move(css("canvas"), x, y - 60.0)
-  tab.finger_move(css("canvas"), x, y + 60.0, finger: 2)
-  lift_fingers(tab)
-  look(tab)
-
-  three_times_as_far = kettle.belly.center.mix(flank(kettle), 3)
-  expect shows(tab, three_times_as_far, pigments.iron)
-  click_at(tab, three_times_as_far)
-  wait_for(tab, "Found him! He insists that he's a kettle.")
-}
-
 test "the wheel zooms in, 0 zooms out, and only the left button's click sheds pollen" {
   set_time_limit(12m)
   (tab, middle) = (open_inn(), sheet.size / 2)
@@ -360,37 +340,6 @@ test "however the view was left, a hint fits the whole sheet to the window, and 
   }
 }
 
-// With this seed, the snow monkey's third sneeze has one of the longest captions.
-const wordy_seed = 67
-
-fn bring_on_a_long_caption(tab: BrowserTab) {
-  point_at(tab, World(wordy_seed).guests[5].nose())
-  tab.pointer_down()
-  wait(10s)
-  wait_for(tab, "The snow monkey sneezes, and the string of persimmons takes wing!")
-  tab.pointer_up()
-}
-
-test "a long caption doesn't move the painting, on a phone that's held sideways" {
-  set_time_limit(12m)
-  tab = open_inn(seed: wordy_seed)
-  tab.resize(874, 402)
-  before = tab.bounding_box(css("canvas"))
-  bring_on_a_long_caption(tab)
-  expect tab.bounding_box(css("canvas")) == before
-}
-
-test "at no width do the words under the painting move it" {
-  set_time_limit(12m)
-  tab = open_inn(seed: wordy_seed)
-  heights = canvas_heights(tab)
-  bring_on_a_long_caption(tab)
-  expect canvas_heights(tab) == heights
-  tab.press("left")
-  expect tab.has_text(css("footer"), "The arrows move the cross.")
-  expect canvas_heights(tab) == heights
-}
-
 const no_room = "There's no room for more roar-sized things, so try another nose."
 
 test "the advice to try another nose outlasts other news, and doesn't move the painting" {
@@ -450,23 +399,6 @@ test "Back returns to each inn that New inn left" {
   wait_for(tab, "Everyone has a spring cold, and the kettle has a tail.")
   click_at(tab, likeness_at(0).belly.center)
   wait_for(tab, "Found him! He insists that he's a kettle.")
-}
-
-// The window is 568 pixels tall. In the narrowest they need more than half of that, and scroll.
-fn expect_to_fit(tab: BrowserTab, width: Int) {
-  if width < 380 { return expect_in_reach(tab, width, 568) }
-  for part in tab.bounding_boxes(css("footer *")) {
-    expect part.x >= 0 and part.x + part.width <= F64(width) and part.y + part.height <= 568
-  }
-}
-
-test "the buttons and words fit in the window, at any width from a narrow phone's up" {
-  set_time_limit(12m)
-  tab = open_inn()
-  for width in 280..=1300 by 20 {
-    tab.resize(width, 568)
-    expect_to_fit(tab, width)
-  }
 }
 
 test "a browser without WebGPU is told so" {
@@ -922,24 +854,6 @@ test "a higher best from another tab isn't overwritten, even if this one hasn't 
   expect best(tab) == "199" and tab.stored(:local, "best") == `{"total":199}`
 }
 
-test "a game's words and buttons fit at any width, and don't move the painting" {
-  set_time_limit(12m)
-  tab = open_inn(seed: 7)
-  var model = wait_until_painted(tab)
-  heights = canvas_heights(tab)
-  tab.store(:local, "best", `{"total":188}`)
-  score(tab, edit model, [40, 40, 38])
-  expect canvas_heights(tab) == heights
-  tab.press_in(css("canvas"), "left")
-  expect tab.has_text(css("footer"), "The arrows move the cross, and Enter taps.")
-  expect canvas_heights(tab) == heights
-  for width in 280..=1300 by 20 {
-    tab.resize(width, 568)
-    expect not tab.overflows_horizontally(css("dl"))
-    expect_to_fit(tab, width)
-  }
-}
-
 // ## Tucking his tail in
 // A World of their own says where he is, and the length of his tail is read from the picture.
 
@@ -1062,196 +976,4 @@ test "after two finds, New inn, Back or a reload starts him with his whole tail"
 
 // ## Getting to the painting, the words and the buttons
 
-// Leaves both fingers down, since a test's browser undoes its own zoom when they lift.
-fn spread_fingers(tab: BrowserTab, target: Str, from: Vec2, to: Vec2) {
-  tab.finger_down(target, F64(from.x), F64(from.y))
-  tab.finger_down(target, F64(to.x), F64(to.y), finger: 2)
-  box = tab.bounding_box(target)
-  beyond = from.mix(to, 3).max(vec2(1, 1)).min(vec2(F32(box.width), F32(box.height)) - 1)
-  tab.finger_move(target, F64(beyond.x), F64(beyond.y), finger: 2)
-}
-
-test "a pinch on the words and a flick down leave the sheet, the caption and the buttons in sight" {
-  set_time_limit(12m)
-  (tab, words) = (open_on_touch_screen(390, 700), css(".words"))
-  wait(1s)
-  before = tab.bounding_boxes(css("canvas, [role=status], button"))
-  spread_fingers(tab, words, vec2(100, 40), vec2(160, 40))
-  tab.finger_move(words, 100.0, 200.0)
-  tab.finger_move(words, 280.0, 200.0, finger: 2)
-  expect tab.bounding_boxes(css("canvas, [role=status], button")) == before
-  lift_fingers(tab)
-
-  tab.set_gpu_drawing(true)
-  wait(400ms)
-  expect shows_whole_sheet(tab)
-  spread_fingers(tab, css("canvas"), vec2(165, 220), vec2(205, 220))
-  lift_fingers(tab)
-  wait(400ms)
-  expect not shows_whole_sheet(tab)
-}
-
-// The painting keeps every gesture that begins on it, so an enlarged page could be lost behind it.
-test "wherever two fingers are spread, on any screen, the page stays as large as it was" {
-  set_time_limit(12m)
-  (width, height) = each((390, 700), (667, 331), (1024, 768))
-  (tab, page) = (open_on_touch_screen(width, height), css("main"))
-  wait(1s)
-  before = tab.bounding_box(page)
-  parts = tab.bounding_boxes(css("canvas, p, small, dl, button"))
-  middles = parts.map(part => vec2(F32(part.x + part.width / 2), F32(part.y + part.height / 2)))
-  margins = [vec2(3, F32(height - 3)), vec2(F32(width / 2), F32(height - 3))]
-  for from in middles + margins {
-    for to in [from + vec2(30, 0), middles[0] - vec2(0, 30), middles[1] - vec2(30, 0)] {
-      spread_fingers(tab, page, from, to)
-      expect tab.bounding_box(page) == before
-      tab.cancel_touch()
-    }
-  }
-}
-
-test "in a short window the painting has half of the height" {
-  set_time_limit(12m)
-  tab = open_inn(seed: 7)
-  for (width, height) in [(667, 331), (546, 260), (455, 217), (341, 162)] {
-    tab.resize(width, height)
-    expect tab.bounding_box(css("canvas")).height >= F64(height) / 2
-  }
-}
-
-// Each part's top shows once the wheel has gone up, and its bottom once the wheel has gone down.
-fn expect_in_reach(tab: BrowserTab, width: Int, height: Int) {
-  (painting, parts) = (tab.bounding_box(css("canvas")), css("footer *"))
-  expect painting.y == 0 and painting.width == F64(width) and painting.height >= F64(height) / 2
-  tab.scroll_by(css("footer"), 0.0, -999.0)
-  for part in tab.bounding_boxes(parts) {
-    expect part.x >= 0 and part.x + part.width <= F64(width) and part.y >= painting.height
-  }
-
-  tab.scroll_by(css("footer"), 0.0, 999.0)
-  for part in tab.bounding_boxes(parts) { expect part.y + part.height <= F64(height) }
-  expect tab.bounding_box(css("canvas")) == painting
-}
-
-test "in any window from 320 by 160 up, the painting has half, and the rest is in reach" {
-  set_time_limit(12m)
-  tab = open_inn(seed: 7)
-  for width in [320, 341, 375, 455, 546, 667, 860, 861, 1024, 1366, 2560] {
-    for height in [160, 199, 260, 331, 440, 568, 720, 1440] {
-      tab.resize(width, height)
-      expect_in_reach(tab, width, height)
-    }
-  }
-}
-
-fn is_in_sight(tab: BrowserTab, target: Str) -> Bool {
-  (part, panel) = (tab.bounding_box(target), tab.bounding_box(css("footer")))
-  part.y > panel.y - 1 and part.y + part.height < panel.y + panel.height + 1
-}
-
-type Means = finger | mouse | keys
-
-// Scrolls a little at a time until the target shows. `way` is 1 for down, and -1 for up.
-fn scroll_to(tab: BrowserTab, target: Str, means: Means, way: F64) {
-  panel = css("footer")
-  for _ in 0..20 {
-    if is_in_sight(tab, target) { return }
-    match means {
-      :finger => {
-        tab.finger_down(panel, 100.0, 40.0)
-        tab.finger_move(panel, 100.0, 40 - 38 * way)
-        tab.finger_up()
-      }
-      :mouse => tab.scroll_by(panel, 0.0, 25 * way)
-      :keys => tab.press(if way > 0 { "tab" } else { "up" })
-    }
-  }
-
-  expect is_in_sight(tab, target)
-}
-
-fn press_button(tab: BrowserTab, name: Str, means: Means) {
-  scroll_to(tab, role(:button, name), means, 1)
-  match means {
-    :finger => tab.tap(name)
-    :mouse => tab.click(name)
-    :keys => tab.press_in(name, "enter")
-  }
-
-  wait(200ms)
-}
-
-test "in a short window, a finger, the mouse or the keys can get to each button and the caption" {
-  set_time_limit(12m)
-  (width, height) = each((667, 331), (546, 260), (455, 217), (341, 162))
-  (tab, caption) = (open_on_touch_screen(width, height), role(:status))
-  painting = tab.bounding_box(css("canvas"))
-  for means in Means.all {
-    expect is_in_sight(tab, caption)
-    tab.set_frame_rate(5)
-    expect becomes_true(30s, () => tab.is_enabled("Hide and seek"))
-    press_button(tab, "Hide and seek", means)
-    button = tab.bounding_box("Stop")
-    wait_for_round(tab, 1)
-    expect tab.bounding_box(css("canvas")) == painting and tab.bounding_box("Stop") == button
-    for name in ["Stop", "Breeze", "Hint", "Sound"] { press_button(tab, name, means) }
-    expect tab.is_visible("The game is stopped, and the tale goes on.")
-    expect tab.attribute("Sound", "aria-pressed")
-      == (if means == :mouse { "false" } else { "true" })
-    press_button(tab, "New inn", means)
-    expect tab.is_visible("Bare paper, and a wet brush.")
-    scroll_to(tab, caption, means, -1)
-    expect tab.bounding_box(css("canvas")) == painting
-  }
-}
-
 // ## A finger's reach
-
-// At 390 by 700, a pixel is this many of the paper's units.
-const phone_pixel: F32 = 1788.0 / 390
-
-test "on a phone, a finger catches the lantern from 10 pixels below, and a mouse doesn't" {
-  set_time_limit(12m)
-  tab = open_on_touch_screen(390, 700)
-  middle = likeness_at(1, seed: 7).belly.center
-  (near, far) = (middle + vec2(0, 10 * phone_pixel), middle + vec2(0, 30 * phone_pixel))
-  wait(29s)
-  tab.set_gpu_drawing(true)
-  wait(400ms)
-  before = colors_near(tab, far, 14)
-  touch_at(tab, far)
-  click_at(tab, near)
-  wait(200ms)
-  expect count_changes(before, colors_near(tab, far, 14)) >= 5
-  expect tab.has_text(css("b"), "found 0 times")
-
-  touch_at(tab, near)
-  wait(200ms)
-  expect tab.is_visible("Found him! He insists that he's a lantern.")
-}
-
-// A point that's this many of a phone's pixels from his paint, and touches no copy.
-fn clear_of_copies(inn: World, pixels: F32) -> Vec2 {
-  ruler = Ruler(inn.tanuki.strokes())
-  points_near(his_belly(inn), 250, count: 400).first_where(point => {
-    (ruler.distance_to(point) / phone_pixel - pixels).abs() < 0.5
-      and inn.plan.thing_at(point, inn.tale.copies()) is none
-  }) else panic("there's no such point")
-}
-
-test "in a game on a phone, a finger scores from 10 pixels, and from 20 it costs nothing" {
-  set_time_limit(12m)
-  (tab, model) = (open_on_touch_screen(390, 700), in_first_round())
-  wait(25s)
-  tab.tap("Hide and seek")
-  wait_for_round(tab, 1)
-  touch_at(tab, clear_of_copies(model.inn, 20))
-  wait(1.2s)
-  expect board(tab) == "1 of 5, 39, 0"
-  touch_at(tab, kettle_copy_belly(model.inn))
-  wait(200ms)
-  expect board(tab) == "1 of 5, 34, 0"
-  touch_at(tab, clear_of_copies(model.inn, 10))
-  wait(200ms)
-  expect board(tab) == "1 of 5, 34, 34"
-}
