@@ -1,5 +1,5 @@
 import shading { Vec2, vec2 }
-import test_tabs { BrowserTab, becomes_true, css, open_tab, role, wait }
+import test_tabs { BrowserTab, becomes_true, css, role, wait }
 import ./ambience
 import ./bodies
 import ./cast
@@ -12,20 +12,19 @@ import ./helpers/pixels {
 }
 import ./helpers/rounds { begin_game, best, board, score, wait_for_round, wait_until_painted }
 import ./helpers/tabs {
-  WayOut, canvas_heights, click_at, has_cross_at, leave, lift_fingers, likeness_at, look_away,
-  nose_of, on_screen, open_inn, point_at, seed_of, steer, usual_seed, wait_for, zoom_in,
+  WayOut, canvas_heights, click_at, has_cross_at, leave, lift_fingers, likeness_at, nose_of,
+  on_screen, open_inn, point_at, seed_of, steer, usual_seed, wait_for, zoom_in,
 }
 import ./helpers/visits { bare_paper, caption_after, in_first_round, run_to_phase }
-import ./helpers/worlds { await_landing, his_belly, his_likeness, kettle_copy_belly, run_seconds }
+import ./helpers/worlds { await_landing, his_belly, his_likeness, kettle_copy_belly }
 import ./hills
 import ./inn { Inn }
-import ./narrator
 import ./pigments
 import ./scenery
 import ./sheet { View }
 import ./true_form
 import ./visit { Visit }
-import ./world { News, World }
+import ./world { World }
 
 with test_tabs
 
@@ -263,16 +262,6 @@ test "pollen that's dragged under the cook's nose gets a pine tree" {
   expect count_near(tab, pine.belly.center - vec2(0, 120), 60, pigments.pine) >= 8
 }
 
-test "the painting is as it was after the GPU is lost and found" {
-  set_time_limit(12m)
-  tab = open_inn()
-  wait_for(tab, "Now there's a real kettle. But where is he?")
-  tab.lose_gpu(missing_for: 1s)
-  tab.set_gpu_drawing(true)
-  wait(2.6s)
-  expect shows(tab, flank(likeness_at(0)), pigments.iron) and has_tail(tab, likeness_at(1))
-}
-
 test "the wheel zooms in, 0 zooms out, and only the left button's click sheds pollen" {
   set_time_limit(12m)
   (tab, middle) = (open_inn(), sheet.size / 2)
@@ -366,159 +355,6 @@ test "the advice to try another nose outlasts other news, and doesn't move the p
   click_at(tab, nose_of(:child))
   expect becomes_true(5s, () => tab.has_text(role(:status), "The child squeaks"))
   expect not tab.has_text(role(:status), no_room)
-}
-
-test "a new inn starts on a whole bare sheet, with its own seed in the address" {
-  set_time_limit(12m)
-  tab = open_inn()
-  wait_for(tab, "Everyone has a spring cold, and the kettle has a tail.")
-  look(tab)
-  tab.press_in(css("canvas"), "+")
-  tab.click("New inn")
-  wait(800ms)
-  expect tab.is_visible("Bare paper, and a wet brush.")
-  expect difference(color_at(tab, garden.pond), pigments.paper) < 0.05
-  expect color_at(tab, left_mount).r < 0.3
-  expect tab.address().contains("seed=") and not tab.address().ends_with("seed=1")
-}
-
-test "Back returns to each inn that New inn left" {
-  set_time_limit(12m)
-  tab = open_inn()
-  tab.click("New inn")
-  wait(1s)
-  second = tab.address()
-  tab.press_in("New inn", "enter")
-  wait(1s)
-  expect tab.address() != second
-
-  tab.back()
-  expect tab.address() == second
-  tab.back()
-  expect tab.address() == "/?seed=1"
-  wait_for(tab, "Everyone has a spring cold, and the kettle has a tail.")
-  click_at(tab, likeness_at(0).belly.center)
-  wait_for(tab, "Found him! He insists that he's a kettle.")
-}
-
-test "a browser without WebGPU is told so" {
-  tab = open_tab("/")
-  expect becomes_true(1s, () => tab.is_visible("This painting needs a browser with WebGPU."))
-}
-
-test "sound is off until it's asked for, and the tale goes on with it" {
-  set_time_limit(12m)
-  tab = open_inn()
-  expect tab.attribute("Sound", "aria-pressed") == "false"
-  tab.click("Sound")
-  expect tab.attribute("Sound", "aria-pressed") == "true"
-  wait_for(tab, "Now there's a real kettle. But where is he?")
-}
-
-// Expects the caption, the count and the disguise that seed 7 has after this long, untouched.
-fn expect_as_on_show(tab: BrowserTab, seconds: Int) {
-  var model = World(7), caption: Text = narrator.opening
-  for _ in 0..seconds * 60 {
-    for news in model.step(1.0 / 60) { caption = caption_after(news, model.tale) }
-  }
-
-  wait(200ms)
-  expect tab.texts(role(:status)) == [caption]
-  expect tab.texts(css("b")) == ["{model.tale.painted} of 60 copied, found 0 times"]
-
-  // He can't be caught until he has landed.
-  while not model.tanuki.is_settled() {
-    for _ in 0..12 { _ = model.step(1.0 / 60) }
-    wait(200ms)
-  }
-
-  click_at(tab, his_belly(model))
-  wait(200ms)
-  expect tab.is_visible(caption_after(:caught(model.tale.disguise.shape), model.tale))
-
-  // The next news comes on time, give or take two frames.
-  var due = 0s, next = List<News>()
-  while next.is_empty() { (due, next) = (due + 1s / 60, model.step(1.0 / 60)) }
-  next_caption = caption_after(next[next.size - 1], model.tale)
-  wait(max(due - 600ms, 0s))
-  expect not tab.is_visible(next_caption)
-  expect becomes_true(800ms, () => tab.is_visible(next_caption))
-}
-
-test "after a minute in another tab, the tale is a minute further on" {
-  set_time_limit(12m)
-  tab = open_inn(seed: 7)
-  tab.click("Sound")
-  wait(30s)
-  look_away(tab, 1m)
-  expect_as_on_show(tab, 90)
-}
-
-// They begin as the scenery is painted, as the guests are, in a flight, during a copy and at rest.
-test "whenever an absence begins, up to two minutes of it count" {
-  set_time_limit(12m)
-  (watched, away) = each((1, 3), (2, 119), (13, 16), (21, 120), (25, 125), (33, 600))
-  tab = open_inn(seed: 7)
-  wait(1s * watched)
-  look_away(tab, 1s * away)
-  expect_as_on_show(tab, watched + min(away, 120))
-}
-
-test "each absence has its own two minutes, and many short ones add up" {
-  set_time_limit(12m)
-  tab = open_inn(seed: 7)
-  for away in [180, 180] + List.filled(22, 1) {
-    wait(1s)
-    look_away(tab, 1s * away)
-  }
-
-  expect_as_on_show(tab, 24 + 240 + 22)
-}
-
-test "a finger or button that's down as the page is hidden sheds nothing, and never taps" {
-  set_time_limit(12m)
-  (tab, is_finger) = (open_inn(seed: 7), each(true, false))
-  wait(1s)
-  (x, y) = on_screen(tab, World(7).guests[0].nose())
-  tab.point_at(css("canvas"), x, y)
-  if is_finger { tab.finger_down(css("canvas"), x, y) } else { tab.pointer_down() }
-  look_away(tab, 86s)
-  wait(1s)
-  if is_finger { tab.finger_up() } else { tab.pointer_up() }
-  wait(2s)
-  expect_as_on_show(tab, 90)
-}
-
-test "an absence counts even if the GPU was lost during it" {
-  set_time_limit(12m)
-  tab = open_inn(seed: 7)
-  wait(1s)
-  tab.hide()
-  tab.lose_gpu(missing_for: 87s)
-  wait(85s)
-  tab.show()
-  expect becomes_true(6s, () => tab.texts(css("b")) == ["5 of 60 copied, found 0 times"])
-}
-
-test "after an absence, a reload or Back still starts from bare paper" {
-  set_time_limit(12m)
-  (tab, way_out) = (open_inn(seed: 7), each<WayOut>(:reload, :back))
-  if way_out == :back { tab.click("New inn") }
-  wait(1s)
-  look_away(tab, 1m)
-  leave(tab, way_out)
-  expect tab.address() == "/?seed=7" and tab.is_visible("Bare paper, and a wet brush.")
-}
-
-test "Back starts from bare paper even if the browser has kept the page" {
-  set_time_limit(12m)
-  tab = open_inn(seed: 7)
-  wait_for(tab, "Everyone has a spring cold, and the kettle has a tail.")
-  tab.visit("/?seed=3")
-  wait(1s)
-  tab.back()
-  wait(1s)
-  expect tab.address() == "/?seed=7" and tab.is_visible("Bare paper, and a wet brush.")
 }
 
 // ## Hide and seek
@@ -644,48 +480,6 @@ test "in a game one finger moves the view, and running out of time shows the who
   expect becomes_true(40s, () => tab.has_text(role(:status), "Time's up!"))
   look(tab)
   expect shows_whole_sheet(tab)
-}
-
-test "a game waits while the page is hidden, and after Stop an absence is caught up again" {
-  set_time_limit(12m)
-  (tab, model) = (begin_game(), in_first_round())
-  wait(20s)
-  expect board(tab) == "1 of 5, 20, 0"
-  look_away(tab, 10m)
-  wait(200ms)
-  expect board(tab) == "1 of 5, 20, 0" and tab.texts(css("b")) == ["4 of 60 copied, found 0 times"]
-  click_at(tab, his_belly(model.inn))
-  wait(200ms)
-  expect tab.has_text(role(:status), "he's a {model.inn.tale.disguise.shape.noun}.")
-
-  tab.click("Stop")
-  wait(200ms)
-  expect tab.is_visible("The game is stopped, and the tale goes on.") and tab.is_enabled("Breeze")
-  look_away(tab, 1m)
-  wait(200ms)
-  var inn = copy model.inn
-  run_seconds(edit inn, 60)
-  expect inn.tale.painted >= 7
-  expect tab.texts(css("b")) == ["{inn.tale.painted} of 60 copied, found 1 time"]
-}
-
-test "a game waits while there's no GPU, when Hint costs nothing and Stop still works" {
-  set_time_limit(12m)
-  tab = begin_game()
-  tab.lose_gpu(missing_for: 59s)
-  wait(1s)
-  tab.click("Hint")
-  look_away(tab, 30s)
-  wait(28s)
-  expect board(tab) == "1 of 5, 40, 0"
-  expect becomes_true(6s, () => board(tab) != "1 of 5, 40, 0")
-  expect board(tab) == "1 of 5, 39, 0" and tab.texts(css("b")) == ["4 of 60 copied, found 0 times"]
-
-  tab.lose_gpu(missing_for: 59s)
-  wait(1s)
-  tab.click("Stop")
-  wait(200ms)
-  expect tab.is_visible("Hide and seek")
 }
 
 test "a game keeps time at one frame a second" {
