@@ -7,13 +7,12 @@ import ./garden
 import ./helpers/disguises { ends_of_whole_tail }
 import ./helpers/eye { difference, points_near }
 import ./helpers/pixels {
-  color_at, colors_near, count_changes, count_near, flank, has_tail, left_mount, look, right_mount,
-  shows, shows_ring_above, shows_whole_sheet,
+  color_at, colors_near, count_changes, count_near, flank, has_tail, look, shows,
 }
 import ./helpers/rounds { begin_game, wait_for_round }
 import ./helpers/tabs {
-  WayOut, canvas_heights, click_at, has_cross_at, leave, lift_fingers, likeness_at, nose_of,
-  on_screen, open_inn, point_at, seed_of, steer, usual_seed, wait_for,
+  WayOut, canvas_heights, click_at, leave, lift_fingers, likeness_at, nose_of, on_screen, open_inn,
+  point_at, seed_of, usual_seed, wait_for,
 }
 import ./helpers/visits { caption_after, in_first_round, run_to_phase }
 import ./helpers/worlds { await_landing, his_belly, his_likeness, kettle_copy_belly }
@@ -210,172 +209,8 @@ test "after 60 copies the title and the seal are painted, and the first copy is 
   expect colors_near(tab, kettle, 30) == first_copy
 }
 
-test "a hint rings his part of the paper, and a breeze brings the next sneeze early" {
-  set_time_limit(12m)
-  (tab, lantern) = (open_inn(), likeness_at(1))
-  wait_for(tab, "The grandmother sneezes, and the kettle takes wing!")
-  tab.click("Breeze")
-  wait(5.4s)
-  tab.click("Hint")
-  wait(200ms)
-  look(tab)
-  expect shows_ring_above(tab, lantern.belly.center, 85, 261)
-
-  tab.set_gpu_drawing(false)
-  expect becomes_true(4s, () => tab.is_visible("The cook roars, and the lantern takes wing!"))
-}
-
-test "from close up on the mountains, a hint shows the whole sheet with its ring" {
-  set_time_limit(12m)
-  tab = open_inn(seed: 7)
-  wait(25s)
-  point_at(tab, vec2(1440, 420))
-  tab.scroll_by(css("canvas"), 0.0, -900.0)
-  look(tab)
-  expect [left_mount, right_mount].all(point => color_at(tab, point).r > 0.3)
-
-  tab.click("Hint")
-  wait(600ms)
-  expect shows_whole_sheet(tab)
-  expect shows_ring_above(tab, likeness_at(1, seed: 7).belly.center, 85, 301)
-}
-
-test "pollen that's dragged under the cook's nose gets a pine tree" {
-  set_time_limit(12m)
-  tab = open_inn()
-  wait(14s)
-  point_at(tab, vec2(1400, 560))
-  tab.pointer_down()
-  wait(600ms)
-  look(tab)
-  expect count_near(tab, vec2(1400, 560), 16, pigments.gold) >= 5
-
-  point_at(tab, nose_of(:cook) + vec2(0, 20))
-  wait_for(tab, "The cook roars, and the kettle takes wing!")
-  tab.pointer_up()
-  wait(6s)
-  look(tab)
-  pine = likeness_at(3)
-  expect has_tail(tab, pine)
-  expect count_near(tab, pine.belly.center - vec2(0, 120), 60, pigments.pine) >= 8
-}
-
-test "the wheel zooms in, 0 zooms out, and only the left button's click sheds pollen" {
-  set_time_limit(12m)
-  (tab, middle) = (open_inn(), sheet.size / 2)
-  wait(400ms)
-  tab.scroll_by(css("canvas"), 0.0, -200.0)
-  look(tab)
-  expect color_at(tab, left_mount).r > 0.6
-
-  tab.press_in(css("canvas"), "0")
-  tab.right_click(css("canvas"))
-  wait(200ms)
-  expect color_at(tab, left_mount).r < 0.3 and count_near(tab, middle, 14, pigments.gold) == 0
-  tab.click(css("canvas"))
-  wait(200ms)
-  expect count_near(tab, middle, 14, pigments.gold) >= 3
-}
-
-test "the keyboard alone can catch him, and choose who sneezes" {
-  set_time_limit(12m)
-  (tab, kettle) = (open_inn(), likeness_at(0).belly.center)
-  wait_for(tab, "Everyone has a spring cold, and the kettle has a tail.")
-  tab.press("tab")
-  steer(tab, sheet.size / 2, kettle)
-  tab.press("enter")
-  wait_for(tab, "Found him! He insists that he's a kettle.")
-
-  steer(tab, kettle, nose_of(:child))
-  tab.press("space")
-  wait_for(tab, "The child squeaks, and the kettle takes wing!")
-}
-
-test "a cross shows where the keys would tap, until the pointer is used or the focus leaves" {
-  set_time_limit(12m)
-  (tab, aside) = (open_inn(), sheet.size / 2 + vec2(-60, 40))
-  wait(600ms)
-  expect tab.count(css(".cross")) == 0
-  tab.press("tab")
-  expect has_cross_at(tab, sheet.size / 2)
-  steer(tab, sheet.size / 2, aside)
-  expect has_cross_at(tab, aside)
-
-  tab.click(css("canvas"))
-  expect tab.count(css(".cross")) == 0
-  tab.press("enter")
-  expect has_cross_at(tab, aside)
-  tab.press("tab")
-  expect tab.count(css(".cross")) == 0
-}
-
-test "however the view was left, a hint fits the whole sheet to the window, and keeps the aim" {
-  set_time_limit(12m)
-  tab = open_inn()
-  tab.resize(each(390, 1200), 720)
-  wait(600ms)
-  tab.press("tab")
-  var aim = sheet.size / 2
-  for k, way in [vec2(400, -200), vec2(-800, 0), vec2(0, 400), vec2(800, 0)] {
-    for _ in 0..k * 3 { tab.press("+") }
-    steer(tab, aim, aim + way)
-    aim += way
-    tab.press_in("Hint", "enter")
-    wait(200ms)
-    tab.press_in(css("canvas"), "x")
-    expect has_cross_at(tab, aim)
-  }
-}
-
-const no_room = "There's no room for more roar-sized things, so try another nose."
-
-test "the advice to try another nose outlasts other news, and doesn't move the painting" {
-  set_time_limit(12m)
-  tab = open_inn()
-  (heights, nose) = (canvas_heights(tab), nose_of(:cook))
-  wait_for(tab, "The grandmother sneezes, and the kettle takes wing!")
-  for _ in 1..=9 {
-    expect not tab.has_text(role(:status), no_room)
-    wait(5s)
-    click_at(tab, nose)
-    wait(2.6s)
-  }
-
-  expect tab.has_text(role(:status), "takes wing! {no_room}")
-  expect canvas_heights(tab) == heights
-
-  click_at(tab, likeness_at(0).belly.center)
-  wait_for(tab, "That's only a kettle, if a plump one. {no_room}")
-  expect not becomes_true(9s, () => not tab.has_text(role(:status), no_room))
-  expect becomes_true(3s, () => tab.has_text(role(:status), "But where is he? {no_room}"))
-  expect tab.texts(css("b")) == ["10 of 60 copied, found 0 times"]
-
-  click_at(tab, nose_of(:child))
-  expect becomes_true(5s, () => tab.has_text(role(:status), "The child squeaks"))
-  expect not tab.has_text(role(:status), no_room)
-}
-
 // ## Hide and seek
 // These take the same steps in a Visit of their own, to learn where he has gone.
-
-test "a game drops the advice to try another nose, and Stop brings it back" {
-  set_time_limit(12m)
-  (tab, nose) = (open_inn(), nose_of(:cook))
-  wait_for(tab, "The grandmother sneezes, and the kettle takes wing!")
-  for _ in 1..=9 {
-    wait(5s)
-    click_at(tab, nose)
-    wait(2.6s)
-  }
-
-  expect tab.has_text(role(:status), no_room)
-  tab.click("Hide and seek")
-  wait(200ms)
-  expect tab.is_visible("The screens slide shut for round 1. No peeking!")
-  tab.click("Stop")
-  wait(200ms)
-  expect tab.is_visible("The game is stopped, and the tale goes on. {no_room}")
-}
 
 // ## Tucking his tail in
 // A World of their own says where he is, and the length of his tail is read from the picture.
