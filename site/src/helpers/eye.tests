@@ -1,5 +1,6 @@
 // A slow, plain model of what the GPU draws, for tests that have to look at hundreds of pictures.
-// It leaves out the paper's grain and the bristles' streaks. app.tests compares the two.
+// It leaves out the paper's grain and the bristles' streaks. page_tests/picture.tests compares
+// the two.
 import shading { Rgb, Vec2, direction, mix, saturate, smoothstep, vec2 }
 import ../pigments
 import ../strokes { Stroke }
