@@ -16,22 +16,22 @@ import ../world { World }
 
 pub const usual_seed = 1
 
-// To save the GPU's time, the tab runs few frames, and draws only when a test looks.
-pub fn open_inn(seed: Int = usual_seed) -> BrowserTab {
-  load_inn(open_blank_tab(), seed, 1200, 720)
-}
+pub fn open_inn(seed: Int = usual_seed) -> BrowserTab { open_address("/?seed={seed}") }
+
+pub fn open_address(address: Str) -> BrowserTab { load(open_blank_tab(), address, 1200, 720) }
 
 pub fn open_on_touch_screen(width: Int, height: Int) -> BrowserTab {
   tab = open_blank_tab()
   tab.add_touch_screen()
-  load_inn(tab, 7, width, height)
+  load(tab, "/?seed=7", width, height)
 }
 
-fn load_inn(tab: BrowserTab, seed: Int, width: Int, height: Int) -> BrowserTab {
+// To save the GPU's time, the tab runs few frames, and draws only when a test looks.
+fn load(tab: BrowserTab, address: Str, width: Int, height: Int) -> BrowserTab {
   tab.add_gpu()
   tab.resize(width, height)
   tab.set_gpu_drawing(false)
-  tab.visit("/?seed={seed}")
+  tab.visit(address)
   tab.set_frame_rate(5)
   tab
 }

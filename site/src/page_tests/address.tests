@@ -4,10 +4,27 @@ import test_tabs { css, wait }
 import ../garden
 import ../helpers/eye { difference }
 import ../helpers/pixels { color_at, left_mount, look }
-import ../helpers/tabs { click_at, likeness_at, open_inn, wait_for }
+import ../helpers/tabs { click_at, likeness_at, open_address, open_inn, seed_of, wait_for }
 import ../pigments
 
 with test_tabs
+
+test "an address that has no number for a seed gains one, and that seed's inn is painted" {
+  set_time_limit(12m)
+  tab = open_address(each("/", "/?seed=abc"))
+  wait_for(tab, "Everyone has a spring cold, and the kettle has a tail.")
+  click_at(tab, likeness_at(0, seed: seed_of(tab)).belly.center)
+  wait_for(tab, "Found him! He insists that he's a kettle.")
+}
+
+test "a seed may be zero or negative" {
+  set_time_limit(12m)
+  address = each("/?seed=0", "/?seed=-5")
+  tab = open_address(address)
+  wait(18s)
+  expect tab.address() == address
+  expect tab.is_visible("Everyone has a spring cold, and the kettle has a tail.")
+}
 
 test "a new inn starts on a whole bare sheet, with its own seed in the address" {
   set_time_limit(12m)

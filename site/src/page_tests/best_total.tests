@@ -9,9 +9,6 @@ import ../visit { Visit }
 
 with test_tabs
 
-// How the fifth round stands.
-type Fifth = still_seeking | caught | out_of_time | spent_on_hints | spent_on_copies
-
 fn expect_ending(tab: BrowserTab, edit model: Visit, caption: Str) {
   expect becomes_true(3.2s, () => tab.is_visible(caption))
   while model.is_playing() { _ = model.step() }
@@ -56,6 +53,28 @@ test "Stop gives the total at once, and keeps it, when he's ringed for the last 
   expect tab.is_visible(total) and best(tab) == "199" and tab.is_enabled("Breeze")
   expect not becomes_true(5s, () => not tab.is_visible(total))
 }
+
+test "a game that's begun at once replaces the total, and stopping it leaves the best alone" {
+  set_time_limit(12m)
+  tab = open_inn(seed: 7)
+  var model = wait_until_painted(tab)
+  expect best(tab) == "0"
+  score(tab, edit model, [40, 40, 40, 40, 39])
+  tab.click("Stop")
+  wait(200ms)
+  expect tab.is_visible("You scored 199 out of 200, which beats your best!")
+
+  tab.click("Hide and seek")
+  wait(200ms)
+  expect tab.is_visible("The screens slide shut for round 1. No peeking!")
+  expect board(tab) == "1 of 5, 40, 0"
+  tab.click("Stop")
+  wait(200ms)
+  expect tab.is_visible("The game is stopped, and the tale goes on.") and best(tab) == "199"
+}
+
+// How the fifth round stands.
+type Fifth = still_seeking | caught | out_of_time | spent_on_hints | spent_on_copies
 
 test "however a game is left, it counts toward the best just when all five rounds have scored" {
   set_time_limit(12m)

@@ -91,6 +91,26 @@ test "the picture shows nine tenths of his tail, then eight, and the whole again
   expect_tail(tab, model, 0.9)
 }
 
+test "a hint before he's painted makes him forget the kettle's find, and no later one" {
+  set_time_limit(48m)
+  tab = open_inn(seed: 7)
+  var model = World(7)
+  wait(1s)
+  tab.click("Hint")
+  wait(17s)
+  expect model.tale.disguise.shape == :kettle
+  find_him(tab, model)
+  wait_for_next_disguise(tab, edit model)
+  expect model.tale.disguise.shape == :lantern
+  expect_tail(tab, model, 1)
+
+  find_him(tab, model)
+  wait_for_next_disguise(tab, edit model)
+  expect model.tale.disguise.shape == :pine_tree
+  expect_tail(tab, model, 0.9)
+  expect tab.has_text(css("b"), "found 2 times")
+}
+
 test "in a game the picture shows nine tenths after a round that's won, and after one that's lost" {
   set_time_limit(48m)
   tab = begin_game()
