@@ -69,7 +69,7 @@ test "three taps on him and one on a copy are one find" {
   for _ in 0..3 { find(edit inn) }
   expect inn.tap(kettle_copy_belly(inn)) == :only_a_copy(:kettle)
   await_landing(edit inn)
-  expect inn.finds == 1
+  expect inn.learning.finds == 1
   expect_disguise(inn, :pine_tree, 0.9)
 }
 
@@ -78,13 +78,13 @@ test "after a hint he shows his whole tail, even if he's found first, and then l
   inn.hint()
   find(edit inn)
   expect_disguise(inn, :teacup, 0.8)
-  expect inn.finds == 3
+  expect inn.learning.finds == 3
   await_landing(edit inn)
   expect_share(inn, 1)
   find(edit inn)
   await_landing(edit inn)
   expect_share(inn, 0.9)
-  expect inn.finds == 4
+  expect inn.learning.finds == 4
 }
 
 test "a hint while he's in the air leaves that disguise as it is, and undoes the next" {
@@ -136,7 +136,7 @@ test "found 70 times, he goes where he would have, leaves the same copies, and s
     expect hunted.tanuki.strokes()[200..] == untouched.tanuki.strokes()[200..]
   }
 
-  expect hunted.finds == 70 and hunted.tale.is_furnished()
+  expect hunted.learning.finds == 70 and hunted.tale.is_furnished()
   expect hunted.painter.finished == untouched.painter.finished
   expect_share(hunted, 0.5)
   expect_share(untouched, 1)
@@ -176,6 +176,6 @@ test "in any order of taps, hints and sneezes, each disguise has learned from th
     }
 
     expect inn.tanuki.pose.tuck.lessons == lessons_from(past)
-    expect inn.finds == (past + [hunt]).count(one => one.is_found)
+    expect inn.learning.finds == (past + [hunt]).count(one => one.is_found)
   }
 }

@@ -74,7 +74,7 @@ test "on any screen at any zoom, a finger that would miss catches him from withi
     if under is not none or distance > 12 * units_in_pixel + 0.51 {
       expect by_finger == under and touched.game == clicked.game
     } else if distance < 12 * units_in_pixel - 0.01 {
-      expect by_finger == :caught(story.disguise.shape) and touched.inn.finds == 1
+      expect by_finger == :caught(story.disguise.shape) and touched.inn.learning.finds == 1
       expect not is_in_game or touched.game?.total() == 40
     }
   }
@@ -95,7 +95,7 @@ test "on a phone, a tap on a copy costs 5 seconds, even within 12 pixels of him"
 
   pixel = (on_copy - camera.top_left) / units_in_pixel
   expect tap_pixel(edit visit, edit hand, pixel, true) is some(:only_a_copy(_))
-  expect visit.game?.seconds_left() == 35 and visit.inn.finds == 0
+  expect visit.game?.seconds_left() == 35 and visit.inn.learning.finds == 0
 }
 
 test "however far a tap reaches, he can't be caught before he's painted, or in the air" {

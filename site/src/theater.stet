@@ -148,7 +148,12 @@ fn report(visit: Visit) {
   inn = visit.inn
   words = @teller.caption(inn.tale, is_playing: visit.is_playing())
   if words != @caption { @caption = words }
-  counts = Tally { painted: inn.tale.painted, to_furnish: inn.tale.to_furnish, finds: inn.finds }
+  counts = Tally {
+    painted: inn.tale.painted,
+    to_furnish: inn.tale.to_furnish,
+    finds: inn.learning.finds,
+  }
+
   if counts != @tally { @tally = counts }
   standing = visit.game.map(now => Board {
     round: now.round,

@@ -70,7 +70,7 @@ test "two taps on a copy and a hint cost 25 seconds, nothing else costs, and he 
 
   expect visit.tap(his_belly(visit.inn)) == visit.outcome(1, 9, tap: :caught(shape))
   expect visit.tap(his_belly(visit.inn)) is none
-  expect visit.game?.total() == 9 and visit.inn.finds == 1
+  expect visit.game?.total() == 9 and visit.inn.learning.finds == 1
 }
 
 test "a hint or a copy that costs too much ends the round, and then he can't be caught" {
@@ -86,7 +86,7 @@ test "a hint or a copy that costs too much ends the round, and then he can't be 
 
   run_steps(edit visit, 60)
   expect visit.has_ring_round_him() and visit.tap(his_belly(visit.inn)) is none
-  expect visit.game?.total() == 0 and visit.inn.finds == 0
+  expect visit.game?.total() == 0 and visit.inn.learning.finds == 0
 }
 
 test "his tail twitches while he's sought, but nothing else of him moves" {

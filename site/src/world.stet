@@ -8,6 +8,7 @@ import ./flourish { Flourish }
 import ./gap { Gap }
 import ./guest { Guest, are_untouched }
 import ./inn { Inn }
+import ./learning { Learning }
 import ./painter { Painter }
 import ./plan { Plan }
 import ./pollen { Pollen }
@@ -35,19 +36,14 @@ pub type News =
 // What the painter is busy with. The guests are painted one at a time.
 type Stage = scenery | guest(Size) | tanuki | copies | signature
 
-// `gaps` has the look of each of the tale's gaps, in the same order. `finds` counts the disguises
-// that the person has seen through, and he has learned from all but `finds_forgotten` of them. He
-// `is_careless` from a hint until the next sneeze.
+// `gaps` has the look of each of the tale's gaps, in the same order.
 pub type World {
   pub readonly plan: Plan,
   pub readonly tale: Tale,
   pub readonly tanuki: Tanuki,
   pub readonly guests: List<Guest>,
   pub readonly painter: Painter,
-  pub readonly finds: Size = 0,
-  is_found: Bool = false,
-  finds_forgotten: Size = 0,
-  is_careless: Bool = false,
+  pub readonly learning: Learning = Learning(),
   stage: Stage = :scenery,
   seconds_open: F64 = 0,
   gaps: List<Gap> = [],
@@ -58,7 +54,6 @@ pub type World {
 }
   // He's posed as the tale's disguise.
   claim is_pose_of(@tanuki.pose, @plan, @tale.disguise)
-  claim @finds_forgotten <= @finds
   // The time before he's painted doesn't count toward his settling.
   claim @stage is :copies | :signature or @tanuki.since_landing == 0
   // Each gap is made from the thing that he was there.
@@ -84,11 +79,8 @@ pub type World {
   claim every pub method except [shed_pollen, tap] {
     @is_left_to_the_breeze() or not (old self).is_left_to_the_breeze()
   }
-  // Only a tap can teach him, and only a hint can make him careless.
-  claim every pub method except [tap, accuse] { @finds == old @finds }
-  claim every pub method except [step] { @finds_forgotten == old @finds_forgotten }
-  claim every pub method except [step, hint] { @is_careless == old @is_careless }
-  claim every pub method except [step, tap, accuse] { @is_found == old @is_found }
+  // Only a tap, a hint or a sneeze can change what he has learned, and each claims just how.
+  claim every pub method except [tap, accuse, hint, step] { @learning == old @learning }
 
 // None of your pollen is in the air or in a nose, and no sneeze has been wasted.
 spec fn World.is_left_to_the_breeze(self) -> Bool {
@@ -115,7 +107,7 @@ spec fn is_copy_of(work: [Stroke], plan: Plan, thing: Thing) -> Bool {
 }
 
 pub fn World.new(seed: Int) -> World {
-  claim result.finds == 0 and result.tanuki.pose.tuck.lessons == 0 and not result.is_careless
+  claim result.learning.is_fresh() and result.tanuki.pose.tuck.lessons == 0
   claim result.is_left_to_the_breeze()
 
   house = Inn(seed)
@@ -136,7 +128,7 @@ pub fn World.call_breeze(edit self) { @breeze.rise() }
 
 // A tap accuses whatever is there of being the tanuki. Anywhere else, it's a puff of pollen.
 pub fn World.tap(edit self, at: Vec2, reach: F32 = 0) -> News? {
-  claim @counts_each_disguise_once(old self, result)
+  claim @learning.follows_tap(old @learning, result is some(:caught(_)))
 
   if @accuse(at, reach: reach) is some(news) { return news }
 
@@ -147,13 +139,13 @@ pub fn World.tap(edit self, at: Vec2, reach: F32 = 0) -> News? {
 // A tap without the pollen.
 pub fn World.accuse(edit self, at: Vec2, reach: F32 = 0) -> News? {
   claim (result is some(:caught(_))) == (old self).is_caught_by(at, reach)
-  claim @counts_each_disguise_once(old self, result)
+  claim @learning.follows_tap(old @learning, result is some(:caught(_)))
 
   thing = @plan.thing_at(at, @tale.copies())
   is_near_miss = thing is none and @tanuki.is_within(reach, at)
   if @is_open() and (is_near_miss or @tanuki.is_touched(at)) {
     @tanuki.startle()
-    if not replace(edit @is_found, true) { @finds += 1 }
+    @learning.note_find()
     @ring_him(flourish.usual_lifetime)
     return :caught(@tale.disguise.shape)
   }
@@ -167,11 +159,6 @@ pub spec fn World.is_caught_by(self, at: Vec2, reach: F32) -> Bool {
   @is_open() and (@tanuki.is_touched(at) or (not is_on_a_copy and @tanuki.is_within(reach, at)))
 }
 
-spec fn World.counts_each_disguise_once(self, before: World, answer: News?) -> Bool {
-  is_new = answer is some(:caught(_)) and not before.is_found
-  @finds == before.finds + (if is_new { 1 } else { 0 }) and @is_found == (is_new or before.is_found)
-}
-
 pub fn World.ring_him(edit self, seconds: F32) {
   place = @plan.place_of(@tale.disguise)
   @flourishes.push(flourish.ring(place.center(), place.radius() + 22, lifetime: seconds))
@@ -179,9 +166,9 @@ pub fn World.ring_him(edit self, seconds: F32) {
 
 // Rings a wide patch of the paper that he's somewhere in, and makes him careless.
 pub fn World.hint(edit self) {
-  claim @is_careless
+  claim @learning.follows_hint(old @learning)
 
-  @is_careless = true
+  @learning.note_hint()
   @tanuki.startle()
   @flourishes.push(flourish.ring(@tanuki.belly().center + @dice.offset(90, 90), 200))
 }
@@ -231,11 +218,9 @@ pub fn World.step(edit self, seconds: F32, is_hushed: Bool = false) -> List<News
 
   // What he has learned shows at a sneeze, and nothing is forgotten between them.
   claim if result.any(item => item is :sneezed(_, _)) {
-    @shows_what_he_learned(old self)
+    @learning.follows_sneeze(old @learning, @tanuki.pose.tuck.lessons)
   } else {
-    @finds_forgotten == old @finds_forgotten
-      and @is_careless == old @is_careless
-      and @is_found == old @is_found
+    @learning == old @learning
   }
 
   // He keeps the very same strokes.
@@ -275,14 +260,6 @@ pub fn World.step(edit self, seconds: F32, is_hushed: Bool = false) -> List<News
   }
 
   news
-}
-
-// His new disguise has learned from every find that he hasn't forgotten. After a hint that's none.
-spec fn World.shows_what_he_learned(self, before: World) -> Bool {
-  @finds_forgotten == (if before.is_careless { before.finds } else { before.finds_forgotten })
-    and @tanuki.pose.tuck.lessons == before.finds - @finds_forgotten
-    and not @is_careless
-    and not @is_found
 }
 
 // Whether everyone has been painted.
@@ -343,15 +320,14 @@ fn World.sneeze(edit self, guest: Size) {
   claim @tanuki.is_flying() and identical(@tanuki.coat, old @tanuki.coat)
   claim @tale.lists_what_he_left(old @tale) and @tale.painted == old @tale.painted
   claim identical(@painter, old @painter) and identical(@plan, old @plan)
-  claim @shows_what_he_learned(old self) and @finds == old @finds
+  claim @learning.follows_sneeze(old @learning, @tanuki.pose.tuck.lessons)
 
   (nose, force) = (@guests[guest].nose(), @guests[guest].actor.character.force)
   @guests[guest].sneeze()
   @flourishes.push(flourish.sneeze(nose, @guests[guest].actor.stance.facing, force))
   @pollen.blow_away(nose)
   @breeze.drop()
-  @is_found = false
-  if replace(edit @is_careless, false) { @finds_forgotten = @finds }
+  lessons = @learning.note_sneeze()
 
   // The places are furnished in order, and only a hideout is left to chance.
   luck = if @tale.has_room_for(force) { 0 } else { @any_hideout() }
@@ -360,7 +336,7 @@ fn World.sneeze(edit self, guest: Size) {
 
   away = (@tanuki.belly().center - nose).normalize_or_zero() - vec2(0, 0.4)
   gust = away * (50 + 45 * F32(Int(force)))
-  @tanuki.blow_into(@plan.likeness(@tale.disguise), gust, lessons: @finds - @finds_forgotten)
+  @tanuki.blow_into(@plan.likeness(@tale.disguise), gust, lessons: lessons)
   proof is_posed(@tanuki.pose, @plan, @tale.disguise)
 }
 
@@ -395,8 +371,7 @@ fn World.paint(edit self, seconds: F32, edit news: List<News>) {
   claim @tale.shed == old @tale.shed and identical(@plan, old @plan)
   claim painter.only_adds(old @painter.finished, @painter.finished)
   claim @paints_just_the_next_copy(old self)
-  claim @finds == old @finds and @finds_forgotten == old @finds_forgotten
-  claim @is_found == old @is_found and @is_careless == old @is_careless
+  claim @learning == old @learning
 
   if @painter.step(seconds) {
     match @stage {

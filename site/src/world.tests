@@ -222,7 +222,7 @@ test "a tap tells him from his copy, and being caught doesn't change him" {
   expect world.tap(kettle) == :only_a_copy(:kettle)
   expect world.tap(his_belly(world)) == :caught(:pine_tree)
   expect world.tap(his_belly(world)) == :caught(:pine_tree)
-  expect world.finds == 2
+  expect world.learning.finds == 2
 }
 
 test "a tap on the bare garden beside a pine's trunk is a puff of pollen" {
