@@ -143,6 +143,18 @@ test "a game works if the best can't be read or saved" {
   expect best(tab) == "199"
 }
 
+test "a best that couldn't be saved at the fifth score gets a second try as the game ends" {
+  set_time_limit(12m)
+  tab = open_inn(seed: 7)
+  var model = wait_until_painted(tab)
+  tab.set_storage_full(true)
+  score(tab, edit model, [40, 40, 40, 40, 39])
+  expect best(tab) == "199" and tab.stored(:local, "best") is none
+  tab.set_storage_full(false)
+  expect_ending(tab, edit model, "You scored 199 out of 200, which beats your best!")
+  expect tab.stored(:local, "best") == `{"total":199}`
+}
+
 test "a higher best from another tab isn't overwritten, even if this one hasn't heard of it" {
   set_time_limit(12m)
   tab = open_inn(seed: 7)
