@@ -6,6 +6,7 @@ import extra/gestures
 import ./controls
 import ./game
 import ./narrator
+import ./scorebook
 import ./sound
 import ./theater { Tally }
 
@@ -127,7 +128,7 @@ view Scoreboard() {
       <div><dt>"Score"</dt><dd>"{board.score}"</dd></div>
     }
 
-    <div><dt>"Best"</dt><dd>"{theater.best_total}"</dd></div>
+    <div><dt>"Best"</dt><dd>"{scorebook.best_total}"</dd></div>
   </dl>
 }
 

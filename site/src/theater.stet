@@ -3,11 +3,10 @@ import browser
 import gpu
 import graphics
 import shading { vec2 }
-import storage
-import ./best { Best }
 import ./controls { Request }
 import ./easel { Easel }
 import ./narrator { Narrator }
+import ./scorebook
 import ./screens { Screens }
 import ./sound
 import ./visit { Event, Visit }
@@ -27,13 +26,6 @@ pub var tally = Tally {}
 pub var is_open = false
 pub var board: Board? = none
 pub live is_playing = @board is not none
-
-// A game is just as good if this can't be saved, so nobody is told.
-live saved_best = storage.slot("best", Best {}, shows_notice: false)
-pub live best_total = @saved_best.value.total
-
-// Whether the last game that had a total beat the best with it.
-var has_beaten_best = false
 
 var easel = Easel()
 var teller = Narrator()
@@ -129,16 +121,28 @@ fn catch_up(edit visit: Visit, absence: Duration) {
   }
 }
 
+// Passes on an event that happens while the person is watching.
 fn tell(event: Event) {
-  if event is :round_over(outcome) and outcome.total is some(total) {
-    @has_beaten_best = @saved_best.change(it => it.record(total))
-  }
+  keep_score(event)
+  narrate(event)
+  show_whole_sheet_for(event)
+  play_sound_for(event)
+}
 
-  // Another tab may have done better while he was ringed.
-  is_best =
-    event is :finished(total) and @has_beaten_best and @saved_best.change(it => it.total <= total)
+fn keep_score(event: Event) {
+  if event is :round_over(outcome) and outcome.total is some(total) { scorebook.enter(total) }
+}
+
+fn narrate(event: Event) {
+  is_best = event is :finished(_) and scorebook.confirm_new_best()
   @teller.hear(event, is_best: is_best)
+}
+
+fn show_whole_sheet_for(event: Event) {
   if event is :hiding(_) | :seeking(_) | :round_over(_) { controls.zoom_out() }
+}
+
+fn play_sound_for(event: Event) {
   if event is :tale(news) { sound.play(news) }
   if event is :round_over(outcome) and outcome.tap is some(news) { sound.play(news) }
 }
