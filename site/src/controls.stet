@@ -33,7 +33,8 @@ task notice_absences {
 
 pub fn resize(size: Vec2) { @hand.resize(size) }
 
-pub fn reset_view() { @hand.viewpoint = View {} }
+// Any requests that are waiting were meant for the last inn.
+pub fn reset_for_new_inn() { (@hand.viewpoint, @requests) = (View {}, []) }
 
 // Shows the whole sheet, and leaves the keys' cross where it is on the paper.
 pub fn zoom_out() { @hand.viewpoint.zoom = 1 }
@@ -44,8 +45,7 @@ pub fn allow_pollen(is_allowed: Bool) {
 
 pub fn ask(request: Request) { @requests.push(request) }
 
-pub fn take_requests() -> List<Request> { replace(edit @requests, []) }
-
+// The oldest that's waiting.
 pub fn take_request() -> Request? {
   if @requests.is_empty() { none } else { @requests.remove(0) }
 }

@@ -6,14 +6,12 @@ import shading { vec2 }
 import ./controls { Request }
 import ./easel { Easel }
 import ./narrator { Narrator }
+import ./pace { Pace, steps_missed_in }
 import ./scorebook
 import ./screens { Screens }
 import ./sound
 import ./visit { Event, Visit }
-import ./world { World, step_seconds, steps_a_second }
-
-// Any more is dropped, so that a lunch break doesn't spend the whole painting.
-const longest_absence = 2m
+import ./world { World }
 
 pub data Tally { painted: Size = 0, to_furnish: Size = 0, finds: Size = 0 }
 
@@ -52,50 +50,36 @@ pub fn play(canvas: HTMLCanvasElement, seed: Int) {
   var visit = Visit(seed)
   (@easel, @teller) = (Easel(), Narrator())
   report(visit)
-  controls.reset_view()
-  _ = controls.take_requests()  // Those were meant for the last inn.
-  var last_frame = await Window.next_frame(), unspent = step_seconds / 4.0
+  controls.reset_for_new_inn()
+  var pace = Pace(await Window.next_frame())
   loop {
     now = await Window.next_frame()
-    since_frame = (now - replace(edit last_frame, now)) / 1000.0
-    if @has_gpu != true {
+    pace.begin_frame(now)
+    if @has_gpu == true {
+      play_frame(canvas, edit visit, edit pace)
+    } else {
       wait_for_gpu(edit visit)
-      continue
     }
-
-    var on_show = since_frame
-    for request in controls.take_requests() {
-      obey(edit visit, request)
-      if request is :catch_up(absence) { on_show = max(on_show - absence.float_seconds(), 0.0) }
-    }
-
-    // Steps are all the same length, and a slow frame gets only so many. A game gets more, so that
-    // its clock keeps time on a slow GPU.
-    most_steps = if visit.is_playing() { 60.25 } else { 15.25 }
-    unspent = min(unspent + on_show, most_steps * step_seconds)
-    while unspent >= step_seconds {
-      if controls.hand.held is some(at) { visit.shed_pollen(at) }
-      @teller.step()
-      for event in visit.step() { tell(event) }
-      unspent -= step_seconds
-    }
-
-    report(visit)
-
-    draw(canvas, visit)
   }
+}
+
+fn play_frame(canvas: HTMLCanvasElement, edit visit: Visit, edit pace: Pace) {
+  while controls.take_request() is some(request) { obey(edit visit, edit pace, request) }
+  for _ in 0..pace.end_frame(visit.is_playing()) { take_step(edit visit) }
+  report(visit)
+  draw(canvas, visit)
 }
 
 // A game that can't be seen can only be stopped. Outside one, requests keep until the GPU is back.
 fn wait_for_gpu(edit visit: Visit) {
   while visit.is_playing() and controls.take_request() is some(request) {
-    if request == :stop_game { obey(edit visit, request) }
+    if request == :stop_game and visit.stop_game() is some(event) { tell(event) }
   }
 
   report(visit)
 }
 
-fn obey(edit visit: Visit, request: Request) {
+fn obey(edit visit: Visit, edit pace: Pace, request: Request) {
   match request {
     :tap(at, reach) => if visit.tap(at, reach: reach) is some(event) { tell(event) }
     :breeze => visit.call_breeze()
@@ -105,8 +89,17 @@ fn obey(edit visit: Visit, request: Request) {
     }
     :start_game => if visit.start_game() is some(event) { tell(event) }
     :stop_game => if visit.stop_game() is some(event) { tell(event) }
-    :catch_up(absence) => catch_up(edit visit, absence)
+    :catch_up(absence) => {
+      pace.leave_out(absence)
+      catch_up(edit visit, absence)
+    }
   }
+}
+
+fn take_step(edit visit: Visit) {
+  if controls.hand.held is some(at) { visit.shed_pollen(at) }
+  @teller.step()
+  for event in visit.step() { tell(event) }
 }
 
 // A hidden tab gets no frames, so this takes the very steps that it missed. A game misses none.
@@ -115,7 +108,7 @@ fn catch_up(edit visit: Visit, absence: Duration) {
   claim if old visit.is_playing() { identical(visit, old visit) }
 
   if visit.is_playing() { return }
-  for _ in 0..min(absence, longest_absence) * steps_a_second / 1s {
+  for _ in 0..steps_missed_in(absence) {
     @teller.step()
     for event in visit.step() { @teller.hear(event) }
   }
