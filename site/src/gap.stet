@@ -5,13 +5,14 @@ import ./strokes { Paint, Stroke }
 
 // `filling` is the copy that the painter will put there.
 pub type Gap { pub readonly blank: List<Stroke>, pub readonly filling: List<Stroke> }
+  // Only solid paint leaves a gap. That's spelled out here, so that this checks `is_solid` too.
   claim identical(@blank, @filling.filter(stroke => stroke.paint.bleed == 0).map(whitened))
 
 pub fn Gap.new(likeness: Likeness) -> Gap {
   claim identical(result.filling, likeness.strokes())
 
   filling = likeness.strokes()
-  blank = filling.filter(stroke => stroke.paint.bleed == 0).map(whitened)
+  blank = filling.filter(stroke => stroke.is_solid()).map(whitened)
   Gap { blank, filling }
 }
 

@@ -32,6 +32,7 @@ pub fn Likeness.strokes(self) -> List<Stroke> { strokes.cut(@sweeps) }
 fn rear_edge(body: [Stroke], belly: Belly, stance: Stance) -> Vec2 {
   inside = belly.center + vec2(0, belly.radius * 0.4)
   walk = routes.divided([inside + stance.aim(vec2(60, 0)), inside], 60)
-  edge = walk.first_where(point => strokes.hide(body, point)) else panic("the belly is hollow")
+  edge = walk.first_where(point => strokes.have_opaque_paint_at(body, point))
+    else panic("the belly is hollow")
   edge - vec2(3 * stance.facing, 0)
 }

@@ -6,8 +6,8 @@ import ./true_form
 test "every disguise has a tail that's joined to it, and doesn't hide that tail" {
   likeness = in_its_niche(Shape.all[each(0..Shape.all.size)], facing: each(1, -1))
   body = likeness.strokes()
-  expect strokes.hide(body, likeness.rump.at)
-  expect not strokes.hide(body, likeness.rump.place(true_form.tail_middle))
+  expect strokes.have_opaque_paint_at(body, likeness.rump.at)
+  expect not strokes.have_opaque_paint_at(body, likeness.rump.place(true_form.tail_middle))
 }
 
 test "every shape's paint stays near its box" {
@@ -52,7 +52,7 @@ test "even a box comes out round in the belly" {
     Belly(0, -50, 30)
   })
 
-  expect strokes.hide(crate.strokes(), vec2(33, -50))
-  expect not strokes.hide(crate.strokes(), vec2(33, -92))
-  expect not strokes.hide(crate.strokes(), vec2(38, -50))
+  expect strokes.have_opaque_paint_at(crate.strokes(), vec2(33, -50))
+  expect not strokes.have_opaque_paint_at(crate.strokes(), vec2(33, -92))
+  expect not strokes.have_opaque_paint_at(crate.strokes(), vec2(38, -50))
 }

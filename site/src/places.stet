@@ -90,7 +90,7 @@ pub fn Place.center(self) -> Vec2 { @foot - vec2(0, @radius()) }
 
 pub fn Place.radius(self) -> F32 { 48 * @niche.scale }
 
-// Whether a finger at a point might touch a shape that's here. Some stick out of their boxes.
+// Whether any tap at a point might touch a shape that's here. Some stick out of their boxes.
 pub fn Place.is_near(self, point: Vec2) -> Bool {
   (point - @center()).max_abs_component() < 2 * @radius()
 }

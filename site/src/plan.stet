@@ -8,6 +8,7 @@ import ./routes { Stance }
 import ./shapes { Niche, Shape }
 import ./strokes
 import ./tale { Role, Tale, Thing }
+import ./taps
 
 // These get the lowest numbers, so each is the first thing that a sneeze of its size brings.
 const favorites: [Shape; _] = [:kettle, :lantern, :teacup, :pine_tree, :moon]
@@ -58,13 +59,13 @@ pub fn Plan.likeness(self, thing: Thing) -> Likeness {
   Likeness(thing.shape, Stance { at: place.foot, scale: place.niche.scale, facing: place.facing })
 }
 
-// Which of these things a finger is on, or else beside. The later ones are on top.
+// Which of these things a tap of any kind is on, or else just beside. The later ones are on top.
 pub fn Plan.thing_at(self, point: Vec2, things: [Thing]) -> Thing? {
   // A likeness is slow to make, so the things that are far away are passed over.
   touched = things.filter(thing => {
-    @place_of(thing).is_near(point) and strokes.are_touched(@likeness(thing).strokes(), point)
+    @place_of(thing).is_near(point) and taps.touches(point, @likeness(thing).strokes())
   })
 
-  touched.last_where(thing => strokes.are_under(@likeness(thing).strokes(), point))
+  touched.last_where(thing => strokes.have_solid_paint_at(@likeness(thing).strokes(), point))
     else touched.last()
 }

@@ -1,7 +1,8 @@
 import ./routes { circle, line }
 
 fn covers(sketch: Sketch, x: F32, y: F32) -> Bool {
-  strokes.cut_exactly(sketch.sweeps, 500).any(stroke => stroke.distance_to(vec2(x, y)) < 0.5)
+  strokes.cut_exactly(sketch.sweeps, 500)
+    .any(stroke => stroke.distance_to_middle_rung(vec2(x, y)) < 0.5)
 }
 
 test "a fill covers its outline's inside, wherever the stance puts that" {

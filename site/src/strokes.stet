@@ -58,45 +58,40 @@ pub fn Stroke.thinned(self, amount: F32) -> Stroke {
   Stroke { ..self, paint }
 }
 
-// How far a point is from the line across the stroke's middle.
-pub fn Stroke.distance_to(self, point: Vec2) -> F32 {
+// ## Where the paint is
+// taps.stet uses these to tell what a tap touches.
+
+// Solid paint has an edge, unlike a glow, a shadow or a mist. It may still be thin.
+pub fn Stroke.is_solid(self) -> Bool { @paint.bleed == 0 }
+
+pub fn have_solid_paint_at(strokes: [Stroke], point: Vec2) -> Bool {
+  strokes.any(stroke => stroke.is_solid() and stroke.contains(point))
+}
+
+// Opaque paint hides what's behind it.
+pub fn have_opaque_paint_at(strokes: [Stroke], point: Vec2) -> Bool {
+  strokes.any(stroke => stroke.paint.cover > 0.5 and stroke.contains(point))
+}
+
+// That's the line across the stroke, half way along it.
+pub fn Stroke.distance_to_middle_rung(self, point: Vec2) -> F32 {
   (offset, reach) = (point - @center(), @from.reach.mix(@to.reach, 0.5))
   across = (offset.dot(reach) / max(reach.length_squared(), 1e-6)).clamp(-1, 1)
   (offset - reach * across).length()
 }
 
-// Whether any of these strokes hides what's behind it at a point.
-pub fn hide(strokes: [Stroke], point: Vec2) -> Bool {
-  strokes.any(stroke => stroke.paint.cover > 0.5 and stroke.contains(point))
-}
-
-// Whether any of these strokes, other than a haze, has paint at a point.
-pub fn are_under(strokes: [Stroke], point: Vec2) -> Bool {
-  strokes.any(stroke => stroke.paint.bleed == 0 and stroke.contains(point))
-}
-
-// Whether a finger at a point is on such paint, or nearly.
-pub fn are_touched(strokes: [Stroke], point: Vec2) -> Bool {
-  strokes.any(stroke => stroke.paint.bleed == 0 and stroke.distance_to(point) < 9)
-}
-
-// Whether any such paint is less than `distance` from a point.
-pub fn are_within(strokes: [Stroke], distance: F32, point: Vec2) -> Bool {
-  strokes.any(stroke => stroke.paint.bleed == 0 and stroke.gap_to(point) < distance)
-}
-
-// How far a point is from the nearest part of the stroke.
-fn Stroke.gap_to(self, point: Vec2) -> F32 {
+// It's 0 inside the stroke.
+pub fn Stroke.distance_to_nearest_part(self, point: Vec2) -> F32 {
   if @contains(point) { return 0 }
   corners = @corners_from(point)
-  var gap = corners[0].length()
+  var nearest = corners[0].length()
   for k in 0..4 {
     (start, side) = (corners[k], corners[(k + 1) % 4] - corners[k])
     along = (-start.dot(side) / max(side.length_squared(), 1e-6)).clamp(0, 1)
-    gap = min(gap, (start + side * along).length())
+    nearest = min(nearest, (start + side * along).length())
   }
 
-  gap
+  nearest
 }
 
 fn Stroke.corners_from(self, point: Vec2) -> [Vec2; 4] {
@@ -115,6 +110,8 @@ fn Stroke.contains(self, point: Vec2) -> Bool {
 
   is_inside
 }
+
+// ## Sweeps
 
 pub data Sweep { rungs: List<Rung>, paint: Paint } where rungs.size >= 2
 

@@ -105,7 +105,9 @@ test "however he wags, every shape covers the root of his tail, and leaves a goo
   for _ in 0..4 {
     him = tanuki.strokes()
     expect area_showing(him) >= least_area
-    expect him[..tail_count].any(root => strokes.hide(him[tail_count..], root.center()))
+    expect him[..tail_count].any(
+      root => strokes.have_opaque_paint_at(him[tail_count..], root.center())
+    )
     tanuki.step(0.11)
   }
 }

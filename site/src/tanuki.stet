@@ -8,6 +8,7 @@ import ./routes { Stance }
 import ./sheet
 import ./sketch { Sketch }
 import ./strokes { Stroke }
+import ./taps
 import ./true_form
 import ./tuck { Tuck }
 
@@ -109,13 +110,14 @@ pub fn Tanuki.is_bursting(self) -> Bool {
 // Where he sits, or where he's going to land.
 pub fn Tanuki.belly(self) -> Belly { @pose.belly }
 
-// Whether a finger at this point is on him, or nearly.
+// Whether a tap of any kind is on him, or nearly. None is while he's in the air.
 pub fn Tanuki.is_touched(self, point: Vec2) -> Bool {
-  not @is_flying() and strokes.are_touched(@strokes(), point)
+  not @is_flying() and taps.touches(point, @strokes())
 }
 
-pub fn Tanuki.is_within(self, distance: F32, point: Vec2) -> Bool {
-  not @is_flying() and strokes.are_within(@strokes(), distance, point)
+// Whether a finger's tap is less than `reach` from him.
+pub fn Tanuki.is_reached(self, point: Vec2, reach: F32) -> Bool {
+  not @is_flying() and taps.reaches(point, reach, @strokes())
 }
 
 pub spec fn Tanuki.is_at_most_startled(self, before: Tanuki) -> Bool {

@@ -27,7 +27,10 @@ pub type Tuck { pub readonly lessons: Size, hidden_length: F32 }
 
 pub fn Tuck.new(lessons: Size, body: [Stroke], rump: Stance) -> Tuck {
   var hidden_length: F32 = 0
-  while strokes.are_under(body, rump.place(heading * hidden_length)) { hidden_length += 0.5 }
+  while strokes.have_solid_paint_at(body, rump.place(heading * hidden_length)) {
+    hidden_length += 0.5
+  }
+
   Tuck { lessons, hidden_length }
 }
 

@@ -136,13 +136,13 @@ pub fn World.tap(edit self, at: Vec2, reach: F32 = 0) -> News? {
   none
 }
 
-// A tap without the pollen.
+// A tap without the pollen. taps.stet says how near it has to be.
 pub fn World.accuse(edit self, at: Vec2, reach: F32 = 0) -> News? {
   claim (result is some(:caught(_))) == (old self).is_caught_by(at, reach)
   claim @learning.follows_tap(old @learning, result is some(:caught(_)))
 
   thing = @plan.thing_at(at, @tale.copies())
-  is_near_miss = thing is none and @tanuki.is_within(reach, at)
+  is_near_miss = thing is none and @tanuki.is_reached(at, reach)
   if @is_open() and (is_near_miss or @tanuki.is_touched(at)) {
     @tanuki.startle()
     @learning.note_find()
@@ -156,7 +156,7 @@ pub fn World.accuse(edit self, at: Vec2, reach: F32 = 0) -> News? {
 // A tap's `reach` counts only where it touches no copy.
 pub spec fn World.is_caught_by(self, at: Vec2, reach: F32) -> Bool {
   is_on_a_copy = @plan.thing_at(at, @tale.copies()) is not none
-  @is_open() and (@tanuki.is_touched(at) or (not is_on_a_copy and @tanuki.is_within(reach, at)))
+  @is_open() and (@tanuki.is_touched(at) or (not is_on_a_copy and @tanuki.is_reached(at, reach)))
 }
 
 pub fn World.ring_him(edit self, seconds: F32) {

@@ -24,7 +24,7 @@ test "the child's squeak makes him a teacup, and a kettle with no tail takes his
 
   added = world.painter.finished[backdrop..]
   expect added == kettle.strokes()
-  expect not strokes.hide(added, kettle.rump.place(true_form.tail_middle))
+  expect not strokes.have_opaque_paint_at(added, kettle.rump.place(true_form.tail_middle))
 }
 
 test "when two guests need to sneeze at once, the second waits for him to settle" {
@@ -330,7 +330,8 @@ test "one tap under any nose brings on that guest's sneeze, which is written in 
   expect world.tap(sneezer.nose() + vec2(0, 20)) is none
   expect run_seconds_coarsely(edit world, 3) == [:sneezed(sneezer.actor.character, :kettle)]
   expect world.flourishes.size == 1
-  expect world.flourishes[0].strokes().any(stroke => stroke.distance_to(sneezer.nose()) < 80)
+  expect world.flourishes[0].strokes()
+    .any(stroke => stroke.distance_to_middle_rung(sneezer.nose()) < 80)
 }
 
 test "in a storm of pollen every guest gets a turn, and every gap is filled" {
