@@ -1,7 +1,17 @@
 // When nobody has sneezed for a while, a breeze carries a wisp of pollen from the bough to a guest.
+//
+// The breeze wastes no sneeze: it never sends him to a hideout while another place is still to be
+// furnished. Only your pollen may do that. Tale.would_waste says which sizes would, and then:
+//
+// 1. Every grain says whose it is, from Pollen.shed_yours or Pollen.shed_on_breeze.
+// 2. Guest.inhale keeps count of how much of a tickle is yours.
+// 3. At each step, before anyone sneezes, `spare_noses` takes the breeze's part out of any nose
+//    whose sneeze would be wasted. So a nose like that stays full only if the sneeze is yours.
+//
+// World.sneeze has to prove `may_sneeze`, and World claims the rule as `is_left_to_the_breeze`.
 import shading { vec2 }
 import ./dice { Dice }
-import ./guest { Guest }
+import ./guest { Guest, are_untouched, grains_to_sneeze }
 import ./pollen { Pollen }
 import ./shapes { Force }
 import ./tale { Tale }
@@ -50,7 +60,7 @@ pub fn Breeze.step(
   before = wisp.grains_left.to_int_clamped(0, grains_in_wisp)
   wisp.grains_left -= seconds * grains_a_second
   for _ in wisp.grains_left.to_int_clamped(0, grains_in_wisp)..before {
-    air.shed(edit dice, source + dice.offset(40, 40), vec2(-120, 0), bound_for: wisp.guest)
+    air.shed_on_breeze(edit dice, source + dice.offset(40, 40), vec2(-120, 0), wisp.guest)
   }
 }
 
@@ -63,4 +73,26 @@ fn force_wanted(edit dice: Dice, story: Tale) -> Force {
   } else {
     story.roles[dice.pick(free)].usual.niche.force
   }
+}
+
+// ## Wasting no sneeze
+
+// Aiming well isn't enough, since a size can run out while a nose is filling, or once it's full.
+pub fn spare_noses(edit guests: [Guest], story: Tale) {
+  claim every one in guests {
+    one.your_tickle == one.tickle or not story.would_waste(one.actor.character.force)
+  }
+
+  claim if are_untouched(old guests) { are_untouched(guests) }
+
+  for edit guest in guests {
+    if guest.your_tickle < guest.tickle and story.would_waste(guest.actor.character.force) {
+      guest.shake_off_breeze()
+    }
+  }
+}
+
+// Only a sneeze that's all yours may be wasted.
+pub spec fn may_sneeze(guest: Guest, story: Tale) -> Bool {
+  guest.your_tickle == grains_to_sneeze or not story.would_waste(guest.actor.character.force)
 }

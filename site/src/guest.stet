@@ -17,30 +17,30 @@ const windup: F32 = 1.1
 
 type Tickle = Int where 0 <= it <= grains_to_sneeze
 
-// `yours` is the part of the tickle that's the person's doing, and not the breeze's. `rearing` runs
-// from 0 at ease to 1 on the brink of a sneeze.
+// `your_tickle` is the part of `tickle` that's the person's doing, and breeze.stet says why that
+// matters. `rearing` runs from 0 at ease to 1 on the brink of a sneeze.
 pub type Guest {
   pub readonly actor: Actor,
   pub readonly tickle: Tickle = 0,
-  pub readonly yours: Tickle = 0,
+  pub readonly your_tickle: Tickle = 0,
   rearing: F32 = 0,
   pub readonly seconds_on_the_brink: F32 = 0,
   since_sneeze: F32 = 99,
   age: F64 = 0,
   puppet: Puppet,
 }
-  claim @yours <= @tickle
+  claim @your_tickle <= @tickle
 
 // The parts are painted once, and then only moved. There's a face for each expression.
 data Puppet { body: List<Stroke>, head: List<Stroke>, faces: List<List<Stroke>>, arm: List<Stroke> }
 
 // None of them has breathed in any of your pollen since their last sneeze.
 pub spec fn are_untouched(guests: [Guest]) -> Bool {
-  every guest in guests { guest.yours == 0 }
+  every guest in guests { guest.your_tickle == 0 }
 }
 
 pub fn Guest.new(actor: Actor) -> Guest {
-  claim result.yours == 0
+  claim result.your_tickle == 0
 
   puppet = Puppet {
     body: strokes_of((edit sketch) => bodies.paint_body(edit sketch, actor)),
@@ -60,20 +60,20 @@ pub fn Guest.new(actor: Actor) -> Guest {
 // fills the nose, or finds it full, the whole sneeze is yours.
 pub fn Guest.inhale(edit self, is_yours: Bool = true) -> Bool {
   if @since_sneeze < 2 { return false }
-  has_room = @tickle < grains_to_sneeze
-  if has_room { @tickle += 1 }
+  is_taken_in = @tickle < grains_to_sneeze
+  if is_taken_in { @tickle += 1 }
   if is_yours {
-    @yours = if @tickle == grains_to_sneeze { @tickle } else { @yours + 1 }
+    @your_tickle = if @tickle == grains_to_sneeze { @tickle } else { @your_tickle + 1 }
   }
 
-  has_room
+  is_taken_in
 }
 
 // The breeze's part of the tickle passes.
 pub fn Guest.shake_off_breeze(edit self) {
-  proved require @yours < @tickle
+  proved require @your_tickle < @tickle
 
-  (@tickle, @seconds_on_the_brink) = (@yours, 0)
+  (@tickle, @seconds_on_the_brink) = (@your_tickle, 0)
 }
 
 pub fn Guest.step(edit self, seconds: F32) {
@@ -89,7 +89,7 @@ pub fn Guest.is_on_the_brink(self) -> Bool { @tickle == grains_to_sneeze and @re
 pub fn Guest.sneeze(edit self) {
   proved require @tickle == grains_to_sneeze
 
-  (@tickle, @yours, @rearing, @since_sneeze) = (0, 0, 0, 0)
+  (@tickle, @your_tickle, @rearing, @since_sneeze) = (0, 0, 0, 0)
 }
 
 pub fn Guest.nose(self) -> Vec2 { @head().place(faces.nose) }

@@ -37,7 +37,7 @@ pub fn Narrator.step(edit self) {
 pub fn Narrator.caption(self, story: Tale, is_playing: Bool = false) -> Text {
   words = if @steps_held > 0 { @total } else { @latest }
   if is_playing { return words }
-  force = story.size_run_out() else return words
+  force = story.size_to_advise_against() else return words
   "{words} {no_room_for(force)}"
 }
 

@@ -14,7 +14,7 @@ const breath_reach: F32 = 75
 const eddy_seconds: F32 = 1000
 
 // A grain that's `bound_for` a guest is carried to them by the wind, past everyone else. A sneeze
-// can blow it loose, but it's still the breeze's.
+// can blow it loose, but it's still the breeze's. breeze.stet says why it matters whose it is.
 pub data Grain {
   at: Vec2,
   velocity: Vec2,
@@ -33,18 +33,27 @@ pub spec fn Pollen.has_none_of_yours(self) -> Bool {
   every grain in @grains { not grain.is_yours }
 }
 
-pub fn Pollen.shed(edit self, edit dice: Dice, at: Vec2, velocity: Vec2, bound_for: Size? = none) {
+// A grain of yours drifts for a few seconds, and anyone may breathe it in.
+pub fn Pollen.shed_yours(edit self, edit dice: Dice, from: Vec2) {
+  (at, velocity, size) = scatter(edit dice, from, Vec2.zero())
+  @add(Grain { at, velocity, size, seconds_left: 3 + size, bound_for: none, is_yours: true })
+}
+
+// One of the breeze's lasts long enough to cross the paper to its guest.
+pub fn Pollen.shed_on_breeze(edit self, edit dice: Dice, from: Vec2, wind: Vec2, guest: Size) {
+  (at, velocity, size) = scatter(edit dice, from, wind)
+  @add(Grain { at, velocity, size, seconds_left: 14, bound_for: guest, is_yours: false })
+}
+
+// Returns a new grain's place, velocity and size.
+fn scatter(edit dice: Dice, from: Vec2, wind: Vec2) -> (Vec2, Vec2, F32) {
+  (way, size) = (dice.offset(1, 1), dice.between(1.5, 3))
+  (from + way * 8, wind + way * 36, size)
+}
+
+fn Pollen.add(edit self, grain: Grain) {
   if @grains.size == most_grains { _ = @grains.remove(0) }
-  (scatter, size) = (dice.offset(1, 1), dice.between(1.5, 3))
-  seconds_left: F32 = if bound_for is none { 3 + size } else { 14 }
-  @grains.push(Grain {
-    at: at + scatter * 8,
-    velocity: velocity + scatter * 36,
-    size,
-    seconds_left,
-    bound_for,
-    is_yours: bound_for is none,
-  })
+  @grains.push(grain)
 }
 
 pub fn Pollen.step(edit self, seconds: F32, edit guests: [Guest]) {

@@ -7,11 +7,9 @@ fn company(seed: Int) -> List<Guest> { cast.choose(seed, Inn(seed)).map(actor =>
 
 test "pollen under a nose tickles that guest alone, by one for each grain" {
   var guests = company(1), air = Pollen(), dice = Dice(1, :weather)
-  for _ in 0..5 {
-    air.shed(edit dice, guests[5].nose() + vec2(0, 30), Vec2.zero())
-  }
+  for _ in 0..5 { air.shed_yours(edit dice, guests[5].nose() + vec2(0, 30)) }
 
-  air.shed(edit dice, vec2(1400, 300), Vec2.zero())
+  air.shed_yours(edit dice, vec2(1400, 300))
   for _ in 0..120 { air.step(1.0 / 60, edit guests) }
   expect guests.map(guest => guest.tickle) == [0, 0, 0, 0, 0, 5]
   expect air.grains.size == 1
@@ -22,9 +20,7 @@ test "pollen under a nose tickles that guest alone, by one for each grain" {
 
 test "a sneeze blows the pollen out of reach" {
   var guests = company(1), air = Pollen(), dice = Dice(1, :weather)
-  for _ in 0..20 {
-    air.shed(edit dice, guests[5].nose() + vec2(0, 30), Vec2.zero())
-  }
+  for _ in 0..20 { air.shed_yours(edit dice, guests[5].nose() + vec2(0, 30)) }
 
   air.blow_away(guests[5].nose())
   for _ in 0..120 { air.step(1.0 / 60, edit guests) }

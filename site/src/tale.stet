@@ -55,7 +55,7 @@ fn has_hideouts_enough(roles: [Role], to_furnish: Size) -> Bool {
 // He begins in the first place.
 pub fn Tale.new(take roles: List<Role>, to_furnish: Size) -> Tale {
   require 1 <= to_furnish <= roles.size - 2 and has_hideouts_enough(roles, to_furnish)
-  claim result.shed.is_empty() and not result.hides_too_soon()
+  claim result.shed.is_empty() and not result.last_sneeze_was_wasted()
 
   disguise = Thing { place: 0, shape: roles[0].usual }
   var last_worn = Map<Size, Shape>()
@@ -85,7 +85,7 @@ pub fn Tale.sneeze(edit self, force: Force, luck: Size = 0) {
   }
 
   claim @suits_sneeze(old self, force)
-  claim (old self).has_run_out_of(force) or not @hides_too_soon()
+  claim (old self).would_waste(force) or not @last_sneeze_was_wasted()
 
   // He never wears what he last wore there, and nothing that he wore elsewhere is forgotten.
   claim (old @last_worn).get(@disguise.place) != @disguise.shape
@@ -133,34 +133,6 @@ pub fn Tale.has_room_for(self, force: Force) -> Bool {
   false
 }
 
-// He's in a hideout, and some place is still to be furnished.
-pub spec fn Tale.hides_too_soon(self) -> Bool {
-  @disguise.place >= @to_furnish and any place in 0..@to_furnish { @is_free(place) }
-}
-
-// Whether a sneeze of this size would send him to a hideout while a place is still to be furnished.
-pub fn Tale.has_run_out_of(self, force: Force) -> Bool { not @has_room_for(force) and @has_room() }
-
-fn Tale.has_room(self) -> Bool {
-  for place in 0..@to_furnish {
-    if @is_free(place) { return true }
-  }
-
-  false
-}
-
-// The size of the sneeze that sent him to a hideout, if other places are still to be furnished.
-pub fn Tale.size_run_out(self) -> Force? {
-  spec is_unfinished = any place in 0..@to_furnish { @is_free(place) }
-  claim (result is not none) == (@disguise.place >= @to_furnish and is_unfinished)
-  claim if result is some(force) { force == @disguise.shape.niche.force }
-
-  // Nobody is sent away from a nose that would still get a copy.
-  claim if result is some(force) { not @has_room_for(force) }
-
-  if @disguise.place >= @to_furnish and @has_room() { @disguise.shape.niche.force } else { none }
-}
-
 fn Tale.best_place(self, force: Force, luck: Size) -> Size {
   claim result < @roles.size and @fits(result, force)
   claim (result < @to_furnish) == @has_room_for(force)
@@ -201,3 +173,41 @@ pub fn Tale.finish_copy(edit self) {
 pub fn Tale.copies(self) -> [Thing] { @shed[..@painted] }
 
 pub fn Tale.is_furnished(self) -> Bool { @painted == @to_furnish }
+
+// ## Wasted sneezes
+// A sneeze is wasted if it sends him to a hideout while some place is still to be furnished.
+// breeze.stet tells how the breeze avoids that.
+
+// Whether the next sneeze would be wasted, if it had this size. Once he has been everywhere,
+// there's no room for any size, and yet nothing to waste.
+pub fn Tale.would_waste(self, force: Force) -> Bool {
+  not @has_room_for(force) and not @has_been_everywhere()
+}
+
+fn Tale.has_been_everywhere(self) -> Bool {
+  for place in 0..@to_furnish {
+    if @is_free(place) { return false }
+  }
+
+  true
+}
+
+pub spec fn Tale.last_sneeze_was_wasted(self) -> Bool {
+  @disguise.place >= @to_furnish and any place in 0..@to_furnish { @is_free(place) }
+}
+
+// The size of the last sneeze, if it was wasted. The caption then says to try another nose.
+pub fn Tale.size_to_advise_against(self) -> Force? {
+  spec is_unfinished = any place in 0..@to_furnish { @is_free(place) }
+  claim (result is not none) == (@disguise.place >= @to_furnish and is_unfinished)
+  claim if result is some(force) { force == @disguise.shape.niche.force }
+
+  // Nobody is sent away from a nose that would still get a copy.
+  claim if result is some(force) { not @has_room_for(force) }
+
+  if @disguise.place >= @to_furnish and not @has_been_everywhere() {
+    @disguise.shape.niche.force
+  } else {
+    none
+  }
+}

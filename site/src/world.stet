@@ -76,6 +76,7 @@ pub type World {
       and @tanuki.is_at_most_startled(old @tanuki)
   }
   // Until you shed pollen, he never goes to a hideout while another place is still to be furnished.
+  // breeze.stet tells how.
   claim every pub method except [shed_pollen, tap] {
     @is_left_to_the_breeze() or not (old self).is_left_to_the_breeze()
   }
@@ -84,7 +85,7 @@ pub type World {
 
 // None of your pollen is in the air or in a nose, and no sneeze has been wasted.
 spec fn World.is_left_to_the_breeze(self) -> Bool {
-  @pollen.has_none_of_yours() and are_untouched(@guests) and not @tale.hides_too_soon()
+  @pollen.has_none_of_yours() and are_untouched(@guests) and not @tale.last_sneeze_was_wasted()
 }
 
 // These are opaque to keep the prover out of the 72 drawings.
@@ -122,7 +123,7 @@ pub fn World.new(seed: Int) -> World {
 
 // ## What a person can do
 
-pub fn World.shed_pollen(edit self, at: Vec2) { @pollen.shed(edit @dice, at, Vec2.zero()) }
+pub fn World.shed_pollen(edit self, at: Vec2) { @pollen.shed_yours(edit @dice, at) }
 
 pub fn World.call_breeze(edit self) { @breeze.rise() }
 
@@ -251,7 +252,7 @@ pub fn World.step(edit self, seconds: F32, is_hushed: Bool = false) -> List<News
 
   @seconds_open += seconds
   @tanuki.step(seconds)
-  spare_noses(edit @guests, @tale)
+  breeze.spare_noses(edit @guests, @tale)
 
   // Anyone who needs to sneeze before he has settled has to hold it in.
   if not is_hushed and @tanuki.is_settled() and @next_to_sneeze() is some(k) {
@@ -284,21 +285,6 @@ fn World.guests_present(self) -> Size {
   }
 }
 
-// A size can run out while the breeze is filling a nose, or after it has filled one.
-fn spare_noses(edit guests: [Guest], story: Tale) {
-  claim every one in guests {
-    one.yours == one.tickle or not story.has_run_out_of(one.actor.character.force)
-  }
-
-  claim if are_untouched(old guests) { are_untouched(guests) }
-
-  for edit guest in guests {
-    if guest.yours < guest.tickle and story.has_run_out_of(guest.actor.character.force) {
-      guest.shake_off_breeze()
-    }
-  }
-}
-
 // Whoever has held it in longest goes first.
 fn World.next_to_sneeze(self) -> Size? {
   longest = try @guests.map(guest => guest.seconds_on_the_brink).max()
@@ -308,10 +294,7 @@ fn World.next_to_sneeze(self) -> Size? {
 fn World.sneeze(edit self, guest: Size) {
   require guest < @guests.size
   proved require @is_open() and @guests[guest].is_on_the_brink()
-
-  // Only a sneeze of yours can be of a size that has run out.
-  proved require @guests[guest].yours == 14
-    or not @tale.has_run_out_of(@guests[guest].actor.character.force)
+  proved require breeze.may_sneeze(@guests[guest], @tale)
   claim @is_left_to_the_breeze() or not (old self).is_left_to_the_breeze()
   claim @guests[guest].tickle == 0 and Guest.sneeze.calls.size == 1
   claim @tale.suits_sneeze(old @tale, old @guests[guest].actor.character.force)

@@ -403,7 +403,7 @@ fn frames_in_motion(edit world: World) -> List<Int> {
 // How the air would move a new grain that's far from any nose.
 fn drift(world: World) -> Vec2 {
   var air = copy world.pollen, guests = copy world.guests, dice = Dice(1, :weather)
-  air.shed(edit dice, vec2(1400, 300), Vec2.zero())
+  air.shed_yours(edit dice, vec2(1400, 300))
   air.step(0.001, edit guests)
   air.grains[air.grains.size - 1].velocity
 }
